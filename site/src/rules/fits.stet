@@ -1,0 +1,86 @@
+// The pieces of the game: arms, sleeves, and the fits between them.
+
+pub const arm_count = 8
+pub const most_sleeves = 12
+
+pub type Arm = Int where 0 <= it < arm_count
+pub type Sleeve = Int where 0 <= it < most_sleeves
+
+// A cardigan always has more sleeves than the octopus has arms.
+pub type SleeveCount = Int where arm_count < it <= most_sleeves
+
+// One tailor chooses the arms, and the other the sleeves.
+pub type Side = arms | sleeves
+
+pub table Side.other(self) -> Side {
+  :arms    => :sleeves
+  :sleeves => :arms
+}
+
+// A place that the yarn can visit.
+pub type Spot = arm(Arm) | sleeve(Sleeve)
+
+pub fn Spot.side(self) -> Side {
+  if self is :arm(_) { :arms } else { :sleeves }
+}
+
+pub data Fit { arm: Arm, sleeve: Sleeve }
+
+// The fit that would join two spots, or none if they're both arms or both sleeves.
+pub fn Fit.between(a: Spot, b: Spot) -> Fit? {
+  claim (result is none) == (a.side() == b.side())
+  claim if result is some(fit) { fit.touches(a) and fit.touches(b) }
+
+  match (a, b) {
+    (:arm(arm), :sleeve(sleeve)) | (:sleeve(sleeve), :arm(arm)) => Fit { arm, sleeve }
+    else => none
+  }
+}
+
+pub fn Fit.touches(self, spot: Spot) -> Bool {
+  match spot {
+    :arm(arm) => arm == @arm
+    :sleeve(sleeve) => sleeve == @sleeve
+  }
+}
+
+// The end of this fit that's on the other side from `spot`.
+pub fn Fit.across_from(self, spot: Spot) -> Spot {
+  if spot is :arm(_) { :sleeve(@sleeve) } else { :arm(@arm) }
+}
+
+pub fn are_joined(fits: [Fit], a: Spot, b: Spot) -> Bool {
+  Fit.between(a, b) is some(fit) and fits.has(fit)
+}
+
+// The yarn begins at any arm. After that it follows a fit to a spot that it hasn't visited.
+pub fn is_step(fits: [Fit], yarn: [Spot], to: Spot) -> Bool {
+  end = yarn.last() else return to is :arm(_)
+  are_joined(fits, end, to) and not yarn.has(to)
+}
+
+// Every spot that the yarn could go to next.
+pub fn steps(fits: [Fit], yarn: [Spot]) -> List<Spot> {
+  claim every to: Spot { result.has(to) == is_step(fits, yarn, to) }
+
+  var found = List<Spot>()
+  if yarn.last() is some(end) {
+    for fit in fits {
+      if fit.touches(end) and not yarn.has(fit.across_from(end)) {
+        found.push(fit.across_from(end))
+      }
+    }
+  } else {
+    for arm in 0..arm_count { found.push(:arm(arm)) }
+  }
+
+  found
+}
+
+// Removes the fit if it's there, and adds it if it isn't.
+pub fn toggled(fits: [Fit], fit: Fit) -> List<Fit> {
+  claim result.has(fit) != fits.has(fit)
+  claim every other: Fit { other == fit or result.has(other) == fits.has(other) }
+
+  if fits.has(fit) { fits.filter(other => other != fit) } else { fits + [fit] }
+}

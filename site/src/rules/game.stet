@@ -1,0 +1,106 @@
+// A match between two tailors. Only this file can change one, so its claims hold on the whole page.
+import ./fits { Fit, Side, SleeveCount, Spot, are_joined, arm_count, is_step, steps, toggled }
+
+pub data Cardigan { sleeve_count: SleeveCount, fits: List<Fit> }
+  where fits.all(fit => fit.sleeve < sleeve_count)
+
+pub type Change = sew | snip
+pub data Alteration { side: Side, change: Change, fit: Fit }
+
+pub type Game {
+  pub readonly sleeve_count: SleeveCount,
+  pub readonly fits: List<Fit>,
+  pub readonly yarn: List<Spot> = [],
+  pub readonly alterations: List<Alteration> = [],
+}
+  // No arm or sleeve is visited twice.
+  claim every later in 0..@yarn.size {
+    every earlier in 0..later { @yarn[earlier] != @yarn[later] }
+  }
+  // Every step follows a current fit, so no alteration ever cuts the yarn.
+  claim every at in 1..@yarn.size { are_joined(@fits, @yarn[at - 1], @yarn[at]) }
+  // The yarn goes from arm to sleeve to arm.
+  claim every at, spot in @yarn { (spot is :arm(_)) == (at % 2 == 0) }
+  // Neither tailor alters twice.
+  claim @alterations.all_distinct(alteration => alteration.side)
+  claim every fit in @fits { fit.sleeve < @sleeve_count }
+
+pub fn Game.new(cardigan: Cardigan) -> Game {
+  Game { sleeve_count: cardigan.sleeve_count, fits: cardigan.fits }
+}
+
+// Whose turn it is.
+pub fn Game.mover(self) -> Side {
+  if @yarn.size % 2 == 0 { :arms } else { :sleeves }
+}
+
+pub fn Game.steps(self) -> List<Spot> { steps(@fits, @yarn) }
+
+// Takes the yarn to a spot, which ends the turn. Returns false if the rules don't allow that.
+pub fn Game.step(edit self, to: Spot) -> Bool {
+  claim result == is_step(old @fits, old @yarn, to)
+  claim if result { @yarn == old @yarn + [to] } else { @yarn == old @yarn }
+  claim @fits == old @fits and @alterations == old @alterations
+
+  if not is_step(@fits, @yarn, to) { return false }
+  @yarn.push(to)
+  true
+}
+
+// Whether the yarn has been to this spot and left it again, which puts it out of play.
+pub fn Game.has_passed(self, spot: Spot) -> Bool { @yarn.has(spot) and @yarn.last() != spot }
+
+pub fn Game.is_in_play(self, fit: Fit) -> Bool {
+  fit.sleeve < @sleeve_count
+    and not @has_passed(:arm(fit.arm))
+    and not @has_passed(:sleeve(fit.sleeve))
+}
+
+pub fn Game.has_alteration(self, side: Side) -> Bool {
+  @alterations.all(alteration => alteration.side != side)
+}
+
+pub fn Game.change_for(self, fit: Fit) -> Change {
+  if @fits.has(fit) { :snip } else { :sew }
+}
+
+// An alteration comes just before its tailor's step, so it has to leave them one.
+pub fn Game.can_alter(self, fit: Fit) -> Bool {
+  @has_alteration(@mover())
+    and @is_in_play(fit)
+    and not steps(toggled(@fits, fit), @yarn).is_empty()
+}
+
+// Spends the mover's alteration on adding or removing a fit. Returns false if they can't.
+pub fn Game.alter(edit self, fit: Fit) -> Bool {
+  claim result == (old self).can_alter(fit)
+  claim result or identical(self, old self)
+  claim if result {
+    @fits.has(fit) != (old @fits).has(fit) and not @has_alteration(@mover())
+  }
+
+  claim every other: Fit { other == fit or @fits.has(other) == (old @fits).has(other) }
+  claim @yarn == old @yarn
+
+  if not @can_alter(fit) { return false }
+  @alterations.push(Alteration { side: @mover(), change: @change_for(fit), fit })
+  @fits = toggled(@fits, fit)
+  true
+}
+
+// A tailor without a fit has lost, unless they can still sew one. There's always a sleeve to sew
+// it to, but the arms can run out.
+pub fn Game.winner(self) -> Side? {
+  claim if result is some(side) {
+    side != @mover() and every to: Spot { not is_step(@fits, @yarn, to) }
+  }
+
+  can_sew = @has_alteration(@mover()) and @yarn.size < 2 * arm_count
+  if can_sew or not @steps().is_empty() { none } else { @mover().other() }
+}
+
+// All of the arms, and then all of this cardigan's sleeves.
+pub fn Game.spots(self) -> List<Spot> {
+  List.filled_by(arm_count, arm => Spot.arm(arm))
+    + List.filled_by(@sleeve_count, sleeve => Spot.sleeve(sleeve))
+}
