@@ -20,6 +20,16 @@ pub table Side.other(self) -> Side {
 // A place that the yarn can visit.
 pub type Spot = arm(Arm) | sleeve(Sleeve)
 
+// All of the arms, and then all of the sleeves.
+pub const every_spot: List<Spot> = List.filled_by(arm_count, arm => Spot.arm(arm))
+  + List.filled_by(most_sleeves, sleeve => Spot.sleeve(sleeve))
+
+// Its position in `every_spot`.
+pub table Spot.index(self) -> Int {
+  :arm(arm)       => arm
+  :sleeve(sleeve) => arm_count + sleeve
+}
+
 pub fn Spot.side(self) -> Side {
   if self is :arm(_) { :arms } else { :sleeves }
 }

@@ -1,5 +1,7 @@
 // A match between two tailors. Only this file can change one, so its claims hold on the whole page.
-import ./fits { Fit, Side, SleeveCount, Spot, are_joined, arm_count, is_step, steps, toggled }
+import ./fits {
+  Fit, Side, SleeveCount, Spot, are_joined, arm_count, every_spot, is_step, steps, toggled,
+}
 
 pub data Cardigan { sleeve_count: SleeveCount, fits: List<Fit> }
   where fits.all(fit => fit.sleeve < sleeve_count)
@@ -100,7 +102,4 @@ pub fn Game.winner(self) -> Side? {
 }
 
 // All of the arms, and then all of this cardigan's sleeves.
-pub fn Game.spots(self) -> List<Spot> {
-  List.filled_by(arm_count, arm => Spot.arm(arm))
-    + List.filled_by(@sleeve_count, sleeve => Spot.sleeve(sleeve))
-}
+pub fn Game.spots(self) -> List<Spot> { every_spot[..arm_count + @sleeve_count] }

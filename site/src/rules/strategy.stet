@@ -1,0 +1,57 @@
+// How a largest pairing decides the game, as long as nobody alters a fit.
+//
+// Call an unvisited spot "spare" if some largest pairing of the unvisited spots leaves it out. A
+// step wins exactly when it goes to a spare spot.
+import ./fits { Fit, Spot, arm_count, every_spot, steps }
+import ./pairing { is_largest, is_pairing, largest_pairing }
+
+part proofs/strategy
+
+// This restates `fits.is_step`, for a yarn that only a proof has made.
+pub spec fn may_step(fits: [Fit], yarn: [Spot], to: Spot) -> Bool {
+  if yarn.is_empty() {
+    to is :arm(_)
+  } else {
+    not yarn.has(to) and any fit in fits { fit.touches(yarn[yarn.size - 1]) and fit.touches(to) }
+  }
+}
+
+// What it means to have a won position, with no mention of pairings: the mover has a step after
+// which the other tailor doesn't have a won position. So a tailor with no step has lost.
+pub spec fn can_win(fits: [Fit], yarn: [Spot]) -> Bool {
+  decreases room_left(yarn)
+
+  prove every to: Spot {
+    if not yarn.has(to) { room_left(yarn + [to]) < room_left(yarn) }
+  } by {
+    a_step_leaves_less_room(yarn, to)
+  }
+
+  any to: Spot { may_step(fits, yarn, to) and not can_win(fits, yarn + [to]) }
+}
+
+// The fits whose arm and sleeve are both unvisited.
+pub fn free_fits(fits: [Fit], yarn: [Spot]) -> List<Fit> {
+  claim result == free(fits, yarn)
+
+  fits.filter(fit => not yarn.has(:arm(fit.arm)) and not yarn.has(:sleeve(fit.sleeve)))
+}
+
+pub fn is_spare(fits: [Fit], yarn: [Spot], spot: Spot) -> Bool {
+  claim if not yarn.has(spot) { result == not can_win(fits, yarn + [spot]) }
+
+  with_it = largest_pairing(free_fits(fits, yarn))
+  without_it = largest_pairing(free_fits(fits, yarn + [spot]))
+  proof pairings_decide(fits, yarn, spot, with_it, without_it)
+  without_it.size == with_it.size
+}
+
+pub fn winning_steps(fits: [Fit], yarn: [Spot]) -> List<Spot> {
+  claim every to: Spot {
+    result.has(to) == (may_step(fits, yarn, to) and not can_win(fits, yarn + [to]))
+  }
+
+  claim result.is_empty() == not can_win(fits, yarn)
+
+  steps(fits, yarn).filter(to => is_spare(fits, yarn, to))
+}
