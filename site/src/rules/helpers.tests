@@ -1,3 +1,4 @@
+import random
 import ./fits { Arm, Fit, Sleeve, Spot }
 import ./game { Cardigan, Game }
 
@@ -7,5 +8,18 @@ pub fn fit(arm: Arm, sleeve: Sleeve) -> Fit { Fit { arm, sleeve } }
 pub fn game_after(fits: [Fit], yarn: [Spot]) -> Game {
   var game = Game(Cardigan { sleeve_count: 12, fits })
   for spot in yarn { expect game.step(spot) }
+  game
+}
+
+// A match on a cardigan of this many random fits, after up to `length` random steps.
+pub fn random_game(edit rng: random.Rng, fit_count: Int, length: Int) -> Game {
+  sleeve_count = rng.between(9, 12)
+  var fits = Set<Fit>()
+  while fits.size < fit_count { _ = fits.add(fit(rng.below(8), rng.below(sleeve_count))) }
+  var game = Game(Cardigan { sleeve_count, fits: fits.keys() })
+  for _ in 0..length {
+    if rng.choice(game.steps()) is some(to) { expect game.step(to) }
+  }
+
   game
 }

@@ -1,0 +1,60 @@
+// Who can force a win while there are still alterations to spend.
+//
+// A plain search would be far too slow, since there are about a hundred alterations to try on
+// every turn. But pairings settle most positions at once, so only the rest are searched.
+import ./fits { Side, arm_count }
+import ./game { Game }
+import ./pairing { largest_pairing }
+import ./strategy { free_fits, is_spare, winning_steps }
+import ./turns { Turn, after, altering_turns, plain_turns, turns_altering }
+
+// The tailor who wins if both play perfectly from here.
+pub fn favorite(game: Game) -> Side {
+  if settled_by_pairing(game) is some(side) { return side }
+  can_win = promising_turns(game).any(turn => is_winning(game, turn))
+  if can_win { game.mover() } else { game.mover().other() }
+}
+
+pub fn is_winning(game: Game, turn: Turn) -> Bool { favorite(after(game, turn)) == game.mover() }
+
+// A turn that keeps the win, if there's one to keep. It only alters a fit if it has to.
+pub fn winning_turn(game: Game) -> Turn? {
+  if favorite(game) != game.mover() { return none }
+  (plain_turns(game) + altering_turns(game)).first_where(turn => is_winning(game, turn))
+}
+
+// A spare spot is a refuge for a tailor who has an alteration, since they can sew a fit to it.
+// There's always a spare sleeve, but spare arms are scarce.
+fn settled_by_pairing(game: Game) -> Side? {
+  match (game.has_alteration(:arms), game.has_alteration(:sleeves)) {
+    (false, false) => leader(game)
+    (false, true) => :sleeves
+    (true, false) if spare_arm_count(game) > 0 => :arms
+    (true, true) if leader(game) == :sleeves => :sleeves
+    (true, true) if spare_arm_count(game) > 1 => :arms
+    else => none
+  }
+}
+
+// The tailor who would win if no more fits were altered.
+fn leader(game: Game) -> Side {
+  is_ahead = game.steps().any(to => is_spare(game.fits, game.yarn, to))
+  if is_ahead { game.mover() } else { game.mover().other() }
+}
+
+// How many of the unvisited arms a largest pairing leaves out.
+fn spare_arm_count(game: Game) -> Int {
+  unvisited = arm_count - game.yarn.count(spot => spot is :arm(_))
+  unvisited - largest_pairing(free_fits(game.fits, game.yarn)).size
+}
+
+// The turns that are worth trying in a position that no pairing settles.
+fn promising_turns(game: Game) -> List<Turn> {
+  if game.mover() == :sleeves { return plain_turns(game) + altering_turns(game) }
+
+  // The arms would lose by altering first.
+  if game.has_alteration(:sleeves) { return plain_turns(game) }
+
+  // No arm is spare, and the only way to make one is to snip a pair.
+  plain_turns(game) + turns_altering(game, largest_pairing(free_fits(game.fits, game.yarn)))
+}
