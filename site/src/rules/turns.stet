@@ -5,15 +5,16 @@ import ./game { Game }
 pub data Turn { alteration: Fit? = none, to: Spot }
 
 // The position after a turn, which has to be a legal one.
-pub fn after(take game: Game, turn: Turn) -> Game {
-  claim result.yarn == old game.yarn + [turn.to]
+pub fn after(game: Game, turn: Turn) -> Game {
+  claim result.yarn == game.yarn + [turn.to]
   claim if turn.alteration is none {
-    result.fits == old game.fits and result.alterations == old game.alterations
+    result.fits == game.fits and result.alterations == game.alterations
   }
 
-  if turn.alteration is some(fit) and not game.alter(fit) { panic("that can't be altered") }
-  if not game.step(turn.to) { panic("the yarn can't go there") }
-  game
+  var next = copy game
+  if turn.alteration is some(fit) and not next.alter(fit) { panic("that can't be altered") }
+  if not next.step(turn.to) { panic("the yarn can't go there") }
+  next
 }
 
 pub fn plain_turns(game: Game) -> List<Turn> { game.steps().map(to => Turn { to }) }
