@@ -4,6 +4,7 @@
 
 :root {
   --font-heading: "Iowan Old Style", "Palatino Linotype", Palatino, Georgia, "Liberation Serif", serif;
+  --font-size: 0.9375rem;
   --radius: 10px;
 
   --sea: #0c3440;
@@ -20,4 +21,40 @@
 body {
   min-height: 100dvh;
   background: radial-gradient(120% 90% at 38% -10%, #1f7180, #11485a 45%, var(--sea) 80%) var(--sea);
+}
+
+.shop { max-width: 100rem; margin: 0 auto; padding: 0 1.25rem 1rem; background: none; }
+
+h1, h2, h3 { font-family: var(--font-heading); letter-spacing: 0; }
+
+.masthead { display: flex; align-items: center; gap: 0.5rem; height: 4rem; color: var(--foam); }
+.masthead h1 { margin: 0 auto 0 0; font-size: clamp(1.15rem, 5vw, 1.9rem); font-style: italic; white-space: nowrap; }
+
+/* The board is as large as it can be without making the page scroll. */
+main {
+  display: grid;
+  grid-template-columns: minmax(0, max(40rem, (100dvh - 5rem) * 1000 / 790)) 22.5rem;
+  justify-content: space-evenly;
+  align-items: start;
+  gap: 1.25rem;
+}
+
+.counter { display: grid; gap: 0.75rem; }
+
+/* Each card is a label that's stitched on. */
+.counter > section {
+  padding: 1rem 1.2rem;
+  border-radius: 12px;
+  outline: 1.5px dashed #c9ad7d;
+  outline-offset: -6px;
+  background: var(--linen);
+  box-shadow: 0 6px 18px #0004;
+}
+
+@media (max-width: 999px) {
+  .shop { padding-inline: 0.5rem; }
+  .masthead { height: 3.25rem; gap: 0; }
+  main { grid-template-columns: minmax(0, 48rem); gap: 0.6rem; }
+  .counter { display: contents; }
+  .counter > .prompt { order: -1; padding-block: 0.7rem; }
 }

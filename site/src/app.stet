@@ -1,23 +1,27 @@
-import ./rules/patterns { Pattern }
-import ./scene/cardigan { CardiganArt, KnitPatterns }
-import ./scene/layout { Layout }
-import ./scene/octopus { Octopus }
-import ./scene/threads { FitLines }
+import ./fitting
+import ./panel/status { Status }
+import ./scene/board { Board }
+import ./scene/picture { Picture }
+import ./words
+
+live shown = Picture {
+  game: fitting.game,
+  remark: words.remark(fitting.game),
+  worn: fitting.game.worn(),
+  offered: fitting.game.steps(),
+  takes_choices: fitting.winner is none,
+}
 
 view Page() {
-  first = Pattern.first_fitting.cardigan()
-  wide = Layout { is_narrow: false, sleeve_count: first.sleeve_count }
-
-  <main>
-    <svg
-      viewBox="0 0 {wide.width()} {wide.height()}"
-      role="img"
-      aria-label="An octopus and a cardigan"
-    >
-      <KnitPatterns/>
-      <FitLines layout={wide} fits={first.fits}/>
-      <CardiganArt layout={wide}/>
-      <Octopus layout={wide}/>
-    </svg>
-  </main>
+  <div class="shop light">
+    <header class="masthead">
+      <h1>"A Cardigan for Eight"</h1>
+    </header>
+    <main>
+      <div class="stage"><Board picture={@shown} on.choose={fitting.choose(value)}/></div>
+      <div class="counter">
+        <Status/>
+      </div>
+    </main>
+  </div>
 }

@@ -1,6 +1,45 @@
 import test_tabs { css, open_tab }
+import ./reading { choose, fit_lines, offered, prompt, strands }
 
-test "the first cardigan is drawn with all of its sleeves and fits" with test_tabs {
+with test_tabs
+
+test "the first cardigan is drawn with all of its sleeves and fits" {
   tab = open_tab("/")
-  expect tab.count(css(".sleeve")) == 10 and tab.count(css(".fit")) == 20
+  expect tab.count(css(".sleeve")) == 10
+  expect fit_lines(tab) == "1a 1b 1c 1d 2c 2e 3c 3f 4e 4f 5e 5h 6f 6g 6i 6j 7c 7h 8f 8h"
+  expect offered(tab) == ["1", "2", "3", "4", "5", "6", "7", "8"]
+}
+
+test "the yarn follows each choice, and dresses the arms that it leaves" {
+  tab = open_tab("/")
+  choose(tab, ["Arm 2", "Hearts", "Arm 4", "Cable"])
+  expect strands(tab) == "2e 4e 4f"
+  expect fit_lines(tab, selector: ".passed") == "2c 2e 4e 4f 5e"
+  expect fit_lines(tab, selector: ".next") == "3f 6f 8f" and offered(tab) == ["3", "6", "8"]
+  expect tab.count(css(".worn")) == 2
+  expect tab.attribute(css(".worn[data-arm='3']"), "fill") == "url(#knit-5)"
+}
+
+test "a choice that breaks a rule is refused, with the reason" {
+  tab = open_tab("/")
+  tab.click("Lace")
+  expect prompt(tab).ends_with("The yarn has to begin at an arm.")
+  choose(tab, ["Arm 2", "Lace"])
+  expect prompt(tab).ends_with("Lace doesn't fit arm 2.")
+  tab.click("Arm 3")
+  expect prompt(tab).ends_with("The yarn has to go to a sleeve next.")
+  choose(tab, ["Hearts", "Arm 2"])
+  expect prompt(tab).ends_with("The yarn has already visited arm 2.")
+  expect strands(tab) == "2e"
+  tab.click("Arm 5")
+  expect prompt(tab).ends_with("Choose a sleeve that fits arm 5.")
+}
+
+test "pointing at a spot picks out its fits, and a screen reader is told them" {
+  tab = open_tab("/")
+  choose(tab, ["Arm 2", "Hearts"])
+  tab.hover("Zigzag")
+  expect fit_lines(tab, selector: ".inspected") == "1c 3c 7c"
+  expect tab.attribute("Zigzag", "aria-description") == "Fits arm 1, arm 3, arm 7"
+  expect tab.attribute("Arm 2", "aria-description") == "Visited"
 }

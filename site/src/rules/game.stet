@@ -103,3 +103,8 @@ pub fn Game.winner(self) -> Side? {
 
 // All of the arms, and then all of this cardigan's sleeves.
 pub fn Game.spots(self) -> List<Spot> { every_spot[..arm_count + @sleeve_count] }
+
+// Each arm that the yarn has left, with the sleeve that it went to.
+pub fn Game.worn(self) -> List<Fit> {
+  List.filled_by(@yarn.size / 2, n => 2 * n).filter_map(at => Fit.between(@yarn[at], @yarn[at + 1]))
+}

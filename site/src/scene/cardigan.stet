@@ -1,6 +1,6 @@
 // The cardigan and its odd sleeves.
 import ../knits { Knit, knit_of }
-import ./layout { Layout }
+import ./layout { Layout, outside_in }
 
 // What's drawn in each 20 by 20 tile of a knit, and the width of its stroke. One with no stroke is
 // filled.
@@ -48,7 +48,6 @@ pub view KnitPatterns() {
 
 pub view CardiganArt(layout: Layout) {
   <g>
-    // The outer sleeves are drawn first, so that the inner ones lie over them.
     for sleeve in outside_in(layout.sleeve_count) {
       knit = knit_of(sleeve)
       path = layout.sleeve(sleeve).path()
@@ -64,10 +63,6 @@ pub view CardiganArt(layout: Layout) {
     }
     <Body middle={layout.middle()}/>
   </g>
-}
-
-fn outside_in(count: Int) -> List<Int> {
-  List.filled_by(count, index => index).sorted_by(index => min(index, count - 1 - index))
 }
 
 view Body(middle: F64) {

@@ -1,6 +1,6 @@
 // Where everything goes in the picture. The octopus is at the top and the cardigan at the bottom,
 // and the fits cross the water between them.
-import ../rules/fits { Arm, Sleeve, Spot, arm_count }
+import ../rules/fits { Arm, Fit, Sleeve, Spot, arm_count }
 import ./curves { Curve, Point, point }
 
 pub data Layout { is_narrow: Bool, sleeve_count: Int }
@@ -64,4 +64,24 @@ pub fn Layout.line(self, from: Spot, to: Spot) -> Curve {
     via: point(end.x, end.y - pull),
     to: end,
   }
+}
+
+pub fn Layout.fit(self, fit: Fit) -> Curve { @line(:arm(fit.arm), :sleeve(fit.sleeve)) }
+
+pub fn Layout.ball(self) -> Point { point(@width() * 0.2, 58.0) }
+
+// The loose yarn between the ball and the first arm.
+pub fn Layout.cast_on(self, first: Spot) -> Curve {
+  (ball, tip) = (@ball(), @place(first))
+  Curve {
+    from: ball,
+    toward: point(ball.x - 70.0, ball.y + 90.0),
+    via: point(tip.x - 70.0, tip.y - 30.0),
+    to: tip,
+  }
+}
+
+// The order in which to draw a row of arms or sleeves, so that the inner ones lie over the outer.
+pub fn outside_in(count: Int) -> List<Int> {
+  List.filled_by(count, index => index).sorted_by(index => min(index, count - 1 - index))
 }

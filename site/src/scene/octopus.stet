@@ -1,16 +1,24 @@
 // The patient customer.
-import ../rules/fits { Arm, arm_count }
-import ./curves { Curve }
-import ./layout { Layout }
+import ../rules/fits { Arm, Fit, Sleeve, Spot, arm_count }
+import ./curves { Curve, Point, point }
+import ./layout { Layout, outside_in }
 
-pub view Octopus(layout: Layout) {
+pub view Octopus(layout: Layout, worn: [Fit], watching: Spot?) {
+  gaze = match watching {
+    some(spot) => point(14.0 * (layout.place(spot).x / layout.width() - 0.5), 6.0)
+    none => point(0.0, 0.0)
+  }
+
   <g>
-    for arm in [0, 7, 1, 6, 2, 5, 3, 4] { <ArmArt arm={arm} curve={layout.arm(arm)}/> }
-    <g transform="translate({layout.middle()} 100)"><Head/></g>
+    for arm in outside_in(arm_count) {
+      sleeve = worn.first_where(fit => fit.arm == arm)?.sleeve
+      <ArmArt arm={arm} curve={layout.arm(arm)} wearing={sleeve}/>
+    }
+    <g transform="translate({layout.middle()} 100)"><Head gaze={gaze}/></g>
   </g>
 }
 
-view ArmArt(arm: Arm, curve: Curve) {
+view ArmArt(arm: Arm, curve: Curve, wearing: Sleeve?) {
   // The suckers are on the underside, which is to the left of one half of the arms.
   underside = if arm < arm_count / 2 { -1.0 } else { 1.0 }
   sucker_count = 6 + 2 * (2 * arm + 1 - arm_count).abs()
@@ -22,10 +30,18 @@ view ArmArt(arm: Arm, curve: Curve) {
       center = curve.beside(along, underside * (11.0 - 8.0 * along))
       <circle class="sucker" cx={center.x} cy={center.y} r={5.2 - 2.8 * along}/>
     }
+    if wearing is some(sleeve) {
+      <path
+        class="worn"
+        data-arm={arm}
+        d={curve.tapered(25.0, 14.0, start: 0.3)}
+        fill="url(#knit-{sleeve})"
+      />
+    }
   </g>
 }
 
-view Head() {
+view Head(gaze: Point) {
   <g>
     <ellipse class="mantle" cy="46" rx="68" ry="32"/>
     <path class="skin" d="M-66 30C-104-30-66-88 0-88C66-88 104-30 66 30"/>
@@ -36,7 +52,9 @@ view Head() {
         <ellipse class="cheek" cx={x / 2} cy="26" rx="11" ry="7"/>
         <g class="eye">
           <ellipse rx="17" ry="19" fill="white"/>
-          <g class="pupil"><circle r="9.5"/><circle cx="-3" cy="-4" r="3" fill="white"/></g>
+          <g class="pupil" style.translate="{gaze.x}px {gaze.y}px">
+            <circle r="9.5"/><circle cx="-3" cy="-4" r="3" fill="white"/>
+          </g>
         </g>
       </g>
     }

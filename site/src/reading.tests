@@ -1,0 +1,36 @@
+// Helpers that play on the page, and read its drawing back.
+import test_tabs { BrowserTab, css }
+
+pub fn choose(tab: BrowserTab, labels: [Str]) {
+  for label in labels { tab.click(label) }
+}
+
+// The heading of the prompt, and its sentence.
+pub fn prompt(tab: BrowserTab) -> Text { tab.texts(css(".prompt h2, .prompt p")).join(": ") }
+
+pub fn offered(tab: BrowserTab) -> List<Text> { tab.texts(css(".peg.offered .tag")) }
+
+// The lines in a group that match a selector, read from their coordinates. "2c" is one between the
+// second arm and the third sleeve of ten.
+pub fn lines(tab: BrowserTab, group: Str, selector: Str = "") -> Text {
+  var found = List<Text>()
+  for child in 1..=tab.count(css("{group} > *")) {
+    line = css("{group} > :nth-child({child}){selector}")
+    if tab.count(line) == 0 { continue }
+    numbers = (tab.attribute(line, "d") else "").words()
+      .list()
+      .filter_map(word => word.to_float()?.to_int())
+    ends = [(numbers[1], numbers[0]), (numbers[7], numbers[6])].sorted()
+    [(290, arm_x), (545, sleeve_x)] = ends else continue
+    expect (arm_x - 80) % 120 == 0 and (sleeve_x - 50) % 100 == 0
+    found.push("{(arm_x - 80) / 120 + 1}{Char("abcdefghij"[(sleeve_x - 50) / 100])}")
+  }
+
+  found.sorted().join(" ")
+}
+
+pub fn fit_lines(tab: BrowserTab, selector: Str = "") -> Text {
+  lines(tab, ".fits", selector: selector)
+}
+
+pub fn strands(tab: BrowserTab) -> Text { lines(tab, ".yarn", selector: " .core") }

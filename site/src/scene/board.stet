@@ -1,0 +1,65 @@
+// The picture, with a button laid over each arm and sleeve.
+import viewport
+import ../knits { title_of }
+import ../rules/fits { Spot }
+import ../words
+import ./cardigan { CardiganArt, KnitPatterns }
+import ./layout { Layout }
+import ./octopus { Octopus }
+import ./picture { Picture }
+import ./threads { FitLines, Yarn }
+
+pub view Board(picture: Picture, on.choose: Spot) {
+  var inspected: Spot? = none
+  live plan = Layout { is_narrow: viewport.width < 700, sleeve_count: picture.game.sleeve_count }
+
+  <div class="board" class.upright={@plan.is_narrow}>
+    <svg
+      viewBox="0 0 {@plan.width()} {@plan.height()}"
+      role="img"
+      aria-label="An octopus above a cardigan, with lines from its arms to the sleeves that they fit"
+    >
+      <KnitPatterns/>
+      <FitLines layout={@plan} game={picture.game} inspected={@inspected}/>
+      <CardiganArt layout={@plan}/>
+      <Octopus
+        layout={@plan}
+        worn={picture.worn}
+        watching={@inspected else picture.game.yarn.last()}
+      />
+      <Yarn layout={@plan} yarn={picture.game.yarn}/>
+    </svg>
+    <p class="remark" key={picture.remark}>{picture.remark}</p>
+    for spot in picture.game.spots() key spot.index() {
+      place = @plan.place(spot)
+      <Peg
+        picture={picture}
+        spot={spot}
+        style.left="{100.0 * place.x / @plan.width()}%"
+        style.top="{100.0 * place.y / @plan.height()}%"
+        on.click={if picture.takes_choices { on.choose(spot) }}
+        on.pointerenter={@inspected = spot}
+        on.pointerleave={@inspected = none}
+        on.focus={@inspected = spot}
+        on.blur={@inspected = none}
+      />
+    }
+  </div>
+}
+
+view Peg(picture: Picture, spot: Spot, ...button) {
+  <button
+    class="plain peg {spot.side().name}"
+    class.offered={picture.offered.has(spot)}
+    class.visited={picture.game.yarn.has(spot)}
+    class.tip={picture.game.yarn.last() == spot}
+    aria-label={title_of(spot)}
+    aria-description={words.description(picture.game, spot)}
+    aria-disabled={not picture.takes_choices}
+    ...
+  >
+    <span class="tag">
+      if spot is :arm(arm) { "{arm + 1}" } else { {title_of(spot)} }
+    </span>
+  </button>
+}
