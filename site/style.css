@@ -51,6 +51,9 @@ main {
   box-shadow: 0 6px 18px #0004;
 }
 
+.tools { display: flex; flex-wrap: wrap; gap: 0.4rem; margin-top: 0.6rem; outline: none; }
+.tools > button { flex: 1 1 auto; padding-inline: 0.6rem; }
+
 @media (max-width: 999px) {
   .shop { padding-inline: 0.5rem; }
   .masthead { height: 3.25rem; gap: 0; }

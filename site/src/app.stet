@@ -1,5 +1,6 @@
 import ./fitting
 import ./panel/status { Status }
+import ./panel/tools { Tools }
 import ./scene/board { Board }
 import ./scene/picture { Picture }
 import ./words
@@ -8,19 +9,20 @@ live shown = Picture {
   game: fitting.game,
   remark: words.remark(fitting.game),
   worn: fitting.game.worn(),
-  offered: fitting.game.steps(),
-  takes_choices: fitting.winner is none,
+  offered: fitting.choices,
+  altering: fitting.altering,
+  takes_choices: fitting.is_players_turn,
 }
 
 view Page() {
-  <div class="shop light">
+  <div class="shop light" on.keydown.escape={fitting.begin_afresh()}>
     <header class="masthead">
       <h1>"A Cardigan for Eight"</h1>
     </header>
     <main>
       <div class="stage"><Board picture={@shown} on.choose={fitting.choose(value)}/></div>
       <div class="counter">
-        <Status/>
+        <section class="prompt"><Status/><Tools/></section>
       </div>
     </main>
   </div>

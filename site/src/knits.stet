@@ -30,3 +30,7 @@ pub table title_of(spot: Spot) -> Text {
   :arm(arm)       => "Arm {arm + 1}"
   :sleeve(sleeve) => knit_of(sleeve).title
 }
+
+pub fn ends_of(fit: Fit) -> Text {
+  "{name_of(:arm(fit.arm))} and {name_of(:sleeve(fit.sleeve))}"
+}

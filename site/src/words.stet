@@ -1,7 +1,8 @@
 // What the page says during a match.
-import ./knits { name_of, title_of }
+import ./draft { Draft }
+import ./knits { ends_of, name_of, title_of }
 import ./rules/fits { Side, Spot }
-import ./rules/game { Game }
+import ./rules/game { Alteration, Game }
 
 pub table one_of(side: Side) -> Str {
   :arms    => "an arm"
@@ -18,6 +19,44 @@ pub fn why_not_step(game: Game, spot: Spot) -> Text {
   if game.yarn.has(spot) { return "The yarn has already visited {name_of(spot)}." }
   if spot.side() != game.mover() { return "The yarn has to go to {one_of(game.mover())} next." }
   "{title_of(spot)} doesn't fit {name_of(end)}."
+}
+
+pub fn altering_instruction(game: Game, so_far: Draft) -> Text {
+  if so_far.fit() is some(fit) {
+    return match game.change_for(fit) {
+      :sew => "Sew a new fit between {ends_of(fit)}?"
+      :snip => "Snip the fit between {ends_of(fit)}?"
+    }
+  }
+
+  if game.steps().is_empty() and game.yarn.last() is some(end) {
+    return "{title_of(end)} has no fit left, but you can sew one. Pick {one_of(game.mover())}."
+  }
+
+  if so_far.arm is not none { return "Now pick a sleeve." }
+  if so_far.sleeve is not none { return "Now pick an arm." }
+  "Pick an arm and a sleeve, to sew a fit between them or snip the one that's there."
+}
+
+pub fn why_not_pick(game: Game, spot: Spot) -> Text {
+  if game.has_passed(spot) {
+    return "The yarn has passed {name_of(spot)}, so it can't be altered."
+  }
+
+  if game.steps().is_empty() {
+    return "Your new fit has to start where the yarn ends. Pick {one_of(game.mover())}."
+  }
+
+  "That's your only fit, and you still have to take a step."
+}
+
+// An alteration, as it's told after its tailor's name.
+pub fn deed(alteration: Alteration) -> Text {
+  (arm, sleeve) = (name_of(:arm(alteration.fit.arm)), name_of(:sleeve(alteration.fit.sleeve)))
+  match alteration.change {
+    :sew => "sewed {arm} to {sleeve}"
+    :snip => "snipped {arm} from {sleeve}"
+  }
 }
 
 const small_talk: List<Text> = [

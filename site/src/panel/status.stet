@@ -3,12 +3,16 @@ import ../fitting
 import ../words
 
 pub view Status() {
-  <section class="prompt" role="status">
-    <h2>"Your turn"</h2>
+  <div role="status">
+    <h2>
+      if fitting.altering is none { "Your turn" } else { "Your alteration" }
+    </h2>
     if fitting.refusal is some(refusal) {
       <p class="danger">{refusal}</p>
+    } else if fitting.altering is some(so_far) {
+      <p>{words.altering_instruction(fitting.game, so_far)}</p>
     } else {
       <p>{words.instruction(fitting.game)}</p>
     }
-  </section>
+  </div>
 }

@@ -74,6 +74,12 @@
   box-shadow: 0 0 0 calc(3 * var(--unit)) white, 0 0 calc(20 * var(--unit)) calc(5 * var(--unit)) #bff6ffaa;
 }
 
+.peg[aria-pressed="true"] .tag {
+  background: var(--mint);
+  color: var(--outline);
+  box-shadow: 0 0 0 calc(5 * var(--unit)) #7df0b488;
+}
+
 .peg.offered:hover .tag { scale: 1.12; }
 
 .remark {

@@ -3,6 +3,7 @@ import viewport
 import ../knits { title_of }
 import ../rules/fits { Spot }
 import ../words
+import ./alterations { Alterations }
 import ./cardigan { CardiganArt, KnitPatterns }
 import ./layout { Layout }
 import ./octopus { Octopus }
@@ -21,6 +22,7 @@ pub view Board(picture: Picture, on.choose: Spot) {
     >
       <KnitPatterns/>
       <FitLines layout={@plan} game={picture.game} inspected={@inspected}/>
+      <Alterations layout={@plan} game={picture.game} proposed={picture.altering?.fit()}/>
       <CardiganArt layout={@plan}/>
       <Octopus
         layout={@plan}
@@ -53,6 +55,7 @@ view Peg(picture: Picture, spot: Spot, ...button) {
     class.offered={picture.offered.has(spot)}
     class.visited={picture.game.yarn.has(spot)}
     class.tip={picture.game.yarn.last() == spot}
+    aria-pressed={picture.altering?.has(spot)}
     aria-label={title_of(spot)}
     aria-description={words.description(picture.game, spot)}
     aria-disabled={not picture.takes_choices}

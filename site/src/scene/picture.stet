@@ -1,4 +1,5 @@
 // All that the board has to show.
+import ../draft { Draft }
 import ../rules/fits { Fit, Spot }
 import ../rules/game { Game }
 
@@ -9,5 +10,6 @@ pub data Picture {
   worn: List<Fit>,
   // The spots that it would make sense to choose now.
   offered: List<Spot> = [],
+  altering: Draft? = none,
   takes_choices: Bool = false,
 }
