@@ -15,6 +15,10 @@
   --yarn: #ff6557;
   --gold: #ffd45e;
   --mint: #7df0b4;
+  --cardigan: #d6b173;
+  --prawn: #ffb0b0;
+  --crab: #f07a4e;
+  --cuttlefish: #5fbfb2;
   --linen: #fbf4e6;
 }
 

@@ -1,5 +1,6 @@
 import ./fitting
 import ./panel/status { Status }
+import ./panel/tailors { RivalPicker, Tailors }
 import ./panel/tools { Tools }
 import ./scene/board { Board }
 import ./scene/picture { Picture }
@@ -23,6 +24,8 @@ view Page() {
       <div class="stage"><Board picture={@shown} on.choose={fitting.choose(value)}/></div>
       <div class="counter">
         <section class="prompt"><Status/><Tools/></section>
+        <Tailors/>
+        <RivalPicker/>
       </div>
     </main>
   </div>

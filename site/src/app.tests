@@ -1,18 +1,18 @@
 import test_tabs { css, open_tab }
-import ./reading { choose, fit_lines, offered, prompt, strands }
+import ./reading { click_all, fit_lines, offered, open_for_two, prompt, strands }
 
 with test_tabs
 
 test "the first cardigan is drawn with all of its sleeves and fits" {
-  tab = open_tab("/")
+  tab = open_for_two()
   expect tab.count(css(".sleeve")) == 10
   expect fit_lines(tab) == "1a 1b 1c 1d 2c 2e 3c 3f 4e 4f 5e 5h 6f 6g 6i 6j 7c 7h 8f 8h"
   expect offered(tab) == ["1", "2", "3", "4", "5", "6", "7", "8"]
 }
 
 test "the yarn follows each choice, and dresses the arms that it leaves" {
-  tab = open_tab("/")
-  choose(tab, ["Arm 2", "Hearts", "Arm 4", "Cable"])
+  tab = open_for_two()
+  click_all(tab, ["Arm 2", "Hearts", "Arm 4", "Cable"])
   expect strands(tab) == "2e 4e 4f"
   expect fit_lines(tab, selector: ".passed") == "2c 2e 4e 4f 5e"
   expect fit_lines(tab, selector: ".next") == "3f 6f 8f" and offered(tab) == ["3", "6", "8"]
@@ -21,14 +21,14 @@ test "the yarn follows each choice, and dresses the arms that it leaves" {
 }
 
 test "a choice that breaks a rule is refused, with the reason" {
-  tab = open_tab("/")
+  tab = open_for_two()
   tab.click("Lace")
   expect prompt(tab).ends_with("The yarn has to begin at an arm.")
-  choose(tab, ["Arm 2", "Lace"])
+  click_all(tab, ["Arm 2", "Lace"])
   expect prompt(tab).ends_with("Lace doesn't fit arm 2.")
   tab.click("Arm 3")
   expect prompt(tab).ends_with("The yarn has to go to a sleeve next.")
-  choose(tab, ["Hearts", "Arm 2"])
+  click_all(tab, ["Hearts", "Arm 2"])
   expect prompt(tab).ends_with("The yarn has already visited arm 2.")
   expect strands(tab) == "2e"
   tab.click("Arm 5")
@@ -36,8 +36,8 @@ test "a choice that breaks a rule is refused, with the reason" {
 }
 
 test "pointing at a spot picks out its fits, and a screen reader is told them" {
-  tab = open_tab("/")
-  choose(tab, ["Arm 2", "Hearts"])
+  tab = open_for_two()
+  click_all(tab, ["Arm 2", "Hearts"])
   tab.hover("Zigzag")
   expect fit_lines(tab, selector: ".inspected") == "1c 3c 7c"
   expect tab.attribute("Zigzag", "aria-description") == "Fits arm 1, arm 3, arm 7"

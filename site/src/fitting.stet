@@ -1,11 +1,22 @@
 // The match that's being played.
 import ./draft { Draft }
-import ./rules/fits { Spot }
+import ./rivals { Rival }
+import ./rules/fits { Fit, Side, Spot }
 import ./rules/game { Game }
+import ./rules/opponents { choose_turn }
 import ./rules/patterns { Pattern }
 import ./words
 
-pub var game = Game(Pattern.first_fitting.cardigan())
+// Long enough to watch the last strand being drawn.
+const thinking_time = 1s
+
+const seed_count = 1_000_000_000
+
+pub var rival = Rival.crab
+pub var own_side = Pattern.first_fitting.side
+var cardigan = Pattern.first_fitting.cardigan()
+
+pub var game = Game(@cardigan)
 
 // The alteration that's being chosen, if one is.
 pub var altering: Draft? = none
@@ -14,7 +25,7 @@ pub var altering: Draft? = none
 pub var refusal: Text? = none
 
 pub live winner = @game.winner()
-pub live is_players_turn = @winner is none
+pub live is_players_turn = @winner is none and is_person(@game.mover())
 pub live is_stuck = @game.steps().is_empty()
 pub live may_alter = @is_players_turn and @game.has_alteration(@game.mover())
 
@@ -26,15 +37,48 @@ pub live choices = @game.spots().filter(
   }
 )
 
+pub fn is_person(side: Side) -> Bool { side == @own_side or @rival == :friend }
+
+pub fn tailor_name(side: Side) -> Text {
+  if @rival == :friend {
+    return if side == :arms { "The arm tailor" } else { "The sleeve tailor" }
+  }
+
+  if side == @own_side { "You" } else { @rival.title }
+}
+
+pub fn challenge(new_rival: Rival) {
+  @rival = new_rival
+  start_over()
+}
+
+pub fn start_over() {
+  @game = Game(@cardigan)
+  begin_afresh()
+}
+
+// An alteration is shown by itself for a moment. That restarts this task, which then steps.
+task take_rivals_turn {
+  run while @winner is none and not @is_players_turn
+  restart on @game
+
+  await sleep(thinking_time)
+  skill = @rival.skill else return
+  turn = choose_turn(skill, @game, Random.below(seed_count)) else panic("the match isn't over")
+  if turn.alteration is some(fit) { alter(fit) } else { step(turn.to) }
+}
+
+fn step(to: Spot) {
+  if @game.step(to) { begin_afresh() } else { @refusal = words.why_not_step(@game, to) }
+}
+
+fn alter(fit: Fit) {
+  if @game.alter(fit) { begin_afresh() }
+}
+
 pub fn choose(spot: Spot) {
   if not @is_players_turn { return }
-  if @altering is some(so_far) {
-    pick_end(so_far, spot)
-  } else if @game.step(spot) {
-    begin_afresh()
-  } else {
-    @refusal = words.why_not_step(@game, spot)
-  }
+  if @altering is some(so_far) { pick_end(so_far, spot) } else { step(spot) }
 }
 
 fn pick_end(so_far: Draft, spot: Spot) {
@@ -52,7 +96,7 @@ pub fn start_altering() {
 }
 
 pub fn finish_altering() {
-  if @altering?.fit() is some(fit) and @game.alter(fit) { begin_afresh() }
+  if @altering?.fit() is some(fit) { alter(fit) }
 }
 
 // Drops whatever the player was in the middle of. One who's stuck is handed the needle.

@@ -1,7 +1,14 @@
 // Helpers that play on the page, and read its drawing back.
-import test_tabs { BrowserTab, css }
+import test_tabs { BrowserTab, css, open_tab, wait }
 
-pub fn choose(tab: BrowserTab, labels: [Str]) {
+// The first pattern, with nobody but the test to take turns.
+pub fn open_for_two() -> BrowserTab {
+  tab = open_tab("/")
+  tab.click("A friend")
+  tab
+}
+
+pub fn click_all(tab: BrowserTab, labels: [Str]) {
   for label in labels { tab.click(label) }
 }
 

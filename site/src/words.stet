@@ -1,7 +1,7 @@
 // What the page says during a match.
 import ./draft { Draft }
 import ./knits { ends_of, name_of, title_of }
-import ./rules/fits { Side, Spot }
+import ./rules/fits { Side, Spot, arm_count }
 import ./rules/game { Alteration, Game }
 
 pub table one_of(side: Side) -> Str {
@@ -19,6 +19,16 @@ pub fn why_not_step(game: Game, spot: Spot) -> Text {
   if game.yarn.has(spot) { return "The yarn has already visited {name_of(spot)}." }
   if spot.side() != game.mover() { return "The yarn has to go to {one_of(game.mover())} next." }
   "{title_of(spot)} doesn't fit {name_of(end)}."
+}
+
+// Why a match that's over has ended.
+pub fn ending(game: Game) -> Text {
+  if game.worn().size == arm_count {
+    return "All eight arms are dressed, so there's none left to choose."
+  }
+
+  end = game.yarn.last() else return ""
+  "{title_of(end)} has no fit left, and the alteration that could have sewn one is spent."
 }
 
 pub fn altering_instruction(game: Game, so_far: Draft) -> Text {

@@ -4,15 +4,27 @@ import ../words
 
 pub view Status() {
   <div role="status">
-    <h2>
-      if fitting.altering is none { "Your turn" } else { "Your alteration" }
-    </h2>
-    if fitting.refusal is some(refusal) {
-      <p class="danger">{refusal}</p>
-    } else if fitting.altering is some(so_far) {
-      <p>{words.altering_instruction(fitting.game, so_far)}</p>
-    } else {
-      <p>{words.instruction(fitting.game)}</p>
-    }
+    <h2>{headline()}</h2>
+    <p class.danger={fitting.refusal is not none}>{fitting.refusal else detail()}</p>
   </div>
+}
+
+fn headline() -> Text {
+  side = fitting.winner else fitting.game.mover()
+  name = fitting.tailor_name(side)
+  is_you = side == fitting.own_side and fitting.rival != :friend
+  if fitting.winner is not none {
+    return if is_you { "You win!" } else { "{name} wins" }
+  }
+
+  what = if fitting.altering is none { "turn" } else { "alteration" }
+  if is_you { "Your {what}" } else { "{name}'s {what}" }
+}
+
+fn detail() -> Text {
+  game = fitting.game
+  if fitting.winner is not none { return words.ending(game) }
+  if fitting.altering is some(so_far) { return words.altering_instruction(game, so_far) }
+  if fitting.is_players_turn { return words.instruction(game) }
+  "{fitting.rival.title} is choosing {words.one_of(game.mover())}…"
 }

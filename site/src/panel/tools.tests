@@ -1,11 +1,11 @@
-import test_tabs { open_tab }
-import ../reading { choose, fit_lines, lines, offered, prompt }
+import test_tabs
+import ../reading { click_all, fit_lines, lines, offered, open_for_two, prompt }
 
 with test_tabs
 
 test "a sewn fit can be followed at once, and can't be sewn again" {
-  tab = open_tab("/")
-  choose(tab, ["Arm 2", "Alter a fit", "Stars"])
+  tab = open_for_two()
+  click_all(tab, ["Arm 2", "Alter a fit", "Stars"])
   expect prompt(tab).ends_with("Now pick an arm.")
   tab.click("Arm 2")
   expect prompt(tab).ends_with("Sew a new fit between arm 2 and Stars?")
@@ -21,41 +21,41 @@ test "a sewn fit can be followed at once, and can't be sewn again" {
 }
 
 test "a snipped fit can't be followed, until the other tailor sews it back" {
-  tab = open_tab("/")
-  choose(tab, ["Alter a fit", "Arm 2", "Hearts", "Snip it", "Arm 2", "Hearts"])
+  tab = open_for_two()
+  click_all(tab, ["Alter a fit", "Arm 2", "Hearts", "Snip it", "Arm 2", "Hearts"])
   expect prompt(tab).ends_with("Hearts doesn't fit arm 2.") and not fit_lines(tab).contains("2e")
   expect lines(tab, ".alterations", selector: ".snip .stitches") == "2e"
-  choose(tab, ["Alter a fit", "Arm 2", "Hearts", "Sew it"])
+  click_all(tab, ["Alter a fit", "Arm 2", "Hearts", "Sew it"])
   expect lines(tab, ".alterations", selector: ".snip .stitches") == ""
   expect offered(tab) == ["Zigzag", "Hearts"]
 }
 
 test "an alteration that's abandoned costs nothing" {
-  tab = open_tab("/")
+  tab = open_for_two()
   before = fit_lines(tab)
-  choose(tab, ["Alter a fit", "Arm 2", "Hearts", "Cancel", "Alter a fit", "Arm 3", "Arm 3"])
+  click_all(tab, ["Alter a fit", "Arm 2", "Hearts", "Cancel", "Alter a fit", "Arm 3", "Arm 3"])
   expect prompt(tab).contains("Pick an arm and a sleeve")
-  choose(tab, ["Arm 3", "Lace"])
+  click_all(tab, ["Arm 3", "Lace"])
   tab.press("escape")
   expect fit_lines(tab) == before and tab.is_enabled("Alter a fit")
 }
 
 test "an alteration can't touch what's passed, or take its tailor's last fit" {
-  tab = open_tab("/")
-  choose(tab, ["Arm 2", "Hearts", "Arm 4", "Alter a fit", "Hearts"])
+  tab = open_for_two()
+  click_all(tab, ["Arm 2", "Hearts", "Arm 4", "Alter a fit", "Hearts"])
   expect prompt(tab).ends_with("The yarn has passed Hearts, so it can't be altered.")
-  choose(tab, ["Arm 4", "Cable"])
+  click_all(tab, ["Arm 4", "Cable"])
   expect prompt(tab).ends_with("That's your only fit, and you still have to take a step.")
 }
 
 test "a tailor who's stuck has to sew from the end of the yarn" {
-  tab = open_tab("/")
-  choose(tab, ["Arm 1", "Spots"])
+  tab = open_for_two()
+  click_all(tab, ["Arm 1", "Spots"])
   tab.press("escape")
   expect prompt(tab).ends_with("Spots has no fit left, but you can sew one. Pick an arm.")
   expect offered(tab) == ["2", "3", "4", "5", "6", "7", "8"]
   tab.click("Lace")
   expect prompt(tab).contains("Your new fit has to start where the yarn ends.")
-  choose(tab, ["Arm 3", "Arm 5", "Sew it"])
+  click_all(tab, ["Arm 3", "Arm 5", "Sew it"])
   expect offered(tab) == ["5"]
 }

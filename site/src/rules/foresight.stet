@@ -17,10 +17,14 @@ pub fn favorite(game: Game) -> Side {
 
 pub fn is_winning(game: Game, turn: Turn) -> Bool { favorite(after(game, turn)) == game.mover() }
 
-// A turn that keeps the win, if there's one to keep. It only alters a fit if it has to.
+// A turn that keeps the win, if there's one to keep. It only alters a fit if it has to. It prefers
+// a spare spot, and then one that leaves few replies, so as not to toy with a beaten player.
 pub fn winning_turn(game: Game) -> Turn? {
   if favorite(game) != game.mover() { return none }
-  (plain_turns(game) + altering_turns(game)).first_where(turn => is_winning(game, turn))
+  plain = plain_turns(game).sorted_by(
+    turn => (not is_spare(game.fits, game.yarn, turn.to), after(game, turn).steps().size)
+  )
+  (plain + altering_turns(game)).first_where(turn => is_winning(game, turn))
 }
 
 // A spare spot is a refuge for a tailor who has an alteration, since they can sew a fit to it.

@@ -7,5 +7,5 @@
 
 .body { stroke: var(--outline); stroke-width: 2.5; stroke-linejoin: round; }
 .body .lining { fill: #8a683a; }
-.body .band { fill: #d6b173; stroke: #8a683a; stroke-width: 1.5; }
+.body .band { fill: var(--cardigan); stroke: #8a683a; stroke-width: 1.5; }
 .body circle { fill: #7a3f2a; stroke: none; }

@@ -1,0 +1,44 @@
+import test_tabs { css, open_tab, wait }
+import ./reading { click_all, offered, open_for_two, prompt, strands }
+
+with test_tabs
+
+test "the rival answers after a moment, and the player can't step for them" {
+  tab = open_tab("/")
+  expect prompt(tab) == "Your turn: Choose any arm to cast on."
+  tab.click("Arm 2")
+  tab.fire_event("Hearts", "click")
+  expect prompt(tab) == "Hem's turn: Hem is choosing a sleeve…"
+  expect strands(tab) == "" and offered(tab) == [] and tab.is_disabled("Alter a fit")
+  expect tab.texts(css(".tailor[aria-current] strong")) == ["Hem"]
+  wait(1s)
+  expect strands(tab) is "2c" | "2e"
+  expect prompt(tab).starts_with("Your turn: Choose an arm that fits")
+}
+
+test "a rival who's replaced while thinking doesn't step in the new match" {
+  tab = open_tab("/")
+  tab.click("Arm 2")
+  wait(900ms)
+  click_all(tab, ["A friend", "Arm 3"])
+  wait(5s)
+  expect prompt(tab) == "The sleeve tailor's turn: Choose a sleeve that fits arm 3."
+}
+
+test "the master punishes a poor first arm" {
+  tab = open_tab("/")
+  click_all(tab, ["Sepia", "Arm 1"])
+  wait(1s)
+  click_all(tab, ["Arm 6", "Sew it", "Arm 6"])
+  wait(2s)
+  expect prompt(tab).starts_with("Sepia wins")
+}
+
+test "each tailor's alteration is listed, and the one left without a fit loses" {
+  tab = open_for_two()
+  click_all(tab, ["Arm 1", "Spots", "Arm 6", "Sew it", "Arm 6"])
+  expect tab.texts(css(".tailor small")) == ["sewed arm 6 to Spots", "one alteration left"]
+  tab.click("Lace")
+  expect prompt(tab).starts_with("The sleeve tailor wins: Lace has no fit left")
+  expect offered(tab) == []
+}
