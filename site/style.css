@@ -55,6 +55,9 @@ main {
   box-shadow: 0 6px 18px #0004;
 }
 
+button:not(.plain, .primary, .ghost) { background: #eedcb6; }
+button:not(.plain, .primary, .ghost, :disabled):hover { background: #e6ce9d; }
+
 .tools { display: flex; flex-wrap: wrap; gap: 0.4rem; margin-top: 0.6rem; outline: none; }
 .tools > button { flex: 1 1 auto; padding-inline: 0.6rem; }
 

@@ -2,6 +2,7 @@
 import ./draft { Draft }
 import ./rivals { Rival }
 import ./rules/fits { Fit, Side, Spot }
+import ./rules/foresight { winning_turn }
 import ./rules/game { Game }
 import ./rules/opponents { choose_turn }
 import ./rules/patterns { Pattern }
@@ -18,16 +19,25 @@ var cardigan = Pattern.first_fitting.cardigan()
 
 pub var game = Game(@cardigan)
 
+// The position before each step and each alteration so far.
+pub var history: List<Game> = []
+
 // The alteration that's being chosen, if one is.
 pub var altering: Draft? = none
 
 // Why the last choice was refused, until something else happens.
 pub var refusal: Text? = none
 
+// What the octopus advised in this position, if it was asked.
+pub var hint: Text? = none
+
 pub live winner = @game.winner()
 pub live is_players_turn = @winner is none and is_person(@game.mover())
 pub live is_stuck = @game.steps().is_empty()
 pub live may_alter = @is_players_turn and @game.has_alteration(@game.mover())
+
+// Where Unpick would go back to in `history`.
+pub live last_choice = @history.find_last_where(position => is_person(position.mover()))
 
 // The spots that the player could choose now.
 pub live choices = @game.spots().filter(
@@ -53,8 +63,8 @@ pub fn challenge(new_rival: Rival) {
 }
 
 pub fn start_over() {
-  @game = Game(@cardigan)
-  begin_afresh()
+  @history = []
+  show(Game(@cardigan))
 }
 
 // An alteration is shown by itself for a moment. That restarts this task, which then steps.
@@ -69,11 +79,35 @@ task take_rivals_turn {
 }
 
 fn step(to: Spot) {
-  if @game.step(to) { begin_afresh() } else { @refusal = words.why_not_step(@game, to) }
+  var next = copy @game
+  if next.step(to) { advance(next) } else { @refusal = words.why_not_step(@game, to) }
 }
 
 fn alter(fit: Fit) {
-  if @game.alter(fit) { begin_afresh() }
+  var next = copy @game
+  if next.alter(fit) { advance(next) }
+}
+
+fn advance(take next: Game) {
+  @history.push(@game)
+  show(next)
+}
+
+fn show(take position: Game) {
+  @game = position
+  @hint = none
+  begin_afresh()
+}
+
+// Plays on from one of the positions in `history`.
+pub fn go_back_to(index: Int) {
+  show(@history[index])
+  @history.truncate(index)
+}
+
+pub fn ask_for_hint() {
+  @refusal = none
+  @hint = words.hint(@game, winning_turn(@game))
 }
 
 pub fn choose(spot: Spot) {

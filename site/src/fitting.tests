@@ -1,5 +1,5 @@
 import test_tabs { css, open_tab, wait }
-import ./reading { click_all, offered, open_for_two, prompt, strands }
+import ./reading { click_all, offered, open_for_two, prompt, strands, take_hint }
 
 with test_tabs
 
@@ -32,6 +32,18 @@ test "the master punishes a poor first arm" {
   click_all(tab, ["Arm 6", "Sew it", "Arm 6"])
   wait(2s)
   expect prompt(tab).starts_with("Sepia wins")
+}
+
+test "a rival's alteration is announced before their step" {
+  tab = open_tab("/")
+  while tab.texts(css(".tailor small"))[1] == "one alteration left" {
+    take_hint(tab)
+    wait(1s)
+  }
+
+  expect prompt(tab) == "Hem's turn: Hem {tab.texts(css(".tailor small"))[1]}!"
+  wait(1s)
+  expect prompt(tab).starts_with("Your ")
 }
 
 test "each tailor's alteration is listed, and the one left without a fit loses" {

@@ -12,6 +12,25 @@ pub fn click_all(tab: BrowserTab, labels: [Str]) {
   for label in labels { tab.click(label) }
 }
 
+// Asks for a hint, and does just what its words say.
+pub fn take_hint(tab: BrowserTab) {
+  tab.click("Hint")
+  advice = prompt(tab).cut_text("whispers: ").1 else panic("there's no win to hint at")
+  for order in advice.replace(".", "").replace("arm ", "Arm ").split_text(", then ") {
+    if order.strip_prefix("choose ") is some(spot) {
+      tab.click(spot)
+      continue
+    }
+
+    if tab.is_visible("Alter a fit") { tab.click("Alter a fit") }
+    for end in (order.cut(' ').1 else "").replace(" from ", " to ").split_text(" to ") {
+      if tab.attribute(end, "aria-pressed") != "true" { tab.click(end) }
+    }
+
+    tab.click(if order.starts_with("sew") { "Sew it" } else { "Snip it" })
+  }
+}
+
 // The heading of the prompt, and its sentence.
 pub fn prompt(tab: BrowserTab) -> Text { tab.texts(css(".prompt h2, .prompt p")).join(": ") }
 

@@ -3,6 +3,7 @@ import ./draft { Draft }
 import ./knits { ends_of, name_of, title_of }
 import ./rules/fits { Side, Spot, arm_count }
 import ./rules/game { Alteration, Game }
+import ./rules/turns { Turn }
 
 pub table one_of(side: Side) -> Str {
   :arms    => "an arm"
@@ -67,6 +68,22 @@ pub fn deed(alteration: Alteration) -> Text {
     :sew => "sewed {arm} to {sleeve}"
     :snip => "snipped {arm} from {sleeve}"
   }
+}
+
+// A turn, as something to do.
+pub fn advice(game: Game, turn: Turn) -> Text {
+  step = "choose {name_of(turn.to)}"
+  fit = turn.alteration else return step
+  (arm, sleeve) = (name_of(:arm(fit.arm)), name_of(:sleeve(fit.sleeve)))
+  match game.change_for(fit) {
+    :sew => "sew {arm} to {sleeve}, then {step}"
+    :snip => "snip {arm} from {sleeve}, then {step}"
+  }
+}
+
+pub fn hint(game: Game, winning: Turn?) -> Text {
+  turn = winning else return "The octopus sees no sure win from here. Unpick, or hope for a slip."
+  "The octopus whispers: {advice(game, turn)}."
 }
 
 const small_talk: List<Text> = [

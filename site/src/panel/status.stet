@@ -24,7 +24,14 @@ fn headline() -> Text {
 fn detail() -> Text {
   game = fitting.game
   if fitting.winner is not none { return words.ending(game) }
+
+  // A hint stays while its alteration is picked, until there's a question to answer.
+  if fitting.hint is some(hint) and fitting.altering?.fit() is none { return hint }
   if fitting.altering is some(so_far) { return words.altering_instruction(game, so_far) }
   if fitting.is_players_turn { return words.instruction(game) }
+  if game.alterations.last() is some(made) and fitting.history.last()?.yarn == game.yarn {
+    return "{fitting.rival.title} {words.deed(made)}!"
+  }
+
   "{fitting.rival.title} is choosing {words.one_of(game.mover())}…"
 }

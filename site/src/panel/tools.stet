@@ -4,16 +4,26 @@ import ../fitting
 
 pub view Tools() {
   <div class="tools" tabindex="-1">
-    if fitting.altering is some(so_far) {
-      <button disabled={fitting.is_stuck} on.click={fitting.begin_afresh()}>"Cancel"</button>
-      if so_far.fit() is some(fit) {
-        <button class="primary" on.click={fitting.finish_altering()}>
-          if fitting.game.change_for(fit) == :sew { "Sew it" } else { "Snip it" }
-        </button>
-      }
-    } else {
+    if fitting.altering is none {
       <button disabled={not fitting.may_alter} on.click={fitting.start_altering()}>
         <Icon name={icons.scissors}/>"Alter a fit"
+      </button>
+    } else if not fitting.is_stuck or fitting.altering?.fit() is not none {
+      <button on.click={fitting.begin_afresh()}>"Cancel"</button>
+    }
+    if fitting.altering?.fit() is some(fit) {
+      <button class="primary" on.click={fitting.finish_altering()}>
+        if fitting.game.change_for(fit) == :sew { "Sew it" } else { "Snip it" }
+      </button>
+    } else {
+      <button disabled={not fitting.is_players_turn} on.click={fitting.ask_for_hint()}>
+        <Icon name={icons.lightbulb}/>"Hint"
+      </button>
+      <button
+        disabled={fitting.last_choice is none}
+        on.click={if fitting.last_choice is some(index) { fitting.go_back_to(index) }}
+      >
+        <Icon name={icons.undo_2}/>"Unpick"
       </button>
     }
   </div>

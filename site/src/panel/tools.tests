@@ -1,5 +1,5 @@
-import test_tabs
-import ../reading { click_all, fit_lines, lines, offered, open_for_two, prompt }
+import test_tabs { open_tab, wait }
+import ../reading { click_all, fit_lines, lines, offered, open_for_two, prompt, strands }
 
 with test_tabs
 
@@ -58,4 +58,32 @@ test "a tailor who's stuck has to sew from the end of the yarn" {
   expect prompt(tab).contains("Your new fit has to start where the yarn ends.")
   click_all(tab, ["Arm 3", "Arm 5", "Sew it"])
   expect offered(tab) == ["5"]
+}
+
+test "Unpick takes back the player's step along with the answer to it" {
+  tab = open_tab("/")
+  expect tab.is_disabled("Unpick")
+  tab.click("Arm 2")
+  wait(each(500ms, 1s))
+  tab.click("Unpick")
+  wait(3s)
+  expect prompt(tab) == "Your turn: Choose any arm to cast on." and strands(tab) == ""
+  expect tab.is_disabled("Unpick")
+}
+
+test "Unpick gives an alteration back" {
+  tab = open_for_two()
+  click_all(tab, ["Arm 2", "Alter a fit", "Arm 2", "Hearts", "Snip it", "Unpick"])
+  expect offered(tab) == ["Zigzag", "Hearts"] and tab.is_enabled("Alter a fit")
+}
+
+test "a hint lasts until the position changes, and admits when there's no win" {
+  tab = open_tab("/")
+  tab.click("Hint")
+  expect prompt(tab) == "Your turn: The octopus whispers: choose arm 2."
+  tab.click("Arm 1")
+  wait(1s)
+  expect not prompt(tab).contains("octopus")
+  tab.click("Hint")
+  expect prompt(tab).contains("The octopus sees no sure win from here.")
 }
