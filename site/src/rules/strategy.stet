@@ -31,6 +31,10 @@ pub spec fn can_win(fits: [Fit], yarn: [Spot]) -> Bool {
 }
 
 // The fits whose arm and sleeve are both unvisited.
+pub spec fn free(fits: [Fit], yarn: [Spot]) -> [Fit] {
+  fits.filter(fit => not yarn.has(:arm(fit.arm)) and not yarn.has(:sleeve(fit.sleeve)))
+}
+
 pub fn free_fits(fits: [Fit], yarn: [Spot]) -> List<Fit> {
   claim result == free(fits, yarn)
 

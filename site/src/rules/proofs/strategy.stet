@@ -19,10 +19,6 @@ proof fn a_step_leaves_less_room(yarn: [Spot], to: Spot) {
   )
 }
 
-spec fn free(fits: [Fit], yarn: [Spot]) -> [Fit] {
-  fits.filter(fit => not yarn.has(:arm(fit.arm)) and not yarn.has(:sleeve(fit.sleeve)))
-}
-
 // Whoever has to step from a spot that a largest pairing leaves out can be answered every time.
 proof fn stepping_from_spare_loses(fits: [Fit], yarn: [Spot], end: Spot, pairs: [Fit]) {
   require not yarn.has(end) and is_largest(free(fits, yarn), pairs)
