@@ -59,6 +59,7 @@ button:not(.plain, .primary, .ghost) { background: #eedcb6; }
 button:not(.plain, .primary, .ghost, :disabled):hover { background: #e6ce9d; }
 
 .tools { display: flex; flex-wrap: wrap; gap: 0.4rem; margin-top: 0.6rem; outline: none; }
+.tools > .whole { width: 100%; }
 .tools > button { flex: 1 1 auto; padding-inline: 0.6rem; }
 
 @media (max-width: 999px) {
@@ -66,5 +67,8 @@ button:not(.plain, .primary, .ghost, :disabled):hover { background: #e6ce9d; }
   .masthead { height: 3.25rem; gap: 0; }
   main { grid-template-columns: minmax(0, 48rem); gap: 0.6rem; }
   .counter { display: contents; }
-  .counter > .prompt { order: -1; padding-block: 0.7rem; }
+
+  /* The prompt goes above the board, unless the lesson needs the room. */
+  .counter:not(:has(.lesson)) > .prompt { order: -2; padding-block: 0.7rem 0.9rem; }
+  .stage, .counter > .lesson { order: -1; }
 }

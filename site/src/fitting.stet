@@ -1,5 +1,6 @@
 // The match that's being played.
 import ./draft { Draft }
+import ./lesson { pages_for }
 import ./rivals { Rival }
 import ./rules/fits { Fit, Side, Spot }
 import ./rules/foresight { winning_turn }
@@ -31,10 +32,15 @@ pub var refusal: Text? = none
 // What the octopus advised in this position, if it was asked.
 pub var hint: Text? = none
 
+// The page of the lesson that's open, once the match is over.
+pub var lesson_index: Int? = none
+
 pub live winner = @game.winner()
 pub live is_players_turn = @winner is none and is_person(@game.mover())
 pub live is_stuck = @game.steps().is_empty()
 pub live may_alter = @is_players_turn and @game.has_alteration(@game.mover())
+
+pub live lesson_pages = if @winner is none { [] } else { pages_for(@history + [@game]) }
 
 // Where Unpick would go back to in `history`.
 pub live last_choice = @history.find_last_where(position => is_person(position.mover()))
@@ -96,6 +102,7 @@ fn advance(take next: Game) {
 fn show(take position: Game) {
   @game = position
   @hint = none
+  @lesson_index = none
   begin_afresh()
 }
 
@@ -103,6 +110,10 @@ fn show(take position: Game) {
 pub fn go_back_to(index: Int) {
   show(@history[index])
   @history.truncate(index)
+}
+
+pub fn open_lesson_at(index: Int) {
+  if 0 <= index < @lesson_pages.size { @lesson_index = index }
 }
 
 pub fn ask_for_hint() {

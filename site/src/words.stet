@@ -99,11 +99,16 @@ const small_talk: List<Text> = [
 ]
 
 // What the octopus has to say about it all.
-pub fn remark(game: Game) -> Text { small_talk[game.yarn.size / 2] }
+pub fn remark(game: Game) -> Text {
+  dressed = game.worn().size
+  if game.winner() is not none and dressed < arm_count { return "{dressed} of 8. I'll take it!" }
+  small_talk[dressed]
+}
 
 // What the lines at a spot show, for someone who can't see them.
-pub fn description(game: Game, spot: Spot) -> Text {
+pub fn description(game: Game, spot: Spot, paired_with: Spot?) -> Text {
   if game.has_passed(spot) { return "Visited" }
+  if paired_with is some(other) { return "Paired with {name_of(other)}" }
   lines = game.fits.filter(fit => fit.touches(spot) and game.is_in_play(fit))
   if lines.is_empty() { return "No fits left" }
   "Fits {lines.map(fit => name_of(fit.across_from(spot))).join(", ")}"

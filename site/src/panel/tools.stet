@@ -1,30 +1,43 @@
-// The buttons for a match that's under way.
+// The buttons for what can be done next.
 import icons { Icon }
 import ../fitting
 
 pub view Tools() {
   <div class="tools" tabindex="-1">
-    if fitting.altering is none {
-      <button disabled={not fitting.may_alter} on.click={fitting.start_altering()}>
-        <Icon name={icons.scissors}/>"Alter a fit"
-      </button>
-    } else if not fitting.is_stuck or fitting.altering?.fit() is not none {
-      <button on.click={fitting.begin_afresh()}>"Cancel"</button>
-    }
-    if fitting.altering?.fit() is some(fit) {
-      <button class="primary" on.click={fitting.finish_altering()}>
-        if fitting.game.change_for(fit) == :sew { "Sew it" } else { "Snip it" }
-      </button>
-    } else {
-      <button disabled={not fitting.is_players_turn} on.click={fitting.ask_for_hint()}>
-        <Icon name={icons.lightbulb}/>"Hint"
-      </button>
-      <button
-        disabled={fitting.last_choice is none}
-        on.click={if fitting.last_choice is some(index) { fitting.go_back_to(index) }}
-      >
-        <Icon name={icons.undo_2}/>"Unpick"
-      </button>
-    }
+    if fitting.winner is none { <DuringMatch/> } else { <AfterMatch/> }
   </div>
+}
+
+view AfterMatch() {
+  if fitting.lesson_index is none {
+    <button class="primary whole" on.click={fitting.open_lesson_at(0)}>
+      <Icon name={icons.sparkles}/>"Reveal the hidden pairing"
+    </button>
+  }
+  <button on.click={fitting.start_over()}><Icon name={icons.rotate_ccw}/>"Rematch"</button>
+}
+
+view DuringMatch() {
+  if fitting.altering is none {
+    <button disabled={not fitting.may_alter} on.click={fitting.start_altering()}>
+      <Icon name={icons.scissors}/>"Alter a fit"
+    </button>
+  } else if not fitting.is_stuck or fitting.altering?.fit() is not none {
+    <button on.click={fitting.begin_afresh()}>"Cancel"</button>
+  }
+  if fitting.altering?.fit() is some(fit) {
+    <button class="primary" on.click={fitting.finish_altering()}>
+      if fitting.game.change_for(fit) == :sew { "Sew it" } else { "Snip it" }
+    </button>
+  } else {
+    <button disabled={not fitting.is_players_turn} on.click={fitting.ask_for_hint()}>
+      <Icon name={icons.lightbulb}/>"Hint"
+    </button>
+    <button
+      disabled={fitting.last_choice is none}
+      on.click={if fitting.last_choice is some(index) { fitting.go_back_to(index) }}
+    >
+      <Icon name={icons.undo_2}/>"Unpick"
+    </button>
+  }
 }

@@ -65,6 +65,8 @@
 .upright .peg.sleeves { width: calc(45 * var(--unit)); height: calc(130 * var(--unit)); }
 .upright .sleeves .tag { padding: 0.45em 0.2em; font-size: calc(17 * var(--unit)); writing-mode: vertical-rl; }
 
+.peg.paired .tag { background: var(--gold); color: var(--outline); }
+.peg.left-over .tag { border: calc(2.5 * var(--unit)) dashed white; background: var(--sea); color: white; }
 .peg.visited .tag { background: #8f231b; color: #ffd9d2; }
 .peg.tip .tag { background: var(--yarn); color: var(--outline); box-shadow: 0 0 0 calc(5 * var(--unit)) #ff655766; }
 

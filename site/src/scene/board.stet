@@ -2,13 +2,14 @@
 import viewport
 import ../knits { title_of }
 import ../rules/fits { Spot }
+import ../rules/pairing { partner }
 import ../words
 import ./alterations { Alterations }
 import ./cardigan { CardiganArt, KnitPatterns }
 import ./layout { Layout }
 import ./octopus { Octopus }
 import ./picture { Picture }
-import ./threads { FitLines, Yarn }
+import ./threads { FitLines, Ribbons, Yarn }
 
 pub view Board(picture: Picture, on.choose: Spot) {
   var inspected: Spot? = none
@@ -22,6 +23,7 @@ pub view Board(picture: Picture, on.choose: Spot) {
     >
       <KnitPatterns/>
       <FitLines layout={@plan} game={picture.game} inspected={@inspected}/>
+      if picture.revealed is some(revealed) { <Ribbons layout={@plan} pairs={revealed.pairs}/> }
       <Alterations layout={@plan} game={picture.game} proposed={picture.altering?.fit()}/>
       <CardiganArt layout={@plan}/>
       <Octopus
@@ -50,14 +52,21 @@ pub view Board(picture: Picture, on.choose: Spot) {
 }
 
 view Peg(picture: Picture, spot: Spot, ...button) {
+  paired_with = if picture.revealed is some(revealed) {
+    partner(revealed.pairs, spot)
+  } else {
+    none
+  }
   <button
     class="plain peg {spot.side().name}"
     class.offered={picture.offered.has(spot)}
     class.visited={picture.game.yarn.has(spot)}
+    class.paired={paired_with is not none}
+    class.left-over={picture.revealed?.left_over().has(spot) else false}
     class.tip={picture.game.yarn.last() == spot}
     aria-pressed={picture.altering?.has(spot)}
     aria-label={title_of(spot)}
-    aria-description={words.description(picture.game, spot)}
+    aria-description={words.description(picture.game, spot, paired_with)}
     aria-disabled={not picture.takes_choices}
     ...
   >

@@ -37,3 +37,12 @@ pub view Yarn(layout: Layout, yarn: [Spot]) {
     </g>
   </g>
 }
+
+// The revealed pairing. A ribbon that stays from one position to the next isn't drawn again.
+pub view Ribbons(layout: Layout, pairs: [Fit]) {
+  <g class="ribbons">
+    for pair in pairs key (pair.arm, pair.sleeve) {
+      <path pathLength="1" style.animation-delay="{pair.arm * 60}ms" d={layout.fit(pair).path()}/>
+    }
+  </g>
+}

@@ -1,0 +1,90 @@
+// The lesson after a match, which has a page for each position.
+import ./knits { name_of, title_of }
+import ./rules/fits { Side, arm_count }
+import ./rules/foresight { favorite, winning_turn }
+import ./rules/game { Game }
+import ./rules/revealing { Revealed }
+import ./rules/turns { Turn }
+import ./words
+
+pub data LessonPage {
+  revealed: Revealed,
+  // Who would win from here with perfect play, alterations included.
+  favorite: Side,
+  // What the mover did, such as "chose arm 3". The last page has none.
+  deed: Text?,
+  // If that gave away a win, a turn that would have kept it.
+  better: Turn?,
+}
+
+pub fn pages_for(positions: [Game]) -> List<LessonPage> {
+  favorites = positions.map(favorite)
+  var pages = List<LessonPage>()
+  for at, game in positions {
+    next = positions.get(at + 1)
+    is_slip = favorites[at] == game.mover() and favorites.get(at + 1) == game.mover().other()
+    better = if is_slip { winning_turn(game) } else { none }
+    step_to_explain = if better is some(turn) {
+      some(turn.to)
+    } else {
+      next?.yarn.get(game.yarn.size)
+    }
+
+    pages.push(LessonPage {
+      revealed: Revealed(game, step_to_explain),
+      favorite: favorites[at],
+      deed: next.map(later => deed_between(game, later)),
+      better,
+    })
+  }
+
+  pages
+}
+
+fn deed_between(game: Game, next: Game) -> Text {
+  if next.yarn.get(game.yarn.size) is some(spot) { return "chose {name_of(spot)}" }
+  words.deed(next.alterations[game.alterations.size])
+}
+
+// How large the pairing is.
+pub fn measure(revealed: Revealed) -> Text {
+  size = revealed.pairs.size
+  if revealed.game.yarn.is_empty() {
+    how_many = if size == arm_count { "All" } else { "At most" }
+    return "{how_many} {size} arms can wear a sleeve at once, as the gold ribbons show."
+  }
+
+  if size == 0 { return "Nothing that's left can be paired." }
+  "The largest pairing of what's left has {size.with_noun("pair", "pairs")}."
+}
+
+// What the pairing says about the position, as long as the fits stay as they are.
+pub fn moral(revealed: Revealed) -> Text {
+  end = revealed.game.yarn.last() else return opening_moral(revealed)
+  if revealed.ribbon() is some(to) {
+    return "It can't do without {name_of(end)}, so the ribbon to {name_of(to)} wins on these fits."
+  }
+
+  if revealed.game.steps().is_empty() { return "{title_of(end)} is left over, with no fit at all." }
+  "{title_of(end)} is left over, so wherever the yarn goes, a ribbon has the answer."
+}
+
+fn opening_moral(revealed: Revealed) -> Text {
+  if revealed.pairs.size == arm_count {
+    "So wherever the yarn begins, the sleeves can keep answering along a ribbon."
+  } else {
+    "Begin at an arm that's left over, and every sleeve after it has a ribbon to answer along."
+  }
+}
+
+// Whether the tailor that the pairing favors would lose even so, to an alteration.
+pub fn LessonPage.is_upset(self) -> Bool {
+  game = @revealed.game
+  mover_leads = if game.yarn.is_empty() {
+    @revealed.pairs.size < arm_count
+  } else {
+    @revealed.ribbon() is not none
+  }
+
+  mover_leads != (@favorite == game.mover())
+}

@@ -1,0 +1,85 @@
+// The words of the lesson, and the beads that turn its pages.
+import icons { Icon }
+import ../fitting
+import ../lesson { LessonPage, measure, moral }
+import ../words
+
+pub view Classroom(pages: [LessonPage], index: Int) {
+  <section
+    class="lesson"
+    aria-labelledby="lesson-title"
+    tabindex="-1"
+    autofocus
+    on.keydown.left={fitting.open_lesson_at(index - 1)}
+    on.keydown.right={fitting.open_lesson_at(index + 1)}
+  >
+    <header>
+      <h2 id="lesson-title">"The hidden pairing"</h2>
+      <button
+        class="icon"
+        aria-label="Earlier"
+        disabled={index == 0}
+        on.click={fitting.open_lesson_at(index - 1)}
+      >
+        <Icon name={icons.arrow_left}/>
+      </button>
+      <button
+        class="icon primary"
+        aria-label="Later"
+        disabled={index == pages.size - 1}
+        on.click={fitting.open_lesson_at(index + 1)}
+      >
+        <Icon name={icons.arrow_right}/>
+      </button>
+    </header>
+    <Beads pages={pages} index={index}/>
+    <Commentary current={pages[index]}/>
+    if pages[index].deed is not none and fitting.is_person(pages[index].revealed.game.mover()) {
+      <div class="tools">
+        <button on.click={fitting.go_back_to(index)}>
+          <Icon name={icons.undo_2}/>"Play on from here"
+        </button>
+      </div>
+    }
+  </section>
+}
+
+view Beads(pages: [LessonPage], index: Int) {
+  <div class="beads">
+    for at, one in pages key at {
+      <button
+        class="plain bead {one.favorite.name}"
+        aria-label="Position {at + 1}"
+        aria-description={if one.better is not none { "A win slipped here" }}
+        aria-current={if at == index { "step" }}
+        on.click={fitting.open_lesson_at(at)}
+      >
+        if one.better is not none { "!" }
+      </button>
+    }
+  </div>
+  <small>
+    "Who could force a win: " <b class="arms">"arms"</b> " or " <b class="sleeves">"sleeves"</b>
+  </small>
+}
+
+view Commentary(current: LessonPage) {
+  game = current.revealed.game
+
+  <div aria-live="polite">
+    <p>"{measure(current.revealed)} {moral(current.revealed)}"</p>
+    if current.is_upset() {
+      <p>
+        "Even so, the {current.favorite.name} can force a win, since they still have an alteration."
+      </p>
+    }
+    <p class="deed" class.slip={current.better is not none}>
+      <strong>
+        "{fitting.tailor_name(game.mover())} {current.deed else "had nowhere to go"}."
+      </strong>
+      if current.better is some(turn) {
+        " That let the win slip. The way to keep it was to {words.advice(game, turn)}."
+      }
+    </p>
+  </div>
+}

@@ -1,0 +1,73 @@
+import test_tabs { BrowserTab, css }
+import ../reading { click_all, lines, offered, open_for_two, strands }
+
+with test_tabs
+
+// The arms begin well, go wrong at arm 1, and have to spend their alteration.
+fn open_lesson() -> BrowserTab {
+  tab = open_for_two()
+  click_all(tab, ["Arm 2", "Zigzag", "Arm 1", "Spots", "Arm 6", "Sew it", "Arm 6", "Lace"])
+  expect lines(tab, ".ribbons") == ""
+  tab.click("Reveal the hidden pairing")
+  tab
+}
+
+fn commentary(tab: BrowserTab) -> List<Text> { tab.texts(css(".lesson p")) }
+
+test "the lesson opens on a largest pairing of the whole cardigan" {
+  tab = open_lesson()
+
+  // Six arms share four sleeves, so two of them go without.
+  expect commentary(tab)[0].starts_with("At most 6 arms can wear a sleeve at once")
+  expect lines(tab, ".ribbons") == "1a 3f 4e 5h 6g 7c"
+  expect tab.texts(css(".left-over .tag")) == ["2", "8", "Spots", "Argyle", "Lace", "Stars"]
+  expect tab.count(css(".worn")) == 6 and strands(tab) == ""
+  expect tab.attribute("Arm 4", "aria-description") == "Paired with Hearts"
+}
+
+test "the beads show who could win, and mark the slip" {
+  tab = open_lesson()
+  expect tab.texts(css(".bead")) == ["", "", "!", "", "", "", "", ""]
+  expect tab.count(css(".bead.arms")) == 3 and tab.count(css(".bead.sleeves")) == 5
+  tab.click("Position 3")
+  expect strands(tab) == "2c" and lines(tab, ".ribbons").contains("3c")
+  expect commentary(tab) == [
+    "The largest pairing of what's left has 6 pairs. It can't do without Zigzag, so the ribbon to arm 3 wins on these fits.",
+    "The arm tailor chose arm 1. That let the win slip. The way to keep it was to choose arm 3.",
+  ]
+}
+
+test "the lesson tells of a leftover end, an alteration, an upset and the finish" {
+  tab = open_lesson()
+  tab.click("Later")
+  expect commentary(tab)[0]
+    .ends_with("Arm 2 is left over, so wherever the yarn goes, a ribbon has the answer.")
+  tab.click("Position 5")
+  expect commentary(tab) == [
+    "The largest pairing of what's left has 4 pairs. Spots is left over, with no fit at all.",
+    "The arm tailor sewed arm 6 to Spots.",
+  ]
+
+  tab.click("Position 8")
+  expect commentary(tab)[1] == "The arm tailor had nowhere to go." and tab.is_disabled("Later")
+  expect not tab.is_visible("Play on from here")
+  click_all(tab, ["Position 5", "Play on from here", "Arm 7", "Sew it", "Arm 7"])
+  click_all(tab, ["Alter a fit", "Arm 7", "Argyle", "Sew it", "Argyle"])
+  click_all(tab, ["Reveal the hidden pairing", "Position 7"])
+  expect commentary(tab)[1].starts_with("Even so, the sleeves can force a win")
+}
+
+test "the arrow keys turn the pages, and stop at the first" {
+  tab = open_lesson()
+  for key in ["left", "right", "right", "left"] { tab.press(key) }
+  expect tab.attribute("Position 2", "aria-current") == "step"
+}
+
+test "playing on from a position hides the pairing again" {
+  tab = open_lesson()
+  click_all(tab, ["Position 3", "Play on from here"])
+  expect lines(tab, ".ribbons") == "" and offered(tab) == ["1", "3", "7"]
+  expect tab.is_enabled("Alter a fit")
+  click_all(tab, ["Unpick", "Unpick"])
+  expect tab.is_disabled("Unpick")
+}
