@@ -33,6 +33,7 @@ h1, h2, h3 { font-family: var(--font-heading); letter-spacing: 0; }
 
 .masthead { display: flex; align-items: center; gap: 0.5rem; height: 4rem; color: var(--foam); }
 .masthead h1 { margin: 0 auto 0 0; font-size: clamp(1.15rem, 5vw, 1.9rem); font-style: italic; white-space: nowrap; }
+.masthead p { margin: 0 0.5rem; font: italic 1.2rem var(--font-heading); }
 
 /* The board is as large as it can be without making the page scroll. */
 main {

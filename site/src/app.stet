@@ -1,4 +1,6 @@
+import icons { Icon }
 import ./fitting
+import ./panel/book { PatternBook }
 import ./panel/classroom { Classroom }
 import ./panel/status { Status }
 import ./panel/tailors { RivalPicker, Tailors }
@@ -20,10 +22,15 @@ live shown = match fitting.lesson_index {
 }
 
 view Page() {
+  var is_book_open = false
+
   <div class="shop light" on.keydown.escape={fitting.begin_afresh()}>
     <header class="masthead">
       <h1>"A Cardigan for Eight"</h1>
+      <p class="wide-only">{fitting.pattern?.title else "From the rag bag"}</p>
+      <button on.click={@is_book_open = true}><Icon name={icons.book_open}/>"Patterns"</button>
     </header>
+    if @is_book_open { <PatternBook on.close={@is_book_open = false}/> }
     <main>
       <div class="stage"><Board picture={@shown} on.choose={fitting.choose(value)}/></div>
       <div class="counter">

@@ -3,10 +3,11 @@ import ./draft { Draft }
 import ./lesson { pages_for }
 import ./rivals { Rival }
 import ./rules/fits { Fit, Side, Spot }
-import ./rules/foresight { winning_turn }
+import ./rules/foresight { favorite, winning_turn }
 import ./rules/game { Game }
 import ./rules/opponents { choose_turn }
-import ./rules/patterns { Pattern }
+import ./rules/patterns { Pattern, from_rag_bag }
+import ./tin { Matchup }
 import ./words
 
 // Long enough to watch the last strand being drawn.
@@ -14,14 +15,20 @@ const thinking_time = 1s
 
 const seed_count = 1_000_000_000
 
-pub var rival = Rival.crab
-pub var own_side = Pattern.first_fitting.side
-var cardigan = Pattern.first_fitting.cardigan()
+pub var rival = tin.latest.rival
+
+// A cardigan from the rag bag has no pattern.
+pub var pattern: Pattern? = tin.latest.pattern
+var cardigan = tin.latest.pattern.cardigan()
+pub live own_side = @pattern?.side else favorite(Game(@cardigan))
 
 pub var game = Game(@cardigan)
 
 // The position before each step and each alteration so far.
 pub var history: List<Game> = []
+
+// Whether the player has had a hint or gone back in this match.
+var has_had_help = false
 
 // The alteration that's being chosen, if one is.
 pub var altering: Draft? = none
@@ -39,6 +46,9 @@ pub live winner = @game.winner()
 pub live is_players_turn = @winner is none and is_person(@game.mover())
 pub live is_stuck = @game.steps().is_empty()
 pub live may_alter = @is_players_turn and @game.has_alteration(@game.mover())
+
+pub live earns_button =
+  @winner == @own_side and @rival != :friend and @pattern is not none and not @has_had_help
 
 pub live lesson_pages = if @winner is none { [] } else { pages_for(@history + [@game]) }
 
@@ -68,7 +78,21 @@ pub fn challenge(new_rival: Rival) {
   start_over()
 }
 
+pub fn try_on(chosen: Pattern) {
+  @pattern = chosen
+  @cardigan = chosen.cardigan()
+  start_over()
+}
+
+pub fn rummage() {
+  @pattern = none
+  @cardigan = from_rag_bag(Random.below(seed_count))
+  start_over()
+}
+
 pub fn start_over() {
+  tin.remember(Matchup { pattern: @pattern else tin.latest.pattern, rival: @rival })
+  @has_had_help = false
   @history = []
   show(Game(@cardigan))
 }
@@ -97,6 +121,9 @@ fn alter(fit: Fit) {
 fn advance(take next: Game) {
   @history.push(@game)
   show(next)
+  if @earns_button and @pattern is some(won) {
+    tin.add_button(Matchup { pattern: won, rival: @rival })
+  }
 }
 
 fn show(take position: Game) {
@@ -110,6 +137,7 @@ fn show(take position: Game) {
 pub fn go_back_to(index: Int) {
   show(@history[index])
   @history.truncate(index)
+  @has_had_help = true
 }
 
 pub fn open_lesson_at(index: Int) {
@@ -118,6 +146,7 @@ pub fn open_lesson_at(index: Int) {
 
 pub fn ask_for_hint() {
   @refusal = none
+  @has_had_help = true
   @hint = words.hint(@game, winning_turn(@game))
 }
 

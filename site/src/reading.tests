@@ -31,6 +31,13 @@ pub fn take_hint(tab: BrowserTab) {
   }
 }
 
+// Takes every hint until the match is over.
+pub fn play_by_hints(tab: BrowserTab) {
+  while not tab.is_visible("Rematch") {
+    if tab.is_enabled("Hint") { take_hint(tab) } else { wait(1s) }
+  }
+}
+
 // The heading of the prompt, and its sentence.
 pub fn prompt(tab: BrowserTab) -> Text { tab.texts(css(".prompt h2, .prompt p")).join(": ") }
 

@@ -1,4 +1,5 @@
 // Who the player can sit across from.
+import json { Json }
 import ./rules/opponents { Skill }
 
 // A friend has no skill of ours, since they take their own turns.
@@ -8,3 +9,5 @@ pub table Rival | title: Str | rank: Str     | skill: Skill? | habit: Str {
   cuttlefish    | "Sepia"    | "Master"      | :master       | "Sepia the cuttlefish can see the hidden pairing."
   friend        | "A friend" | "Two players" | none          | "You and a friend take turns on this screen."
 }
+
+Rival is Json

@@ -10,6 +10,7 @@ pub view Status() {
 }
 
 fn headline() -> Text {
+  if fitting.earns_button { return "You win {fitting.rival.title}'s button!" }
   side = fitting.winner else fitting.game.mover()
   name = fitting.tailor_name(side)
   is_you = side == fitting.own_side and fitting.rival != :friend

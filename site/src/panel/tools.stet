@@ -15,6 +15,13 @@ view AfterMatch() {
     </button>
   }
   <button on.click={fitting.start_over()}><Icon name={icons.rotate_ccw}/>"Rematch"</button>
+  <button
+    on.click={
+      if fitting.pattern?.next() is some(next) { fitting.try_on(next) } else { fitting.rummage() }
+    }
+  >
+    <Icon name={icons.shirt}/>"Next cardigan"
+  </button>
 }
 
 view DuringMatch() {

@@ -1,4 +1,5 @@
 // The cardigans to play on: a book of eight, and any number from the rag bag.
+import json { Json }
 import random
 import ./fits { Fit, Side, arm_count }
 import ./game { Cardigan }
@@ -15,6 +16,8 @@ pub table Pattern | title: Str      | side: Side | fits: Str {
   tight_knit      | "Tight Knit"    | :arms      | "abcd cd ce de df cefg ef fghi"
   the_kraken      | "The Kraken"    | :sleeves   | "f abcde fh deij fghl fl hjkl ghkl"
 }
+
+Pattern is Json
 
 pub fn Pattern.cardigan(self) -> Cardigan {
   var fits = List<Fit>(), sleeve_count = 0

@@ -1,0 +1,100 @@
+import test_tabs { BrowserTab, css, open_tab, wait }
+import ../reading { click_all, offered, play_by_hints, prompt }
+
+with test_tabs
+
+test "the hints beat the master on every pattern, but earn no button" {
+  set_time_limit(120s)
+  tab = open_tab("/")
+  tab.click("Sepia")
+  for at, sleeve_count in [10, 10, 10, 11, 10, 12, 9, 12] {
+    expect tab.texts(css(".masthead p")) == [Pattern.all[at].title]
+    expect tab.count(css(".peg.sleeves")) == sleeve_count
+    play_by_hints(tab)
+    expect prompt(tab).starts_with("You win!")
+    tab.click("Next cardigan")
+  }
+
+  expect tab.is_visible("From the rag bag")
+  tab.click("Patterns")
+  expect tab.is_visible("You have 0 of 24.")
+}
+
+test "the rag bag gives the player a side that can beat the master" {
+  set_time_limit(120s)
+  tab = open_tab("/")
+  tab.click("Sepia")
+  for _ in 0..4 {
+    click_all(tab, ["Patterns", "A random one from the rag bag"])
+    play_by_hints(tab)
+    expect prompt(tab).starts_with("You win!")
+  }
+}
+
+test "the rival casts on when the player has the sleeves, and a reload keeps the matchup" {
+  tab = open_tab("/")
+  click_all(tab, ["Purl", "Patterns", "Sunday Best"])
+  tab.reload()
+  expect tab.is_visible("Sunday Best") and tab.texts(css(".tailor strong")) == ["Purl", "You"]
+  wait(1s)
+  expect prompt(tab).starts_with("Your turn: Choose a sleeve that fits arm")
+}
+
+// On the first pattern, these six arms share four sleeves.
+const crowded_arms: List<Text> = ["2", "3", "4", "5", "7", "8"]
+
+// Keeps to the crowded arms, and sews a way back to them if the rival leads the yarn off.
+fn win_unaided(tab: BrowserTab) {
+  while not tab.is_visible("Rematch") {
+    if offered(tab).first_where(arm => crowded_arms.has(arm)) is some(arm) {
+      tab.click("Arm {arm}")
+      wait(2s)
+      continue
+    }
+
+    unvisited = tab.texts(css(".peg:not(.visited) .tag")).filter(arm => crowded_arms.has(arm))
+    if tab.is_visible("Alter a fit") { click_all(tab, ["Alter a fit", css(".peg.tip")]) }
+    click_all(tab, ["Arm {unvisited[0]}", "Sew it"])
+  }
+}
+
+test "an unaided win earns one button, however often it's repeated, and that's kept" {
+  tab = open_tab("/")
+  for _ in 0..2 {
+    win_unaided(tab)
+    expect prompt(tab).starts_with("You win Hem's button!")
+    tab.click("Rematch")
+  }
+
+  tab.reload()
+  tab.click("Patterns")
+  expect tab.is_visible("You have 1 of 24.")
+  expect tab.count(css(".won")) == 1 and tab.count(css(".entry:first-child .won.crab")) == 1
+}
+
+test "going back forfeits the button, but only for that match" {
+  tab = open_tab("/")
+  click_all(tab, ["Arm 1", "Unpick"])
+  win_unaided(tab)
+  expect prompt(tab).starts_with("You win!")
+  tab.click("Rematch")
+  win_unaided(tab)
+  expect prompt(tab).starts_with("You win Hem's button!")
+}
+
+test "two tabs that are open at once keep each other's buttons" {
+  (first, second) = (open_tab("/"), open_tab("/"))
+  second.click("Sepia")
+  expect first.texts(css(".tailor strong")) == ["You", "Hem"]
+  win_unaided(first)
+  win_unaided(second)
+  first.click("Patterns")
+  expect first.is_visible("You have 2 of 24.")
+}
+
+test "a tin that can't be read is treated as empty" {
+  tab = open_tab("/")
+  tab.store(:local, "tin", "moths")
+  tab.reload()
+  expect tab.is_visible("First Fitting")
+}

@@ -1,0 +1,27 @@
+// The button tin, which is all that the page keeps between visits.
+import json { Json }
+import storage
+import ./rivals { Rival }
+import ./rules/patterns { Pattern }
+
+pub data Matchup { pattern: Pattern, rival: Rival }
+Matchup is Json
+
+data Tin {
+  // There's a button for each matchup that has been won without help.
+  buttons: List<Matchup> = [],
+  latest: Matchup = Matchup { pattern: :first_fitting, rival: :crab },
+}
+
+Tin is Json
+
+live saved = storage.slot("tin", Tin {})
+
+pub live buttons = @saved.value.buttons
+pub live latest = @saved.value.latest
+
+pub fn remember(matchup: Matchup) { @saved.change(it => it.latest = matchup) }
+
+pub fn add_button(won: Matchup) {
+  @saved.change(it => if not it.buttons.has(won) { it.buttons.push(won) })
+}
