@@ -27,7 +27,7 @@ body {
   background: radial-gradient(120% 90% at 38% -10%, #1f7180, #11485a 45%, var(--sea) 80%) var(--sea);
 }
 
-.shop { max-width: 100rem; margin: 0 auto; padding: 0 1.25rem 1rem; background: none; }
+.shop { isolation: isolate; max-width: 100rem; margin: 0 auto; padding: 0 1.25rem 1rem; background: none; }
 
 h1, h2, h3 { font-family: var(--font-heading); letter-spacing: 0; }
 

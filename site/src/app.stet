@@ -2,11 +2,13 @@ import icons { Icon }
 import ./fitting
 import ./panel/book { PatternBook }
 import ./panel/classroom { Classroom }
+import ./panel/how_to_play { HowToPlay }
 import ./panel/status { Status }
 import ./panel/tailors { RivalPicker, Tailors }
 import ./panel/tools { Tools }
 import ./scene/board { Board }
 import ./scene/picture { Picture }
+import ./scene/seabed { Seabed }
 import ./words
 
 live shown = match fitting.lesson_index {
@@ -25,6 +27,7 @@ view Page() {
   var is_book_open = false
 
   <div class="shop light" on.keydown.escape={fitting.begin_afresh()}>
+    <Seabed/>
     <header class="masthead">
       <h1>"A Cardigan for Eight"</h1>
       <p class="wide-only">{fitting.pattern?.title else "From the rag bag"}</p>
@@ -40,6 +43,7 @@ view Page() {
         } else {
           <Tailors/>
         }
+        if fitting.lesson_index is none { <HowToPlay/> }
         <RivalPicker/>
       </div>
     </main>

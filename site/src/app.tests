@@ -1,4 +1,4 @@
-import test_tabs { css, open_tab }
+import test_tabs { BoundingBox, css, open_tab }
 import ./reading { click_all, fit_lines, offered, open_for_two, prompt, strands }
 
 with test_tabs
@@ -42,4 +42,31 @@ test "pointing at a spot picks out its fits, and a screen reader is told them" {
   expect fit_lines(tab, selector: ".inspected") == "1c 3c 7c"
   expect tab.attribute("Zigzag", "aria-description") == "Fits arm 1, arm 3, arm 7"
   expect tab.attribute("Arm 2", "aria-description") == "Visited"
+}
+
+test "each button lies over the end of its lines" {
+  tab = open_tab("/")
+  board = tab.bounding_box(css(".board"))
+  for (label, x, y) in [("Arm 1", 80.0, 290.0), ("Arm 7", 800.0, 290.0), ("Cable", 550.0, 545.0)] {
+    scale = board.width / 1000.0
+    dot = BoundingBox { x: board.x + x * scale, y: board.y + y * scale, width: 1.0, height: 1.0 }
+    expect tab.bounding_box(label).overlaps(dot)
+  }
+}
+
+test "twelve sleeves fit on a phone, with a button each" {
+  tab = open_for_two()
+  tab.resize(360, 740)
+  click_all(tab, ["Patterns", "The Kraken"])
+  expect not tab.overflows_horizontally(css("html"))
+  pegs = tab.bounding_boxes(css(".peg"))
+  expect pegs.size == 20
+  for at in 1..pegs.size { expect not pegs[at].overlaps(pegs[at - 1]) }
+}
+
+test "the page survives being clicked at random" {
+  set_time_limit(120s)
+  tab = open_tab("/")
+  tab.click(each("Sepia", "A friend"))
+  tab.run_random_steps(80)
 }
