@@ -21,7 +21,7 @@ pub fn pages_for(positions: [Game]) -> List<LessonPage> {
   favorites = positions.map(favorite)
   var pages = List<LessonPage>()
   for at, game in positions {
-    next = positions.get(at + 1)
+    next: read Game? = positions.get(at + 1)
     is_slip = favorites[at] == game.mover() and favorites.get(at + 1) == game.mover().other()
     better = if is_slip { winning_turn(game) } else { none }
     step_to_explain = if better is some(turn) {

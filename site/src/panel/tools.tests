@@ -1,4 +1,4 @@
-import test_tabs { open_tab, wait }
+import test_tabs { browser_only, open_tab, wait }
 import ../reading { click_all, fit_lines, lines, offered, open_for_two, prompt, strands }
 
 with test_tabs
@@ -86,4 +86,13 @@ test "a hint lasts until the position changes, and admits when there's no win" {
   expect not prompt(tab).contains("octopus")
   tab.click("Hint")
   expect prompt(tab).contains("The octopus sees no sure win from here.")
+}
+
+test "a double click on Sew it doesn't press the button that takes its place" {
+  browser_only()
+  tab = open_for_two()
+  click_all(tab, ["Arm 2", "Alter a fit", "Arm 2", "Stars"])
+  tab.double_click("Sew it")
+  expect prompt(tab) == "The sleeve tailor's turn: Choose a sleeve that fits arm 2."
+  expect offered(tab) == ["Zigzag", "Hearts", "Stars"]
 }
