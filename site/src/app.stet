@@ -20,6 +20,7 @@ live shown = match fitting.lesson_index {
     offered: fitting.choices,
     altering: fitting.altering,
     takes_choices: fitting.is_players_turn,
+    is_celebrating: fitting.winner is some(side) and fitting.is_person(side),
   }
 }
 

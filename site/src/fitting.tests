@@ -5,7 +5,7 @@ with test_tabs
 
 test "the rival answers after a moment, and the player can't step for them" {
   tab = open_tab("/")
-  expect prompt(tab) == "Your turn: Choose any arm to cast on."
+  expect prompt(tab) == "Your turn: Choose any arm to begin the yarn."
   tab.click("Arm 2")
   tab.fire_event("Hearts", "click")
   expect prompt(tab) == "Hem's turn: Hem is choosing a sleeve…"
@@ -31,7 +31,7 @@ test "the master punishes a poor first arm" {
   wait(1s)
   click_all(tab, ["Arm 6", "Sew it", "Arm 6"])
   wait(2s)
-  expect prompt(tab).starts_with("Sepia wins")
+  expect prompt(tab).starts_with("Sepia wins") and tab.count(css(".shower")) == 0
 }
 
 test "a rival's alteration is announced before their step" {
@@ -52,5 +52,6 @@ test "each tailor's alteration is listed, and the one left without a fit loses" 
   expect tab.texts(css(".tailor small")) == ["sewed arm 6 to Spots", "one alteration left"]
   tab.click("Lace")
   expect prompt(tab).starts_with("The sleeve tailor wins: Lace has no fit left")
-  expect offered(tab) == []
+  expect offered(tab) == [] and tab.count(css(".shower")) == 1
+  expect tab.is_visible("2 of 8. I'll take it!")
 }

@@ -11,7 +11,7 @@ pub table one_of(side: Side) -> Str {
 }
 
 pub fn instruction(game: Game) -> Text {
-  end = game.yarn.last() else return "Choose any arm to cast on."
+  end = game.yarn.last() else return "Choose any arm to begin the yarn."
   "Choose {one_of(game.mover())} that fits {name_of(end)}."
 }
 

@@ -1,4 +1,4 @@
-import test_tabs { browser_only, open_tab, wait }
+import test_tabs { open_tab, wait }
 import ../reading { click_all, fit_lines, lines, offered, open_for_two, prompt, strands }
 
 with test_tabs
@@ -67,7 +67,7 @@ test "Unpick takes back the player's step along with the answer to it" {
   wait(each(500ms, 1s))
   tab.click("Unpick")
   wait(3s)
-  expect prompt(tab) == "Your turn: Choose any arm to cast on." and strands(tab) == ""
+  expect prompt(tab) == "Your turn: Choose any arm to begin the yarn." and strands(tab) == ""
   expect tab.is_disabled("Unpick")
 }
 
@@ -89,10 +89,11 @@ test "a hint lasts until the position changes, and admits when there's no win" {
 }
 
 test "a double click on Sew it doesn't press the button that takes its place" {
-  browser_only()
   tab = open_for_two()
   click_all(tab, ["Arm 2", "Alter a fit", "Arm 2", "Stars"])
+  where_it_was = tab.bounding_box("Sew it")
   tab.double_click("Sew it")
+  expect tab.bounding_box("Unpick").overlaps(where_it_was)
   expect prompt(tab) == "The sleeve tailor's turn: Choose a sleeve that fits arm 2."
   expect offered(tab) == ["Zigzag", "Hearts", "Stars"]
 }

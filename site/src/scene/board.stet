@@ -9,6 +9,7 @@ import ./cardigan { CardiganArt, KnitPatterns }
 import ./layout { Layout }
 import ./octopus { Octopus }
 import ./picture { Picture }
+import ./shower { Shower }
 import ./threads { FitLines, Ribbons, Yarn }
 
 pub view Board(picture: Picture, on.choose: Spot) {
@@ -24,7 +25,6 @@ pub view Board(picture: Picture, on.choose: Spot) {
       <KnitPatterns/>
       <FitLines layout={@plan} game={picture.game} inspected={@inspected}/>
       if picture.revealed is some(revealed) { <Ribbons layout={@plan} pairs={revealed.pairs}/> }
-      <Alterations layout={@plan} game={picture.game} proposed={picture.altering?.fit()}/>
       <CardiganArt layout={@plan}/>
       <Octopus
         layout={@plan}
@@ -32,6 +32,8 @@ pub view Board(picture: Picture, on.choose: Spot) {
         watching={@inspected else picture.game.yarn.last()}
       />
       <Yarn layout={@plan} yarn={picture.game.yarn}/>
+      <Alterations layout={@plan} game={picture.game} proposed={picture.altering?.fit()}/>
+      if picture.is_celebrating { <Shower width={@plan.width()}/> }
     </svg>
     <p class="remark" key={picture.remark}>{picture.remark}</p>
     for spot in picture.game.spots() key spot.index() {
@@ -41,7 +43,7 @@ pub view Board(picture: Picture, on.choose: Spot) {
         spot={spot}
         style.left="{100.0 * place.x / @plan.width()}%"
         style.top="{100.0 * place.y / @plan.height()}%"
-        on.click={if picture.takes_choices { on.choose(spot) }}
+        on.click={on.choose(spot)}
         on.pointerenter={@inspected = spot}
         on.pointerleave={@inspected = none}
         on.focus={@inspected = spot}

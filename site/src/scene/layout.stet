@@ -73,10 +73,13 @@ pub fn Layout.ball(self) -> Point { point(@width() * 0.2, 58.0) }
 // The loose yarn between the ball and the first arm.
 pub fn Layout.cast_on(self, first: Spot) -> Curve {
   (ball, tip) = (@ball(), @place(first))
+
+  // A long one hangs lower, to keep clear of the face.
+  sag = ((tip.x - ball.x) * 1.2).clamp(50.0, 230.0)
   Curve {
     from: ball,
-    toward: point(ball.x - 70.0, ball.y + 90.0),
-    via: point(tip.x - 70.0, tip.y - 30.0),
+    toward: point(ball.x - 60.0, ball.y + sag),
+    via: point(tip.x - 50.0, tip.y - 110.0),
     to: tip,
   }
 }

@@ -13,6 +13,7 @@ pub data Picture {
   offered: List<Spot> = [],
   altering: Draft? = none,
   takes_choices: Bool = false,
+  is_celebrating: Bool = false,
   revealed: Revealed? = none,
 }
 
