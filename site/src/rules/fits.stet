@@ -48,6 +48,8 @@ pub fn Fit.between(a: Spot, b: Spot) -> Fit? {
 }
 
 pub fn Fit.touches(self, spot: Spot) -> Bool {
+  claim result == (spot == :arm(@arm) or spot == :sleeve(@sleeve))
+
   match spot {
     :arm(arm) => arm == @arm
     :sleeve(sleeve) => sleeve == @sleeve

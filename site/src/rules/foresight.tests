@@ -1,5 +1,6 @@
 import random
 import ./helpers { fit, game_after, random_game }
+import ./patterns { Pattern, from_rag_bag }
 
 // Tries every step and every alteration, and knows nothing of pairings.
 fn mover_wins(game: Game) -> Bool {
@@ -36,6 +37,15 @@ test "the favorite is the one that an exhaustive search finds" {
 
   // The comparison would say little if one side won nearly always.
   expect 50 < arms_wins < 250
+}
+
+// These are made to be close, so they reach the positions that no pairing settles.
+test "the exhaustive search agrees on the cardigans that the page deals" {
+  set_time_limit(120s)
+  cardigans = Pattern.all.map(pattern => pattern.cardigan()) + List.filled_by(20, from_rag_bag)
+  for cardigan in cardigans {
+    expect (favorite(Game(cardigan)) == :arms) == mover_wins(Game(cardigan))
+  }
 }
 
 test "with no spare arm, the last alteration wins by snipping a pair" {

@@ -97,6 +97,8 @@ pub fn Game.winner(self) -> Side? {
     side != @mover() and every to: Spot { not is_step(@fits, @yarn, to) }
   }
 
+  claim if not @has_alteration(@mover()) and @steps().is_empty() { result == @mover().other() }
+
   can_sew = @has_alteration(@mover()) and @yarn.size < 2 * arm_count
   if can_sew or not @steps().is_empty() { none } else { @mover().other() }
 }

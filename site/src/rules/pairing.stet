@@ -22,6 +22,7 @@ pub spec fn is_largest(fits: [Fit], pairs: [Fit]) -> Bool {
 pub fn largest_pairing(fits: [Fit]) -> List<Fit> {
   claim is_largest(fits, result)
   claim terminates
+  claim never panics except ["deep recursion"]
 
   var pairs = List<Fit>()
   loop {

@@ -56,6 +56,7 @@ pub fn winning_steps(fits: [Fit], yarn: [Spot]) -> List<Spot> {
   }
 
   claim result.is_empty() == not can_win(fits, yarn)
+  claim terminates
 
   steps(fits, yarn).filter(to => is_spare(fits, yarn, to))
 }
