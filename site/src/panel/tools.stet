@@ -37,24 +37,14 @@ view DuringMatch() {
       if fitting.game.change_for(fit) == :sew { "Sew it" } else { "Snip it" }
     </button>
   } else {
-    <button
-      disabled={not fitting.is_players_turn}
-      on.click={if is_first_click(event) { fitting.ask_for_hint() }}
-    >
+    <button disabled={not fitting.is_players_turn} on.click={fitting.ask_for_hint()}>
       <Icon name={icons.lightbulb}/>"Hint"
     </button>
     <button
       disabled={fitting.last_choice is none}
-      on.click={
-        if is_first_click(event) and fitting.last_choice is some(index) {
-          fitting.go_back_to(index)
-        }
-      }
+      on.click={if fitting.last_choice is some(index) { fitting.go_back_to(index) }}
     >
       <Icon name={icons.undo_2}/>"Unpick"
     </button>
   }
 }
-
-// Hint and Unpick appear where "Sew it" was, and a double click on that mustn't cost a button.
-fn is_first_click(event: PointerEvent) -> Bool { event.click_count <= 1 }
