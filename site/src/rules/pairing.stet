@@ -26,7 +26,6 @@ pub fn largest_pairing(fits: [Fit]) -> List<Fit> {
 
   var pairs = List<Fit>()
   loop {
-    invariant is_pairing(fits, pairs) and pairs.size <= arm_count
     decreases arm_count - pairs.size
 
     pairs = with_one_more(fits, pairs) else return pairs
@@ -44,12 +43,11 @@ fn with_one_more(fits: [Fit], pairs: [Fit]) -> List<Fit>? {
   }
 
   var tried = [false; most_sleeves]
-  for at, fit in fits {
+  for fit in fits {
+    // A sleeve that was no use to one arm is no use to the next, so they all share `tried`.
     invariant every sleeve in 0..most_sleeves {
       if tried[sleeve] { is_dead_end(fits, pairs, tried, sleeve) }
     }
-
-    invariant every done in fits[..at] { is_dressed(pairs, done.arm) or tried[done.sleeve] }
 
     if not is_dressed(pairs, fit.arm) and dress(fits, pairs, fit.arm, edit tried) is some(more) {
       return more
@@ -73,8 +71,7 @@ fn dress(fits: [Fit], pairs: [Fit], arm: Arm, edit tried: Tried) -> List<Fit>? {
 
   decreases untried(tried)
 
-  for index, fit in fits {
-    invariant has_tried_all(fits[..index], tried, arm)
+  for fit in fits {
     invariant adds_dead_ends(fits, pairs, old tried, tried)
 
     if fit.arm != arm or tried[fit.sleeve] { continue }

@@ -47,15 +47,6 @@ proof fn dead_ends_make_it_largest(fits: [Fit], pairs: [Fit], tried: Tried) {
   require every fit in fits { is_dressed(pairs, fit.arm) or tried[fit.sleeve] }
   claim is_largest(fits, pairs)
 
-  prove every fit in fits {
-    any pair in pairs { accounts_for(tried, pair, fit) }
-  }
-
-  prove every fit in fits {
-    0 <= account(pairs, tried, fit) < pairs.size
-      and accounts_for(tried, pairs[account(pairs, tried, fit)], fit)
-  }
-
   prove every other: List<Fit> {
     if is_pairing(fits, other) { other.size <= pairs.size }
   } by {

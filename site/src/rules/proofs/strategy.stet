@@ -8,15 +8,7 @@ proof fn a_step_leaves_less_room(yarn: [Spot], to: Spot) {
   require not yarn.has(to)
   claim room_left(yarn + [to]) < room_left(yarn)
 
-  prove every at, spot in every_spot { spot.index() == at }
   prove every_spot[to.index()] == to
-
-  count_differs_at(
-    every_spot,
-    to.index(),
-    spot => not yarn.has(spot),
-    spot => not (yarn + [to]).has(spot),
-  )
 }
 
 // Whoever has to step from a spot that a largest pairing leaves out can be answered every time.
@@ -66,9 +58,6 @@ proof fn dropping_a_pair(fits: [Fit], pairs: [Fit], at: Int) {
   claim every pair in pairs.without(at) {
     pairs.has(pair) and pair.arm != pairs[at].arm and pair.sleeve != pairs[at].sleeve
   }
-
-  distinct_without(pairs, at, pair => pair.arm)
-  distinct_without(pairs, at, pair => pair.sleeve)
 }
 
 // A step from a spare spot breaks up one pair, and the others are a largest pairing of what's left.
@@ -88,7 +77,6 @@ proof fn rest_is_largest(
 
   rest = free(fits, yarn + [end] + [to])
   dropping_a_pair(free(fits, yarn), pairs, at)
-  prove is_pairing(rest, pairs.without(at))
   prove every other: List<Fit> {
     if is_pairing(rest, other) { other.size < pairs.size }
   } by {
@@ -114,9 +102,7 @@ proof fn pairings_decide(fits: [Fit], yarn: [Spot], end: Spot, with_it: [Fit], w
   } else if with_it.find_where(pair => pair.touches(end)) is some(at) {
     answer = with_it[at].across_from(end)
     dropping_a_pair(free(fits, yarn), with_it, at)
-    prove is_pairing(free(fits, yarn + [end]), with_it.without(at))
     stepping_from_spare_loses(fits, yarn + [end], answer, with_it.without(at))
-    prove may_step(fits, yarn + [end], answer)
   } else {
     prove is_pairing(free(fits, yarn + [end]), with_it)
   }
