@@ -98,3 +98,21 @@ test "a tin that can't be read is treated as empty" {
   tab.reload()
   expect tab.is_visible("First Fitting")
 }
+
+test "beating a friend earns no button" {
+  tab = open_tab("/")
+  click_all(tab, ["A friend", "Arm 2", "Hearts", "Arm 4", "Cable", "Arm 8", "Tartan", "Arm 5"])
+  click_all(tab, ["Zigzag", "Sew it", "Zigzag", "Arm 3"])
+  expect prompt(tab).starts_with("The arm tailor wins")
+  tab.click("Patterns")
+  expect tab.is_visible("You have 0 of 24.")
+}
+
+test "each entry shows its own cardigan and side" {
+  tab = open_tab("/")
+  tab.click("Patterns")
+  expect tab.count(css(".entry:first-child path")) == 20
+  expect tab.count(css(".entry:last-child path")) == 26
+  expect tab.count(css(".entry:last-child rect")) == 12
+  expect tab.texts(css(".entry small"))[..2] == ["You choose arms", "You choose sleeves"]
+}

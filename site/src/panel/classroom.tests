@@ -71,3 +71,16 @@ test "playing on from a position hides the pairing again" {
   click_all(tab, ["Unpick", "Unpick"])
   expect tab.is_disabled("Unpick")
 }
+
+test "the opening's moral depends on whether an arm is left over" {
+  tab = open_lesson()
+  expect commentary(tab)[0].contains("Begin at an arm that's left over")
+  click_all(tab, ["Next cardigan", "Arm 8", "Stars", "Arm 7", "Sew it", "Arm 7"])
+  click_all(tab, ["Alter a fit", "Arm 7", "Lace", "Sew it", "Lace", "Reveal the hidden pairing"])
+  expect tab.count(css(".ribbons path")) == 8
+  expect commentary(tab) == [
+    "All 8 arms can wear a sleeve at once, as the gold ribbons show. "
+      + "So wherever the yarn begins, the sleeves can keep answering along a ribbon.",
+    "The arm tailor chose arm 8.",
+  ]
+}
