@@ -1,5 +1,7 @@
 // The pieces of the game: arms, sleeves, and the fits between them.
 
+part proofs/fits
+
 pub const arm_count = 8
 pub const most_sleeves = 12
 
@@ -62,18 +64,35 @@ pub fn Fit.across_from(self, spot: Spot) -> Spot {
 }
 
 pub fn are_joined(fits: [Fit], a: Spot, b: Spot) -> Bool {
+  claim result == (a != b and any fit in fits { fit.touches(a) and fit.touches(b) })
+
   Fit.between(a, b) is some(fit) and fits.has(fit)
 }
 
 // The yarn begins at any arm. After that it follows a fit to a spot that it hasn't visited.
+pub spec fn may_step(fits: [Fit], yarn: [Spot], to: Spot) -> Bool {
+  if yarn.is_empty() {
+    to is :arm(_)
+  } else {
+    not yarn.has(to) and any fit in fits { fit.touches(yarn[yarn.size - 1]) and fit.touches(to) }
+  }
+}
+
+pub spec fn has_step(fits: [Fit], yarn: [Spot]) -> Bool {
+  any to: Spot { may_step(fits, yarn, to) }
+}
+
 pub fn is_step(fits: [Fit], yarn: [Spot], to: Spot) -> Bool {
+  claim result == may_step(fits, yarn, to)
+
   end = yarn.last() else return to is :arm(_)
   are_joined(fits, end, to) and not yarn.has(to)
 }
 
 // Every spot that the yarn could go to next.
 pub fn steps(fits: [Fit], yarn: [Spot]) -> List<Spot> {
-  claim every to: Spot { result.has(to) == is_step(fits, yarn, to) }
+  claim every to: Spot { result.has(to) == may_step(fits, yarn, to) }
+  claim result.is_empty() == not has_step(fits, yarn)
 
   var found = List<Spot>()
   if yarn.last() is some(end) {
@@ -90,7 +109,17 @@ pub fn steps(fits: [Fit], yarn: [Spot]) -> List<Spot> {
 }
 
 // Removes the fit if it's there, and adds it if it isn't.
+pub spec fn altered(fits: [Fit], fit: Fit) -> [Fit] {
+  opaque
+
+  claim result.has(fit) != fits.has(fit)
+  claim every other: Fit { other == fit or result.has(other) == fits.has(other) }
+
+  if fits.has(fit) { fits.filter(other => other != fit) } else { fits + [fit] }
+}
+
 pub fn toggled(fits: [Fit], fit: Fit) -> List<Fit> {
+  claim result == altered(fits, fit)
   claim result.has(fit) != fits.has(fit)
   claim every other: Fit { other == fit or result.has(other) == fits.has(other) }
 

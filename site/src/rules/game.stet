@@ -1,7 +1,10 @@
 // A match between two tailors. Only this file can change one, so its claims hold on the whole page.
 import ./fits {
-  Fit, Side, SleeveCount, Spot, are_joined, arm_count, every_spot, is_step, steps, toggled,
+  Arm, Fit, Side, SleeveCount, Spot, altered, are_joined, arm_count, every_spot, has_step, is_step,
+  may_step, steps, toggled,
 }
+
+part proofs/game
 
 pub data Cardigan { sleeve_count: SleeveCount, fits: List<Fit> }
   where fits.all(fit => fit.sleeve < sleeve_count)
@@ -28,6 +31,9 @@ pub type Game {
   claim every fit in @fits { fit.sleeve < @sleeve_count }
 
 pub fn Game.new(cardigan: Cardigan) -> Game {
+  claim result.sleeve_count == cardigan.sleeve_count and result.fits == cardigan.fits
+  claim result.yarn.is_empty() and every side: Side { result.has_alteration(side) }
+
   Game { sleeve_count: cardigan.sleeve_count, fits: cardigan.fits }
 }
 
@@ -43,6 +49,7 @@ pub fn Game.step(edit self, to: Spot) -> Bool {
   claim result == is_step(old @fits, old @yarn, to)
   claim if result { @yarn == old @yarn + [to] } else { @yarn == old @yarn }
   claim @fits == old @fits and @alterations == old @alterations
+  claim @sleeve_count == old @sleeve_count
 
   if not is_step(@fits, @yarn, to) { return false }
   @yarn.push(to)
@@ -52,7 +59,14 @@ pub fn Game.step(edit self, to: Spot) -> Bool {
 // Whether the yarn has been to this spot and left it again, which puts it out of play.
 pub fn Game.has_passed(self, spot: Spot) -> Bool { @yarn.has(spot) and @yarn.last() != spot }
 
+// The cardigan has this fit's sleeve, and the yarn hasn't left either of its ends behind.
+pub spec fn is_alterable(sleeve_count: Int, yarn: [Spot], fit: Fit) -> Bool {
+  fit.sleeve < sleeve_count and every at in 0..yarn.size - 1 { not fit.touches(yarn[at]) }
+}
+
 pub fn Game.is_in_play(self, fit: Fit) -> Bool {
+  claim result == is_alterable(@sleeve_count, @yarn, fit)
+
   fit.sleeve < @sleeve_count
     and not @has_passed(:arm(fit.arm))
     and not @has_passed(:sleeve(fit.sleeve))
@@ -67,7 +81,15 @@ pub fn Game.change_for(self, fit: Fit) -> Change {
 }
 
 // An alteration comes just before its tailor's step, so it has to leave them one.
+pub spec fn Game.may_alter(self, fit: Fit) -> Bool {
+  @has_alteration(@mover())
+    and is_alterable(@sleeve_count, @yarn, fit)
+    and has_step(altered(@fits, fit), @yarn)
+}
+
 pub fn Game.can_alter(self, fit: Fit) -> Bool {
+  claim result == @may_alter(fit)
+
   @has_alteration(@mover())
     and @is_in_play(fit)
     and not steps(toggled(@fits, fit), @yarn).is_empty()
@@ -76,13 +98,17 @@ pub fn Game.can_alter(self, fit: Fit) -> Bool {
 // Spends the mover's alteration on adding or removing a fit. Returns false if they can't.
 pub fn Game.alter(edit self, fit: Fit) -> Bool {
   claim result == (old self).can_alter(fit)
-  claim result or identical(self, old self)
+  claim if result { @fits == altered(old @fits, fit) } else { identical(self, old self) }
   claim if result {
     @fits.has(fit) != (old @fits).has(fit) and not @has_alteration(@mover())
   }
 
   claim every other: Fit { other == fit or @fits.has(other) == (old @fits).has(other) }
-  claim @yarn == old @yarn
+  claim @yarn == old @yarn and @sleeve_count == old @sleeve_count
+
+  // It never costs the other tailor their alteration, or its own tailor the match.
+  claim @has_alteration(@mover().other()) == (old self).has_alteration(@mover().other())
+  claim if result { has_step(@fits, @yarn) }
 
   if not @can_alter(fit) { return false }
   @alterations.push(Alteration { side: @mover(), change: @change_for(fit), fit })
@@ -99,6 +125,13 @@ pub fn Game.winner(self) -> Side? {
 
   claim if not @has_alteration(@mover()) and @steps().is_empty() { result == @mover().other() }
 
+  // The match goes on exactly as long as the mover can step or alter.
+  claim (result is none) == (has_step(@fits, @yarn) or any fit: Fit { @may_alter(fit) })
+
+  // The eighth sleeve ends it, whoever has an alteration left.
+  claim if @yarn.size >= 2 * arm_count { result == :sleeves }
+
+  proof sewing_needs_a_spot(self)
   can_sew = @has_alteration(@mover()) and @yarn.size < 2 * arm_count
   if can_sew or not @steps().is_empty() { none } else { @mover().other() }
 }

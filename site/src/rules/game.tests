@@ -53,3 +53,12 @@ test "an alteration is no help once all eight arms are dressed" {
   game = game_after(fits, yarn)
   expect game.has_alteration(:arms) and game.winner() == :sleeves
 }
+
+test "a stuck tailor can sew right up to the eighth arm and the eighth sleeve" {
+  length = each(1..16)
+  chain = List.filled_by(15, n => fit((n + 1) / 2, n / 2))
+  yarn = List.filled_by(length, n => if n % 2 == 0 { Spot.arm(n / 2) } else { Spot.sleeve(n / 2) })
+  var game = game_after(chain[..length - 1], yarn)
+  expect game.steps() == [] and game.winner() is none
+  expect game.alter(chain[length - 1])
+}

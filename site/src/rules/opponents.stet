@@ -1,9 +1,9 @@
 // How each of the page's tailors chooses a turn.
 import random { Rng }
-import ./fits { Fit, Spot, steps }
+import ./fits { Fit, Spot, may_step, steps }
 import ./foresight { winning_turn }
 import ./game { Game }
-import ./strategy { can_win, may_step, winning_steps }
+import ./strategy { can_win, winning_steps }
 import ./turns { Turn, after, altering_turns, plain_turns }
 
 part proofs/opponents

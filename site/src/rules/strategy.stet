@@ -2,19 +2,10 @@
 //
 // Call an unvisited spot "spare" if some largest pairing of the unvisited spots leaves it out. A
 // step wins exactly when it goes to a spare spot.
-import ./fits { Fit, Spot, arm_count, every_spot, steps }
+import ./fits { Fit, Spot, arm_count, every_spot, may_step, steps }
 import ./pairing { is_largest, is_pairing, largest_pairing }
 
 part proofs/strategy
-
-// This restates `fits.is_step`, for a yarn that only a proof has made.
-pub spec fn may_step(fits: [Fit], yarn: [Spot], to: Spot) -> Bool {
-  if yarn.is_empty() {
-    to is :arm(_)
-  } else {
-    not yarn.has(to) and any fit in fits { fit.touches(yarn[yarn.size - 1]) and fit.touches(to) }
-  }
-}
 
 // What it means to have a won position, with no mention of pairings: the mover has a step after
 // which the other tailor doesn't have a won position. So a tailor with no step has lost.
