@@ -2,29 +2,42 @@
 //
 // A plain search would be far too slow, since there are about a hundred alterations to try on
 // every turn. But pairings settle most positions at once, so only the rest are searched.
-import ./fits { Side, arm_count }
+import ./fits { Side, arm_count, steps }
 import ./game { Game }
 import ./pairing { largest_pairing }
 import ./strategy { free_fits, is_spare, winning_steps }
-import ./turns { Turn, after, altering_turns, plain_turns, turns_altering }
+import ./turns { Turn, after, altering_turns, is_legal, plain_turns, turns_altering }
 
 // The tailor who wins if both play perfectly from here.
 pub fn favorite(game: Game) -> Side {
   if settled_by_pairing(game) is some(side) { return side }
-  can_win = promising_turns(game).any(turn => is_winning(game, turn))
+  can_win = first_winning(game, promising_turns(game)) is not none
   if can_win { game.mover() } else { game.mover().other() }
 }
 
-pub fn is_winning(game: Game, turn: Turn) -> Bool { favorite(after(game, turn)) == game.mover() }
+fn first_winning(game: Game, turns: [Turn]) -> Turn? {
+  proved require every turn in turns { is_legal(game, turn) }
+  claim if result is some(turn) { is_legal(game, turn) }
+
+  for turn in turns {
+    if favorite(after(game, turn)) == game.mover() { return turn }
+  }
+
+  none
+}
 
 // A turn that keeps the win, if there's one to keep. It only alters a fit if it has to. It prefers
 // a spare spot, and then one that leaves few replies, so as not to toy with a beaten player.
 pub fn winning_turn(game: Game) -> Turn? {
+  claim if result is some(turn) { is_legal(game, turn) }
+
   if favorite(game) != game.mover() { return none }
-  plain = plain_turns(game).sorted_by(
-    turn => (not is_spare(game.fits, game.yarn, turn.to), after(game, turn).steps().size)
-  )
-  (plain + altering_turns(game)).first_where(turn => is_winning(game, turn))
+  plain = plain_turns(game).sorted_by(turn => {
+    replies = steps(game.fits, copy game.yarn + [turn.to])
+    (not is_spare(game.fits, game.yarn, turn.to), replies.size)
+  })
+
+  first_winning(game, plain + altering_turns(game))
 }
 
 // A spare spot is a refuge for a tailor who has an alteration, since they can sew a fit to it.
@@ -54,6 +67,8 @@ fn spare_arm_count(game: Game) -> Int {
 
 // The turns that are worth trying in a position that no pairing settles.
 fn promising_turns(game: Game) -> List<Turn> {
+  claim every turn in result { is_legal(game, turn) }
+
   if game.mover() == :sleeves { return plain_turns(game) + altering_turns(game) }
 
   // The arms would lose by altering first.

@@ -4,14 +4,18 @@ import ./fits { Fit, Spot, may_step, steps }
 import ./foresight { winning_turn }
 import ./game { Game }
 import ./strategy { can_win, winning_steps }
-import ./turns { Turn, after, altering_turns, plain_turns }
+import ./turns { Turn, after, altering_turns, is_legal, plain_turns, turns_run_out_at_the_end }
 
 part proofs/opponents
 
 pub type Skill = apprentice | journeyman | master
 
-// The seed decides between turns that look equally good. There's no turn once the match is over.
+// The seed decides between turns that look equally good.
 pub fn choose_turn(skill: Skill, game: Game, seed: Int) -> Turn? {
+  // Every tailor has a turn until the match is over, and it's a legal one.
+  claim (result is none) == (game.winner() is not none)
+  claim if result is some(turn) { is_legal(game, turn) }
+
   // Once both alterations are spent, the master turns every won position into a lost one for the
   // other tailor.
   claim if skill == :master and game.alterations.size == 2 and can_win(game.fits, game.yarn) {
@@ -38,6 +42,10 @@ fn perfect_turn(game: Game, edit rng: Rng) -> Turn? {
 
 // The turns of a tailor who keeps their alteration until they're stuck.
 fn thrifty_turns(game: Game) -> List<Turn> {
+  claim every turn in result { is_legal(game, turn) }
+  claim result.is_empty() == (game.winner() is not none)
+
+  proof turns_run_out_at_the_end(game)
   if game.steps().is_empty() { altering_turns(game) } else { plain_turns(game) }
 }
 

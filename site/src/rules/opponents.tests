@@ -40,3 +40,15 @@ test "the journeyman sees a dead end coming" (seed: Int) {
   game = game_after([fit(0, 0), fit(1, 0), fit(1, 1), fit(0, 2), fit(2, 2)], [:arm(0)])
   expect choose_turn(:journeyman, game, seed) == Turn { to: :sleeve(0) }
 }
+
+test "a rival who's stuck sews a fit, and has no turn once the match is over" (seed: Int) {
+  skill = each(Skill.apprentice, Skill.journeyman, Skill.master)
+  var game = game_after([], [:arm(0)])
+  for _ in 0..2 {
+    turn = choose_turn(skill, game, seed) else panic("the match isn't over")
+    expect turn.alteration is not none
+    game = after(game, turn)
+  }
+
+  expect game.winner() == :arms and choose_turn(skill, game, seed) is none
+}
