@@ -2,6 +2,7 @@
 import ./fits { Arm, Fit, Sleeve, Spot, arm_count, most_sleeves }
 
 part proofs/pairing
+part proofs/pairing_sizes
 
 // Which sleeves a search has tried so far.
 type Tried = [Bool; most_sleeves]
@@ -17,6 +18,13 @@ pub spec fn is_largest(fits: [Fit], pairs: [Fit]) -> Bool {
   is_pairing(fits, pairs) and every other: List<Fit> {
     if is_pairing(fits, other) { other.size <= pairs.size }
   }
+}
+
+// How many pairs a largest pairing has.
+pub spec fn largest_size(fits: [Fit]) -> Int {
+  opaque
+
+  largest_size_up_to(fits, arm_count)
 }
 
 pub fn largest_pairing(fits: [Fit]) -> List<Fit> {

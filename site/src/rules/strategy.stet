@@ -2,9 +2,13 @@
 //
 // Call an unvisited spot "spare" if some largest pairing of the unvisited spots leaves it out. A
 // step wins exactly when it goes to a spare spot.
-import ./fits { Fit, Spot, arm_count, every_spot, may_step, steps }
-import ./pairing { is_largest, is_pairing, largest_pairing }
+import ./fits {
+  Fit, Side, SleeveCount, Spot, altered, arm_count, arms_run_out, every_spot, how_many, may_step,
+  one_is_left, steps,
+}
+import ./pairing { dropping_a_pair, is_largest, is_pairing, largest_pairing, largest_size }
 
+part proofs/spare_spots
 part proofs/strategy
 
 // What it means to have a won position, with no mention of pairings: the mover has a step after

@@ -52,14 +52,6 @@ proof fn no_fit_is_left_over(fits: [Fit], pairs: [Fit], fit: Fit) {
   }
 }
 
-proof fn dropping_a_pair(fits: [Fit], pairs: [Fit], at: Int) {
-  require is_pairing(fits, pairs) and 0 <= at < pairs.size
-  claim is_pairing(fits, pairs.without(at))
-  claim every pair in pairs.without(at) {
-    pairs.has(pair) and pair.arm != pairs[at].arm and pair.sleeve != pairs[at].sleeve
-  }
-}
-
 // A step from a spare spot breaks up one pair, and the others are a largest pairing of what's left.
 proof fn rest_is_largest(
   fits: [Fit],
