@@ -3,9 +3,10 @@
 // A plain search would be far too slow, since there are about a hundred alterations to try on
 // every turn. But pairings settle most positions at once, so only the rest are searched.
 import ./fits { Side, arm_count, steps }
+import ./forcing { plain_winner, spare_arms, sure_winner }
 import ./game { Game }
 import ./pairing { largest_pairing }
-import ./strategy { free_fits, is_spare, winning_steps }
+import ./strategy { free, free_fits, is_spare }
 import ./turns { Turn, after, altering_turns, is_legal, plain_turns, turns_altering }
 
 // The tailor who wins if both play perfectly from here.
@@ -43,6 +44,10 @@ pub fn winning_turn(game: Game) -> Turn? {
 // A spare spot is a refuge for a tailor who has an alteration, since they can sew a fit to it.
 // There's always a spare sleeve, but spare arms are scarce.
 fn settled_by_pairing(game: Game) -> Side? {
+  claim if result is some(side) { side == sure_winner(game) } else { game.has_alteration(:arms) }
+  claim if result is none and not game.has_alteration(:sleeves) { spare_arms(game) <= 0 }
+
+  proof forcing.pairings_settle(game)
   match (game.has_alteration(:arms), game.has_alteration(:sleeves)) {
     (false, false) => leader(game)
     (false, true) => :sleeves
@@ -55,14 +60,20 @@ fn settled_by_pairing(game: Game) -> Side? {
 
 // The tailor who would win if no more fits were altered.
 fn leader(game: Game) -> Side {
+  claim result == plain_winner(game)
+
   is_ahead = game.steps().any(to => is_spare(game.fits, game.yarn, to))
   if is_ahead { game.mover() } else { game.mover().other() }
 }
 
 // How many of the unvisited arms a largest pairing leaves out.
 fn spare_arm_count(game: Game) -> Int {
-  unvisited = arm_count - game.yarn.count(spot => spot is :arm(_))
-  unvisited - largest_pairing(free_fits(game.fits, game.yarn)).size
+  claim result == spare_arms(game)
+
+  unvisited = arm_count - game.yarn.count(spot => spot.side() == :arms)
+  pairs = largest_pairing(free_fits(game.fits, game.yarn))
+  proof pairing.none_is_larger(free(game.fits, game.yarn), pairs)
+  unvisited - pairs.size
 }
 
 // The turns that are worth trying in a position that no pairing settles.

@@ -2,9 +2,9 @@
 part of strategy
 
 // Each step uses up a spot, so every match ends.
-spec fn room_left(yarn: [Spot]) -> Int { every_spot.count(spot => not yarn.has(spot)) }
+pub spec fn room_left(yarn: [Spot]) -> Int { every_spot.count(spot => not yarn.has(spot)) }
 
-proof fn a_step_leaves_less_room(yarn: [Spot], to: Spot) {
+pub proof fn a_step_leaves_less_room(yarn: [Spot], to: Spot) {
   require not yarn.has(to)
   claim room_left(yarn + [to]) < room_left(yarn)
 

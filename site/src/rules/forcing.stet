@@ -1,0 +1,52 @@
+// What it means to be able to force a win while there are alterations to spend. None of this runs.
+// It's what foresight.stet is proved against.
+import ./fits {
+  Fit, Side, SleeveCount, Spot, altered, half_are_arms, how_many, is_strand, may_step,
+}
+import ./game { Game, is_alterable }
+import ./pairing { is_largest, none_is_larger }
+import ./strategy { can_win, free, is_refuge, pairs_left, room_left, spare_count }
+
+part proofs/forcing
+
+// The mover has a step after which the other tailor can't force a win, or an alteration after which
+// they themselves can. `own` and `other` say whether each of them still has an alteration.
+pub spec fn can_force(
+  sleeve_count: SleeveCount,
+  fits: [Fit],
+  yarn: [Spot],
+  own: Bool,
+  other: Bool,
+) -> Bool {
+  decreases room_left(yarn) + Int(own) + Int(other)
+
+  prove every to: Spot {
+    if not yarn.has(to) { room_left(yarn + [to]) < room_left(yarn) }
+  } by {
+    strategy.a_step_leaves_less_room(yarn, to)
+  }
+
+  by_stepping = any to: Spot {
+    may_step(fits, yarn, to) and not can_force(sleeve_count, fits, yarn + [to], other, own)
+  }
+
+  by_altering = own and any fit: Fit {
+    is_alterable(sleeve_count, yarn, fit)
+      and can_force(sleeve_count, altered(fits, fit), yarn, false, other)
+  }
+
+  by_stepping or by_altering
+}
+
+// The tailor who can force a win, whatever the other does.
+pub spec fn sure_winner(game: Game) -> Side {
+  (mover, other) = (game.mover(), game.mover().other())
+  mover_wins = can_force(
+    game.sleeve_count,
+    game.fits,
+    game.yarn,
+    game.has_alteration(mover),
+    game.has_alteration(other),
+  )
+  if mover_wins { mover } else { other }
+}
