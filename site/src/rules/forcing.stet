@@ -6,8 +6,10 @@ import ./fits {
 import ./game { Game, is_alterable }
 import ./pairing { is_largest, none_is_larger }
 import ./strategy { can_win, free, is_refuge, pairs_left, room_left, spare_count }
+import ./turns { Turn, fits_for, is_legal }
 
 part proofs/forcing
+part proofs/forcing_turns
 
 // The mover has a step after which the other tailor can't force a win, or an alteration after which
 // they themselves can. `own` and `other` say whether each of them still has an alteration.
@@ -49,4 +51,12 @@ pub spec fn sure_winner(game: Game) -> Side {
     game.has_alteration(other),
   )
   if mover_wins { mover } else { other }
+}
+
+// Whether the mover can still force a win after this turn.
+pub spec fn is_winning(game: Game, turn: Turn) -> Bool {
+  own = game.has_alteration(game.mover()) and turn.alteration is none
+  other = game.has_alteration(game.mover().other())
+  is_legal(game, turn)
+    and not can_force(game.sleeve_count, fits_for(game, turn), game.yarn + [turn.to], other, own)
 }

@@ -3,7 +3,7 @@
 // A plain search would be far too slow, since there are about a hundred alterations to try on
 // every turn. But pairings settle most positions at once, so only the rest are searched.
 import ./fits { Side, arm_count, steps }
-import ./forcing { plain_winner, spare_arms, sure_winner }
+import ./forcing { is_winning, plain_winner, spare_arms, sure_winner }
 import ./game { Game }
 import ./pairing { largest_pairing }
 import ./strategy { free, free_fits, is_spare }
@@ -11,6 +11,9 @@ import ./turns { Turn, after, altering_turns, is_legal, plain_turns, turns_alter
 
 // The tailor who wins if both play perfectly from here.
 pub fn favorite(game: Game) -> Side {
+  claim result == sure_winner(game)
+
+  proof forcing.a_win_takes_a_winning_turn(game)
   if settled_by_pairing(game) is some(side) { return side }
   can_win = first_winning(game, promising_turns(game)) is not none
   if can_win { game.mover() } else { game.mover().other() }
@@ -18,7 +21,10 @@ pub fn favorite(game: Game) -> Side {
 
 fn first_winning(game: Game, turns: [Turn]) -> Turn? {
   proved require every turn in turns { is_legal(game, turn) }
-  claim if result is some(turn) { is_legal(game, turn) }
+  claim if result is some(turn) { is_winning(game, turn) }
+  claim if result is none {
+    every turn in turns { not is_winning(game, turn) }
+  }
 
   for turn in turns {
     if favorite(after(game, turn)) == game.mover() { return turn }
@@ -30,8 +36,10 @@ fn first_winning(game: Game, turns: [Turn]) -> Turn? {
 // A turn that keeps the win, if there's one to keep. It only alters a fit if it has to. It prefers
 // a spare spot, and then one that leaves few replies, so as not to toy with a beaten player.
 pub fn winning_turn(game: Game) -> Turn? {
-  claim if result is some(turn) { is_legal(game, turn) }
+  claim (result is none) == (sure_winner(game) != game.mover())
+  claim if result is some(turn) { is_winning(game, turn) }
 
+  proof forcing.a_win_takes_a_winning_turn(game)
   if favorite(game) != game.mover() { return none }
   plain = plain_turns(game).sorted_by(turn => {
     replies = steps(game.fits, copy game.yarn + [turn.to])
@@ -78,13 +86,22 @@ fn spare_arm_count(game: Game) -> Int {
 
 // The turns that are worth trying in a position that no pairing settles.
 fn promising_turns(game: Game) -> List<Turn> {
+  proved require game.has_alteration(:sleeves) or spare_arms(game) <= 0
   claim every turn in result { is_legal(game, turn) }
+  claim every turn: Turn {
+    if is_winning(game, turn) { result.has(turn) }
+  }
 
   if game.mover() == :sleeves { return plain_turns(game) + altering_turns(game) }
 
   // The arms would lose by altering first.
-  if game.has_alteration(:sleeves) { return plain_turns(game) }
+  if game.has_alteration(:sleeves) {
+    proof forcing.the_arms_lose_by_altering_first(game)
+    return plain_turns(game)
+  }
 
   // No arm is spare, and the only way to make one is to snip a pair.
-  plain_turns(game) + turns_altering(game, largest_pairing(free_fits(game.fits, game.yarn)))
+  pairs = largest_pairing(free_fits(game.fits, game.yarn))
+  proof forcing.with_no_spare_arm_only_a_snipped_pair_wins(game, pairs)
+  plain_turns(game) + turns_altering(game, pairs)
 }

@@ -1,5 +1,5 @@
 // A whole turn, for the code that thinks ahead.
-import ./fits { Fit, Spot, altered, arm_count, may_step, most_sleeves, steps, toggled }
+import ./fits { Fit, Side, Spot, altered, arm_count, may_step, most_sleeves, steps, toggled }
 import ./game { Game }
 
 part proofs/turns
@@ -20,7 +20,13 @@ pub spec fn is_legal(game: Game, turn: Turn) -> Bool {
 pub fn after(game: Game, turn: Turn) -> Game {
   proved require is_legal(game, turn)
   claim never panics
-  claim result.yarn == game.yarn + [turn.to]
+  claim result.yarn == game.yarn + [turn.to] and result.fits == fits_for(game, turn)
+  claim result.sleeve_count == game.sleeve_count
+  claim every side: Side {
+    result.has_alteration(side)
+      == (game.has_alteration(side) and (side != game.mover() or turn.alteration is none))
+  }
+
   claim if turn.alteration is none {
     result.fits == game.fits and result.alterations == game.alterations
   }
