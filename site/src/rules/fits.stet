@@ -4,6 +4,7 @@ part proofs/fits
 
 pub const arm_count = 8
 pub const most_sleeves = 12
+pub const most_fits = arm_count * most_sleeves
 
 pub type Arm = Int where 0 <= it < arm_count
 pub type Sleeve = Int where 0 <= it < most_sleeves
@@ -93,6 +94,7 @@ pub fn is_step(fits: [Fit], yarn: [Spot], to: Spot) -> Bool {
 pub fn steps(fits: [Fit], yarn: [Spot]) -> List<Spot> {
   claim every to: Spot { result.has(to) == may_step(fits, yarn, to) }
   claim result.is_empty() == not has_step(fits, yarn)
+  claim result.size <= max(fits.size, arm_count)
 
   var found = List<Spot>()
   if yarn.last() is some(end) {

@@ -12,6 +12,7 @@ import ./turns { Turn, after, altering_turns, is_legal, plain_turns, turns_alter
 // The tailor who wins if both play perfectly from here.
 pub fn favorite(game: Game) -> Side {
   claim result == sure_winner(game)
+  decreases (2 * arm_count - game.yarn.size, 1)
 
   proof forcing.a_win_takes_a_winning_turn(game)
   if settled_by_pairing(game) is some(side) { return side }
@@ -26,6 +27,8 @@ fn first_winning(game: Game, turns: [Turn]) -> Turn? {
     every turn in turns { not is_winning(game, turn) }
   }
 
+  decreases (2 * arm_count - game.yarn.size, 0)
+
   for turn in turns {
     if favorite(after(game, turn)) == game.mover() { return turn }
   }
@@ -38,6 +41,8 @@ fn first_winning(game: Game, turns: [Turn]) -> Turn? {
 pub fn winning_turn(game: Game) -> Turn? {
   claim (result is none) == (sure_winner(game) != game.mover())
   claim if result is some(turn) { is_winning(game, turn) }
+  claim terminates
+  claim never panics except ["deep recursion"]
 
   proof forcing.a_win_takes_a_winning_turn(game)
   if favorite(game) != game.mover() { return none }

@@ -7,7 +7,13 @@ import ./fits {
 part proofs/game
 
 pub data Cardigan { sleeve_count: SleeveCount, fits: List<Fit> }
-  where fits.all(fit => fit.sleeve < sleeve_count)
+  where fits.all(fit => fit.sleeve < sleeve_count) and has_no_repeats(fits)
+
+fn has_no_repeats(fits: [Fit]) -> Bool {
+  every later in 0..fits.size {
+    every earlier in 0..later { fits[earlier] != fits[later] }
+  }
+}
 
 pub type Change = sew | snip
 pub data Alteration { side: Side, change: Change, fit: Fit }
@@ -26,9 +32,13 @@ pub type Game {
   claim every at in 1..@yarn.size { are_joined(@fits, @yarn[at - 1], @yarn[at]) }
   // The yarn goes from arm to sleeve to arm.
   claim every at, spot in @yarn { (spot is :arm(_)) == (at % 2 == 0) }
+  // So a match has at most sixteen steps.
+  claim @yarn.size <= 2 * arm_count
   // Neither tailor alters twice.
   claim @alterations.all_distinct(alteration => alteration.side)
   claim every fit in @fits { fit.sleeve < @sleeve_count }
+  // No fit is listed twice. The drawing relies on that, to tell its lines apart.
+  claim @fits.all_distinct(fit => fit)
 
 pub fn Game.new(cardigan: Cardigan) -> Game {
   claim result.sleeve_count == cardigan.sleeve_count and result.fits == cardigan.fits
@@ -52,6 +62,7 @@ pub fn Game.step(edit self, to: Spot) -> Bool {
   claim @sleeve_count == old @sleeve_count
 
   if not is_step(@fits, @yarn, to) { return false }
+  proof the_eighth_sleeve_leaves_no_arm(self)
   @yarn.push(to)
   true
 }
@@ -131,7 +142,8 @@ pub fn Game.winner(self) -> Side? {
   // The eighth sleeve ends it, whoever has an alteration left.
   claim if @yarn.size >= 2 * arm_count { result == :sleeves }
 
-  proof sewing_needs_a_spot(self)
+  proof the_eighth_sleeve_leaves_no_arm(self)
+  proof until_then_a_fit_can_be_sewn(self)
   can_sew = @has_alteration(@mover()) and @yarn.size < 2 * arm_count
   if can_sew or not @steps().is_empty() { none } else { @mover().other() }
 }

@@ -1,8 +1,9 @@
 // How each of the page's tailors chooses a turn.
 import random { Rng }
-import ./fits { Fit, Spot, may_step, steps }
+import ./fits { Fit, Spot, arm_count, may_step, most_fits, steps }
+import ./forcing { is_winning, sure_winner }
 import ./foresight { winning_turn }
-import ./game { Game }
+import ./game { Game, two_alterations_are_one_each }
 import ./strategy { can_win, winning_steps }
 import ./turns { Turn, after, altering_turns, is_legal, plain_turns, turns_run_out_at_the_end }
 
@@ -15,6 +16,13 @@ pub fn choose_turn(skill: Skill, game: Game, seed: Int) -> Turn? {
   // Every tailor has a turn until the match is over, and it's a legal one.
   claim (result is none) == (game.winner() is not none)
   claim if result is some(turn) { is_legal(game, turn) }
+  claim terminates
+  claim never panics except ["deep recursion"]
+
+  // The master keeps any win that she can force, whoever has an alteration left.
+  claim if skill == :master and sure_winner(game) == game.mover() {
+    result is some(turn) and is_winning(game, turn)
+  }
 
   // Once both alterations are spent, the master turns every won position into a lost one for the
   // other tailor.
@@ -35,6 +43,8 @@ pub fn choose_turn(skill: Skill, game: Game, seed: Int) -> Turn? {
 
 fn perfect_turn(game: Game, edit rng: Rng) -> Turn? {
   if game.alterations.size < 2 { return winning_turn(game) }
+  proof two_alterations_are_one_each(game)
+  proof forcing.the_endgame_is_the_plain_game(game)
   choices = winning_steps(game.fits, game.yarn)
   if choices.is_empty() { return none }
   Turn { to: choices[rng.below(choices.size)] }
@@ -55,6 +65,7 @@ fn trickiest_turn(game: Game, turns_ahead: Int, edit rng: Rng) -> Turn? {
   rng.shuffle(edit turns)
   turns.min_by(turn => {
     next = after(game, turn)
+    proof pigeonhole_in_range(next.fits, fit => fit.sleeve * arm_count + fit.arm, 0, most_fits)
     chance_to_last(next.fits, next.yarn, turns_ahead)
   })
 }
@@ -64,11 +75,16 @@ const certain = 1_000_000
 
 // The chance that a mover who steps at random lasts this many turns, against the best replies.
 fn chance_to_last(fits: [Fit], yarn: [Spot], turns: Int) -> Int {
+  proved require fits.size <= most_fits
+  claim 0 <= result <= certain
+
   if turns <= 0 { return certain }
   choices = steps(fits, yarn)
   if choices.is_empty() { return 0 }
   var total = 0
-  for to in choices {
+  for done, to in choices {
+    invariant 0 <= total <= done * certain
+
     replies = steps(fits, yarn + [to])
     total += replies.map(reply => chance_to_last(fits, yarn + [to, reply], turns - 1)).min()
       else certain

@@ -1,5 +1,5 @@
 // A whole turn, for the code that thinks ahead.
-import ./fits { Fit, Side, Spot, altered, arm_count, may_step, most_sleeves, steps, toggled }
+import ./fits { Fit, Side, Spot, altered, arm_count, may_step, most_fits, steps, toggled }
 import ./game { Game }
 
 part proofs/turns
@@ -64,7 +64,7 @@ fn turns_beginning_with(game: Game, fit: Fit) -> List<Turn> {
 }
 
 const every_fit: List<Fit> =
-  List.filled_by(arm_count * most_sleeves, n => Fit { arm: n % arm_count, sleeve: n / arm_count })
+  List.filled_by(most_fits, n => Fit { arm: n % arm_count, sleeve: n / arm_count })
 
 pub fn altering_turns(game: Game) -> List<Turn> {
   claim every turn: Turn {

@@ -83,3 +83,21 @@ pub proof fn with_no_spare_arm_only_a_snipped_pair_wins(game: Game, pairs: [Fit]
     )
   }
 }
+
+// Once both alterations are spent, `can_force` and `can_win` mean the same.
+pub proof fn the_endgame_is_the_plain_game(game: Game) {
+  require not game.has_alteration(:arms) and not game.has_alteration(:sleeves)
+  claim (sure_winner(game) == game.mover()) == can_win(game.fits, game.yarn)
+  claim every to: Spot {
+    is_winning(game, Turn { to })
+      == (may_step(game.fits, game.yarn, to) and not can_win(game.fits, game.yarn + [to]))
+  }
+
+  (count, fits, yarn) = (game.sleeve_count, game.fits, game.yarn)
+  only_an_alteration_upsets(count, fits, yarn, false, false)
+  prove every to: Spot {
+    can_force(count, fits, yarn + [to], false, false) == can_win(fits, yarn + [to])
+  } by {
+    only_an_alteration_upsets(count, fits, yarn + [to], false, false)
+  }
+}

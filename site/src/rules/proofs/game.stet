@@ -1,18 +1,21 @@
-// Why the yarn's length tells whether a stuck tailor can sew a fit.
+// What the length of the yarn, and the number of alterations, say about a match.
 part of game
 
-proof fn sewing_needs_a_spot(game: Game) {
-  claim game.yarn.size <= 2 * arm_count
+proof fn the_eighth_sleeve_leaves_no_arm(game: Game) {
   claim if game.yarn.size == 2 * arm_count {
     every arm: Arm { game.yarn.has(:arm(arm)) }
   }
 
+  fits.half_are_arms(game.yarn)
+  fits.arms_run_out(game.yarn)
+}
+
+proof fn until_then_a_fit_can_be_sewn(game: Game) {
   claim if game.yarn.size < 2 * arm_count and game.has_alteration(game.mover()) {
     has_step(game.fits, game.yarn) or any fit: Fit { game.may_alter(fit) }
   }
 
   fits.half_are_arms(game.yarn)
-  fits.arms_run_out(game.yarn)
   if game.yarn.size >= 2 * arm_count or not game.has_alteration(game.mover()) { return }
   prove if game.yarn.is_empty() { may_step(game.fits, game.yarn, :arm(0)) }
   end = game.yarn.last() else return
@@ -29,4 +32,11 @@ proof fn sewing_needs_a_spot(game: Game) {
       prove game.may_alter(fit)
     }
   }
+}
+
+pub proof fn two_alterations_are_one_each(game: Game) {
+  claim (game.alterations.size >= 2)
+    == (not game.has_alteration(:arms) and not game.has_alteration(:sleeves))
+
+  if game.alterations.size >= 2 { prove game.alterations[0].side != game.alterations[1].side }
 }
