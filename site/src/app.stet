@@ -6,10 +6,18 @@ import ./panel/how_to_play { HowToPlay }
 import ./panel/status { Status }
 import ./panel/tailors { RivalPicker, Tailors }
 import ./panel/tools { Tools }
+import ./rivals { Rival }
+import ./rules/foresight { favorite, winning_turn }
+import ./rules/game { Game }
 import ./scene/board { Board }
 import ./scene/picture { Picture }
 import ./scene/seabed { Seabed }
 import ./words
+
+// A step or an alteration is only ever made by a person's choice or by `Rival.move`, apart from
+// those that foresight tries on copies of its own. So nothing else can move for Sepia.
+claim never uses Game.step except [fitting.choose, Rival.move, favorite, winning_turn]
+claim never uses Game.alter except [fitting.finish_altering, Rival.move, favorite, winning_turn]
 
 live shown = match fitting.lesson_index {
   some(index) => Picture.of_lesson(fitting.lesson_pages[index].revealed)

@@ -5,7 +5,6 @@ import ./rivals { Rival }
 import ./rules/fits { Fit, Side, Spot }
 import ./rules/foresight { favorite, winning_turn }
 import ./rules/game { Game }
-import ./rules/opponents { choose_turn }
 import ./rules/patterns { Pattern, from_rag_bag }
 import ./tin { Matchup }
 import ./words
@@ -103,9 +102,7 @@ task take_rivals_turn {
   restart on @game
 
   await sleep(thinking_time)
-  skill = @rival.skill else return
-  turn = choose_turn(skill, @game, Random.below(seed_count)) else panic("the match isn't over")
-  if turn.alteration is some(fit) { alter(fit) } else { step(turn.to) }
+  advance(@rival.move(@game, Random.below(seed_count)) else panic("it's a rival's turn"))
 }
 
 fn step(to: Spot) {

@@ -1,5 +1,5 @@
 import test_tabs { css, open_tab, wait }
-import ./reading { click_all, offered, open_for_two, prompt, strands, take_hint }
+import ./reading { click_all, fit_lines, offered, open_for_two, prompt, strands, take_hint }
 
 with test_tabs
 
@@ -32,6 +32,26 @@ test "the master punishes a poor first arm" {
   click_all(tab, ["Arm 6", "Sew it", "Arm 6"])
   wait(2s)
   expect prompt(tab).starts_with("Sepia wins") and tab.count(css(".shower")) == 0
+}
+
+// A rival who guessed the last step would pass all twelve matches once in half a million runs.
+test "once both alterations are spent, Sepia finds the one winning step of three every time" {
+  set_time_limit(120s)
+  tab = open_tab("/")
+  click_all(tab, ["Sepia", "Patterns", "Rock Pool"])
+  for _ in 0..12 {
+    click_all(tab, ["Alter a fit", "Arm 2", "Zigzag", "Snip it", "Arm 7"])
+    wait(1s)
+    tab.click("Arm 2")
+    wait(2s)
+    expect tab.texts(css(".tailor small"))
+      == ["snipped arm 2 from Zigzag", "sewed arm 2 to Stripes"]
+    tab.click("Arm 3")
+    expect fit_lines(tab, selector: ".next") == "3b 3c 3d"
+    wait(1s)
+    expect prompt(tab).starts_with("Sepia wins: Spots has no fit left")
+    tab.click("Rematch")
+  }
 }
 
 test "a rival's alteration is announced before their step" {

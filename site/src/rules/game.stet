@@ -127,6 +127,22 @@ pub fn Game.alter(edit self, fit: Fit) -> Bool {
   true
 }
 
+// Whether this position is one legal step, or one legal alteration, on from that one.
+pub spec fn Game.follows(self, before: Game) -> Bool {
+  (mover, other) = (before.mover(), before.mover().other())
+  by_step = @fits == before.fits and @alterations == before.alterations and any to: Spot {
+    may_step(before.fits, before.yarn, to) and @yarn == before.yarn + [to]
+  }
+
+  by_alteration = @yarn == before.yarn
+    and not @has_alteration(mover)
+    and any fit: Fit { before.may_alter(fit) and @fits == altered(before.fits, fit) }
+
+  @sleeve_count == before.sleeve_count
+    and @has_alteration(other) == before.has_alteration(other)
+    and (by_step or by_alteration)
+}
+
 // A tailor without a fit has lost, unless they can still sew one. There's always a sleeve to sew
 // it to, but the arms can run out.
 pub fn Game.winner(self) -> Side? {

@@ -101,3 +101,15 @@ pub proof fn the_endgame_is_the_plain_game(game: Game) {
     only_an_alteration_upsets(count, fits, yarn + [to], false, false)
   }
 }
+
+// These two say that `sure_winner` deserves its name.
+pub proof fn no_move_takes_a_sure_win_away(game: Game, next: Game) {
+  require next.follows(game) and sure_winner(game) != game.mover()
+  claim sure_winner(next) == sure_winner(game)
+}
+
+pub proof fn a_sure_winner_never_loses(game: Game) {
+  claim if game.winner() is some(side) { side == sure_winner(game) }
+
+  a_win_takes_a_winning_turn(game)
+}
