@@ -1,6 +1,7 @@
 // The lesson after a match, which has a page for each position.
 import ./knits { name_of, title_of }
 import ./rules/fits { Side, arm_count }
+import ./rules/forcing { is_winning, plain_winner, sure_winner }
 import ./rules/foresight { favorite, winning_turn }
 import ./rules/game { Game }
 import ./rules/revealing { Revealed }
@@ -17,10 +18,31 @@ pub data LessonPage {
   better: Turn?,
 }
 
+// The page shows this position, and its bead the tailor who can force a win. It marks a slip just
+// where the mover gave a win away, and then names a turn that would have kept it.
+pub spec fn is_true_of(page: LessonPage, positions: [Game], at: Int) -> Bool {
+  game = positions.get(at) else return false
+  has_slipped = sure_winner(game) == game.mover()
+    and positions.get(at + 1) is some(next)
+    and sure_winner(next) != game.mover()
+  page.revealed.game == game
+    and page.favorite == sure_winner(game)
+    and if page.better is some(turn) {
+      has_slipped and is_winning(game, turn)
+    } else {
+      not has_slipped
+    }
+}
+
 pub fn pages_for(positions: [Game]) -> List<LessonPage> {
+  claim result.size == positions.size
+  claim every at, page in result { is_true_of(page, positions, at) }
+
   favorites = positions.map(favorite)
   var pages = List<LessonPage>()
   for at, game in positions {
+    invariant pages.size == at and every done, page in pages { is_true_of(page, positions, done) }
+
     next: read Game? = positions.get(at + 1)
     is_slip = favorites[at] == game.mover() and favorites.get(at + 1) == game.mover().other()
     better = if is_slip { winning_turn(game) } else { none }
@@ -79,8 +101,11 @@ fn opening_moral(revealed: Revealed) -> Text {
 
 // Whether the tailor that the pairing favors would lose even so, to an alteration.
 pub fn LessonPage.is_upset(self) -> Bool {
+  claim result == (@favorite != plain_winner(@revealed.game))
+
   game = @revealed.game
   mover_leads = if game.yarn.is_empty() {
+    proof forcing.the_opening_is_won_by_a_spare_arm(game, @revealed.pairs)
     @revealed.pairs.size < arm_count
   } else {
     @revealed.ribbon() is not none

@@ -1,7 +1,7 @@
 // What it means to be able to force a win while there are alterations to spend. None of this runs.
 // It's what foresight.stet is proved against.
 import ./fits {
-  Fit, Side, SleeveCount, Spot, altered, half_are_arms, how_many, is_strand, may_step,
+  Fit, Side, SleeveCount, Spot, altered, arm_count, half_are_arms, how_many, is_strand, may_step,
 }
 import ./game { Game, is_alterable }
 import ./pairing { is_largest, none_is_larger }

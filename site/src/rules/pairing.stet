@@ -95,5 +95,11 @@ fn dress(fits: [Fit], pairs: [Fit], arm: Arm, edit tried: Tried) -> List<Fit>? {
 
 // The spot that this one is paired with.
 pub fn partner(pairs: [Fit], spot: Spot) -> Spot? {
+  claim if result is some(other) {
+    other != spot and any pair in pairs { pair.touches(spot) and pair.touches(other) }
+  } else {
+    every pair in pairs { not pair.touches(spot) }
+  }
+
   pairs.first_where(pair => pair.touches(spot)).map(pair => pair.across_from(spot))
 }

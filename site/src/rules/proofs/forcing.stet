@@ -256,3 +256,21 @@ pub proof fn pairings_settle(game: Game) {
     the_arms_win_from_well_ahead(count, fits, yarn)
   }
 }
+
+pub proof fn the_opening_is_won_by_a_spare_arm(game: Game, pairs: [Fit]) {
+  require game.yarn.is_empty() and is_largest(free(game.fits, game.yarn), pairs)
+  claim can_win(game.fits, game.yarn) == (pairs.size < arm_count)
+
+  none_is_larger(free(game.fits, game.yarn), pairs)
+  if pairs.size < arm_count {
+    strategy.a_spare_spot_is_a_refuge(:arms, game.sleeve_count, game.fits, game.yarn)
+    return
+  }
+
+  prove every to: Spot {
+    if to is :arm(_) { can_win(game.fits, game.yarn + [to]) }
+  } by {
+    strategy.cost_of_a_step(game.fits, game.yarn, to)
+    strategy.each_pair_takes_an_arm(game.fits, game.yarn + [to])
+  }
+}

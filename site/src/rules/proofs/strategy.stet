@@ -12,7 +12,7 @@ pub proof fn a_step_leaves_less_room(yarn: [Spot], to: Spot) {
 }
 
 // Whoever has to step from a spot that a largest pairing leaves out can be answered every time.
-proof fn stepping_from_spare_loses(fits: [Fit], yarn: [Spot], end: Spot, pairs: [Fit]) {
+pub proof fn stepping_from_spare_loses(fits: [Fit], yarn: [Spot], end: Spot, pairs: [Fit]) {
   require not yarn.has(end) and is_largest(free(fits, yarn), pairs)
   require every pair in pairs { not pair.touches(end) }
   claim not can_win(fits, yarn + [end])
