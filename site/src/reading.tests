@@ -1,5 +1,10 @@
 // Helpers that play on the page, and read its drawing back.
+import random { Rng }
 import test_tabs { BrowserTab, css, open_tab, wait }
+import ./knits { title_of }
+import ./rules/fits { Fit, Spot, every_spot }
+import ./rules/game { Game }
+import ./rules/turns { altering_turns }
 
 // The first pattern, with nobody but the test to take turns.
 pub fn open_for_two() -> BrowserTab {
@@ -38,32 +43,79 @@ pub fn play_by_hints(tab: BrowserTab) {
   }
 }
 
+// Makes one random move, both on the page and in `game`.
+pub fn move_at_random(tab: BrowserTab, edit game: Game, edit rng: Rng) {
+  wants_to_alter = game.steps().is_empty() or rng.chance(0.15)
+  if wants_to_alter and rng.choice(altering_turns(game))?.alteration is some(fit) {
+    if tab.is_visible("Alter a fit") { tab.click("Alter a fit") }
+    for end in [title_of(:arm(fit.arm)), title_of(:sleeve(fit.sleeve))] {
+      if tab.attribute(end, "aria-pressed") != "true" { tab.click(end) }
+    }
+
+    tab.click(if game.fits.has(fit) { "Snip it" } else { "Sew it" })
+    expect game.alter(fit)
+    return
+  }
+
+  to = rng.choice(game.steps()) else panic("the match is over")
+  tab.click(title_of(to))
+  expect game.step(to)
+}
+
 // The heading of the prompt, and its sentence.
 pub fn prompt(tab: BrowserTab) -> Text { tab.texts(css(".prompt h2, .prompt p")).join(": ") }
 
 pub fn offered(tab: BrowserTab) -> List<Text> { tab.texts(css(".peg.offered .tag")) }
 
-// The lines in a group that match a selector, read from their coordinates. "2c" is one between the
-// second arm and the third sleeve of ten.
-pub fn lines(tab: BrowserTab, group: Str, selector: Str = "") -> Text {
-  var found = List<Text>()
+// How far across the board each arm's tip and each sleeve's cuff should be, from 0 to 1.
+pub fn across(spot: Spot, sleeve_count: Int) -> F64 {
+  match spot {
+    :arm(arm) => 0.08 + 0.12 * F64(arm)
+    :sleeve(sleeve) => 0.05 + 0.9 * F64(sleeve) / F64(sleeve_count - 1)
+  }
+}
+
+// The lines in a group that match a selector, read from their coordinates. Each has to run from an
+// arm's tip to a sleeve's cuff.
+pub fn drawn(tab: BrowserTab, group: Str, selector: Str = "") -> List<Fit> {
+  width = numbers_in(tab, css(".board > svg"), "viewBox")[2]
+  sleeve_count = tab.count(css(".sleeve"))
+  xs = every_spot[..8 + sleeve_count].map(spot => (width * across(spot, sleeve_count)).to_fixed(1))
+  var found = List<Fit>()
   for child in 1..=tab.count(css("{group} > *")) {
     line = css("{group} > :nth-child({child}){selector}")
-    if tab.count(line) == 0 { continue }
-    numbers = (tab.attribute(line, "d") else "").words()
-      .list()
-      .filter_map(word => word.to_float()?.to_int())
+    if selector != "" and tab.count(line) == 0 { continue }
+    numbers = numbers_in(tab, line, "d").map(number => number.to_fixed(1))
     ends = [(numbers[1], numbers[0]), (numbers[7], numbers[6])].sorted()
-    [(290, arm_x), (545, sleeve_x)] = ends else continue
-    expect (arm_x - 80) % 120 == 0 and (sleeve_x - 50) % 100 == 0
-    found.push("{(arm_x - 80) / 120 + 1}{Char("abcdefghij"[(sleeve_x - 50) / 100])}")
+    [("290.0", arm_x), ("545.0", sleeve_x)] = ends else panic("a line stops short")
+    found.push(Fit {
+      arm: xs[..8].find(arm_x) else panic("no arm is at {arm_x}"),
+      sleeve: xs[8..].find(sleeve_x) else panic("no sleeve is at {sleeve_x}"),
+    })
   }
 
-  found.sorted().join(" ")
+  found
+}
+
+fn numbers_in(tab: BrowserTab, target: Str, attribute: Str) -> List<F64> {
+  text = tab.attribute(target, attribute) else panic("it has no {attribute}")
+  text.words().list().filter_map(word => word.to_float())
+}
+
+// "2c" is the fit between the second arm and the third sleeve.
+pub fn spelled(fits: [Fit]) -> Text {
+  fits.map(fit => "{fit.arm + 1}{Char("abcdefghijkl"[fit.sleeve])}").sorted().join(" ")
+}
+
+pub fn lines(tab: BrowserTab, group: Str, selector: Str = "") -> Text {
+  spelled(drawn(tab, group, selector: selector))
 }
 
 pub fn fit_lines(tab: BrowserTab, selector: Str = "") -> Text {
   lines(tab, ".fits", selector: selector)
 }
 
-pub fn strands(tab: BrowserTab) -> Text { lines(tab, ".yarn", selector: " .core") }
+// This leaves out the first strand, which comes from the ball.
+pub fn strands(tab: BrowserTab) -> Text {
+  lines(tab, ".yarn", selector: ":not(:first-child) .core")
+}

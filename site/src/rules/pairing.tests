@@ -1,17 +1,4 @@
-import ./helpers { fit }
-
-// Tries every way of dressing the arms from `arm` on, in the sleeves that aren't taken.
-fn most_pairs(fits: [Fit], arm: Int, taken: [Int]) -> Int {
-  if arm == 8 { return 0 }
-  var most = most_pairs(fits, arm + 1, taken)
-  for sleeve in 0..12 {
-    if fits.has(fit(arm, sleeve)) and not taken.has(sleeve) {
-      most = max(most, 1 + most_pairs(fits, arm + 1, taken + [sleeve]))
-    }
-  }
-
-  most
-}
+import ./helpers { fit, most_pairs }
 
 expect largest_pairing([]) == []
 

@@ -1,0 +1,116 @@
+import random
+import test_tabs { BoundingBox, BrowserTab, css }
+import ../reading {
+  across, click_all, drawn, fit_lines, move_at_random, open_for_two, spelled, strands,
+}
+import ../rules/fits { Fit, every_spot }
+import ../rules/foresight { favorite }
+import ../rules/game { Game }
+import ../rules/helpers { most_pairs }
+import ../rules/patterns { Pattern }
+
+with test_tabs
+
+fn expect_marked(tab: BrowserTab, mark: Str, spots: [Spot]) {
+  tags = spots.sorted_by(spot => spot.index()).map(spot => title_of(spot).replace("Arm ", ""))
+  expect tab.texts(css(".peg.{mark} .tag")) == tags
+}
+
+fn expect_position(tab: BrowserTab, game: Game) {
+  var followed = List<Fit>()
+  for at in 1..game.yarn.size {
+    followed.push(Fit.between(game.yarn[at - 1], game.yarn[at]) else panic("the sides alternate"))
+  }
+
+  expect fit_lines(tab) == spelled(game.fits) and strands(tab) == spelled(followed)
+  expect_marked(tab, "visited", game.yarn)
+}
+
+// This goes by an exhaustive search, and not by the page's own way of pairing.
+fn expect_a_largest_pairing(tab: BrowserTab, game: Game, ribbons: [Fit]) {
+  behind = game.yarn[..max(game.yarn.size - 1, 0)]
+  in_play = game.fits.filter(fit => not behind.any(spot => fit.touches(spot)))
+  expect ribbons.all(ribbon => in_play.has(ribbon))
+  expect every_spot.all(spot => ribbons.count(ribbon => ribbon.touches(spot)) <= 1)
+  expect ribbons.size == most_pairs(in_play, 0, [])
+
+  paired = game.spots().filter(spot => ribbons.any(ribbon => ribbon.touches(spot)))
+  expect_marked(tab, "paired", paired)
+  expect_marked(
+    tab,
+    "left-over",
+    game.spots().filter(spot => not paired.has(spot) and not behind.has(spot)),
+  )
+  expect tab.count(css(".worn")) == ribbons.size
+  for ribbon in ribbons {
+    expect tab.attribute(css(".worn[data-arm='{ribbon.arm}']"), "fill")
+      == "url(#knit-{ribbon.sleeve})"
+  }
+
+  told = tab.texts(css(".lesson p"))[0]
+  expect told.cut('.').0.contains(if ribbons.is_empty() { "Nothing" } else { " {ribbons.size} " })
+}
+
+test "every position of a match and of its lesson is drawn in full, on every pattern" {
+  set_time_limit(240s)
+  tab = open_for_two()
+  tab.resize(each(1280, 390), 800)
+  var rng = random.new(1), all_ribbons = List<Fit>(), all_steps = List<Spot>()
+  for pattern in Pattern.all {
+    click_all(tab, ["Patterns", pattern.title])
+    var game = Game(pattern.cardigan()), positions = List<Game>()
+    loop {
+      expect_position(tab, game)
+      expect_marked(tab, "offered", game.spots().filter(spot => is_open(game, spot)))
+      expect tab.count(css(".ribbons, .paired, .left-over")) == 0
+      positions.push(copy game)
+      if game.winner() is not none { break }
+      move_at_random(tab, edit game, edit rng)
+    }
+
+    tab.click("Reveal the hidden pairing")
+    expect tab.count(css(".bead")) == positions.size
+    for at, position in positions {
+      tab.click("Position {at + 1}")
+      ribbons = drawn(tab, ".ribbons")
+      expect_position(tab, position)
+      expect_a_largest_pairing(tab, position, ribbons)
+      expect tab.count(css(".bead.{favorite(position).name}[aria-current]")) == 1
+      all_ribbons.append(ribbons)
+    }
+
+    all_steps.extend(game.yarn)
+  }
+
+  // The matches would say nothing of a spot that no ribbon or strand went to. If a change to the
+  // patterns leaves one out, try another seed.
+  for spot in every_spot {
+    expect all_steps.has(spot) and all_ribbons.any(ribbon => ribbon.touches(spot))
+  }
+}
+
+// A mover can choose a step, or if they're stuck, any spot of their own to sew a fit to.
+fn is_open(game: Game, spot: Spot) -> Bool {
+  if not game.steps().is_empty() { return game.steps().has(spot) }
+  game.winner() is none and spot.side() == game.mover() and not game.yarn.has(spot)
+}
+
+test "each button and each cuff is where its lines end, with nine to twelve sleeves" {
+  set_time_limit(120s)
+  tab = open_for_two()
+  tab.resize(each(1280, 390), 800)
+  for at, title in ["Tight Knit", "First Fitting", "Hand-Me-Down", "The Kraken"] {
+    click_all(tab, ["Patterns", title])
+    sleeve_count = 9 + at
+    board = tab.bounding_box(css(".board > svg"))
+    for spot in every_spot[..8 + sleeve_count] {
+      down = if spot is :arm(_) { 290.0 / 790.0 } else { 545.0 / 790.0 }
+      x = board.x + across(spot, sleeve_count) * board.width
+      dot = BoundingBox { x, y: board.y + down * board.height, width: 1.0, height: 1.0 }
+      expect tab.bounding_box(title_of(spot)).overlaps(dot)
+      if spot is :sleeve(sleeve) {
+        expect tab.bounding_box(css(".wool[stroke='url(#knit-{sleeve})'] + .cuff")).overlaps(dot)
+      }
+    }
+  }
+}
