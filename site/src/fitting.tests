@@ -1,5 +1,9 @@
-import test_tabs { css, open_tab, wait }
-import ./reading { click_all, fit_lines, offered, open_for_two, prompt, strands, take_hint }
+import random
+import test_tabs { BrowserTab, css, open_tab, wait }
+import ./knits { title_of }
+import ./reading {
+  click_all, drawn, fit_lines, move_at_random, offered, open_for_two, prompt, strands, take_hint,
+}
 
 with test_tabs
 
@@ -74,4 +78,49 @@ test "each tailor's alteration is listed, and the one left without a fit loses" 
   expect prompt(tab).starts_with("The sleeve tailor wins: Lace has no fit left")
   expect offered(tab) == [] and tab.count(css(".shower")) == 1
   expect tab.is_visible("2 of 8. I'll take it!")
+}
+
+// Waits for the rival's move, reads it from the drawing, and makes it in `game` too.
+fn follow_rival(tab: BrowserTab, edit game: Game) {
+  wait(1s)
+  shown = drawn(tab, ".fits")
+  changed = (shown + game.fits).filter(fit => shown.has(fit) != game.fits.has(fit))
+  if changed is [fit] {
+    expect game.alter(fit)
+  } else {
+    tip = tab.name_of(css(".peg.tip"))
+    to = game.spots().first_where(spot => title_of(spot) == tip) else panic("no spot is {tip}")
+    expect changed == [] and game.step(to)
+  }
+
+  expect tab.count(css(".peg.visited")) == game.yarn.size
+}
+
+test "each rival plays every pattern to its end by the rules, and only Sepia keeps every win" {
+  set_time_limit(120s)
+  name = each("Purl", "Hem", "Sepia")
+  tab = open_tab("/")
+  tab.click(name)
+  var rng = random.new(1), chances = 0, slips = 0
+  for chosen in Pattern.all[..] + Pattern.all {
+    click_all(tab, ["Patterns", chosen.title])
+    var position = Game(chosen.cardigan())
+    while position.winner() is none {
+      if position.mover() == chosen.side {
+        move_at_random(tab, edit position, edit rng)
+        continue
+      }
+
+      could_win = favorite(position) != chosen.side
+      follow_rival(tab, edit position)
+      if could_win { chances += 1 }
+      if could_win and favorite(position) == chosen.side { slips += 1 }
+    }
+
+    expect prompt(tab)
+      .starts_with(if position.winner() == chosen.side { "You win" } else { "{name} wins" })
+  }
+
+  expect chances >= 20
+  expect (slips == 0) == (name == "Sepia")
 }
