@@ -60,3 +60,13 @@ pub spec fn is_winning(game: Game, turn: Turn) -> Bool {
   is_legal(game, turn)
     and not can_force(game.sleeve_count, fits_for(game, turn), game.yarn + [turn.to], other, own)
 }
+
+// The tailor who would win if no more fits were altered.
+pub spec fn plain_winner(game: Game) -> Side {
+  if can_win(game.fits, game.yarn) { game.mover() } else { game.mover().other() }
+}
+
+// How many of the unvisited arms a largest pairing leaves out.
+pub spec fn spare_arms(game: Game) -> Int {
+  spare_count(:arms, game.sleeve_count, game.fits, game.yarn)
+}

@@ -82,6 +82,7 @@ spec fn is_position(sleeve_count: SleeveCount, fits: [Fit], yarn: [Spot]) -> Boo
     and not (yarn.last() is some(:sleeve(sleeve)) and sleeve >= sleeve_count)
 }
 
+// Whether this side, which still has its alteration, can force a win.
 spec fn wins(
   side: Side,
   sleeve_count: SleeveCount,
@@ -223,15 +224,7 @@ proof fn a_game_is_a_position(game: Game) {
   claim is_position(game.sleeve_count, game.fits, game.yarn)
 }
 
-// The tailor who would win if no more fits were altered.
-pub spec fn plain_winner(game: Game) -> Side {
-  if can_win(game.fits, game.yarn) { game.mover() } else { game.mover().other() }
-}
-
-pub spec fn spare_arms(game: Game) -> Int {
-  spare_count(:arms, game.sleeve_count, game.fits, game.yarn)
-}
-
+// The lemmas above, put together for a Game.
 pub proof fn pairings_settle(game: Game) {
   spec (arms, sleeves) = (game.has_alteration(:arms), game.has_alteration(:sleeves))
   claim sure_winner(game) == plain_winner(game) or game.has_alteration(sure_winner(game))
