@@ -27,6 +27,5 @@ pub fn sepia_never_loses(take game: Game, her_side: Side, rounds: [(Int, Attempt
     proof if is_allowed { forcing.no_move_takes_a_sure_win_away(before, game) }
   }
 
-  proof forcing.a_sure_winner_never_loses(game)
   game.winner() != her_side.other()
 }

@@ -3,7 +3,7 @@ import random { Rng }
 import ./fits { Fit, Spot, arm_count, may_step, most_fits, steps }
 import ./forcing { is_winning, sure_winner }
 import ./foresight { winning_turn }
-import ./game { Game, two_alterations_are_one_each }
+import ./game { Game }
 import ./strategy { can_win, winning_steps }
 import ./turns { Turn, after, altering_turns, is_legal, plain_turns, turns_run_out_at_the_end }
 
@@ -43,7 +43,6 @@ pub fn choose_turn(skill: Skill, game: Game, seed: Int) -> Turn? {
 
 fn perfect_turn(game: Game, edit rng: Rng) -> Turn? {
   if game.alterations.size < 2 { return winning_turn(game) }
-  proof two_alterations_are_one_each(game)
   proof forcing.the_endgame_is_the_plain_game(game)
   choices = winning_steps(game.fits, game.yarn)
   if choices.is_empty() { return none }

@@ -53,7 +53,6 @@ fn prefer(edit pairs: List<Fit>, fits: [Fit], preferred: [Fit]) {
 
   other = largest_pairing(preferred)
   proof pairing.none_is_larger(fits, pairs)
-  proof pairing.none_is_larger(preferred, other)
   if other.size == pairs.size { pairs = other }
 }
 

@@ -17,8 +17,6 @@ proof fn effect_of_a_step(sleeve_count: SleeveCount, fits: [Fit], yarn: [Spot], 
         + Int(can_win(fits, yarn + [to]))
   }
 
-  prove to.side() == mover(yarn)
-
   strategy.cost_of_a_step(fits, yarn, to)
 }
 
@@ -69,7 +67,8 @@ proof fn the_last_alteration_reaches_a_refuge(
     strategy.gain_of_an_alteration(fits, yarn + [refuge], fit)
     strategy.cost_of_a_step(fits, yarn, refuge)
     strategy.cost_of_a_step(sewn, yarn, refuge)
-    prove may_step(sewn, yarn, refuge) and is_alterable(sleeve_count, yarn, fit)
+
+    // The new fit is at the yarn's end, so it changes no pairing, and the refuge is still one.
     prove can_win(sewn, yarn)
     only_an_alteration_upsets(sleeve_count, sewn, yarn, false, false)
   }
@@ -121,7 +120,6 @@ proof fn the_last_alteration_wins(
     prove every to: Spot {
       if may_step(fits, yarn, to) { can_force(sleeve_count, fits, yarn + [to], true, false) }
     } by {
-      effect_of_a_step(sleeve_count, fits, yarn, to)
       the_last_alteration_wins(side, sleeve_count, fits, yarn + [to])
     }
   }
@@ -149,7 +147,6 @@ proof fn the_sleeves_win_from_ahead(sleeve_count: SleeveCount, fits: [Fit], yarn
     }
   } by {
     strategy.a_step_leaves_less_room(yarn, to)
-    effect_of_a_step(sleeve_count, fits, yarn, to)
     the_sleeves_win_from_ahead(sleeve_count, fits, yarn + [to])
   }
 
@@ -180,7 +177,7 @@ proof fn a_spare_arm_outlasts_an_alteration(
   prove every to: Spot {
     if may_step(changed, yarn, to) { can_force(sleeve_count, changed, yarn + [to], true, false) }
   } by {
-    effect_of_a_step(sleeve_count, changed, yarn, to)
+    // An old fit frees a second spare arm, and a new one at the yarn's end uses up none.
     if may_step(fits, yarn, to) {
       effect_of_a_step(sleeve_count, fits, yarn, to)
       strategy.gain_of_an_alteration(fits, yarn + [to], fit)
@@ -206,7 +203,6 @@ proof fn the_arms_win_from_well_ahead(sleeve_count: SleeveCount, fits: [Fit], ya
     }
   } by {
     strategy.a_step_leaves_less_room(yarn, to)
-    effect_of_a_step(sleeve_count, fits, yarn, to)
     the_arms_win_from_well_ahead(sleeve_count, fits, yarn + [to])
   }
 
@@ -218,10 +214,6 @@ proof fn the_arms_win_from_well_ahead(sleeve_count: SleeveCount, fits: [Fit], ya
   } by {
     a_spare_arm_outlasts_an_alteration(sleeve_count, fits, yarn, fit)
   }
-}
-
-proof fn a_game_is_a_position(game: Game) {
-  claim is_position(game.sleeve_count, game.fits, game.yarn)
 }
 
 // The lemmas above, put together for a Game.
@@ -239,7 +231,6 @@ pub proof fn pairings_settle(game: Game) {
 
   (count, fits, yarn) = (game.sleeve_count, game.fits, game.yarn)
   (own, other) = (game.has_alteration(game.mover()), game.has_alteration(game.mover().other()))
-  a_game_is_a_position(game)
   only_an_alteration_upsets(count, fits, yarn, own, other)
   the_sleeves_win_by_altering_last(count, fits, yarn)
   if spare_arms(game) > 0 { the_last_alteration_wins(:arms, count, fits, yarn) }

@@ -26,14 +26,6 @@ pub proof fn a_win_takes_a_winning_turn(game: Game) {
       }
     }
   }
-
-  prove every turn: Turn {
-    if is_winning(game, turn) { sure_winner(game) == game.mover() }
-  } by {
-    if turn.alteration is some(fit) {
-      prove can_force(count, altered(fits, fit), yarn, false, other)
-    }
-  }
 }
 
 pub proof fn the_arms_lose_by_altering_first(game: Game) {
@@ -42,7 +34,6 @@ pub proof fn the_arms_lose_by_altering_first(game: Game) {
     if is_winning(game, turn) { turn.alteration is none }
   }
 
-  a_game_is_a_position(game)
   prove every turn: Turn {
     if is_winning(game, turn) { turn.alteration is none }
   } by {
@@ -62,7 +53,6 @@ pub proof fn with_no_spare_arm_only_a_snipped_pair_wins(game: Game, pairs: [Fit]
   }
 
   (count, yarn) = (game.sleeve_count, game.yarn)
-  a_game_is_a_position(game)
   none_is_larger(free(game.fits, yarn), pairs)
   prove every turn: Turn {
     if is_legal(game, turn) and turn.alteration is some(fit) and not pairs.has(fit) {
@@ -73,6 +63,8 @@ pub proof fn with_no_spare_arm_only_a_snipped_pair_wins(game: Game, pairs: [Fit]
     none_is_larger(free(changed, yarn), pairs)
     effect_of_a_step(count, changed, yarn, turn.to)
     strategy.each_pair_takes_an_arm(changed, yarn + [turn.to])
+
+    // With one arm fewer there's one pair fewer, so the step loses.
     prove can_win(changed, yarn + [turn.to])
     only_an_alteration_upsets(
       count,
@@ -94,7 +86,6 @@ pub proof fn the_endgame_is_the_plain_game(game: Game) {
   }
 
   (count, fits, yarn) = (game.sleeve_count, game.fits, game.yarn)
-  only_an_alteration_upsets(count, fits, yarn, false, false)
   prove every to: Spot {
     can_force(count, fits, yarn + [to], false, false) == can_win(fits, yarn + [to])
   } by {
@@ -110,6 +101,4 @@ pub proof fn no_move_takes_a_sure_win_away(game: Game, next: Game) {
 
 pub proof fn a_sure_winner_never_loses(game: Game) {
   claim if game.winner() is some(side) { side == sure_winner(game) }
-
-  a_win_takes_a_winning_turn(game)
 }

@@ -1,4 +1,4 @@
-// What the length of the yarn, and the number of alterations, say about a match.
+// Why the yarn's length tells whether a stuck tailor can sew a fit.
 part of game
 
 proof fn the_eighth_sleeve_leaves_no_arm(game: Game) {
@@ -32,11 +32,4 @@ proof fn until_then_a_fit_can_be_sewn(game: Game) {
       prove game.may_alter(fit)
     }
   }
-}
-
-pub proof fn two_alterations_are_one_each(game: Game) {
-  claim (game.alterations.size >= 2)
-    == (not game.has_alteration(:arms) and not game.has_alteration(:sleeves))
-
-  if game.alterations.size >= 2 { prove game.alterations[0].side != game.alterations[1].side }
 }

@@ -29,7 +29,6 @@ pub proof fn none_is_larger(fits: [Fit], pairs: [Fit]) {
   claim if is_largest(fits, pairs) { pairs.size == largest_size(fits) }
 
   pigeonhole_in_range(pairs, pair => pair.arm, 0, arm_count)
-  some_pairing_has_that_size(fits, arm_count)
 }
 
 pub proof fn one_is_largest(fits: [Fit]) {
@@ -60,7 +59,6 @@ pub proof fn more_fits_lose_no_pair(fewer: [Fit], more: [Fit]) {
     if is_largest(fewer, pairs) { largest_size(fewer) <= largest_size(more) }
   } by {
     none_is_larger(fewer, pairs)
-    none_is_larger(more, pairs)
   }
 }
 
@@ -73,9 +71,7 @@ pub proof fn a_spot_is_worth_one_pair(fits: [Fit], kept: [Fit], spot: Spot) {
   prove every pairs: List<Fit> {
     if is_largest(fits, pairs) { largest_size(fits) <= largest_size(kept) + 1 }
   } by {
-    none_is_larger(fits, pairs)
     if pairs.find_where(pair => pair.touches(spot)) is some(at) {
-      dropping_a_pair(fits, pairs, at)
       none_is_larger(kept, pairs.without(at))
     } else {
       none_is_larger(kept, pairs)

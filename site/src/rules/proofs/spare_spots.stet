@@ -62,7 +62,6 @@ pub proof fn each_pair_takes_an_arm(fits: [Fit], yarn: [Spot]) {
     }
   } by {
     pairing.none_is_larger(free(fits, yarn), pairs)
-    prove how_many(:arms, ends_on(:arms, pairs)) == pairs.size
     arms_run_out(yarn + ends_on(:arms, pairs))
   }
 }
@@ -100,7 +99,6 @@ pub proof fn a_spare_spot_is_a_refuge(
     }
   } by {
     pairing.none_is_larger(free(fits, yarn), pairs)
-    prove how_many(side, ends_on(side, pairs)) == pairs.size
     taken = yarn + ends_on(side, pairs)
     one_is_left(side, sleeve_count, taken)
     prove every spot: Spot {
