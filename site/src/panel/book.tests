@@ -24,11 +24,15 @@ test "the rag bag gives the player a side that can beat the master" {
   set_time_limit(120s)
   tab = open_tab("/")
   tab.click("Sepia")
-  for _ in 0..4 {
+  var dealt = List<Text>()
+  for _ in 0..12 {
     click_all(tab, ["Patterns", "A random one from the rag bag"])
+    dealt.push(tab.texts(css(".tailor strong")).join(" then "))
     play_by_hints(tab)
     expect prompt(tab).starts_with("You win!")
   }
+
+  expect dealt.has("You then Sepia") and dealt.has("Sepia then You")
 }
 
 test "the rival casts on when the player has the sleeves, and a reload keeps the matchup" {
