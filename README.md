@@ -38,35 +38,60 @@ SPEC.md leaves these open, so they were decided here.
 
 ### Proved
 
-These hold for every cardigan of up to twelve sleeves, and are about calls that return.
+These hold for every cardigan of nine to twelve sleeves. They're about the rules' values, and not
+about what's drawn. Unless a row says otherwise, they're about calls that return.
 
-| Rule | Claim, in site/src/rules |
+| Rule | Claim |
 |-|-|
 | No arm or sleeve is visited twice, and the yarn goes from arm to sleeve to arm. | `Game` |
 | Every step follows a current fit, and no alteration removes a fit that the yarn has used. | `Game` |
-| Neither tailor alters twice, and an alteration adds or removes just one fit. | `Game`, `Game.alter` |
-| Nobody loses while they have a step, and a tailor with neither a step nor an alteration has lost. | `Game.winner` |
-| The revealed pairing is as large as possible, among the arms and sleeves that the yarn hasn't left behind. | `Revealed`, `largest_pairing` |
+| Each tailor begins with one alteration, which adds or removes just one fit. Neither alters twice. | `Game`, `Game.new`, `Game.alter` |
+| A tailor who has an alteration may make any that leaves them a step and touches nothing that the yarn has left behind, and no other. | `Game.can_alter`, `Game.alter` |
+| The mover has lost exactly when they can neither step nor alter. So a stuck tailor who can sew plays on, and the sleeves win once all eight arms are dressed. | `Game.winner` |
+| Purl, Hem and Sepia each have a move whenever the match isn't over, and it's a legal one. | `choose_turn`, `Rival.move` |
+| Working out a rival's move or a hint always ends, and never panics, unless it runs out of stack. | `Rival.move`, `winning_turn` |
 | Once both alterations are spent, the master never loses a position that she could win, whatever the replies. | `choose_turn`, `master_never_loses` |
+| Sepia never loses one either, whether or not any alteration is left. | `Rival.move`, `sepia_never_loses` |
+| The tailor who's said to be able to force a win can do so, alterations included. | `favorite` |
+| A hint finds a turn exactly when the mover can force a win, and that turn keeps the win. | `winning_turn` |
+| The revealed pairing is as large as possible, among the arms and sleeves that the yarn hasn't left behind. | `Revealed`, `largest_pairing` |
+| The yarn's end has a ribbon exactly when a step wins on the present fits, and the ribbon is such a step. | `Revealed.ribbon` |
+| The lesson has a page for each position that it's given. Its bead is the tailor who can force a win, and it marks a slip just where the mover gave a win away, with a turn that would have kept it. | `pages_for` |
+| The lesson finds an upset just where its bead isn't the tailor who would win on the present fits. | `LessonPage.is_upset` |
 
-"Could win" is defined by trying every step and every reply (`can_win`), with no mention of
-pairings. That the pairings agree with it is part of the proof.
+"Could win" is defined by trying every step and every reply (`can_win`), and "can force a win" by
+trying every alteration as well (`can_force`). Neither mentions pairings. That the pairings and
+foresight's shortcuts agree with them is part of the proof.
+
+### Checked
+
+- By the compiler: the page can only step or alter by way of a person's choice or `Rival.move`
+  (the claims in app.stet).
+- At run time, whenever a cardigan is made: it has nine to twelve sleeves, each of its fits goes to
+  one of them, and none is listed twice.
 
 ### Only tested
 
-- Who can force a win while an alteration is unspent. The hints, the lesson's beads, the master's
-  earlier play and the promise that you can win on every cardigan all rest on that. It's compared
-  with an exhaustive search, on the eight patterns, 20 from the rag bag and 300 random positions.
-- That the ribbon at the yarn's end is a winning step, and the rest of what the lesson says.
-- Which alterations are allowed, and who wins when all eight arms are dressed.
-- Everything on the page: that it draws the fits, the yarn and the pairing that the rules give it,
-  plays the turn that a rival chose, and awards and keeps buttons.
+- That the page asks the chosen rival to move in the present position, and shows that move. Each
+  rival plays every pattern to its end, and Sepia plays an endgame that a guess would lose.
+- That the page draws the fits, the yarn, the ribbons and the beads that the rules give it. They're
+  read back at each position of a match on every pattern, at a desk's width and a phone's, and the
+  ribbons are compared with an exhaustive search. That's of where the lines are, and not how they
+  look.
+- That you're dealt the side that can force a win. All eight patterns are compared with `favorite`,
+  and the hints beat Sepia on each of them and on twelve from the rag bag.
+- That the rag bag always makes a valid cardigan, with a fit for every arm and sleeve.
+- The words of the hints, the lesson and the prompts; Unpick; awarding and keeping buttons; and that
+  Hem is stronger than Purl.
+
+Nothing proves or tests how long a rival or a hint takes.
 
 ## The code
 
 | In site/src | What it has |
 |-|-|
 | rules/ | The game, the pairing and the opponents, with no vars or views. Their lemmas are in rules/proofs/ |
+| rivals.stet | Who the rivals are, and their moves. Sepia's promise is in proofs/ |
 | fitting.stet, tin.stet | The state: the match, and what's saved |
 | draft.stet, lesson.stet, words.stet | A half-chosen alteration, the lesson's pages, and what the page says |
 | scene/ | The drawing |
