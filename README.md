@@ -65,8 +65,8 @@ foresight's shortcuts agree with them is part of the proof.
 
 ### Checked
 
-- By the compiler: the page can only step or alter by way of a person's choice or `Rival.move`
-  (the claims in app.stet).
+- By the compiler: the page can only step or alter by way of a person's choice or `Rival.move`,
+  apart from what foresight tries on its own copies (the claims in app.stet).
 - At run time, whenever a cardigan is made: it has nine to twelve sleeves, each of its fits goes to
   one of them, and none is listed twice.
 
