@@ -88,6 +88,20 @@ test "a hint lasts until the position changes, and admits when there's no win" {
   expect prompt(tab).contains("The octopus sees no sure win from here.")
 }
 
+test "a hint to step, asked for partway through an alteration, leads to that step" {
+  tab = open_for_two()
+  click_all(tab, ["Alter a fit", "Lace", "Hint"])
+  expect prompt(tab).ends_with("The octopus whispers: choose arm 2.")
+  tab.click("Arm 2")
+  expect prompt(tab) == "The sleeve tailor's turn: Choose a sleeve that fits arm 2."
+}
+
+test "a hint to step makes way for the instructions, if the player alters instead" {
+  tab = open_tab("/")
+  click_all(tab, ["Hint", "Alter a fit", "Arm 2"])
+  expect prompt(tab) == "Your alteration: Now pick a sleeve."
+}
+
 test "a double click on Sew it doesn't press the button that takes its place" {
   tab = open_for_two()
   click_all(tab, ["Arm 2", "Alter a fit", "Arm 2", "Stars"])
