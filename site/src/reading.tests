@@ -17,9 +17,13 @@ pub fn click_all(tab: BrowserTab, labels: [Str]) {
   for label in labels { tab.click(label) }
 }
 
-// Asks for a hint, and does just what its words say.
 pub fn take_hint(tab: BrowserTab) {
   tab.click("Hint")
+  follow_hint(tab)
+}
+
+// Does just what the words of the hint say.
+pub fn follow_hint(tab: BrowserTab) {
   advice = prompt(tab).cut_text("whispers: ").1 else panic("there's no win to hint at")
   for order in advice.replace(".", "").replace("arm ", "Arm ").split_text(", then ") {
     if order.strip_prefix("choose ") is some(spot) {

@@ -1,0 +1,59 @@
+import random { Rng }
+import test_tabs { BrowserTab, css }
+import ../knits { title_of }
+import ../reading {
+  click_all, fit_lines, follow_hint, move_at_random, open_for_two, prompt, spelled,
+}
+import ../rules/foresight { winning_turn }
+import ../rules/game { Game }
+import ../rules/patterns { Pattern }
+import ../rules/turns { after }
+
+with test_tabs
+
+// Presses a few things that leave the position as it is, as an undecided player would.
+fn dither(tab: BrowserTab, game: Game, edit rng: Rng) {
+  for _ in 0..rng.below(4) {
+    if tab.is_visible("Alter a fit") {
+      if tab.is_enabled("Alter a fit") { tab.click("Alter a fit") }
+    } else if rng.chance(0.8) and rng.choice(game.spots()) is some(spot) {
+      tab.click(title_of(spot))
+    } else {
+      tab.press("escape")
+    }
+  }
+}
+
+test "a hint that's showing leads to its turn, whatever was pressed before it or since" {
+  set_time_limit(120s)
+  tab = open_for_two()
+  var rng = random.new(1), steps = 0, alterations = 0
+  for pattern in Pattern.all {
+    click_all(tab, ["Patterns", pattern.title])
+    var game = Game(pattern.cardigan())
+    while game.winner() is none {
+      dither(tab, game, edit rng)
+      if tab.is_visible("Hint") { tab.click("Hint") }
+      dither(tab, game, edit rng)
+      if prompt(tab).contains("whispers") {
+        turn = winning_turn(game) else panic("there's no win to hint at")
+        follow_hint(tab)
+        expect tab.count(css(".peg.visited")) == game.yarn.size + 1
+        expect tab.name_of(css(".peg.tip")) == title_of(turn.to)
+        expect fit_lines(tab) == spelled(after(game, turn).fits)
+        tab.click("Unpick")
+        if turn.alteration is none {
+          steps += 1
+        } else {
+          alterations += 1
+          tab.click("Unpick")
+        }
+      }
+
+      tab.press("escape")
+      move_at_random(tab, edit game, edit rng)
+    }
+  }
+
+  expect steps >= 10 and alterations >= 3
+}
