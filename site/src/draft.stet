@@ -17,6 +17,11 @@ pub fn Draft.lacks(self, side: Side) -> Bool {
   if side == :arms { @arm is none } else { @sleeve is none }
 }
 
+// Whether each end that's been picked is one of this fit's.
+pub fn Draft.leads_to(self, fit: Fit) -> Bool {
+  (@arm is none or @arm == fit.arm) and (@sleeve is none or @sleeve == fit.sleeve)
+}
+
 // Picking an end for a second time lets it go.
 pub fn Draft.picking(self, spot: Spot) -> Draft {
   match spot {

@@ -6,6 +6,7 @@ import ./rules/fits { Fit, Side, Spot }
 import ./rules/foresight { favorite, winning_turn }
 import ./rules/game { Game }
 import ./rules/patterns { Pattern, from_rag_bag }
+import ./rules/turns { Turn }
 import ./tin { Matchup }
 import ./words
 
@@ -13,6 +14,9 @@ import ./words
 const thinking_time = 1s
 
 const seed_count = 1_000_000_000
+
+// A hint has no turn if the player can't force a win.
+pub data Hint { turn: Turn? }
 
 pub var rival = tin.latest.rival
 
@@ -36,7 +40,7 @@ pub var altering: Draft? = none
 pub var refusal: Text? = none
 
 // What the octopus advised in this position, if it was asked.
-pub var hint: Text? = none
+pub var hint: Hint? = none
 
 // The page of the lesson that's open, once the match is over.
 pub var lesson_index: Int? = none
@@ -142,9 +146,9 @@ pub fn open_lesson_at(index: Int) {
 }
 
 pub fn ask_for_hint() {
-  @refusal = none
+  begin_afresh()
   @has_had_help = true
-  @hint = words.hint(@game, winning_turn(@game))
+  @hint = Hint { turn: winning_turn(@game) }
 }
 
 pub fn choose(spot: Spot) {

@@ -1,5 +1,5 @@
 // Says whose turn it is, and what they have to do.
-import ../fitting
+import ../fitting { Hint }
 import ../words
 
 pub view Status() {
@@ -25,9 +25,7 @@ fn headline() -> Text {
 fn detail() -> Text {
   game = fitting.game
   if fitting.winner is not none { return words.ending(game) }
-
-  // A hint stays while its alteration is picked, until there's a question to answer.
-  if fitting.hint is some(hint) and fitting.altering?.fit() is none { return hint }
+  if fitting.hint is some(hint) and can_follow(hint) { return words.hint(game, hint.turn) }
   if fitting.altering is some(so_far) { return words.altering_instruction(game, so_far) }
   if fitting.is_players_turn { return words.instruction(game) }
   if game.alterations.last() is some(made) and fitting.history.last()?.yarn == game.yarn {
@@ -35,4 +33,12 @@ fn detail() -> Text {
   }
 
   "{fitting.rival.title} is choosing {words.one_of(game.mover())}…"
+}
+
+// A hint stays while its own alteration is picked, until there's a question to answer. It makes way
+// for any other, except the one that a stuck tailor can't put down.
+fn can_follow(hint: Hint) -> Bool {
+  so_far = fitting.altering else return true
+  if so_far.fit() is not none { return false }
+  if hint.turn?.alteration is some(fit) { so_far.leads_to(fit) } else { fitting.is_stuck }
 }

@@ -25,33 +25,32 @@ fn dither(tab: BrowserTab, game: Game, edit rng: Rng) {
 }
 
 test "a hint that's showing leads to its turn, whatever was pressed before it or since" {
-  set_time_limit(120s)
+  set_time_limit(240s)
   tab = open_for_two()
   var rng = random.new(1), steps = 0, alterations = 0
   for pattern in Pattern.all {
     click_all(tab, ["Patterns", pattern.title])
     var game = Game(pattern.cardigan())
     while game.winner() is none {
-      dither(tab, game, edit rng)
-      if tab.is_visible("Hint") { tab.click("Hint") }
-      dither(tab, game, edit rng)
-      if prompt(tab).contains("whispers") {
-        turn = winning_turn(game) else panic("there's no win to hint at")
-        follow_hint(tab)
-        expect tab.count(css(".peg.visited")) == game.yarn.size + 1
-        expect tab.name_of(css(".peg.tip")) == title_of(turn.to)
-        expect fit_lines(tab) == spelled(after(game, turn).fits)
-        tab.click("Unpick")
-        if turn.alteration is none {
-          steps += 1
-        } else {
-          alterations += 1
-          tab.click("Unpick")
-        }
+      turn = winning_turn(game) else {
+        move_at_random(tab, edit game, edit rng)
+        continue
       }
 
-      tab.press("escape")
-      move_at_random(tab, edit game, edit rng)
+      while not prompt(tab).contains("whispers") {
+        dither(tab, game, edit rng)
+        if not tab.is_visible("Hint") { tab.click("Cancel") }
+        tab.click("Hint")
+        expect prompt(tab).contains("whispers")
+        dither(tab, game, edit rng)
+      }
+
+      follow_hint(tab)
+      game = after(game, turn)
+      expect tab.count(css(".peg.visited")) == game.yarn.size
+      expect tab.name_of(css(".peg.tip")) == title_of(turn.to)
+      expect fit_lines(tab) == spelled(game.fits)
+      if turn.alteration is none { steps += 1 } else { alterations += 1 }
     }
   }
 

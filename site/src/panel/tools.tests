@@ -100,6 +100,19 @@ test "a hint to step makes way for the instructions, if the player alters instea
   tab = open_tab("/")
   click_all(tab, ["Hint", "Alter a fit", "Arm 2"])
   expect prompt(tab) == "Your alteration: Now pick a sleeve."
+  tab.click("Cancel")
+  expect prompt(tab) == "Your turn: The octopus whispers: choose arm 2."
+}
+
+test "a hint to alter stays just while its own ends are picked" {
+  tab = open_for_two()
+  click_all(tab, ["Patterns", "Jumble Sale", "Arm 1", "Hearts", "Arm 7", "Lace", "Arm 4"])
+  click_all(tab, ["Alter a fit", "Arm 4", "Stars", "Sew it", "Stars", "Hint", "Alter a fit"])
+  (right, wrong) = each(("Arm 6", "Arm 5"), ("Tartan", "Waves"))
+  tab.click(wrong)
+  expect prompt(tab).contains("Now pick a")
+  tab.click(right)
+  expect prompt(tab).ends_with("whispers: snip arm 6 from Tartan, then choose arm 6.")
 }
 
 test "a double click on Sew it doesn't press the button that takes its place" {
