@@ -88,6 +88,17 @@ test "a hint lasts until the position changes, and admits when there's no win" {
   expect prompt(tab).contains("The octopus sees no sure win from here.")
 }
 
+test "a hint only suggests Unpick to a tailor who has had a win to go back to" {
+  tab = open_for_two()
+  click_all(tab, ["Arm 1", "Spots", "Hint"])
+  expect prompt(tab).ends_with("no sure win from here. Unpick, or hope for a slip.")
+  click_all(tab, ["Patterns", "Sunday Best", "Hint"])
+  expect tab.is_disabled("Unpick")
+  expect prompt(tab).ends_with("no sure win from here. Play on, and hope for a slip.")
+  click_all(tab, ["Patterns", "First Fitting", "Arm 2", "Hint"])
+  expect prompt(tab).ends_with("no sure win from here. Play on, and hope for a slip.")
+}
+
 test "a hint to step, asked for partway through an alteration, leads to that step" {
   tab = open_for_two()
   click_all(tab, ["Alter a fit", "Lace", "Hint"])
