@@ -1,12 +1,12 @@
 // The match that's being played.
 import ./draft { Draft }
+import ./hints { Hint, hint_for }
 import ./lesson { pages_for }
 import ./rivals { Rival }
 import ./rules/fits { Fit, Side, Spot }
-import ./rules/foresight { favorite, winning_turn }
+import ./rules/foresight { favorite }
 import ./rules/game { Game }
 import ./rules/patterns { Pattern, from_rag_bag }
-import ./rules/turns { Turn }
 import ./tin { Matchup }
 import ./words
 
@@ -14,9 +14,6 @@ import ./words
 const thinking_time = 1s
 
 const seed_count = 1_000_000_000
-
-// A hint has no turn if the player can't force a win.
-pub data Hint { turn: Turn? }
 
 pub var rival = tin.latest.rival
 
@@ -148,7 +145,7 @@ pub fn open_lesson_at(index: Int) {
 pub fn ask_for_hint() {
   begin_afresh()
   @has_had_help = true
-  @hint = Hint { turn: winning_turn(@game) }
+  @hint = hint_for(@game, @history)
 }
 
 pub fn choose(spot: Spot) {

@@ -1,5 +1,6 @@
 // What the page says during a match.
 import ./draft { Draft }
+import ./hints { Hint }
 import ./knits { ends_of, name_of, title_of }
 import ./rules/fits { Side, Spot, arm_count }
 import ./rules/game { Alteration, Game }
@@ -81,9 +82,11 @@ pub fn advice(game: Game, turn: Turn) -> Text {
   }
 }
 
-pub fn hint(game: Game, winning: Turn?) -> Text {
-  turn = winning else return "The octopus sees no sure win from here. Unpick, or hope for a slip."
-  "The octopus whispers: {advice(game, turn)}."
+pub fn hint(game: Game, given: Hint) -> Text {
+  match given {
+    :play(turn) => "The octopus whispers: {advice(game, turn)}."
+    :unpick => "The octopus sees no sure win from here. Unpick, or hope for a slip."
+  }
 }
 
 const small_talk: List<Text> = [

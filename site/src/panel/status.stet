@@ -1,5 +1,6 @@
 // Says whose turn it is, and what they have to do.
-import ../fitting { Hint }
+import ../fitting
+import ../hints { Hint }
 import ../words
 
 pub view Status() {
@@ -25,7 +26,7 @@ fn headline() -> Text {
 fn detail() -> Text {
   game = fitting.game
   if fitting.winner is not none { return words.ending(game) }
-  if fitting.hint is some(hint) and can_follow(hint) { return words.hint(game, hint.turn) }
+  if fitting.hint is some(hint) and can_follow(hint) { return words.hint(game, hint) }
   if fitting.altering is some(so_far) { return words.altering_instruction(game, so_far) }
   if fitting.is_players_turn { return words.instruction(game) }
   if game.alterations.last() is some(made) and fitting.history.last()?.yarn == game.yarn {
@@ -40,5 +41,6 @@ fn detail() -> Text {
 fn can_follow(hint: Hint) -> Bool {
   so_far = fitting.altering else return true
   if so_far.fit() is not none { return false }
-  if hint.turn?.alteration is some(fit) { so_far.leads_to(fit) } else { fitting.is_stuck }
+  if hint is :play(turn) and turn.alteration is some(fit) { return so_far.leads_to(fit) }
+  fitting.is_stuck
 }
