@@ -1,10 +1,10 @@
 // What the octopus can advise.
 import ./rules/forcing { is_winning, sure_winner }
-import ./rules/foresight { winning_turn }
+import ./rules/foresight { favorite, winning_turn }
 import ./rules/game { Game }
 import ./rules/turns { Turn }
 
-pub type Hint = play(Turn) | unpick
+pub type Hint = play(Turn) | unpick | hope
 
 pub fn hint_for(game: Game, history: [Game]) -> Hint {
   claim (result is :play(_)) == (sure_winner(game) == game.mover())
@@ -19,5 +19,5 @@ pub fn hint_for(game: Game, history: [Game]) -> Hint {
   claim never panics except ["deep recursion"]
 
   if winning_turn(game) is some(turn) { return :play(turn) }
-  :unpick
+  if history.any(earlier => favorite(earlier) == game.mover()) { :unpick } else { :hope }
 }

@@ -86,6 +86,7 @@ pub fn hint(game: Game, given: Hint) -> Text {
   match given {
     :play(turn) => "The octopus whispers: {advice(game, turn)}."
     :unpick => "The octopus sees no sure win from here. Unpick, or hope for a slip."
+    :hope => "The octopus sees no sure win from here. Play on, and hope for a slip."
   }
 }
 
