@@ -76,6 +76,13 @@ test "an unaided win earns one button, however often it's repeated, and that's k
   expect tab.count(css(".won")) == 1 and tab.count(css(".entry:first-child .won.crab")) == 1
 }
 
+test "the book says whose button was won, without being pointed at" {
+  tab = open_tab("/")
+  win_unaided(tab)
+  tab.press_in("Patterns", "enter")
+  expect tab.texts(css(".won")) == ["Hem"]
+}
+
 test "going back forfeits the button, but only for that match" {
   tab = open_tab("/")
   click_all(tab, ["Arm 1", "Unpick"])
