@@ -44,6 +44,24 @@ test "pointing at a spot picks out its fits, and a screen reader is told them" {
   expect tab.attribute("Arm 2", "aria-description") == "Visited"
 }
 
+test "no screen keeps words in a tooltip, which only a mouse can bring up" {
+  tab = open_for_two()
+  labels = [
+    "Arm 1",
+    "Spots",
+    "Arm 6",
+    "Sew it",
+    "Arm 6",
+    "Lace",
+    "Reveal the hidden pairing",
+    "Patterns",
+  ]
+  for label in labels {
+    tab.click(label)
+    expect tab.count(css("[title], svg title")) == 0
+  }
+}
+
 test "each button lies over the end of its lines" {
   tab = open_tab("/")
   board = tab.bounding_box(css(".board"))

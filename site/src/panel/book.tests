@@ -1,3 +1,4 @@
+import json
 import test_tabs { BrowserTab, css, open_tab, wait }
 import ../reading { click_all, offered, play_by_hints, prompt }
 
@@ -81,6 +82,25 @@ test "the book says whose button was won, without being pointed at" {
   win_unaided(tab)
   tab.press_in("Patterns", "enter")
   expect tab.texts(css(".won")) == ["Hem"]
+}
+
+test "any tin's buttons can be read from the book, and are told to a screen reader" (
+  wins: List<Matchup>,
+) {
+  buttons = Set.of(wins.filter(win => win.rival != :friend)).keys()
+  tab = open_tab("/")
+  tab.store(:local, "tin", "\{\"buttons\":{json.encode(buttons)}}")
+  tab.click("Patterns")
+  for at, pattern in Pattern.all {
+    entry = ".entry:nth-child({at + 1})"
+    names = Rival.all
+      .filter(rival => buttons.has(Matchup { pattern, rival }))
+      .map(rival => Text(rival.title))
+    expect tab.texts(css("{entry} .earned > *")) == ["Purl", "Hem", "Sepia"]
+    expect tab.texts(css("{entry} .won")) == names
+    told = tab.attribute(pattern.title, "aria-description") else panic("it has no description")
+    for name in ["Purl", "Hem", "Sepia"] { expect told.contains(name) == names.has(name) }
+  }
 }
 
 test "going back forfeits the button, but only for that match" {
