@@ -13,13 +13,14 @@ h2 { margin: 0; font-size: 1.6rem; }
 .entry circle { fill: var(--octopus); }
 
 .earned { display: flex; gap: 0.4rem; margin-top: 0.25rem; }
+.earned span { display: grid; justify-items: center; min-width: 1.9rem; font-size: 0.72rem; }
 .earned i { width: 1.4rem; height: 1.4rem; border: 1.5px dashed #a98c5c; border-radius: 50%; }
-.prawn { color: var(--prawn); }
-.crab { color: var(--crab); }
-.cuttlefish { color: var(--cuttlefish); }
+.prawn i { color: var(--prawn); }
+.crab i { color: var(--crab); }
+.cuttlefish i { color: var(--cuttlefish); }
 
 /* The gradient repeats to make a button's four holes. */
-.earned .won {
+.earned .won i {
   padding: 4px;
   border: 1.5px solid var(--outline);
   background:

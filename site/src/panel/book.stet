@@ -49,10 +49,11 @@ pub view PatternBook(on.close) {
 
 view Entry(pattern: Pattern, ...button) {
   beaten = beatable.filter(rival => tin.buttons.has(Matchup { pattern, rival }))
+  earned = if beaten.is_empty() { "none" } else { beaten.map(rival => rival.title).join(", ") }
   <button
     class="plain entry"
     aria-label={pattern.title}
-    aria-description="You choose {pattern.side.name}. {beaten.size.with_noun("button", "buttons")} earned."
+    aria-description="You choose {pattern.side.name}. Buttons earned: {earned}."
     aria-current={if fitting.pattern == pattern { "true" }}
     ...
   >
@@ -61,7 +62,7 @@ view Entry(pattern: Pattern, ...button) {
     <small>"You choose {pattern.side.name}"</small>
     <span class="earned">
       for rival in beatable {
-        <i class={rival.name} class.won={beaten.has(rival)} title="{rival.title}'s button"></i>
+        <span class={rival.name} class.won={beaten.has(rival)}><i></i>{rival.title}</span>
       }
     </span>
   </button>
