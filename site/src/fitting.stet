@@ -164,7 +164,7 @@ fn pick_end(so_far: Draft, spot: Spot) {
 
 pub fn start_altering() {
   @refusal = none
-  if @may_alter { @altering = Draft {} }
+  if @may_alter { @altering = Draft(@game) }
 }
 
 pub fn finish_altering() {
@@ -174,8 +174,5 @@ pub fn finish_altering() {
 // Drops whatever the player was in the middle of. One who's stuck is handed the needle.
 pub fn begin_afresh() {
   @refusal = none
-  @altering = none
-  if @may_alter and @is_stuck and @game.yarn.last() is some(end) {
-    @altering = Draft {}.picking(end)
-  }
+  @altering = if @may_alter and @is_stuck { Draft(@game) } else { none }
 }
