@@ -113,7 +113,8 @@ fn step(to: Spot) {
 
 fn alter(fit: Fit) {
   var next = copy @game
-  if next.alter(fit) { advance(next) }
+  if not next.alter(fit) { panic("only an alteration that's allowed can be picked") }
+  advance(next)
 }
 
 fn advance(take next: Game) {

@@ -29,7 +29,7 @@ pub fn ending(game: Game) -> Text {
     return "All eight arms are dressed, so there's none left to choose."
   }
 
-  end = game.yarn.last() else return ""
+  end = game.yarn.last() else panic("a match can't end before its first step")
   "{title_of(end)} has no fit left, and the alteration that could have sewn one is spent."
 }
 
