@@ -2,8 +2,11 @@ import random
 import test_tabs { BrowserTab, css, open_tab, wait }
 import ./knits { title_of }
 import ./reading {
-  click_all, drawn, fit_lines, move_at_random, offered, open_for_two, prompt, strands, take_hint,
+  click_all, drawn, fit_lines, make_alteration, make_step, move_at_random, offered, open_for_two,
+  prompt, strands, take_hint,
 }
+import ./rules/foresight { winning_turn }
+import ./rules/game { Cardigan }
 
 with test_tabs
 
@@ -123,4 +126,39 @@ test "each rival plays every pattern to its end by the rules, and only Sepia kee
 
   expect chances >= 20
   expect (slips == 0) == (name == "Sepia")
+}
+
+// Reads a new match from the page, and wins it with no hint.
+fn play_perfectly(tab: BrowserTab) {
+  var position =
+    Game(Cardigan { sleeve_count: tab.count(css(".sleeve")), fits: drawn(tab, ".fits") })
+  while position.winner() is none {
+    if winning_turn(position) is some(turn) {
+      if turn.alteration is some(fit) { make_alteration(tab, edit position, fit) }
+      make_step(tab, edit position, turn.to)
+    } else {
+      follow_rival(tab, edit position)
+    }
+  }
+}
+
+test "an unaided win earns that rival's button on that pattern, and none from the rag bag" {
+  set_time_limit(120s)
+  tab = open_tab("/")
+  names = List.filled_by(Pattern.all.size, at => Text(["Purl", "Hem", "Sepia"][at % 3]))
+  for name in names {
+    tab.click(name)
+    play_perfectly(tab)
+    expect prompt(tab).starts_with("You win {name}'s button!")
+    tab.click("Next cardigan")
+  }
+
+  expect tab.is_visible("From the rag bag")
+  play_perfectly(tab)
+  expect prompt(tab).starts_with("You win!")
+  tab.reload()
+  tab.click("Patterns")
+  for at, name in names {
+    expect tab.texts(css(".entry:nth-child({at + 1}) .won")) == [name]
+  }
 }

@@ -51,17 +51,24 @@ pub fn play_by_hints(tab: BrowserTab) {
 pub fn move_at_random(tab: BrowserTab, edit game: Game, edit rng: Rng) {
   wants_to_alter = game.steps().is_empty() or rng.chance(0.15)
   if wants_to_alter and rng.choice(altering_turns(game))?.alteration is some(fit) {
-    if tab.is_visible("Alter a fit") { tab.click("Alter a fit") }
-    for end in [title_of(:arm(fit.arm)), title_of(:sleeve(fit.sleeve))] {
-      if tab.attribute(end, "aria-pressed") != "true" { tab.click(end) }
-    }
-
-    tab.click(if game.fits.has(fit) { "Snip it" } else { "Sew it" })
-    expect game.alter(fit)
+    make_alteration(tab, edit game, fit)
     return
   }
 
-  to = rng.choice(game.steps()) else panic("the match is over")
+  make_step(tab, edit game, rng.choice(game.steps()) else panic("the match is over"))
+}
+
+pub fn make_alteration(tab: BrowserTab, edit game: Game, fit: Fit) {
+  if tab.is_visible("Alter a fit") { tab.click("Alter a fit") }
+  for end in [title_of(:arm(fit.arm)), title_of(:sleeve(fit.sleeve))] {
+    if tab.attribute(end, "aria-pressed") != "true" { tab.click(end) }
+  }
+
+  tab.click(if game.fits.has(fit) { "Snip it" } else { "Sew it" })
+  expect game.alter(fit)
+}
+
+pub fn make_step(tab: BrowserTab, edit game: Game, to: Spot) {
   tab.click(title_of(to))
   expect game.step(to)
 }
