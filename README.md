@@ -7,6 +7,20 @@ written in Stet. Stet's pages are experimental, and this one has been tried only
     stet prove --thorough            # proves its claims
     stet test --thorough --scripts   # runs its tests, a few of them in Chromium
 
+## Questions for the owner
+
+SPEC.md doesn't settle these.
+
+1. **Should a match be kept?** A reload loses the match, its lesson and any cardigan from the rag
+   bag. Choosing a rival or a pattern, even the present one, ends a match without asking. The page
+   could save the match, and ask first.
+2. **Does a tailor with no fit lose at once?** Here one who still has an alteration has to sew, and
+   plays on. SPEC.md's "the one left without a fit loses" could mean that they don't get to. The
+   patterns' winning sides would then have to be worked out again.
+3. **Should part of a damaged save be rescued?** If it has been edited, or names a pattern or a
+   rival from a later version, the book shows no buttons and doesn't say why. The browser keeps the
+   old text under `tin.unread`, but the page never reads that.
+
 ## How to play
 
 Lines show which arms fit which sleeves. One tailor chooses arms, the other sleeves, and they take
@@ -14,7 +28,8 @@ turns leading the yarn along a line. The one left without a fit loses. Point at 
 to pick out its fits, and click one that's lit to take the yarn there.
 
 - **Alter a fit** sews a new one or snips an old one. Each tailor can do that once.
-- **Hint** names a winning turn if there is one, and **Unpick** takes your last choice back.
+- **Hint** names a winning turn if there is one, and drops an alteration that's half chosen.
+- **Unpick** takes your last choice back.
 - You can play a friend, or Purl, who steps at random, Hem, who looks a little way ahead, or Sepia,
   the master.
 - **Reveal the hidden pairing**, after a match, goes through it one position at a time. It draws the
@@ -47,13 +62,14 @@ about what's drawn. Unless a row says otherwise, they're about calls that return
 | Every step follows a current fit, and no alteration removes a fit that the yarn has used. | `Game` |
 | Each tailor begins with one alteration, which adds or removes just one fit. Neither alters twice. | `Game`, `Game.new`, `Game.alter` |
 | A tailor who has an alteration may make any that leaves them a step and touches nothing that the yarn has left behind, and no other. | `Game.can_alter`, `Game.alter` |
+| Picking an arm and a sleeve can make every alteration that's allowed, and no other. | `every_alteration_can_be_picked`, `Draft.can_pick` |
 | The mover has lost exactly when they can neither step nor alter. So a stuck tailor who can sew plays on, and the sleeves win once all eight arms are dressed. | `Game.winner` |
 | Purl, Hem and Sepia each have a move whenever the match isn't over, and it's a legal one. | `choose_turn`, `Rival.move` |
-| Working out a rival's move or a hint always ends, and never panics, unless it runs out of stack. | `Rival.move`, `winning_turn` |
+| Working out a rival's move or a hint always ends, and never panics, unless it runs out of stack. | `Rival.move`, `hint_for` |
 | Once both alterations are spent, the master never loses a position that she could win, whatever the replies. | `choose_turn`, `master_never_loses` |
-| Sepia never loses one either, whether or not any alteration is left. | `Rival.move`, `sepia_never_loses` |
+| Sepia never loses from a position where she can force a win, whether or not any alteration is left. | `Rival.move`, `sepia_never_loses` |
 | The tailor who's said to be able to force a win can do so, alterations included. | `favorite` |
-| A hint finds a turn exactly when the mover can force a win, and that turn keeps the win. | `winning_turn` |
+| A hint finds a turn exactly when the mover can force a win, and that turn keeps the win. Otherwise it suggests Unpick just when they could force one in an earlier position that it's given. | `winning_turn`, `hint_for` |
 | The revealed pairing is as large as possible, among the arms and sleeves that the yarn hasn't left behind. | `Revealed`, `largest_pairing` |
 | The yarn's end has a ribbon exactly when a step wins on the present fits, and the ribbon is such a step. | `Revealed.ribbon` |
 | The lesson has a page for each position that it's given. Its bead is the tailor who can force a win, and it marks a slip just where the mover gave a win away, with a turn that would have kept it. | `pages_for` |
@@ -81,10 +97,12 @@ foresight's shortcuts agree with them is part of the proof.
 - That you're dealt the side that can force a win. All eight patterns are compared with `favorite`,
   and the hints beat Sepia on each of them and on twelve from the rag bag.
 - That the rag bag always makes a valid cardigan, with a fit for every arm and sleeve.
+- That doing what a hint says makes its turn, whatever was pressed before it or since.
 - The words of the hints, the lesson and the prompts; Unpick; awarding and keeping buttons; and that
   Hem is stronger than Purl.
 
-Nothing proves or tests how long a rival or a hint takes.
+Nothing proves or tests how long a rival or a hint takes. Timed by hand in Chromium over 600
+matches, the slowest hint or move of Sepia's took 50 ms, and the slowest lesson 80 ms.
 
 ## The code
 
@@ -93,7 +111,7 @@ Nothing proves or tests how long a rival or a hint takes.
 | rules/ | The game, the pairing and the opponents, with no vars or views. Their lemmas are in rules/proofs/ |
 | rivals.stet | Who the rivals are, and their moves. Sepia's promise is in proofs/ |
 | fitting.stet, tin.stet | The state: the match, and what's saved |
-| draft.stet, lesson.stet, words.stet | A half-chosen alteration, the lesson's pages, and what the page says |
+| draft.stet, hints.stet, lesson.stet, words.stet | A half-chosen alteration, the hints, the lesson's pages, and what the page says |
 | scene/ | The drawing |
 | panel/ | The cards beside it, and the pattern book |
 

@@ -15,7 +15,7 @@ import ./scene/seabed { Seabed }
 import ./words
 
 // A step or an alteration is only ever made by a person's choice or by `Rival.move`, apart from
-// those that foresight tries on copies of its own. So nothing else can move for Sepia.
+// those that foresight tries on copies of its own. Which rival is asked is only tested.
 claim never uses Game.step except [fitting.choose, Rival.move, favorite, winning_turn]
 claim never uses Game.alter except [fitting.finish_altering, Rival.move, favorite, winning_turn]
 
