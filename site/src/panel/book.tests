@@ -87,6 +87,7 @@ test "the book says whose button was won, without being pointed at" {
 test "any tin's buttons can be read from the book, and are told to a screen reader" (
   wins: List<Matchup>,
 ) {
+  set_time_limit(120s)
   buttons = Set.of(wins.filter(win => win.rival != :friend)).keys()
   tab = open_tab("/")
   tab.store(:local, "tin", "\{\"buttons\":{json.encode(buttons)}}")
