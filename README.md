@@ -102,7 +102,7 @@ foresight's shortcuts agree with them is part of the proof.
   Hem is stronger than Purl.
 
 Nothing proves or tests how long a rival or a hint takes. Timed by hand in Chromium over 600
-matches, the slowest hint or move of Sepia's took 50 ms, and the slowest lesson 80 ms.
+matches, no hint, lesson or move of Sepia's took over 80 ms.
 
 ## The code
 
