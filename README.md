@@ -7,20 +7,6 @@ written in Stet. Stet's pages are experimental, and this one has been tried only
     stet prove --thorough            # proves its claims
     stet test --thorough --scripts   # runs its tests, a few of them in Chromium
 
-## Questions for the owner
-
-SPEC.md doesn't settle these.
-
-1. **Should a match be kept?** A reload loses the match, its lesson and any cardigan from the rag
-   bag. Choosing a rival or a pattern, even the present one, ends a match without asking. The page
-   could save the match, and ask first.
-2. **Does a tailor with no fit lose at once?** Here one who still has an alteration has to sew, and
-   plays on. SPEC.md's "the one left without a fit loses" could mean that they don't get to. The
-   patterns' winning sides would then have to be worked out again.
-3. **Should part of a damaged save be rescued?** If it has been edited, or names a pattern or a
-   rival from a later version, the book shows no buttons and doesn't say why. The browser keeps the
-   old text under `tin.unread`, but the page never reads that.
-
 ## How to play
 
 Lines show which arms fit which sleeves. One tailor chooses arms, the other sleeves, and they take
@@ -37,19 +23,34 @@ to pick out its fits, and click one that's lit to take the yarn there.
   there.
 - **Patterns** has eight cardigans, and a rag bag of random ones. You're given the side that can
   force a win. Beating Purl, Hem or Sepia on one of the eight, with no hint or going back, earns a
-  button. The browser keeps your buttons and your latest pattern and rival, but not the match.
+  button. The browser keeps your buttons, your latest pattern and rival, and the match.
 
 Mathematicians know the game, without its alterations, as undirected vertex geography. The tailor
 who's to move can win exactly when every largest pairing of what's left uses the end of the yarn.
 
 ## The rules that it keeps
 
-SPEC.md leaves these open, so they were decided here.
+SPEC.md leaves these open.
 
 - The yarn begins at any arm.
 - An alteration comes just before its tailor's step, and doesn't use up the turn. It has to leave
   them a step, and can't touch an arm or a sleeve that the yarn has left behind.
 - A tailor who has no fit, but can still sew one, hasn't lost yet. They have to sew it.
+- A reload or a later visit brings back the match, even a finished one: its cardigan, rival, sides,
+  steps and alterations, and whether the player has had help. So it never changes whether a match
+  earns a button. A half-chosen alteration, a hint's words and the lesson's open page aren't kept.
+- Open tabs play their own matches. The browser keeps just one, so a tab that opens or reloads gets
+  the match that changed last.
+- If the kept match can't be read, or the rules don't allow it, a fresh one begins on the latest
+  pattern and rival, and the page says so. That costs no buttons.
+- A damaged tin of buttons isn't rescued. If it can't be read, or names a pattern or a rival from a
+  later version, the book shows no buttons and doesn't say why.
+- A match is under way when it isn't over, and has a step or an alteration by a person in it. It's
+  only given up when the player says so: choosing a rival, a pattern or the rag bag asks first. At
+  any other time the page doesn't ask.
+- At a slip, the lesson's board marks the step or alteration that was made, and the turn that would
+  have kept the win. They differ from each other and from the ribbons in shape as well as color.
+- The cardigan's name shows at every width.
 
 ### Proved
 
