@@ -76,6 +76,11 @@ pub fn make_step(tab: BrowserTab, edit game: Game, to: Spot) {
 // The heading of the prompt, and its sentence.
 pub fn prompt(tab: BrowserTab) -> Text { tab.texts(css(".prompt h2, .prompt p")).join(": ") }
 
+// Whether the focus is on this element, or on a control inside it that can still be used.
+pub fn has_focus(tab: BrowserTab, selector: Str) -> Bool {
+  tab.count(css("{selector}:focus, {selector} :focus:not(:disabled)")) == 1
+}
+
 pub fn offered(tab: BrowserTab) -> List<Text> { tab.texts(css(".peg.offered .tag")) }
 
 // How far across the board each arm's tip and each sleeve's cuff should be, from 0 to 1.

@@ -1,5 +1,5 @@
 import test_tabs { BrowserTab, css }
-import ../reading { click_all, lines, offered, open_for_two, strands }
+import ../reading { click_all, has_focus, lines, offered, open_for_two, strands }
 
 with test_tabs
 
@@ -83,4 +83,26 @@ test "the opening's moral depends on whether an arm is left over" {
       + "So wherever the yarn begins, the sleeves can keep answering along a ribbon.",
     "The arm tailor chose arm 8.",
   ]
+}
+
+// The arms go wrong at once, and lose in six positions.
+fn open_short_lesson() -> BrowserTab {
+  tab = open_for_two()
+  click_all(tab, ["Arm 1", "Spots", "Arm 6", "Sew it", "Arm 6", "Lace"])
+  tab.click("Reveal the hidden pairing")
+  tab
+}
+
+test "the focus stays in the lesson when its first page or its last is reached" {
+  tab = open_short_lesson()
+  (from, button, arrow) = each(("Position 5", "Later", "right"), ("Position 2", "Earlier", "left"))
+  tab.click(from)
+  tab.press_in(button, each("enter", arrow))
+  expect tab.is_disabled(button) and has_focus(tab, ".lesson")
+}
+
+test "playing on from the lesson takes the focus to the match's controls" {
+  tab = open_short_lesson()
+  tab.press_in("Play on from here", "enter")
+  expect has_focus(tab, ".prompt .tools")
 }
