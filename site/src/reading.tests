@@ -78,7 +78,7 @@ pub fn prompt(tab: BrowserTab) -> Text { tab.texts(css(".prompt h2, .prompt p"))
 
 // Whether the focus is on this element, or on a control inside it that can still be used.
 pub fn has_focus(tab: BrowserTab, selector: Str) -> Bool {
-  tab.count(css("{selector}:focus, {selector} :focus:not(:disabled)")) == 1
+  tab.count(css(":is({selector}):focus, :is({selector}) :focus:not(:disabled)")) == 1
 }
 
 pub fn offered(tab: BrowserTab) -> List<Text> { tab.texts(css(".peg.offered .tag")) }

@@ -1,0 +1,55 @@
+import test_tabs { BrowserTab, css, open_tab }
+import ./reading { click_all, has_focus }
+
+with test_tabs
+
+const lost_match = "Arm 1, Spots, Arm 6, Sew it, Arm 6, Lace"
+const in_lesson = "{lost_match}, Reveal the hidden pairing"
+
+// What to click to reach each kind of screen, in a match with a friend.
+const screens: List<Text> = [
+  "Arm 2",
+  "Alter a fit, Arm 2, Lace",
+  "Arm 1, Spots, Arm 6",
+  "Patterns",
+  lost_match,
+  "{in_lesson}, Position 2",
+  "{in_lesson}, Position 5",
+  "{in_lesson}, Patterns",
+]
+
+fn open_screen(clicks: Str, browser: Str) -> BrowserTab {
+  tab = open_tab("/", browser: browser)
+  tab.click("A friend")
+  click_all(tab, clicks.split_text(", "))
+  tab
+}
+
+// Everything that Tab stops at. One arm or sleeve stands for all those that aren't offered.
+fn controls(tab: BrowserTab) -> List<Text> {
+  var names = Set<Text>()
+  for _ in 0..=tab.count(css("button")) {
+    tab.press("tab")
+    if has_focus(tab, "button:not(.peg), .peg.offered, .peg.tip") {
+      _ = names.add(tab.name_of(css(":focus")))
+    }
+  }
+
+  names.keys()
+}
+
+test "any control that's pressed keeps the focus, or hands it to the lesson or the match's tools" {
+  set_time_limit(240s)
+  clicks = screens[each(0..screens.size)]
+  names = controls(open_screen(clicks, "survey"))
+  expect names.size >= 2
+  for name in names {
+    tab = open_screen(clicks, name)
+    tab.press_in(name, "enter")
+    is_kept = has_focus(tab, "button:enabled") and tab.name_of(css(":focus")) == name
+    home =
+      ["dialog", ".lesson"].first_where(place => tab.count(css(place)) > 0) else ".prompt .tools"
+    expect (name, is_kept or has_focus(tab, home)) == (name, true)
+    tab.close()
+  }
+}
