@@ -50,6 +50,8 @@ SPEC.md leaves these open.
   any other time the page doesn't ask.
 - At a slip, the lesson's board marks the step or alteration that was made, and the turn that would
   have kept the win. They differ from each other and from the ribbons in shape as well as color.
+- When pressing a control removes or disables it, the focus goes to the lesson if that's open, and
+  otherwise to the match's controls. An arm or a sleeve keeps the focus, even in a rival's turn.
 - The cardigan's name shows at every width.
 
 ### Proved

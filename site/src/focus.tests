@@ -53,3 +53,11 @@ test "any control that's pressed keeps the focus, or hands it to the lesson or t
     tab.close()
   }
 }
+
+test "Unpick keeps the focus for as long as it can be pressed again" {
+  tab = open_screen("Arm 2, Hearts", "tab")
+  tab.press_in("Unpick", "enter")
+  expect tab.is_focused("Unpick")
+  tab.press("enter")
+  expect tab.is_disabled("Unpick") and has_focus(tab, ".prompt .tools")
+}

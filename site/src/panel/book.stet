@@ -2,6 +2,7 @@
 import icons { Icon }
 import widgets/dialog
 import ../fitting
+import ../focus
 import ../knits { knit_of }
 import ../rivals { Rival }
 import ../rules/fits { arm_count }
@@ -12,10 +13,15 @@ import ../tin { Matchup }
 const beatable = Rival.all.filter(rival => rival.skill is not none)
 
 pub view PatternBook(on.close) {
+  fn put_away() {
+    on.close()
+    focus.hand_on()
+  }
+
   <dialog.Dialog class="book" aria-labelledby="book-title" on.close={on.close()}>
     <header>
       <h2 id="book-title">"The pattern book"</h2>
-      <button class="icon" aria-label="Close" on.click={on.close()}><Icon name={icons.x}/></button>
+      <button class="icon" aria-label="Close" on.click={put_away()}><Icon name={icons.x}/></button>
     </header>
     <p>
       "You can win on every cardigan, even against Sepia. "
@@ -30,7 +36,7 @@ pub view PatternBook(on.close) {
           pattern={pattern}
           on.click={
             fitting.try_on(pattern)
-            on.close()
+            put_away()
           }
         />
       }
@@ -39,7 +45,7 @@ pub view PatternBook(on.close) {
       class="rag-bag"
       on.click={
         fitting.rummage()
-        on.close()
+        put_away()
       }
     >
       <Icon name={icons.shuffle}/>"A random one from the rag bag"

@@ -1,33 +1,36 @@
 // The words of the lesson, and the beads that turn its pages.
 import icons { Icon }
 import ../fitting
+import ../focus
 import ../lesson { LessonPage, measure, moral }
 import ../words
 
 pub view Classroom(pages: [LessonPage], index: Int) {
+  // An arrow is disabled once it has led to its end of the lesson.
+  fn turn_to(at: Int) {
+    fitting.open_lesson_at(at)
+    if at == 0 or at == pages.size - 1 { focus.hand_on() }
+  }
+
   <section
+    id="lesson"
     class="lesson"
     aria-labelledby="lesson-title"
     tabindex="-1"
     autofocus
-    on.keydown.left={fitting.open_lesson_at(index - 1)}
-    on.keydown.right={fitting.open_lesson_at(index + 1)}
+    on.keydown.left={turn_to(index - 1)}
+    on.keydown.right={turn_to(index + 1)}
   >
     <header>
       <h2 id="lesson-title">"The hidden pairing"</h2>
-      <button
-        class="icon"
-        aria-label="Earlier"
-        disabled={index == 0}
-        on.click={fitting.open_lesson_at(index - 1)}
-      >
+      <button class="icon" aria-label="Earlier" disabled={index == 0} on.click={turn_to(index - 1)}>
         <Icon name={icons.arrow_left}/>
       </button>
       <button
         class="icon primary"
         aria-label="Later"
         disabled={index == pages.size - 1}
-        on.click={fitting.open_lesson_at(index + 1)}
+        on.click={turn_to(index + 1)}
       >
         <Icon name={icons.arrow_right}/>
       </button>
@@ -36,7 +39,12 @@ pub view Classroom(pages: [LessonPage], index: Int) {
     <Commentary current={pages[index]}/>
     if pages[index].deed is not none and fitting.is_person(pages[index].revealed.game.mover()) {
       <div class="tools">
-        <button on.click={fitting.go_back_to(index)}>
+        <button
+          on.click={
+            fitting.go_back_to(index)
+            focus.hand_on()
+          }
+        >
           <Icon name={icons.undo_2}/>"Play on from here"
         </button>
       </div>

@@ -1,9 +1,11 @@
 // The buttons for what can be done next.
 import icons { Icon }
 import ../fitting
+import ../focus
 
 pub view Tools() {
-  <div class="tools" tabindex="-1">
+  // With a tabindex, this takes the focus from any of its buttons that's removed.
+  <div id="tools" class="tools" role="group" aria-label="The match's controls" tabindex="-1">
     if fitting.winner is none { <DuringMatch/> } else { <AfterMatch/> }
   </div>
 }
@@ -40,11 +42,13 @@ view DuringMatch() {
     <button disabled={not fitting.is_players_turn} on.click={fitting.ask_for_hint()}>
       <Icon name={icons.lightbulb}/>"Hint"
     </button>
-    <button
-      disabled={fitting.last_choice is none}
-      on.click={if fitting.last_choice is some(index) { fitting.go_back_to(index) }}
-    >
+    <button disabled={fitting.last_choice is none} on.click={unpick()}>
       <Icon name={icons.undo_2}/>"Unpick"
     </button>
   }
+}
+
+fn unpick() {
+  if fitting.last_choice is some(index) { fitting.go_back_to(index) }
+  if fitting.last_choice is none { focus.hand_on() }
 }
