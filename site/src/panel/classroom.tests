@@ -106,3 +106,14 @@ test "playing on from the lesson takes the focus to the match's controls" {
   tab.press_in("Play on from here", "enter")
   expect has_focus(tab, ".prompt .tools")
 }
+
+test "each bead tells a screen reader who could force a win, and whether one slipped" {
+  tab = open_short_lesson()
+  expect tab.count(css(".bead")) == 6
+  expect tab.attribute("Position 1", "aria-description")
+    == "The arms could force a win. A win slipped here."
+  for number in 2..=6 {
+    expect tab.attribute("Position {number}", "aria-description")
+      == "The sleeves could force a win."
+  }
+}
