@@ -51,6 +51,19 @@ fn expect_a_largest_pairing(tab: BrowserTab, game: Game, ribbons: [Fit]) {
   expect told.cut('.').0.contains(if ribbons.is_empty() { "Nothing" } else { " {ribbons.size} " })
 }
 
+// All that the open page's bead means can be heard, and can be seen without color.
+fn expect_a_readable_bead(tab: BrowserTab, game: Game, next: read Game?) {
+  side = favorite(game)
+  told = tab.attribute(css(".bead[aria-current]"), "aria-description") else ""
+  expect told.contains(side.name) and not told.contains(side.other().name)
+  is_slip = side == game.mover() and next is some(later) and favorite(later) != side
+  expect told.contains("slipped") == is_slip
+
+  shape = tab.attribute(css(".bead[aria-current] path"), "d")
+  expect shape == tab.attribute(css(".key .{side.name} path"), "d")
+  expect shape != tab.attribute(css(".key .{side.other().name} path"), "d")
+}
+
 test "every position of a match and of its lesson is drawn in full, on every pattern" {
   set_time_limit(240s)
   tab = open_for_two()
@@ -76,6 +89,7 @@ test "every position of a match and of its lesson is drawn in full, on every pat
       expect_position(tab, position)
       expect_a_largest_pairing(tab, position, ribbons)
       expect tab.count(css(".bead.{favorite(position).name}[aria-current]")) == 1
+      expect_a_readable_bead(tab, position, positions.get(at + 1))
       all_ribbons.append(ribbons)
     }
 
