@@ -52,6 +52,8 @@ SPEC.md leaves these open.
   have kept the win. They differ from each other and from the ribbons in shape as well as color.
 - When pressing a control removes or disables it, the focus goes to the lesson if that's open, and
   otherwise to the match's controls. An arm or a sleeve keeps the focus, even in a rival's turn.
+- A bead is round where the arms could force a win, and a diamond where the sleeves could. It tells
+  a screen reader the same, and whether a win slipped.
 - The cardigan's name shows at every width.
 
 ### Proved

@@ -3,6 +3,7 @@ import icons { Icon }
 import ../fitting
 import ../focus
 import ../lesson { LessonPage, measure, moral }
+import ../rules/fits { Side }
 import ../words
 
 pub view Classroom(pages: [LessonPage], index: Int) {
@@ -55,20 +56,40 @@ pub view Classroom(pages: [LessonPage], index: Int) {
 view Beads(pages: [LessonPage], index: Int) {
   <div class="beads">
     for at, one in pages key at {
+      slip = if one.better is none { "" } else { " A win slipped here." }
       <button
         class="plain bead {one.favorite.name}"
         aria-label="Position {at + 1}"
-        aria-description={if one.better is not none { "A win slipped here" }}
+        aria-description="The {one.favorite.name} could force a win.{slip}"
         aria-current={if at == index { "step" }}
         on.click={fitting.open_lesson_at(at)}
       >
-        if one.better is not none { "!" }
+        <Shape side={one.favorite}/>
+        if one.better is not none { <span>"!"</span> }
       </button>
     }
   </div>
-  <small>
-    "Who could force a win: " <b class="arms">"arms"</b> " or " <b class="sleeves">"sleeves"</b>
+  <small class="key">
+    "Who could force a win: "
+    <b class="arms"><Shape side={:arms}/>"arms"</b>
+    " or "
+    <b class="sleeves"><Shape side={:sleeves}/>"sleeves"</b>
   </small>
+}
+
+// The arms' beads are round and the sleeves' are diamonds, so that neither relies on its color.
+view Shape(side: Side) {
+  <svg class="shape" viewBox="-12 -12 24 24" aria-hidden="true">
+    <path
+      d={
+        if side == :arms {
+          "M-10 0a10 10 0 0 0 20 0a10 10 0 0 0-20 0"
+        } else {
+          "M0-11.5L11.5 0L0 11.5L-11.5 0Z"
+        }
+      }
+    />
+  </svg>
 }
 
 view Commentary(current: LessonPage) {
