@@ -73,3 +73,10 @@ button:not(.plain, .primary, .ghost, :disabled):hover { background: #e6ce9d; }
   .counter:not(:has(.lesson)) > .prompt { order: -2; padding-block: 0.7rem 0.9rem; }
   .stage, .counter > .lesson { order: -1; }
 }
+
+/* A phone has no room for the cardigan's name beside the title, so it goes underneath. */
+@media (max-width: 699px) {
+  .masthead { display: grid; grid-template-columns: 1fr auto; align-content: center; height: 3.75rem; }
+  .masthead p { grid-row: 2; margin: 0; font-size: 1rem; }
+  .masthead button { grid-area: 1 / 2 / 3; }
+}

@@ -39,7 +39,7 @@ view Page() {
     <Seabed/>
     <header class="masthead">
       <h1>"A Cardigan for Eight"</h1>
-      <p class="wide-only">{fitting.pattern?.title else "From the rag bag"}</p>
+      <p>{fitting.pattern?.title else "From the rag bag"}</p>
       <button on.click={@is_book_open = true}><Icon name={icons.book_open}/>"Patterns"</button>
     </header>
     if @is_book_open { <PatternBook on.close={@is_book_open = false}/> }

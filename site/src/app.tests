@@ -82,6 +82,18 @@ test "twelve sleeves fit on a phone, with a button each" {
   for at in 1..pegs.size { expect not pegs[at].overlaps(pegs[at - 1]) }
 }
 
+test "the cardigan's name shows at every width, clear of its neighbors" {
+  tab = open_for_two()
+  tab.resize(each(320, 360, 699, 700, 1280), 740)
+  click_all(tab, ["Patterns", "A random one from the rag bag"])
+  name = tab.bounding_box(css(".masthead p", text: "From the rag bag"))
+  for other in [css("h1"), css(".masthead button"), css("main")] {
+    expect not name.overlaps(tab.bounding_box(other))
+  }
+
+  expect not tab.overflows_horizontally(css("html"))
+}
+
 test "the page survives being clicked at random" {
   set_time_limit(120s)
   tab = open_tab("/")
