@@ -4,28 +4,36 @@ import ./rules/fits { Side, arm_count }
 import ./rules/forcing { is_winning, plain_winner, sure_winner }
 import ./rules/foresight { favorite, winning_turn }
 import ./rules/game { Game }
+import ./rules/moves { Move }
 import ./rules/revealing { Revealed }
 import ./rules/turns { Turn }
-import ./words
 
 pub data LessonPage {
   revealed: Revealed,
   // Who would win from here with perfect play, alterations included.
   favorite: Side,
-  // What the mover did, such as "chose arm 3". The last page has none.
-  deed: Text?,
+  // What the mover did. The last page has none.
+  made: Move?,
   // If that gave away a win, a turn that would have kept it.
   better: Turn?,
 }
 
-// The page shows this position, and its bead the tailor who can force a win. It marks a slip just
-// where the mover gave a win away, and then names a turn that would have kept it.
+// The page shows this position and the move that was made there, and its bead the tailor who can
+// force a win. It marks a slip just where the mover gave a win away, and then names a turn that
+// would have kept it.
 pub spec fn is_true_of(page: LessonPage, positions: [Game], at: Int) -> Bool {
   game = positions.get(at) else return false
   has_slipped = sure_winner(game) == game.mover()
     and positions.get(at + 1) is some(next)
     and sure_winner(next) != game.mover()
+  has_its_move = if positions.get(at + 1) is some(next) {
+    page.made is some(move) and if next.follows(game) { move.made_in(game) == next }
+  } else {
+    page.made is none
+  }
+
   page.revealed.game == game
+    and has_its_move
     and page.favorite == sure_winner(game)
     and if page.better is some(turn) {
       has_slipped and is_winning(game, turn)
@@ -55,17 +63,12 @@ pub fn pages_for(positions: [Game]) -> List<LessonPage> {
     pages.push(LessonPage {
       revealed: Revealed(game, step_to_explain),
       favorite: favorites[at],
-      deed: next.map(later => deed_between(game, later)),
+      made: next.map(later => Move.between(game, later)),
       better,
     })
   }
 
   pages
-}
-
-fn deed_between(game: Game, next: Game) -> Text {
-  if next.yarn.get(game.yarn.size) is some(spot) { return "chose {name_of(spot)}" }
-  words.deed(next.alterations[game.alterations.size])
 }
 
 // How large the pairing is.

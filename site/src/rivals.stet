@@ -1,8 +1,9 @@
 // Who the player can sit across from.
 import json { Json }
-import ./rules/fits { Fit, Side, Spot }
+import ./rules/fits { Side }
 import ./rules/forcing { sure_winner }
 import ./rules/game { Game }
+import ./rules/moves { Move }
 import ./rules/opponents { Skill, choose_turn }
 
 part proofs/rivals

@@ -4,6 +4,7 @@ import ./hints { Hint }
 import ./knits { ends_of, name_of, title_of }
 import ./rules/fits { Side, Spot, arm_count }
 import ./rules/game { Alteration, Game }
+import ./rules/moves { Move }
 import ./rules/turns { Turn }
 
 pub table one_of(side: Side) -> Str {
@@ -68,6 +69,15 @@ pub fn deed(alteration: Alteration) -> Text {
   match alteration.change {
     :sew => "sewed {arm} to {sleeve}"
     :snip => "snipped {arm} from {sleeve}"
+  }
+}
+
+// What the mover did in this position, told in the same way.
+pub fn move_made(game: Game, move: Move?) -> Text {
+  match move {
+    some(:step(to)) => "chose {name_of(to)}"
+    some(:alter(fit)) => deed(game.alteration_of(fit))
+    none => "had nowhere to go"
   }
 }
 

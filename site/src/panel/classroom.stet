@@ -38,7 +38,7 @@ pub view Classroom(pages: [LessonPage], index: Int) {
     </header>
     <Beads pages={pages} index={index}/>
     <Commentary current={pages[index]}/>
-    if pages[index].deed is not none and fitting.is_person(pages[index].revealed.game.mover()) {
+    if pages[index].made is not none and fitting.is_person(pages[index].revealed.game.mover()) {
       <div class="tools">
         <button
           on.click={
@@ -103,9 +103,7 @@ view Commentary(current: LessonPage) {
       </p>
     }
     <p class="deed" class.slip={current.better is not none}>
-      <strong>
-        "{fitting.tailor_name(game.mover())} {current.deed else "had nowhere to go"}."
-      </strong>
+      <strong>"{fitting.tailor_name(game.mover())} {words.move_made(game, current.made)}."</strong>
       if current.better is some(turn) {
         " That let the win slip. The way to keep it was to {words.advice(game, turn)}."
       }

@@ -1,12 +1,10 @@
 // Sepia's promise, stated for a whole match as the page plays it.
 part of rivals
 
-pub type Attempt = step(Spot) | alter(Fit)
-
 // Plays Sepia, from a position that she can win, against anything that a player might try. Each
 // round has a seed in case it's her move, and an attempt in case it isn't. Returns false if she
 // loses.
-pub fn sepia_never_loses(take game: Game, her_side: Side, rounds: [(Int, Attempt)]) -> Bool {
+pub fn sepia_never_loses(take game: Game, her_side: Side, rounds: [(Int, Move)]) -> Bool {
   proved require sure_winner(game) == her_side
   claim result
 

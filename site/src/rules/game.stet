@@ -91,6 +91,10 @@ pub fn Game.change_for(self, fit: Fit) -> Change {
   if @fits.has(fit) { :snip } else { :sew }
 }
 
+pub fn Game.alteration_of(self, fit: Fit) -> Alteration {
+  Alteration { side: @mover(), change: @change_for(fit), fit }
+}
+
 // An alteration comes just before its tailor's step, so it has to leave them one.
 pub spec fn Game.may_alter(self, fit: Fit) -> Bool {
   @has_alteration(@mover())
@@ -122,7 +126,7 @@ pub fn Game.alter(edit self, fit: Fit) -> Bool {
   claim if result { has_step(@fits, @yarn) }
 
   if not @can_alter(fit) { return false }
-  @alterations.push(Alteration { side: @mover(), change: @change_for(fit), fit })
+  @alterations.push(@alteration_of(fit))
   @fits = toggled(@fits, fit)
   true
 }
@@ -136,7 +140,11 @@ pub spec fn Game.follows(self, before: Game) -> Bool {
 
   by_alteration = @yarn == before.yarn
     and not @has_alteration(mover)
-    and any fit: Fit { before.may_alter(fit) and @fits == altered(before.fits, fit) }
+    and any fit: Fit {
+      before.may_alter(fit)
+        and @fits == altered(before.fits, fit)
+        and @alterations == before.alterations + [before.alteration_of(fit)]
+    }
 
   @sleeve_count == before.sleeve_count
     and @has_alteration(other) == before.has_alteration(other)
