@@ -2,33 +2,31 @@
 import ./draft { Draft }
 import ./hints { Hint, hint_for }
 import ./lesson { pages_for }
+import ./matches { Match, Origin, seed_count }
 import ./rivals { Rival }
 import ./rules/fits { Fit, Side, Spot }
 import ./rules/foresight { favorite }
 import ./rules/game { Game }
-import ./rules/patterns { Pattern, from_rag_bag }
+import ./rules/patterns { Pattern }
 import ./tin { Matchup }
 import ./words
 
 // Long enough to watch the last strand being drawn.
 const thinking_time = 1s
 
-const seed_count = 1_000_000_000
+var current = Match(:pattern(tin.latest.pattern), tin.latest.rival)
 
-pub var rival = tin.latest.rival
+pub live rival = @current.record.rival
+live origin = @current.record.origin
 
 // A cardigan from the rag bag has no pattern.
-pub var pattern: Pattern? = tin.latest.pattern
-var cardigan = tin.latest.pattern.cardigan()
-pub live own_side = @pattern?.side else favorite(Game(@cardigan))
+pub live pattern: Pattern? = if @origin is :pattern(chosen) { chosen } else { none }
+pub live own_side = @pattern?.side else favorite(Game(@origin.cardigan()))
 
-pub var game = Game(@cardigan)
+pub live game = @current.game
 
 // The position before each step and each alteration so far.
-pub var history: List<Game> = []
-
-// Whether the player has had a hint or gone back in this match.
-var has_had_help = false
+pub live history = @current.history
 
 // The alteration that's being chosen, if one is.
 pub var altering: Draft? = none
@@ -47,8 +45,10 @@ pub live is_players_turn = @winner is none and is_person(@game.mover())
 pub live is_stuck = @game.steps().is_empty()
 pub live may_alter = @is_players_turn and @game.has_alteration(@game.mover())
 
-pub live earns_button =
-  @winner == @own_side and @rival != :friend and @pattern is not none and not @has_had_help
+pub live earns_button = @winner == @own_side
+  and @rival != :friend
+  and @pattern is not none
+  and not @current.record.has_had_help
 
 pub live lesson_pages = if @winner is none { [] } else { pages_for(@history + [@game]) }
 
@@ -73,28 +73,15 @@ pub fn tailor_name(side: Side) -> Text {
   if side == @own_side { "You" } else { @rival.title }
 }
 
-pub fn challenge(new_rival: Rival) {
-  @rival = new_rival
-  start_over()
-}
+pub fn challenge(new_rival: Rival) { start(@origin, new_rival) }
+pub fn try_on(chosen: Pattern) { start(:pattern(chosen), @rival) }
+pub fn rummage() { start(:rag_bag(Random.below(seed_count)), @rival) }
+pub fn start_over() { start(@origin, @rival) }
 
-pub fn try_on(chosen: Pattern) {
-  @pattern = chosen
-  @cardigan = chosen.cardigan()
-  start_over()
-}
-
-pub fn rummage() {
-  @pattern = none
-  @cardigan = from_rag_bag(Random.below(seed_count))
-  start_over()
-}
-
-pub fn start_over() {
+fn start(new_origin: Origin, new_rival: Rival) {
+  @current = Match(new_origin, new_rival)
   tin.remember(Matchup { pattern: @pattern else tin.latest.pattern, rival: @rival })
-  @has_had_help = false
-  @history = []
-  show(Game(@cardigan))
+  clear_away()
 }
 
 // An alteration is shown by itself for a moment. That restarts this task, which then steps.
@@ -118,15 +105,17 @@ fn alter(fit: Fit) {
 }
 
 fn advance(take next: Game) {
-  @history.push(@game)
-  show(next)
+  proved require next.follows(@current.game)
+
+  @current.advance(next)
+  clear_away()
   if @earns_button and @pattern is some(won) {
     tin.add_button(Matchup { pattern: won, rival: @rival })
   }
 }
 
-fn show(take position: Game) {
-  @game = position
+// Puts away all that belonged to the last position.
+fn clear_away() {
   @hint = none
   @lesson_index = none
   begin_afresh()
@@ -134,9 +123,8 @@ fn show(take position: Game) {
 
 // Plays on from one of the positions in `history`.
 pub fn go_back_to(index: Int) {
-  show(@history[index])
-  @history.truncate(index)
-  @has_had_help = true
+  @current.go_back_to(index)
+  clear_away()
 }
 
 pub fn open_lesson_at(index: Int) {
@@ -145,7 +133,7 @@ pub fn open_lesson_at(index: Int) {
 
 pub fn ask_for_hint() {
   begin_afresh()
-  @has_had_help = true
+  @current.note_help()
   @hint = hint_for(@game, @history)
 }
 

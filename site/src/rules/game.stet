@@ -138,13 +138,11 @@ pub spec fn Game.follows(self, before: Game) -> Bool {
     may_step(before.fits, before.yarn, to) and @yarn == before.yarn + [to]
   }
 
-  by_alteration = @yarn == before.yarn
-    and not @has_alteration(mover)
-    and any fit: Fit {
-      before.may_alter(fit)
-        and @fits == altered(before.fits, fit)
-        and @alterations == before.alterations + [before.alteration_of(fit)]
-    }
+  by_alteration = @yarn == before.yarn and not @has_alteration(mover) and any fit: Fit {
+    before.may_alter(fit)
+      and @fits == altered(before.fits, fit)
+      and @alterations == before.alterations + [before.alteration_of(fit)]
+  }
 
   @sleeve_count == before.sleeve_count
     and @has_alteration(other) == before.has_alteration(other)
