@@ -1,5 +1,7 @@
 import icons { Icon }
 import ./fitting
+import ./kept
+import ./matches { Match }
 import ./panel/book { PatternBook }
 import ./panel/classroom { Classroom }
 import ./panel/how_to_play { HowToPlay }
@@ -15,9 +17,10 @@ import ./scene/seabed { Seabed }
 import ./words
 
 // A step or an alteration is only ever made by a person's choice or by `Rival.move`, apart from
-// those that foresight tries on copies of its own. Which rival is asked is only tested.
-claim never uses Game.step except [fitting.choose, Rival.move, favorite, winning_turn]
-claim never uses Game.alter except [fitting.finish_altering, Rival.move, favorite, winning_turn]
+// those that foresight tries on copies of its own, and those of a kept match that's played again.
+// Which rival is asked is only tested.
+claim never uses Game.step except [fitting.choose, Rival.move, favorite, winning_turn, Match.replay]
+claim never uses Game.alter except [fitting.finish_altering, Rival.move, favorite, winning_turn, Match.replay]
 
 live shown = match fitting.lesson_index {
   some(index) => Picture.of_lesson(fitting.lesson_pages[index].revealed)

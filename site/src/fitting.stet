@@ -1,6 +1,7 @@
 // The match that's being played.
 import ./draft { Draft }
 import ./hints { Hint, hint_for }
+import ./kept
 import ./lesson { pages_for }
 import ./matches { Match, Origin, seed_count }
 import ./rivals { Rival }
@@ -14,7 +15,8 @@ import ./words
 // Long enough to watch the last strand being drawn.
 const thinking_time = 1s
 
-var current = Match(:pattern(tin.latest.pattern), tin.latest.rival)
+// This is read just once, so an open tab plays on whatever the others save.
+var current = kept.opening_match()
 
 pub live rival = @current.record.rival
 live origin = @current.record.origin
@@ -28,8 +30,13 @@ pub live game = @current.game
 // The position before each step and each alteration so far.
 pub live history = @current.history
 
+pub live winner = @game.winner()
+pub live is_players_turn = @winner is none and is_person(@game.mover())
+pub live is_stuck = @game.steps().is_empty()
+pub live may_alter = @is_players_turn and @game.has_alteration(@game.mover())
+
 // The alteration that's being chosen, if one is.
-pub var altering: Draft? = none
+pub var altering = forced_draft()
 
 // Why the last choice was refused, until something else happens.
 pub var refusal: Text? = none
@@ -39,11 +46,6 @@ pub var hint: Hint? = none
 
 // The page of the lesson that's open, once the match is over.
 pub var lesson_index: Int? = none
-
-pub live winner = @game.winner()
-pub live is_players_turn = @winner is none and is_person(@game.mover())
-pub live is_stuck = @game.steps().is_empty()
-pub live may_alter = @is_players_turn and @game.has_alteration(@game.mover())
 
 pub live earns_button = @winner == @own_side
   and @rival != :friend
@@ -81,7 +83,7 @@ pub fn start_over() { start(@origin, @rival) }
 fn start(new_origin: Origin, new_rival: Rival) {
   @current = Match(new_origin, new_rival)
   tin.remember(Matchup { pattern: @pattern else tin.latest.pattern, rival: @rival })
-  clear_away()
+  note_change()
 }
 
 // An alteration is shown by itself for a moment. That restarts this task, which then steps.
@@ -108,14 +110,15 @@ fn advance(take next: Game) {
   proved require next.follows(@current.game)
 
   @current.advance(next)
-  clear_away()
+  note_change()
   if @earns_button and @pattern is some(won) {
     tin.add_button(Matchup { pattern: won, rival: @rival })
   }
 }
 
-// Puts away all that belonged to the last position.
-fn clear_away() {
+// Keeps the match, and puts away all that belonged to its last position.
+fn note_change() {
+  kept.save(@current)
   @hint = none
   @lesson_index = none
   begin_afresh()
@@ -124,7 +127,7 @@ fn clear_away() {
 // Plays on from one of the positions in `history`.
 pub fn go_back_to(index: Int) {
   @current.go_back_to(index)
-  clear_away()
+  note_change()
 }
 
 pub fn open_lesson_at(index: Int) {
@@ -133,7 +136,11 @@ pub fn open_lesson_at(index: Int) {
 
 pub fn ask_for_hint() {
   begin_afresh()
-  @current.note_help()
+  if not @current.record.has_had_help {
+    @current.note_help()
+    kept.save(@current)
+  }
+
   @hint = hint_for(@game, @history)
 }
 
@@ -160,8 +167,13 @@ pub fn finish_altering() {
   if @altering?.fit() is some(fit) { alter(fit) }
 }
 
-// Drops whatever the player was in the middle of. One who's stuck is handed the needle.
+// Drops whatever the player was in the middle of.
 pub fn begin_afresh() {
   @refusal = none
-  @altering = if @may_alter and @is_stuck { Draft(@game) } else { none }
+  @altering = forced_draft()
+}
+
+// A player who's stuck is handed the needle.
+fn forced_draft() -> Draft? {
+  if @may_alter and @is_stuck { Draft(@game) } else { none }
 }

@@ -47,6 +47,27 @@ pub fn play_by_hints(tab: BrowserTab) {
   }
 }
 
+// On the first pattern, these six arms share four sleeves.
+const crowded_arms: List<Text> = ["2", "3", "4", "5", "7", "8"]
+
+// Keeps to the crowded arms, and sews a way back to them if the rival leads the yarn off. It can
+// reload after each move of either tailor.
+pub fn win_unaided(tab: BrowserTab, reloads: Bool = false) {
+  while not tab.is_visible("Rematch") {
+    if tab.is_disabled("Hint") {
+      wait(1s)
+    } else if offered(tab).first_where(arm => crowded_arms.has(arm)) is some(arm) {
+      tab.click("Arm {arm}")
+      if tab.is_visible("Sew it") { tab.click("Sew it") }
+    } else {
+      unvisited = tab.texts(css(".peg:not(.visited) .tag")).filter(arm => crowded_arms.has(arm))
+      click_all(tab, ["Alter a fit", css(".peg.tip"), "Arm {unvisited[0]}", "Sew it"])
+    }
+
+    if reloads { tab.reload() }
+  }
+}
+
 // Makes one random move, both on the page and in `game`.
 pub fn move_at_random(tab: BrowserTab, edit game: Game, edit rng: Rng) {
   wants_to_alter = game.steps().is_empty() or rng.chance(0.15)

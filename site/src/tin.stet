@@ -1,4 +1,4 @@
-// The button tin, which is all that the page keeps between visits.
+// The button tin, which keeps the player's buttons and latest choices between visits.
 import json { Json }
 import storage
 import ./rivals { Rival }

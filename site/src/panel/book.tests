@@ -1,6 +1,6 @@
 import json
 import test_tabs { BrowserTab, css, open_tab, wait }
-import ../reading { click_all, offered, play_by_hints, prompt }
+import ../reading { click_all, play_by_hints, prompt, win_unaided }
 
 with test_tabs
 
@@ -43,24 +43,6 @@ test "the rival casts on when the player has the sleeves, and a reload keeps the
   expect tab.is_visible("Sunday Best") and tab.texts(css(".tailor strong")) == ["Purl", "You"]
   wait(1s)
   expect prompt(tab).starts_with("Your turn: Choose a sleeve that fits arm")
-}
-
-// On the first pattern, these six arms share four sleeves.
-const crowded_arms: List<Text> = ["2", "3", "4", "5", "7", "8"]
-
-// Keeps to the crowded arms, and sews a way back to them if the rival leads the yarn off.
-fn win_unaided(tab: BrowserTab) {
-  while not tab.is_visible("Rematch") {
-    if offered(tab).first_where(arm => crowded_arms.has(arm)) is some(arm) {
-      tab.click("Arm {arm}")
-      wait(2s)
-      continue
-    }
-
-    unvisited = tab.texts(css(".peg:not(.visited) .tag")).filter(arm => crowded_arms.has(arm))
-    if tab.is_visible("Alter a fit") { click_all(tab, ["Alter a fit", css(".peg.tip")]) }
-    click_all(tab, ["Arm {unvisited[0]}", "Sew it"])
-  }
 }
 
 test "an unaided win earns one button, however often it's repeated, and that's kept" {
