@@ -16,7 +16,15 @@ import ./words
 const thinking_time = 1s
 
 // This is read just once, so an open tab plays on whatever the others save.
-var current = kept.opening_match()
+var current = kept.bring_back() else kept.fresh()
+
+// Whether this match stands in for one that couldn't be brought back, until a person has moved.
+pub var is_stand_in = kept.bring_back() is none
+
+// Saving it means that the next visit isn't told of the same loss.
+task save_stand_in {
+  if @is_stand_in { kept.save(@current) }
+}
 
 pub live rival = @current.record.rival
 live origin = @current.record.origin
@@ -82,6 +90,7 @@ pub fn start_over() { start(@origin, @rival) }
 
 fn start(new_origin: Origin, new_rival: Rival) {
   @current = Match(new_origin, new_rival)
+  @is_stand_in = false
   tin.remember(Matchup { pattern: @pattern else tin.latest.pattern, rival: @rival })
   note_change()
 }
@@ -109,6 +118,7 @@ fn alter(fit: Fit) {
 fn advance(take next: Game) {
   proved require next.follows(@current.game)
 
+  if @is_players_turn { @is_stand_in = false }
   @current.advance(next)
   note_change()
   if @earns_button and @pattern is some(won) {

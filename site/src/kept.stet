@@ -4,15 +4,16 @@ import storage
 import ./matches { Match, Record }
 import ./tin
 
-live saved = storage.slot("match", fresh().record)
+// A slot doesn't save its default over text that it can't read, so a fresh match can't be that.
+live saved = storage.slot<Record?>("match", none)
 
-fn fresh() -> Match { Match(:pattern(tin.latest.pattern), tin.latest.rival) }
+pub fn fresh() -> Match { Match(:pattern(tin.latest.pattern), tin.latest.rival) }
 
-// Returns none if what's kept can't be read, or isn't a match that the rules allow.
-fn bring_back() -> Match? {
-  if @saved.is_unreadable { none } else { Match.replay(@saved.value) }
+// Returns none if what's kept can't be read, or isn't a match that the rules allow. If nothing is
+// kept, the match is a fresh one.
+pub fn bring_back() -> Match? {
+  if @saved.found is none and not @saved.is_unreadable { return fresh() }
+  Match.replay(try @saved.value)
 }
 
-pub fn opening_match() -> Match { bring_back() else fresh() }
-
-pub fn save(changed: Match) { @saved.set(changed.record) }
+pub fn save(changed: Match) { @saved.set(copy changed.record) }

@@ -1,11 +1,15 @@
+import json
 import random
 import test_tabs { BrowserTab, becomes_true, css, open_blank_tab, open_tab, wait }
+import ./matches { Origin, seed_count }
 import ./reading {
-  click_all, fit_lines, follow_hint, move_at_random, offered, open_for_two, prompt, strands,
-  take_hint, win_unaided,
+  click_all, fit_lines, follow_hint, move_at_random, offered, open_for_two, prompt, spelled,
+  strands, take_hint, win_unaided,
 }
 import ./rules/game { Game }
+import ./rules/moves { Move }
 import ./rules/patterns { Pattern }
+import ./rules/turns { altering_turns, plain_turns }
 
 with test_tabs
 
@@ -163,4 +167,103 @@ test "a kept match is read as a browser saved it, and its seed gives the same ca
   tab.visit("/")
   expect strands(tab) == "2i"
   expect fit_lines(tab) == "1a 1i 2a 2h 2i 3b 3h 4c 4d 4e 4f 4g 4i 5b 5f 5g 5j 6a 6h 7a 7i 8h 8i"
+}
+
+const apology = "Your last match couldn't be brought back, so this is a fresh one."
+
+test "a kept match that's damaged gives way to a fresh one, says so once, and costs no button" {
+  set_time_limit(120s)
+  tab = open_tab("/")
+  win_unaided(tab)
+  click_all(tab, ["A friend", "Arm 2", "Hearts", "Arm 4"])
+  good = tab.stored(:local, "match") else panic("nothing was kept")
+  for damaged in [
+    good.replace(`{"arm":3}`, `{"arm":1}`),
+    good.replace(`{"sleeve":4}},{"step":{"arm":3}`, `{"sleeve":8}`),
+    "moths",
+    "",
+    "null",
+    good.replace(`{"arm":3}`, `{"arm":8}`),
+    good.replace("first_fitting", "last_fitting"),
+    good.replace(`{"pattern":"first_fitting"}`, `{"rag_bag":-1}`),
+    good.replace(`,"has_had_help":false`, ""),
+    "[".repeat(100_000),
+  ] {
+    tab.store(:local, "match", damaged)
+    tab.reload()
+    expect prompt(tab) == "The arm tailor's turn: Choose any arm to begin the yarn.: {apology}"
+    expect tab.is_visible("First Fitting") and tally(tab) == "You have 1 of 24."
+  }
+
+  tab.reload()
+  expect prompt(tab) == "The arm tailor's turn: Choose any arm to begin the yarn."
+}
+
+test "the fresh match is on the latest pattern, and its sentence outlasts the rival's first step" {
+  tab = open_tab("/")
+  click_all(tab, ["Purl", "Patterns", "Sunday Best"])
+  tab.store(:local, "match", "moths")
+  tab.reload()
+  wait(1s)
+  expect tab.is_visible("Sunday Best") and tab.texts(css(".tailor strong")) == ["Purl", "You"]
+  expect prompt(tab).starts_with("Your turn") and tab.is_visible(apology)
+  tab.click(each(offered(tab)[0], "Hem"))
+  expect not tab.is_visible(apology)
+}
+
+test "a damaged tin doesn't cost the match" {
+  tab = open_for_two()
+  click_all(tab, ["Arm 2", "Hearts"])
+  tab.store(:local, "tin", "moths")
+  tab.reload()
+  expect strands(tab) == "2e" and prompt(tab).starts_with("The arm tailor's turn")
+}
+
+// The moves of a whole match, played at random.
+fn random_moves(take game: Game, edit rng: random.Rng) -> List<Move> {
+  var moves = List<Move>()
+  loop {
+    alters = game.steps().is_empty() or rng.chance(0.15)
+    turn = rng.choice(if alters { altering_turns(game) } else { [] })
+      else rng.choice(plain_turns(game))
+      else return moves
+    if turn.alteration is some(fit) and game.alter(fit) { moves.push(:alter(fit)) }
+    if game.step(turn.to) { moves.push(:step(turn.to)) }
+  }
+}
+
+test "a kept match with a move out of place comes back just if the rules allow every move" {
+  set_time_limit(240s)
+  tab = open_for_two()
+  var rng = random.new(1), allowed = 0, refused = 0
+  for _ in 0..24 {
+    origin = Origin.rag_bag(rng.below(seed_count))
+    var game = Game(origin.cardigan())
+    var moves = random_moves(game, edit rng)
+    (from, to) = (rng.below(moves.size), rng.below(moves.size))
+    moves[to] = copy moves[from]
+    moves.truncate(to + rng.below(3))
+    var is_allowed = true
+    for move in moves {
+      is_allowed = is_allowed and match move {
+        :step(spot) => game.step(spot)
+        :alter(fit) => game.alter(fit)
+      }
+    }
+
+    tab.store(:local, "match", json.encode(Record {
+      origin,
+      rival: :friend,
+      moves,
+      has_had_help: false,
+    }))
+
+    tab.reload()
+    expect tab.is_visible(apology) == not is_allowed
+    if is_allowed { allowed += 1 } else { refused += 1 }
+    if not is_allowed { game = Game(Pattern.first_fitting.cardigan()) }
+    expect fit_lines(tab) == spelled(game.fits) and tab.count(css(".peg.visited")) == game.yarn.size
+  }
+
+  expect allowed >= 5 and refused >= 5
 }

@@ -7,6 +7,9 @@ pub view Status() {
   <div role="status">
     <h2>{headline()}</h2>
     <p class.danger={fitting.refusal is not none}>{fitting.refusal else detail()}</p>
+    if fitting.is_stand_in {
+      <p class="lost">"Your last match couldn't be brought back, so this is a fresh one."</p>
+    }
   </div>
 }
 
