@@ -56,8 +56,10 @@ main {
   box-shadow: 0 6px 18px #0004;
 }
 
-button:not(.plain, .primary, .ghost) { background: #eedcb6; }
-button:not(.plain, .primary, .ghost, :disabled):hover { background: #e6ce9d; }
+button:not(.plain, .primary, .danger, .ghost) { background: #eedcb6; }
+button:not(.plain, .primary, .danger, .ghost, :disabled):hover { background: #e6ce9d; }
+
+dialog.confirm { background: var(--linen); }
 
 .tools { display: flex; flex-wrap: wrap; gap: 0.4rem; margin-top: 0.6rem; outline: none; }
 .tools > .whole { width: 100%; }

@@ -1,4 +1,5 @@
 import icons { Icon }
+import widgets/dialog
 import ./fitting
 import ./kept
 import ./matches { Match }
@@ -20,7 +21,22 @@ import ./words
 // those that foresight tries on copies of its own, and those of a kept match that's played again.
 // Which rival is asked is only tested.
 claim never uses Game.step except [fitting.choose, Rival.move, favorite, winning_turn, Match.replay]
-claim never uses Game.alter except [fitting.finish_altering, Rival.move, favorite, winning_turn, Match.replay]
+
+claim never uses Game.alter except [
+  fitting.finish_altering,
+  Rival.move,
+  favorite,
+  winning_turn,
+  Match.replay,
+]
+
+// A match that's under way is only given up when the player says so. Apart from the one that the
+// page opens with, there's no other way to a new match.
+claim before fitting.start(_, _) {
+  fitting.is_under_way returned false or dialog.confirm returned true
+}
+
+claim never uses Match.new except [fitting.start, kept.fresh]
 
 live shown = match fitting.lesson_index {
   some(index) => Picture.of_lesson(fitting.lesson_pages[index].revealed)
@@ -46,6 +62,7 @@ view Page() {
       <button on.click={@is_book_open = true}><Icon name={icons.book_open}/>"Patterns"</button>
     </header>
     if @is_book_open { <PatternBook on.close={@is_book_open = false}/> }
+    <dialog.ConfirmDialog/>
     <main>
       <div class="stage"><Board picture={@shown} on.choose={fitting.choose(value)}/></div>
       <div class="counter">

@@ -1,5 +1,7 @@
 // The match that's being played.
+import widgets/dialog
 import ./draft { Draft }
+import ./focus
 import ./hints { Hint, hint_for }
 import ./kept
 import ./lesson { pages_for }
@@ -83,10 +85,27 @@ pub fn tailor_name(side: Side) -> Text {
   if side == @own_side { "You" } else { @rival.title }
 }
 
-pub fn challenge(new_rival: Rival) { start(@origin, new_rival) }
-pub fn try_on(chosen: Pattern) { start(:pattern(chosen), @rival) }
-pub fn rummage() { start(:rag_bag(Random.below(seed_count)), @rival) }
-pub fn start_over() { start(@origin, @rival) }
+pub fn challenge(new_rival: Rival) { ask_to_start(@origin, new_rival) }
+pub fn try_on(chosen: Pattern) { ask_to_start(:pattern(chosen), @rival) }
+pub fn rummage() { ask_to_start(:rag_bag(Random.below(seed_count)), @rival) }
+pub fn start_over() { ask_to_start(@origin, @rival) }
+
+fn is_under_way() -> Bool { @winner is none and @last_choice is not none }
+
+action ask_to_start(new_origin: Origin, new_rival: Rival) {
+  skip if running
+
+  if not is_under_way() { return start(new_origin, new_rival) }
+  is_sure = await dialog.confirm(
+    "Give up this match?",
+    detail: "A new one would take its place for good.",
+    accept: "Start a new match",
+    decline: "Keep playing",
+    is_destructive: true,
+  )
+  if is_sure { start(new_origin, new_rival) }
+  focus.hand_on()
+}
 
 fn start(new_origin: Origin, new_rival: Rival) {
   @current = Match(new_origin, new_rival)

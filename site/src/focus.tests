@@ -12,6 +12,9 @@ const screens: List<Text> = [
   "Alter a fit, Arm 2, Lace",
   "Arm 1, Spots, Arm 6",
   "Patterns",
+  "Arm 2, Patterns",
+  "Arm 2, Purl",
+  "Arm 2, Patterns, Rock Pool",
   lost_match,
   "{in_lesson}, Position 2",
   "{in_lesson}, Position 5",

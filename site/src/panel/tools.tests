@@ -92,7 +92,7 @@ test "a hint only suggests Unpick to a tailor who has had a win to go back to" {
   tab = open_for_two()
   click_all(tab, ["Arm 1", "Spots", "Hint"])
   expect prompt(tab).ends_with("no sure win from here. Unpick, or hope for a slip.")
-  click_all(tab, ["Patterns", "Sunday Best", "Hint"])
+  click_all(tab, ["Patterns", "Sunday Best", "Start a new match", "Hint"])
   expect tab.is_disabled("Unpick")
   expect prompt(tab).ends_with("no sure win from here. Play on, and hope for a slip.")
   click_all(tab, ["Patterns", "First Fitting", "Arm 2", "Hint"])
