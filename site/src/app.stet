@@ -39,7 +39,7 @@ claim before fitting.start(_, _) {
 claim never uses Match.new except [fitting.start, kept.fresh]
 
 live shown = match fitting.lesson_index {
-  some(index) => Picture.of_lesson(fitting.lesson_pages[index].revealed)
+  some(index) => Picture.of_lesson(fitting.lesson_pages[index])
   none => Picture {
     game: fitting.game,
     remark: words.remark(fitting.game),

@@ -134,9 +134,39 @@ pub fn drawn(tab: BrowserTab, group: Str, selector: Str = "") -> List<Fit> {
   found
 }
 
+// The marks of a "mistake" or of a "better" turn, read from their coordinates. A line is told by
+// its fit, an alteration's label by its word, and a step's flag by its spot.
+pub fn slip_marks(tab: BrowserTab, verdict: Str) -> List<Text> {
+  var found = List<Text>()
+  for child in 1..=tab.count(css(".marks > *")) {
+    mark = ".marks > .{verdict}:nth-child({child})"
+    if tab.count(css(mark)) == 0 { continue }
+    if tab.count(css("{mark}.trace")) == 1 {
+      path = numbers_in(tab, css(mark), "d")
+      ends = (spot_near(tab, path[..2]), spot_near(tab, path[path.size - 2..]))
+      found.push(spelled([Fit.between(ends.0, ends.1) else panic("a trace stops short")]))
+    } else if tab.count(css("{mark}.flag")) == 1 {
+      found.push(title_of(spot_near(tab, numbers_in(tab, css(mark), "transform"))))
+    } else {
+      found.append(tab.texts(css(mark)))
+    }
+  }
+
+  found
+}
+
+fn spot_near(tab: BrowserTab, point: [F64]) -> Spot {
+  width = numbers_in(tab, css(".board > svg"), "viewBox")[2]
+  sleeve_count = tab.count(css(".sleeve"))
+  every_spot[..8 + sleeve_count].first_where(spot => {
+    y = if spot is :arm(_) { 290.0 } else { 545.0 }
+    (point[0] - width * across(spot, sleeve_count)).abs() < 20.0 and (point[1] - y).abs() < 40.0
+  }) else panic("no spot is near {point[0]}, {point[1]}")
+}
+
 fn numbers_in(tab: BrowserTab, target: Str, attribute: Str) -> List<F64> {
   text = tab.attribute(target, attribute) else panic("it has no {attribute}")
-  text.words().list().filter_map(word => word.to_float())
+  text.replace("(", " ").replace(")", " ").words().list().filter_map(word => word.to_float())
 }
 
 // "2c" is the fit between the second arm and the third sleeve.

@@ -4,6 +4,7 @@ import ../fitting
 import ../focus
 import ../lesson { LessonPage, measure, moral }
 import ../rules/fits { Side }
+import ../scene/slip { InlineBadge }
 import ../words
 
 pub view Classroom(pages: [LessonPage], index: Int) {
@@ -103,9 +104,13 @@ view Commentary(current: LessonPage) {
       </p>
     }
     <p class="deed" class.slip={current.better is not none}>
+      if current.better is not none { <InlineBadge verdict={:mistake}/> }
       <strong>"{fitting.tailor_name(game.mover())} {words.move_made(game, current.made)}."</strong>
       if current.better is some(turn) {
-        " That let the win slip. The way to keep it was to {words.advice(game, turn)}."
+        " That let the win slip. "
+        <span class="remedy">
+          <InlineBadge verdict={:better}/>"The way to keep it was to {words.advice(game, turn)}."
+        </span>
       }
     </p>
   </div>

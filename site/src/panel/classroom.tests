@@ -1,5 +1,5 @@
 import test_tabs { BrowserTab, css }
-import ../reading { click_all, has_focus, lines, offered, open_for_two, strands }
+import ../reading { click_all, has_focus, lines, offered, open_for_two, slip_marks, strands }
 
 with test_tabs
 
@@ -116,4 +116,31 @@ test "each bead tells a screen reader who could force a win, and whether one sli
     expect tab.attribute("Position {number}", "aria-description")
       == "The sleeves could force a win."
   }
+}
+
+test "the board marks a slip's mistake and the way to keep the win, on that page alone" {
+  tab = open_short_lesson()
+  expect slip_marks(tab, "mistake") == ["Arm 1"] and slip_marks(tab, "better") == ["Arm 2"]
+  expect tab.count(css(".mistake > rect")) == 2 and tab.count(css(".better > circle")) == 2
+  tab.click("Later")
+  expect slip_marks(tab, "mistake") == [] and slip_marks(tab, "better") == []
+}
+
+test "an alteration that was a mistake is marked along its fit" {
+  tab = open_for_two()
+  click_all(tab, ["Patterns", "Sunday Best", "Arm 5", "Alter a fit", "Arm 2", "Stars", "Sew it"])
+  click_all(tab, ["Cable", "Arm 7", "Reveal the hidden pairing", "Position 2"])
+  expect slip_marks(tab, "mistake") == ["2j", "sew"]
+  expect slip_marks(tab, "better") == ["5e", "Hearts"]
+}
+
+test "a step that only lacked an alteration has both marks, side by side" {
+  tab = open_for_two()
+  tab.resize(360, 740)
+  click_all(tab, ["Patterns", "Rock Pool", "Arm 7", "Cable", "Arm 4", "Argyle", "Arm 1", "Zigzag"])
+  click_all(tab, ["Arm 2", "Tartan", "Sew it", "Tartan", "Arm 6", "Waves", "Arm 5"])
+  click_all(tab, ["Reveal the hidden pairing", "Position 10"])
+  expect slip_marks(tab, "mistake") == ["6h", "Arm 6"]
+  expect slip_marks(tab, "better") == ["6e", "6h", "snip", "Arm 6"]
+  expect not tab.bounding_box(css(".flag.mistake")).overlaps(tab.bounding_box(css(".flag.better")))
 }

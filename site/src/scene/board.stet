@@ -10,6 +10,7 @@ import ./layout { Layout }
 import ./octopus { Octopus }
 import ./picture { Picture }
 import ./shower { Shower }
+import ./slip { SlipMarks }
 import ./threads { FitLines, Ribbons, Yarn }
 
 pub view Board(picture: Picture, on.choose: Spot) {
@@ -33,6 +34,9 @@ pub view Board(picture: Picture, on.choose: Spot) {
       />
       <Yarn layout={@plan} yarn={picture.game.yarn}/>
       <Alterations layout={@plan} game={picture.game} proposed={picture.altering?.fit()}/>
+      if not picture.marks.is_empty() {
+        <SlipMarks layout={@plan} game={picture.game} marks={picture.marks}/>
+      }
       if picture.is_celebrating { <Shower width={@plan.width()}/> }
     </svg>
     <p class="remark" key={picture.remark}>{picture.remark}</p>

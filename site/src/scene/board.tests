@@ -1,10 +1,10 @@
 import random
 import test_tabs { BoundingBox, BrowserTab, css }
 import ../reading {
-  across, click_all, drawn, fit_lines, move_at_random, open_for_two, spelled, strands,
+  across, click_all, drawn, fit_lines, move_at_random, open_for_two, slip_marks, spelled, strands,
 }
 import ../rules/fits { Fit, every_spot }
-import ../rules/foresight { favorite }
+import ../rules/foresight { favorite, winning_turn }
 import ../rules/game { Game }
 import ../rules/helpers { most_pairs }
 import ../rules/patterns { Pattern }
@@ -64,11 +64,42 @@ fn expect_a_readable_bead(tab: BrowserTab, game: Game, next: read Game?) {
   expect shape != tab.attribute(css(".key .{side.other().name} path"), "d")
 }
 
+// Returns whether there's a slip here.
+fn expect_any_slip_marked(tab: BrowserTab, game: Game, next: read Game?) -> Bool {
+  if winning_turn(game) is some(turn) and next is some(later) and favorite(later) != game.mover() {
+    made = if later.yarn == game.yarn { later.alterations.last()?.fit } else { none }
+    expect slip_marks(tab, "mistake") == marks_of(game, made, later.yarn.get(game.yarn.size))
+    expect slip_marks(tab, "better") == marks_of(game, turn.alteration, turn.to)
+    return true
+  }
+
+  expect tab.count(css(".marks, .emblem")) == 0
+  false
+}
+
+fn marks_of(game: Game, altered: Fit?, to: Spot?) -> List<Text> {
+  var traces = List<Text>(), badges = List<Text>()
+  if altered is some(fit) {
+    traces.push(spelled([fit]))
+    badges.push(if game.fits.has(fit) { "snip" } else { "sew" })
+  }
+
+  if to is some(spot) {
+    if game.yarn.last() is some(end) and Fit.between(end, spot) is some(fit) {
+      traces.push(spelled([fit]))
+    }
+
+    badges.push(title_of(spot))
+  }
+
+  traces + badges
+}
+
 test "every position of a match and of its lesson is drawn in full, on every pattern" {
   set_time_limit(240s)
   tab = open_for_two()
   tab.resize(each(1280, 390), 800)
-  var rng = random.new(1), all_ribbons = List<Fit>(), all_steps = List<Spot>()
+  var rng = random.new(1), all_ribbons = List<Fit>(), all_steps = List<Spot>(), slips = 0
   for pattern in Pattern.all {
     click_all(tab, ["Patterns", pattern.title])
     var game = Game(pattern.cardigan()), positions = List<Game>()
@@ -90,11 +121,14 @@ test "every position of a match and of its lesson is drawn in full, on every pat
       expect_a_largest_pairing(tab, position, ribbons)
       expect tab.count(css(".bead.{favorite(position).name}[aria-current]")) == 1
       expect_a_readable_bead(tab, position, positions.get(at + 1))
+      slips += Int(expect_any_slip_marked(tab, position, positions.get(at + 1)))
       all_ribbons.append(ribbons)
     }
 
     all_steps.extend(game.yarn)
   }
+
+  expect slips >= 8
 
   // The matches would say nothing of a spot that no ribbon or strand went to. If a change to the
   // patterns leaves one out, try another seed.

@@ -1,8 +1,10 @@
 // All that the board has to show.
 import ../draft { Draft }
+import ../lesson { LessonPage }
 import ../rules/fits { Fit, Spot }
 import ../rules/game { Game }
 import ../rules/revealing { Revealed }
+import ./slip { SlipMark }
 
 pub data Picture {
   game: Game,
@@ -15,10 +17,12 @@ pub data Picture {
   takes_choices: Bool = false,
   is_celebrating: Bool = false,
   revealed: Revealed? = none,
+  marks: List<SlipMark> = [],
 }
 
 // In the lesson, the octopus tries on the whole pairing.
-pub fn Picture.of_lesson(revealed: Revealed) -> Picture {
+pub fn Picture.of_lesson(current: LessonPage) -> Picture {
+  revealed = current.revealed
   game = revealed.game
   remark = if game.yarn.is_empty() {
     "So that's how it goes on!"
@@ -26,5 +30,14 @@ pub fn Picture.of_lesson(revealed: Revealed) -> Picture {
     "Follow the gold, I suppose."
   }
 
-  Picture { game, remark, worn: revealed.pairs, revealed }
+  Picture { game, remark, worn: revealed.pairs, revealed, marks: marks_for(current) }
+}
+
+// At a slip, the move that was made, and then each part of the turn that would have kept the win.
+fn marks_for(current: LessonPage) -> List<SlipMark> {
+  (some(made), some(turn)) = (current.made, current.better) else return []
+  var marks: List<SlipMark> = [SlipMark { verdict: :mistake, move: made }]
+  if turn.alteration is some(fit) { marks.push(SlipMark { verdict: :better, move: :alter(fit) }) }
+  marks.push(SlipMark { verdict: :better, move: :step(turn.to) })
+  marks
 }
