@@ -40,16 +40,18 @@ SPEC.md leaves these open.
   steps and alterations, and whether the player has had help. So it never changes whether a match
   earns a button. A half-chosen alteration, a hint's words and the lesson's open page aren't kept.
 - Open tabs play their own matches. The browser keeps just one, so a tab that opens or reloads gets
-  the match that changed last.
+  the match that changed last. If the browser refuses a save, the page says so and plays on, and a
+  reload gets the last match that was saved.
 - If the kept match can't be read, or the rules don't allow it, a fresh one begins on the latest
-  pattern and rival, and the page says so. That costs no buttons.
+  pattern and rival, and the page says so until a person moves. That costs no buttons.
 - A damaged tin of buttons isn't rescued. If it can't be read, or names a pattern or a rival from a
   later version, the book shows no buttons and doesn't say why.
 - A match is under way when it isn't over, and has a step or an alteration by a person in it. It's
   only given up when the player says so: choosing a rival, a pattern or the rag bag asks first. At
-  any other time the page doesn't ask.
+  any other time the page doesn't ask. A rival who's thinking still moves behind the question.
 - At a slip, the lesson's board marks the step or alteration that was made, and the turn that would
-  have kept the win. They differ from each other and from the ribbons in shape as well as color.
+  have kept the win. The first is a zigzag with a cross, and the second a pair of rails with a tick,
+  so neither relies on its color to stand out from the other or from the ribbons.
 - When pressing a control removes or disables it, the focus goes to the lesson if that's open, and
   otherwise to the match's controls. An arm or a sleeve keeps the focus, even in a rival's turn.
 - A bead is round where the arms could force a win, and a diamond where the sleeves could. It tells
@@ -77,8 +79,11 @@ about what's drawn. Unless a row says otherwise, they're about calls that return
 | A hint finds a turn exactly when the mover can force a win, and that turn keeps the win. Otherwise it suggests Unpick just when they could force one in an earlier position that it's given. | `winning_turn`, `hint_for` |
 | The revealed pairing is as large as possible, among the arms and sleeves that the yarn hasn't left behind. | `Revealed`, `largest_pairing` |
 | The yarn's end has a ribbon exactly when a step wins on the present fits, and the ribbon is such a step. | `Revealed.ribbon` |
-| The lesson has a page for each position that it's given. Its bead is the tailor who can force a win, and it marks a slip just where the mover gave a win away, with a turn that would have kept it. | `pages_for` |
+| The lesson has a page for each position that it's given, with the move that was made there. Its bead is the tailor who can force a win, and it marks a slip just where the mover gave a win away, with a turn that would have kept it. | `pages_for` |
 | The lesson finds an upset just where its bead isn't the tailor who would win on the present fits. | `LessonPage.is_upset` |
+| A match's positions are just those that its recorded moves lead to from its cardigan, each by the rules. So no record, however damaged, can give a match that breaks the first three rows. | `Match`, `Move.made_in`, `Match.replay` |
+| Writing any match's record as JSON, reading it and playing it again gives that same match, with its cardigan, rival, earlier positions and whether the player has had help. | `a_match_comes_back` |
+| Choosing a new match only starts one if `is_under_way` has said no, or the player has said yes. What counts as under way is only tested. | The `before` claim in app.stet |
 
 "Could win" is defined by trying every step and every reply (`can_win`), and "can force a win" by
 trying every alteration as well (`can_force`). Neither mentions pairings. That the pairings and
@@ -87,7 +92,8 @@ foresight's shortcuts agree with them is part of the proof.
 ### Checked
 
 - By the compiler: the page can only step or alter by way of a person's choice or `Rival.move`,
-  apart from what foresight tries on its own copies (the claims in app.stet).
+  apart from what foresight tries on its own copies and the moves of a kept match that's played
+  again (the claims in app.stet).
 - At run time, whenever a cardigan is made: it has nine to twelve sleeves, each of its fits goes to
   one of them, and none is listed twice.
 
@@ -95,13 +101,21 @@ foresight's shortcuts agree with them is part of the proof.
 
 - That the page asks the chosen rival to move in the present position, and shows that move. Each
   rival plays every pattern to its end, and Sepia plays an endgame that a guess would lose.
-- That the page draws the fits, the yarn, the ribbons and the beads that the rules give it. They're
-  read back at each position of a match on every pattern, at a desk's width and a phone's, and the
-  ribbons are compared with an exhaustive search. That's of where the lines are, and not how they
-  look.
+- That the page draws the fits, the yarn, the ribbons, the beads and the marks of a slip that the
+  rules give it. They're read back at each position of a match on every pattern, at a desk's width
+  and a phone's, and the ribbons are compared with an exhaustive search. That's of where the lines
+  are, and not how they look.
 - That you're dealt the side that can force a win. All eight patterns are compared with `favorite`,
   and the hints beat Sepia on each of them and on twelve from the rag bag.
 - That the rag bag always makes a valid cardigan, with a fit for every arm and sleeve.
+- That the page saves each change to the match, and opens with it. It's reloaded at every position
+  of several matches, with and without help, and beside other tabs.
+- That the page opens whatever is stored. It's given damaged text, and matches with a move out of
+  place.
+- That a rag bag cardigan's seed, which is all that's kept of it, gives the same fits in a later
+  version. One seed's fits are written out in a test.
+- That pressing a control never drops the focus. The buttons of eleven screens are pressed by
+  keyboard. What a screen reader is told is read from the markup, and no real one has been tried.
 - That doing what a hint says makes its turn, whatever was pressed before it or since.
 - The words of the hints, the lesson and the prompts; Unpick; awarding and keeping buttons; and that
   Hem is stronger than Purl.
@@ -115,12 +129,14 @@ matches, no hint, lesson or move of Sepia's took over 80 ms.
 |-|-|
 | rules/ | The game, the pairing and the opponents, with no vars or views. Their lemmas are in rules/proofs/ |
 | rivals.stet | Who the rivals are, and their moves. Sepia's promise is in proofs/ |
-| fitting.stet, tin.stet | The state: the match, and what's saved |
+| matches.stet | A match from its start, and the record that brings it back |
+| fitting.stet, kept.stet, tin.stet | The state: this tab's match, the one that's kept, and the buttons |
+| focus.stet | Where the focus goes when its control does |
 | draft.stet, hints.stet, lesson.stet, words.stet | A half-chosen alteration, the hints, the lesson's pages, and what the page says |
 | scene/ | The drawing |
 | panel/ | The cards beside it, and the pattern book |
 
 It uses Stet's look, icons and dialog. It leaves out tabs, since choosing a rival starts a match and
-the lesson's beads each need a color of their own; toasts, since a refusal belongs in the prompt that
+the lesson's beads each need a shape and a color of their own; toasts, since a refusal belongs in the prompt that
 it corrects; tooltips, since the main buttons have words on them; and shortcuts, since its only keys
 are Escape and the lesson's arrows.

@@ -1,6 +1,6 @@
 import json
 import random
-import test_tabs { BrowserTab, becomes_true, css, open_blank_tab, open_tab, wait }
+import test_tabs { BrowserTab, becomes_true, css, open_blank_tab, open_tab, role, wait }
 import ./matches { Origin, seed_count }
 import ./reading {
   click_all, fit_lines, follow_hint, move_at_random, offered, open_for_two, prompt, spelled,
@@ -217,6 +217,14 @@ test "a damaged tin doesn't cost the match" {
   tab.store(:local, "tin", "moths")
   tab.reload()
   expect strands(tab) == "2e" and prompt(tab).starts_with("The arm tailor's turn")
+}
+
+test "a match plays on in a browser that can't save it, and the page says so" {
+  tab = open_for_two()
+  expect tab.count(role(:alert)) == 0
+  tab.set_storage_full(true)
+  click_all(tab, ["Arm 2", "Hearts"])
+  expect strands(tab) == "2e" and tab.has_text(role(:alert), "saved")
 }
 
 // The moves of a whole match, played at random.

@@ -18,7 +18,7 @@ pub table Origin.cardigan(self) -> Cardigan {
   :rag_bag(seed)    => from_rag_bag(seed)
 }
 
-// Whether the player has had help is whether they've had a hint or gone back.
+// All that's kept of a match. Help is a hint, or going back.
 pub data Record { origin: Origin, rival: Rival, moves: List<Move>, has_had_help: Bool }
 pub Record is Json
 
