@@ -16,14 +16,16 @@ to pick out its fits, and click one that's lit to take the yarn there.
 - **Alter a fit** sews a new one or snips an old one. Each tailor can do that once.
 - **Hint** names a winning turn if there is one, and drops an alteration that's half chosen.
 - **Unpick** takes your last choice back.
+- **Pin ribbons** lets you mark a pairing of your own on the board. **Check** tells you whether it's
+  a largest one, and shows either how to pair more or why you can't.
 - You can play a friend, or Purl, who steps at random, Hem, who looks a little way ahead, or Sepia,
   the master.
 - **Reveal the hidden pairing**, after a match, goes through it one position at a time. It draws the
   largest pairing of arms and sleeves in gold, marks where a win slipped, and lets you play on from
   there.
 - **Patterns** has eight cardigans, and a rag bag of random ones. You're given the side that can
-  force a win. Beating Purl, Hem or Sepia on one of the eight, with no hint or going back, earns a
-  button. The browser keeps your buttons, your latest pattern and rival, and the match.
+  force a win. Beating Purl, Hem or Sepia on one of the eight, with no hint, Check or going back,
+  earns a button. The browser keeps your buttons, your latest pattern and rival, and the match.
 
 Mathematicians know the game, without its alterations, as undirected vertex geography. The tailor
 who's to move can win exactly when every largest pairing of what's left uses the end of the yarn.
@@ -37,8 +39,9 @@ SPEC.md leaves these open.
   them a step, and can't touch an arm or a sleeve that the yarn has left behind.
 - A tailor who has no fit, but can still sew one, hasn't lost yet. They have to sew it.
 - A reload or a later visit brings back the match, even a finished one: its cardigan, rival, sides,
-  steps and alterations, and whether the player has had help. So it never changes whether a match
-  earns a button. A half-chosen alteration, a hint's words and the lesson's open page aren't kept.
+  steps, alterations and ribbons, and whether the player has had help. So it never changes whether a
+  match earns a button. A half-chosen alteration, a hint's words, pinning and its verdict, and the
+  lesson's open page aren't kept.
 - Open tabs play their own matches. The browser keeps just one, so a tab that opens or reloads gets
   the match that changed last. If the browser refuses a save, the page says so and plays on, and a
   reload gets the last match that was saved.
@@ -46,9 +49,10 @@ SPEC.md leaves these open.
   pattern and rival, and the page says so until a person moves. That costs no buttons.
 - A damaged tin of buttons isn't rescued. If it can't be read, or names a pattern or a rival from a
   later version, the book shows no buttons and doesn't say why.
-- A match is under way when it isn't over, and has a step or an alteration by a person in it. It's
-  only given up when the player says so: choosing a rival, a pattern or the rag bag asks first. At
-  any other time the page doesn't ask. A rival who's thinking still moves behind the question.
+- A match is under way when it isn't over, and has a ribbon pinned, or a step or an alteration by a
+  person in it. It's only given up when the player says so: choosing a rival, a pattern or the rag
+  bag asks first. At any other time the page doesn't ask. A rival who's thinking still moves behind
+  the question.
 - At a slip, the lesson's board marks the step or alteration that was made, and the turn that would
   have kept the win. The first is a zigzag with a cross, and the second a pair of rails with a tick,
   so neither relies on its color to stand out from the other or from the ribbons.
@@ -57,6 +61,46 @@ SPEC.md leaves these open.
 - A bead is round where the arms could force a win, and a diamond where the sleeves could. It tells
   a screen reader the same, and whether a win slipped.
 - The cardigan's name shows at every width.
+
+### Pinning
+
+- On any person's turn, even a stuck one, Pin ribbons starts pinning and drops a half-chosen
+  alteration. Done or Escape returns to play. Meanwhile no choice steps or alters, and Alter a fit,
+  Hint, Unpick and a hint's words are put away.
+- Choosing an arm and a sleeve, in either order, pins a ribbon along their fit, and takes off any
+  other at either end. Choosing a pinned pair unpins it, and Clear unpins all.
+- A pair that doesn't fit, or that touches anything the yarn has left behind, is refused with the
+  reason, and both of its ends are let go. The yarn's end can be pinned.
+- Pinned ribbons and their count stay on show until the lesson opens. A ribbon is a broad band with
+  a bow, so it doesn't rely on its color, and a screen reader is told each one's ends.
+- Friends share one set. Rivals and hints ignore it. Pinning isn't help, and costs no button.
+- A ribbon comes off when the yarn leaves either end behind, or its fit is snipped. The others stay.
+  A new match has none.
+- Unpick and Play on from here bring back the ribbons as they last stood in that position. Unpick
+  doesn't undo a mere pinning.
+- Every position's ribbons are kept with the match. If they can't be read, or there isn't one set
+  for each position, or any set breaks the rule below, the match comes back without any, and the
+  page doesn't remark on it. So does a match that was kept before there were ribbons.
+- Whatever is pressed or stored, pinned ribbons lie on current fits that are in play, and no two
+  share an end. Pinning, checking and swapping never change the yarn, the fits, the alterations or
+  whose turn it is.
+
+### Checking, and the lesson's reasons
+
+- While pinning, Check judges the ribbons against what's left, which includes the yarn's end. It
+  counts as help, and says so before it's pressed. It calls them largest exactly when no pairing is
+  larger.
+- If more could be paired, it draws and names a shortest chain: from an arm with no ribbon, along an
+  unpinned fit, back along a ribbon, and so on, to a sleeve with no ribbon. Swap along it pins the
+  chain's unpinned fits in place of its ribbons, which always gains one.
+- If not, it says why. Either every arm that's left has a ribbon, or it names and marks the crowd:
+  all the arms left that some largest pairing leaves out, and all the sleeves left that they fit.
+  Those arms outnumber those sleeves by exactly the number that it says must go without.
+- The verdict goes when the ribbons or the position change, or pinning ends.
+- Every page of the lesson gives that same reason for its pairing's size, and marks any crowd. Where
+  a position had ribbons pinned, it says how many of a possible how many, but draws only its own.
+- Where the lesson says that a tailor can force a win even so, and it's their turn, it names a
+  winning turn.
 
 ### Proved
 
