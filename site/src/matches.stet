@@ -1,9 +1,11 @@
 // A match from its start, and the record of it from which it can be brought back.
 import json { Json }
 import ./rivals { Rival }
+import ./rules/fits { Fit }
 import ./rules/game { Cardigan, Game }
 import ./rules/moves { Move }
 import ./rules/patterns { Pattern, from_rag_bag }
+import ./rules/ribbons { after_choosing, can_pin, may_pin, staying_in }
 
 pub const seed_count = 1_000_000_000
 
@@ -19,7 +21,15 @@ pub table Origin.cardigan(self) -> Cardigan {
 }
 
 // All that's kept of a match. Help is a hint, or going back.
-pub data Record { origin: Origin, rival: Rival, moves: List<Move>, has_had_help: Bool }
+pub data Record {
+  origin: Origin,
+  rival: Rival,
+  moves: List<Move>,
+  has_had_help: Bool,
+  // The ribbons as they last stood in each position. An older version of the page kept none.
+  ribbons: List<List<Fit>> = [],
+}
+
 pub Record is Json
 
 // `history` has the position before each move.
@@ -29,6 +39,7 @@ pub type Match {
   pub readonly game: Game,
 }
   claim is_played_out(@record, @history + [@game])
+  claim is_pinned_out(@record, @history + [@game])
 
 // The positions begin with the record's cardigan, and each of its moves leads legally to the next.
 spec fn is_played_out(record: Record, positions: [Game]) -> Bool {
@@ -37,20 +48,77 @@ spec fn is_played_out(record: Record, positions: [Game]) -> Bool {
     and every at, move in record.moves { move.made_in(positions[at]) == positions[at + 1] }
 }
 
-pub fn Match.new(origin: Origin, rival: Rival) -> Match {
-  claim result.record == Record { origin, rival, moves: [], has_had_help: false }
+// Each position has a set of ribbons, which the rules allow there.
+spec fn is_pinned_out(record: Record, positions: [Game]) -> Bool {
+  record.ribbons.size == positions.size
+    and every at, game in positions { may_pin(game, record.ribbons[at]) }
+}
 
-  record = Record { origin, rival, moves: [], has_had_help: false }
+pub fn Match.new(origin: Origin, rival: Rival) -> Match {
+  claim result.record == Record { origin, rival, moves: [], has_had_help: false, ribbons: [[]] }
+
+  record = Record { origin, rival, moves: [], has_had_help: false, ribbons: [[]] }
   Match { record, history: [], game: Game(origin.cardigan()) }
+}
+
+// The ribbons that are pinned now.
+pub fn Match.ribbons(self) -> [Fit] {
+  // They lie on current fits that are in play, and no two share an end.
+  claim every ribbon in result { @game.fits.has(ribbon) and @game.is_in_play(ribbon) }
+  claim result.all_distinct(ribbon => ribbon.arm) and result.all_distinct(ribbon => ribbon.sleeve)
+
+  @record.ribbons[@history.size]
 }
 
 pub fn Match.advance(edit self, take next: Game) {
   proved require next.follows(@game)
   claim @game == next and @history == old @history + [old @game]
-  claim @record == Record { ..old @record, moves: @record.moves }
+  claim @record == Record { ..old @record, moves: @record.moves, ribbons: @record.ribbons }
 
+  // A ribbon comes off just when the yarn leaves an end of it behind, or its fit is snipped.
+  claim every fit: Fit {
+    @ribbons().has(fit)
+      == ((old self).ribbons().has(fit) and @game.fits.has(fit) and @game.is_in_play(fit))
+  }
+
+  claim @record.ribbons[..@history.size] == (old @record).ribbons
+
+  staying = staying_in(next, @ribbons())
+  @record.ribbons.push(staying)
   @record.moves.push(Move.between(@game, next))
   @history.push(replace(edit @game, next))
+}
+
+// Nothing differs but the ribbons of the present position.
+spec fn Match.is_repinned(self, before: Match) -> Bool {
+  @game == before.game
+    and @history == before.history
+    and @record == Record { ..before.record, ribbons: @record.ribbons }
+    and @record.ribbons[..@history.size] == before.record.ribbons[..@history.size]
+}
+
+// Pins a pair, or unpins it. Returns false if it isn't a fit that's in play.
+pub fn Match.choose_pair(edit self, pair: Fit) -> Bool {
+  spec before = (old self).ribbons()
+  claim @is_repinned(old self)
+  claim result == (@game.fits.has(pair) and @game.is_in_play(pair))
+  claim if result { @ribbons().has(pair) != before.has(pair) } else { identical(self, old self) }
+  claim every other: Fit {
+    if result and other != pair {
+      @ribbons().has(other)
+        == (before.has(other) and other.arm != pair.arm and other.sleeve != pair.sleeve)
+    }
+  }
+
+  if not can_pin(@game, [pair]) { return false }
+  @record.ribbons[@history.size] = after_choosing(@ribbons(), pair)
+  true
+}
+
+pub fn Match.unpin_all(edit self) {
+  claim @is_repinned(old self) and @ribbons().is_empty()
+
+  @record.ribbons[@history.size] = []
 }
 
 pub fn Match.note_help(edit self) {
@@ -62,25 +130,47 @@ pub fn Match.note_help(edit self) {
 // Plays on from one of the positions in `history`, which counts as help.
 pub fn Match.go_back_to(edit self, index: Int) {
   require 0 <= index < @history.size
-  claim @record == Record { ..old @record, moves: (old @record).moves[..index], has_had_help: true }
+  claim @record == Record {
+    ..old @record,
+    moves: (old @record).moves[..index],
+    has_had_help: true,
+    ribbons: (old @record).ribbons[..index + 1],
+  }
 
   @game = @history[index]
   @history.truncate(index)
   @record.moves.truncate(index)
+  @record.ribbons.truncate(index + 1)
   @record.has_had_help = true
 }
 
-// Plays a record's moves again. Returns none if the rules refuse one.
+// Plays a record's moves again. Returns none if the rules refuse one. If they refuse any of its
+// ribbons, the match has none.
 pub fn Match.replay(record: Record) -> Match? {
-  claim if result is some(found) { found.record == record }
+  claim if result is some(found) {
+    if is_pinned_out(record, found.history + [found.game]) {
+      found.record == record
+    } else {
+      found.record == Record { ..record, ribbons: found.record.ribbons }
+        and every ribbons in found.record.ribbons { ribbons.is_empty() }
+    }
+  }
+
   claim every played: Match {
     if played.record == record { result == played }
+  }
+
+  // No damage to the ribbons costs the match.
+  claim every played: Match {
+    if played.record.origin == record.origin and played.record.moves == record.moves {
+      result is some(found) and found.game == played.game
+    }
   }
 
   var history = List<Game>(), game = Game(record.origin.cardigan())
   for at, move in record.moves {
     invariant every played: Match {
-      if played.record == record {
+      if played.record.origin == record.origin and played.record.moves == record.moves {
         history == played.history[..at] and game == (played.history + [played.game])[at]
       }
     }
@@ -89,7 +179,14 @@ pub fn Match.replay(record: Record) -> Match? {
     history.push(replace(edit game, next))
   }
 
-  Match { record, history, game }
+  ribbons = allowed_or_none(record.ribbons, history + [game])
+  Match { record: Record { ..record, ribbons }, history, game }
+}
+
+fn allowed_or_none(ribbons: [List<Fit>], positions: [Game]) -> List<List<Fit>> {
+  is_allowed = ribbons.size == positions.size
+    and every at, game in positions { can_pin(game, ribbons[at]) }
+  if is_allowed { ribbons } else { List.filled(positions.size, List<Fit>()) }
 }
 
 // Any match is just as it was, once its record has been saved, read and played again.
