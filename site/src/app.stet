@@ -46,6 +46,8 @@ live shown = match fitting.lesson_index {
     worn: fitting.game.worn(),
     offered: fitting.choices,
     altering: fitting.altering,
+    pinning: fitting.pinning,
+    pinned: fitting.ribbons,
     takes_choices: fitting.is_players_turn,
     is_celebrating: fitting.winner is some(side) and fitting.is_person(side),
   }

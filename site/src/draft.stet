@@ -1,4 +1,4 @@
-// An alteration that a player is still choosing. Its two ends can be picked in either order.
+// An alteration or a ribbon that a player is still choosing. Its ends can be picked in any order.
 import ./rules/fits { Arm, Fit, Side, Sleeve, Spot }
 import ./rules/game { Game }
 

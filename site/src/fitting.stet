@@ -11,6 +11,7 @@ import ./rules/fits { Fit, Side, Spot }
 import ./rules/foresight { favorite }
 import ./rules/game { Game }
 import ./rules/patterns { Pattern }
+import ./rules/ribbons { fits_in_play }
 import ./tin { Matchup }
 import ./words
 
@@ -40,6 +41,8 @@ pub live game = @current.game
 // The position before each step and each alteration so far.
 pub live history = @current.history
 
+pub live ribbons: List<Fit> = @current.ribbons()
+
 pub live winner = @game.winner()
 pub live is_players_turn = @winner is none and is_person(@game.mover())
 pub live is_stuck = @game.steps().is_empty()
@@ -47,6 +50,9 @@ pub live may_alter = @is_players_turn and @game.has_alteration(@game.mover())
 
 // The alteration that's being chosen, if one is.
 pub var altering = forced_draft()
+
+// While the player is pinning, the ribbon that's being chosen.
+pub var pinning: Draft? = none
 
 // Why the last choice was refused, until something else happens.
 pub var refusal: Text? = none
@@ -68,12 +74,17 @@ pub live lesson_pages = if @winner is none { [] } else { pages_for(@history + [@
 pub live last_choice = @history.find_last_where(position => is_person(position.mover()))
 
 // The spots that the player could choose now.
-pub live choices = @game.spots().filter(
-  spot => @is_players_turn and match @altering {
-    some(so_far) => so_far.can_pick(@game, spot) and so_far.lacks(spot.side())
-    none => @game.steps().has(spot)
+pub live choices = @game.spots().filter(spot => @is_players_turn and is_offered(spot))
+
+fn is_offered(spot: Spot) -> Bool {
+  if @pinning is some(so_far) {
+    return so_far.lacks(spot.side())
+      and fits_in_play(@game).any(fit => fit.touches(spot) and so_far.leads_to(fit))
   }
-)
+
+  so_far = @altering else return @game.steps().has(spot)
+  so_far.can_pick(@game, spot) and so_far.lacks(spot.side())
+}
 
 pub fn is_person(side: Side) -> Bool { side == @own_side or @rival == :friend }
 
@@ -175,6 +186,7 @@ pub fn ask_for_hint() {
 
 pub fn choose(spot: Spot) {
   if not @is_players_turn { return }
+  if @pinning is some(so_far) { return pick_ribbon_end(so_far, spot) }
   if @altering is some(so_far) { pick_end(so_far, spot) } else { step(spot) }
 }
 
@@ -196,9 +208,37 @@ pub fn finish_altering() {
   if @altering?.fit() is some(fit) { alter(fit) }
 }
 
+pub fn start_pinning() {
+  if not @is_players_turn { return }
+  @refusal = none
+  @altering = none
+  @pinning = Draft {}
+}
+
+// A pair lets both of its ends go, even if it's refused.
+fn pick_ribbon_end(so_far: Draft, spot: Spot) {
+  @refusal = none
+  @pinning = so_far.picking(spot)
+  pair = @pinning?.fit() else return
+  if @current.choose_pair(pair) { return note_new_ribbons() }
+  @pinning = Draft {}
+  @refusal = words.why_not_pin(@game, pair)
+}
+
+pub fn unpin_all() {
+  @current.unpin_all()
+  note_new_ribbons()
+}
+
+fn note_new_ribbons() {
+  kept.save(@current)
+  start_pinning()
+}
+
 // Drops whatever the player was in the middle of.
 pub fn begin_afresh() {
   @refusal = none
+  @pinning = none
   @altering = forced_draft()
 }
 

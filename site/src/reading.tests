@@ -186,3 +186,17 @@ pub fn fit_lines(tab: BrowserTab, selector: Str = "") -> Text {
 pub fn strands(tab: BrowserTab) -> Text {
   lines(tab, ".yarn", selector: ":not(:first-child) .core")
 }
+
+// The ribbons that the player has pinned.
+pub fn pinned(tab: BrowserTab) -> Text { lines(tab, ".pinned", selector: " .satin") }
+
+// A largest pairing of the first pattern.
+pub const the_six = "1a 3c 4e 5h 6i 8f"
+
+// Starts pinning, and chooses each of these pairs, which are written as `spelled` writes them.
+pub fn pin(tab: BrowserTab, pairs: Str) {
+  tab.click("Pin ribbons")
+  for pair in pairs.words() {
+    click_all(tab, [title_of(:arm(pair[0] - '1')), title_of(:sleeve(pair[1] - 'a'))])
+  }
+}

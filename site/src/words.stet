@@ -2,9 +2,10 @@
 import ./draft { Draft }
 import ./hints { Hint }
 import ./knits { ends_of, name_of, title_of }
-import ./rules/fits { Side, Spot, arm_count }
+import ./rules/fits { Fit, Side, Spot, arm_count }
 import ./rules/game { Alteration, Game }
 import ./rules/moves { Move }
+import ./rules/pairing { partner }
 import ./rules/turns { Turn }
 
 pub table one_of(side: Side) -> Str {
@@ -61,6 +62,31 @@ pub fn why_not_pick(game: Game, spot: Spot) -> Text {
   }
 
   "That's your only fit, and you still have to take a step."
+}
+
+pub fn pinning_instruction(game: Game, so_far: Draft) -> Text {
+  first = game.spots().first_where(spot => so_far.has(spot))
+    else return "Pick an arm and a sleeve, to pin a ribbon along their fit or take one off."
+  if game.has_passed(first) { return too_late_to_pin(first) }
+  "Now pick {one_of(first.side().other())} that fits {name_of(first)}."
+}
+
+pub fn why_not_pin(game: Game, pair: Fit) -> Text {
+  (arm, sleeve) = (Spot.arm(pair.arm), Spot.sleeve(pair.sleeve))
+  if game.has_passed(arm) { return too_late_to_pin(arm) }
+  if game.has_passed(sleeve) { return too_late_to_pin(sleeve) }
+  "{title_of(arm)} doesn't fit {name_of(sleeve)}, so they can't be pinned."
+}
+
+fn too_late_to_pin(spot: Spot) -> Text {
+  "The yarn has passed {name_of(spot)}, so it can't be pinned."
+}
+
+// Where each ribbon runs, for someone who can't see them.
+pub fn ribbon_ends(ribbons: [Fit]) -> Text {
+  ribbons.sorted_by(ribbon => ribbon.arm)
+    .map(ribbon => "{name_of(:arm(ribbon.arm))} to {name_of(:sleeve(ribbon.sleeve))}")
+    .join(", ")
 }
 
 // An alteration, as it's told after its tailor's name.
@@ -120,10 +146,11 @@ pub fn remark(game: Game) -> Text {
 }
 
 // What the lines at a spot show, for someone who can't see them.
-pub fn description(game: Game, spot: Spot, paired_with: Spot?) -> Text {
+pub fn description(game: Game, spot: Spot, paired_with: Spot?, pinned: [Fit]) -> Text {
   if game.has_passed(spot) { return "Visited" }
   if paired_with is some(other) { return "Paired with {name_of(other)}" }
   lines = game.fits.filter(fit => fit.touches(spot) and game.is_in_play(fit))
   if lines.is_empty() { return "No fits left" }
-  "Fits {lines.map(fit => name_of(fit.across_from(spot))).join(", ")}"
+  ribbon = if partner(pinned, spot) is some(other) { "Pinned to {name_of(other)}. " } else { "" }
+  "{ribbon}Fits {lines.map(fit => name_of(fit.across_from(spot))).join(", ")}"
 }

@@ -9,6 +9,7 @@ pub view HowToPlay() {
       <li>
         "Once a match, just before your step, you may sew a new fit or snip one. It pays to be the last to do so."
       </li>
+      <li>"On your turn, pin ribbons along fits to plan a pairing of arms and sleeves."</li>
     </ul>
   </section>
 }

@@ -14,6 +14,7 @@ pub view Status() {
 }
 
 fn headline() -> Text {
+  if fitting.pinning is not none { return "Pinning ribbons" }
   if fitting.earns_button { return "You win {fitting.rival.title}'s button!" }
   side = fitting.winner else fitting.game.mover()
   name = fitting.tailor_name(side)
@@ -29,6 +30,7 @@ fn headline() -> Text {
 fn detail() -> Text {
   game = fitting.game
   if fitting.winner is not none { return words.ending(game) }
+  if fitting.pinning is some(so_far) { return words.pinning_instruction(game, so_far) }
   if fitting.hint is some(hint) and can_follow(hint) { return words.hint(game, hint) }
   if fitting.altering is some(so_far) { return words.altering_instruction(game, so_far) }
   if fitting.is_players_turn { return words.instruction(game) }

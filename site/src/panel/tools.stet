@@ -2,11 +2,21 @@
 import icons { Icon }
 import ../fitting
 import ../focus
+import ./pinning { RibbonRow, WhilePinning }
 
 pub view Tools() {
   // With a tabindex, this takes the focus from any of its buttons that's removed.
   <div id="tools" class="tools" role="group" aria-label="The match's controls" tabindex="-1">
-    if fitting.winner is none { <DuringMatch/> } else { <AfterMatch/> }
+    if fitting.winner is not none {
+      <AfterMatch/>
+    } else if fitting.pinning is none {
+      <DuringMatch/>
+    } else {
+      <WhilePinning/>
+    }
+    if fitting.winner is none or (fitting.lesson_index is none and not fitting.ribbons.is_empty()) {
+      <RibbonRow/>
+    }
   </div>
 }
 

@@ -9,6 +9,7 @@ import ./cardigan { CardiganArt, KnitPatterns }
 import ./layout { Layout }
 import ./octopus { Octopus }
 import ./picture { Picture }
+import ./pins { PinnedRibbons }
 import ./shower { Shower }
 import ./slip { SlipMarks }
 import ./threads { FitLines, Ribbons, Yarn }
@@ -24,6 +25,7 @@ pub view Board(picture: Picture, on.choose: Spot) {
       aria-label="An octopus above a cardigan, with lines from its arms to the sleeves that they fit"
     >
       <KnitPatterns/>
+      <PinnedRibbons layout={@plan} ribbons={picture.pinned}/>
       <FitLines layout={@plan} game={picture.game} inspected={@inspected}/>
       if picture.revealed is some(revealed) { <Ribbons layout={@plan} pairs={revealed.pairs}/> }
       <CardiganArt layout={@plan}/>
@@ -70,9 +72,9 @@ view Peg(picture: Picture, spot: Spot, ...button) {
     class.paired={paired_with is not none}
     class.left-over={picture.revealed?.left_over().has(spot) else false}
     class.tip={picture.game.yarn.last() == spot}
-    aria-pressed={picture.altering?.has(spot)}
+    aria-pressed={(picture.altering else picture.pinning)?.has(spot)}
     aria-label={title_of(spot)}
-    aria-description={words.description(picture.game, spot, paired_with)}
+    aria-description={words.description(picture.game, spot, paired_with, picture.pinned)}
     aria-disabled={not picture.takes_choices}
     ...
   >

@@ -14,6 +14,9 @@ pub data Picture {
   // The spots that it would make sense to choose now.
   offered: List<Spot> = [],
   altering: Draft? = none,
+  pinning: Draft? = none,
+  // The player's own ribbons.
+  pinned: List<Fit> = [],
   takes_choices: Bool = false,
   is_celebrating: Bool = false,
   revealed: Revealed? = none,

@@ -1,0 +1,4 @@
+.ribbon-row { display: flex; align-items: center; justify-content: space-between; gap: 0.4rem; width: 100%; }
+.ribbon-row button { min-width: 8.5rem; }
+
+.count { position: relative; font-weight: 700; }

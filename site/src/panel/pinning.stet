@@ -1,0 +1,36 @@
+// The controls for pinning ribbons.
+import icons { Icon }
+import ../fitting
+import ../focus
+import ../words
+
+// How many ribbons are pinned, and the way into pinning and out of it.
+pub view RibbonRow() {
+  <div class="ribbon-row">
+    <span class="count" aria-live="polite" aria-atomic="true">
+      "{fitting.ribbons.size.with_noun("ribbon", "ribbons")} pinned"
+      if not fitting.ribbons.is_empty() {
+        <span class="sr-only">"({words.ribbon_ends(fitting.ribbons)})"</span>
+      }
+    </span>
+    if fitting.pinning is not none {
+      <button class="primary" on.click={fitting.begin_afresh()}>"Done"</button>
+    } else if fitting.winner is none {
+      <button disabled={not fitting.is_players_turn} on.click={fitting.start_pinning()}>
+        <Icon name={icons.pin}/>"Pin ribbons"
+      </button>
+    }
+  </div>
+}
+
+pub view WhilePinning() {
+  <button
+    disabled={fitting.ribbons.is_empty()}
+    on.click={
+      fitting.unpin_all()
+      focus.hand_on()
+    }
+  >
+    <Icon name={icons.pin_off}/>"Clear"
+  </button>
+}

@@ -1,0 +1,92 @@
+import test_tabs { BrowserTab, css, open_tab, wait }
+import ../reading {
+  click_all, fit_lines, has_focus, offered, open_for_two, pin, pinned, prompt, strands, the_six,
+}
+
+with test_tabs
+
+fn press_all(tab: BrowserTab, labels: [Str]) {
+  for label in labels {
+    tab.press_in(label, "enter")
+    expect has_focus(tab, ".peg, .prompt .tools")
+  }
+}
+
+fn count(tab: BrowserTab) -> Text { tab.texts(css(".count")).join("") }
+
+test "ribbons are pinned, replaced, refused and unpinned by keyboard, and the match stands still" {
+  tab = open_for_two()
+  fits = fit_lines(tab)
+  press_all(tab, ["Pin ribbons", "Arm 2", "Zigzag", "Hearts", "Arm 4"])
+  expect pinned(tab) == "2c 4e" and count(tab).starts_with("2 ribbons pinned")
+  press_all(tab, ["Arm 2", "Hearts"])
+  expect pinned(tab) == "2e" and count(tab).starts_with("1 ribbon pinned")
+  press_all(tab, ["Arm 2", "Lace"])
+  expect prompt(tab) == "Pinning ribbons: Arm 2 doesn't fit Lace, so they can't be pinned."
+  press_all(tab, ["Arm 2", "Hearts"])
+  expect pinned(tab) == "" and count(tab) == "0 ribbons pinned"
+  press_all(tab, ["Done"])
+  expect prompt(tab) == "The arm tailor's turn: Choose any arm to begin the yarn."
+  expect fit_lines(tab) == fits and tab.is_enabled("Alter a fit") and tab.is_disabled("Unpick")
+}
+
+test "a ribbon's first end offers its fits, and can be changed or let go" {
+  tab = open_for_two()
+  click_all(tab, ["Pin ribbons", "Arm 3", "Arm 2"])
+  expect prompt(tab).ends_with("Now pick a sleeve that fits arm 2.")
+  expect offered(tab) == ["Zigzag", "Hearts"] and tab.texts(css(".peg[aria-pressed=true]")) == ["2"]
+  click_all(tab, ["Arm 2", "Hearts"])
+  expect offered(tab) == ["2", "4", "5"] and pinned(tab) == ""
+}
+
+test "a pair that touches what the yarn has passed is refused, but its end can be pinned" {
+  tab = open_for_two()
+  click_all(tab, ["Arm 2", "Hearts", "Arm 4", "Pin ribbons"])
+  (first, second, passed) =
+    each(("Arm 2", "Zigzag", "arm 2"), ("Zigzag", "Arm 2", "arm 2"), ("Arm 5", "Hearts", "Hearts"))
+  click_all(tab, [first, second])
+  expect prompt(tab).ends_with("The yarn has passed {passed}, so it can't be pinned.")
+  click_all(tab, ["Arm 4", "Cable"])
+  expect pinned(tab) == "4f" and strands(tab) == "2e 4e"
+}
+
+test "ribbons stay on show in play, a screen reader is told their ends, and Clear unpins them" {
+  tab = open_for_two()
+  pin(tab, "4e 2c")
+  tab.press("escape")
+  expect prompt(tab).starts_with("The arm tailor's turn") and pinned(tab) == "2c 4e"
+  expect tab.count(css(".bows > *")) == 2
+  expect count(tab) == "2 ribbons pinned (arm 2 to Zigzag, arm 4 to Hearts)"
+  expect tab.attribute("Arm 4", "aria-description") == "Pinned to Hearts. Fits Hearts, Cable"
+  expect tab.attribute("Hearts", "aria-description") == "Pinned to arm 4. Fits arm 2, arm 4, arm 5"
+  press_all(tab, ["Pin ribbons", "Arm 3", "Clear"])
+  expect pinned(tab) == "" and tab.count(css(".peg[aria-pressed=true]")) == 0
+}
+
+test "pinning drops a half-chosen alteration, and puts a hint's words away until it ends" {
+  tab = open_for_two()
+  click_all(tab, ["Hint", "Alter a fit", "Arm 2", "Lace", "Pin ribbons"])
+  expect tab.count(css(".proposed, .peg[aria-pressed=true]")) == 0
+  click_all(tab, ["Arm 2", "Hearts"])
+  expect prompt(tab).starts_with("Pinning ribbons: Pick an arm and a sleeve")
+  tab.click("Done")
+  expect prompt(tab) == "The arm tailor's turn: The octopus whispers: choose arm 2."
+}
+
+test "a tailor who's stuck can pin, and is then asked for the sewing again" {
+  tab = open_for_two()
+  pin(tab, the_six)
+  click_all(tab, ["Done", "Arm 1", "Spots", "Pin ribbons"])
+  expect pinned(tab) == "3c 4e 5h 6i 8f"
+  click_all(tab, ["Arm 6", "Waves", "Done"])
+  expect pinned(tab) == "3c 4e 5h 6g 8f"
+  expect prompt(tab).ends_with("Spots has no fit left, but you can sew one. Pick an arm.")
+}
+
+test "nothing can be pinned in a rival's turn" {
+  tab = open_tab("/")
+  tab.click("Arm 2")
+  expect tab.is_disabled("Pin ribbons")
+  wait(1s)
+  expect tab.is_enabled("Pin ribbons")
+}
