@@ -101,7 +101,9 @@ pub fn try_on(chosen: Pattern) { ask_to_start(:pattern(chosen), @rival) }
 pub fn rummage() { ask_to_start(:rag_bag(Random.below(seed_count)), @rival) }
 pub fn start_over() { ask_to_start(@origin, @rival) }
 
-fn is_under_way() -> Bool { @winner is none and @last_choice is not none }
+fn is_under_way() -> Bool {
+  @winner is none and (@last_choice is not none or not @ribbons.is_empty())
+}
 
 action ask_to_start(new_origin: Origin, new_rival: Rival) {
   skip if running

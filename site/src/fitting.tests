@@ -3,7 +3,7 @@ import test_tabs { BrowserTab, css, open_tab, wait }
 import ./knits { title_of }
 import ./reading {
   click_all, drawn, fit_lines, has_focus, make_alteration, make_step, move_at_random, offered,
-  open_for_two, prompt, strands, take_hint,
+  open_for_two, pin, pinned, prompt, strands, take_hint,
 }
 import ./rules/foresight { winning_turn }
 import ./rules/game { Cardigan }
@@ -229,4 +229,18 @@ test "the question still stands when the rival moves behind it" {
     each(("Keep playing", "First Fitting", 2), ("Start a new match", "Rock Pool", 0))
   tab.click(answer)
   expect tab.is_visible(title) and tab.count(css(".peg.visited")) == length
+}
+
+test "a ribbon alone puts a match under way, and a new match has none" {
+  tab = open_for_two()
+  pin(tab, "1a")
+  click_all(tab, each("Done, Purl", "Purl").split_text(", "))
+  expect is_asking(tab)
+  tab.click("Keep playing")
+  expect pinned(tab) == "1a"
+  click_all(tab, ["Purl", "Start a new match"])
+  expect pinned(tab) == "" and prompt(tab) == "Your turn: Choose any arm to begin the yarn."
+  pin(tab, "1a 1a")
+  tab.click("Hem")
+  expect not is_asking(tab) and tab.texts(css(".tailor strong")) == ["You", "Hem"]
 }

@@ -3,8 +3,8 @@ import random
 import test_tabs { BrowserTab, becomes_true, css, open_blank_tab, open_tab, role, wait }
 import ./matches { Origin, seed_count }
 import ./reading {
-  click_all, fit_lines, follow_hint, move_at_random, offered, open_for_two, prompt, spelled,
-  strands, take_hint, win_unaided,
+  click_all, fit_lines, follow_hint, move_at_random, offered, open_for_two, pin, pinned, prompt,
+  spelled, strands, take_hint, the_six, win_unaided,
 }
 import ./rules/game { Game }
 import ./rules/moves { Move }
@@ -274,4 +274,78 @@ test "a kept match with a move out of place comes back just if the rules allow e
   }
 
   expect allowed >= 5 and refused >= 5
+}
+
+test "every position's ribbons come back, but pinning doesn't" {
+  tab = open_for_two()
+  pin(tab, the_six)
+  click_all(tab, ["Done", "Arm 2", "Hearts", "Arm 4"])
+  pin(tab, "4f 2c")
+  tab.reload()
+  expect pinned(tab) == "1a 3c 4f 5h 6i" and prompt(tab).starts_with("The sleeve tailor's turn")
+  tab.click("Unpick")
+  expect pinned(tab) == the_six
+}
+
+test "pinning isn't help, so it costs no button" {
+  set_time_limit(120s)
+  tab = open_tab("/")
+  pin(tab, the_six)
+  tab.reload()
+  expect pinned(tab) == the_six
+  win_unaided(tab)
+  expect prompt(tab).starts_with("You win Hem's button!") and tally(tab) == "You have 1 of 24."
+}
+
+test "kept ribbons that are damaged all come off, and don't cost the match" {
+  set_time_limit(120s)
+  tab = open_for_two()
+  pin(tab, the_six)
+  click_all(tab, ["Done", "Arm 2", "Hearts"])
+  good = tab.stored(:local, "match") else panic("nothing was kept")
+  rest = good.cut_text(`,"ribbons":`).0
+  for damaged in [
+    good.replace(`{"arm":0,"sleeve":0}`, `{"arm":0,"sleeve":2}`),
+    good.replace(`{"arm":2,"sleeve":2}`, `{"arm":2,"sleeve":8}`),
+    good.replace(`{"arm":2,"sleeve":2}`, `{"arm":2,"sleeve":9}`),
+    good.replace(`{"arm":2,"sleeve":2}`, `{"arm":1,"sleeve":2}`),
+    good.replace(`{"arm":2,"sleeve":2}`, `{"arm":8,"sleeve":2}`),
+    good.replace(`{"arm":2,"sleeve":2}`, `{"arm":2}`),
+    good.replace(`"ribbons":[`, `"ribbons":[[],`),
+    rest + `,"ribbons":"moths"}`,
+    rest + `,"ribbons":null}`,
+    rest + `,"ribbons":[[[[[7]]]]]}`,
+    rest + "}",
+  ] {
+    tab.store(:local, "match", damaged)
+    tab.reload()
+    expect strands(tab) == "2e" and pinned(tab) == "" and not tab.is_visible(apology)
+    tab.click("Unpick")
+    expect offered(tab) == ["Zigzag", "Hearts"] and pinned(tab) == ""
+  }
+}
+
+test "kept ribbons are read as a browser saved them" {
+  tab = open_blank_tab()
+  tab.store(
+    :local,
+    "match",
+    `{"origin":{"pattern":"first_fitting"},"rival":"friend","moves":[{"step":{"arm":1}}],"has_had_help":false,"ribbons":[[{"arm":0,"sleeve":1}],[{"arm":1,"sleeve":4}]]}`,
+  )
+  tab.visit("/")
+  expect pinned(tab) == "2e"
+  tab.click("Unpick")
+  expect pinned(tab) == "1b"
+}
+
+test "two tabs pin their own ribbons, and the ones that are kept go with their own match" {
+  first = open_for_two()
+  second = open_tab("/")
+  click_all(second, ["Arm 2", "Hearts"])
+  pin(first, "2c")
+  pin(second, "3c")
+  expect pinned(first) == "2c" and pinned(second) == "3c"
+  click_all(first, ["Arm 4", "Hearts"])
+  second.reload()
+  expect strands(second) == "" and pinned(second) == "2c 4e"
 }

@@ -84,7 +84,8 @@ fn too_late_to_pin(spot: Spot) -> Text {
 
 // Where each ribbon runs, for someone who can't see them.
 pub fn ribbon_ends(ribbons: [Fit]) -> Text {
-  ribbons.sorted_by(ribbon => ribbon.arm)
+  ribbons
+    .sorted_by(ribbon => ribbon.arm)
     .map(ribbon => "{name_of(:arm(ribbon.arm))} to {name_of(:sleeve(ribbon.sleeve))}")
     .join(", ")
 }
