@@ -36,3 +36,39 @@ pub fn most_pairs(fits: [Fit], arm: Int, taken: [Int]) -> Int {
 
   most
 }
+
+// Ribbons on these fits, pinned in a random order until there's no room or `most` are on.
+pub fn random_ribbons(edit rng: random.Rng, fits: [Fit], most: Int) -> List<Fit> {
+  var ribbons = List<Fit>()
+  for next in rng.sample(fits, fits.size) {
+    is_free = ribbons.all(ribbon => ribbon.arm != next.arm and ribbon.sleeve != next.sleeve)
+    if is_free and ribbons.size < most { ribbons.push(next) }
+  }
+
+  ribbons
+}
+
+// Every chain that goes on from these links at this arm, found by trying each way.
+fn chains_from(fits: [Fit], ribbons: [Fit], links: [Fit], arm: Arm) -> List<List<Fit>> {
+  var found = List<List<Fit>>()
+  for next in fits {
+    if next.arm != arm or links.any(link => link.sleeve == next.sleeve) { continue }
+    if ribbons.first_where(ribbon => ribbon.sleeve == next.sleeve) is some(ribbon) {
+      found.append(chains_from(fits, ribbons, links + [next], ribbon.arm))
+    } else {
+      found.push(links + [next])
+    }
+  }
+
+  found
+}
+
+pub fn shortest_chains(fits: [Fit], ribbons: [Fit]) -> List<List<Fit>> {
+  var all = List<List<Fit>>()
+  for arm in 0..8 {
+    if ribbons.all(ribbon => ribbon.arm != arm) { all.append(chains_from(fits, ribbons, [], arm)) }
+  }
+
+  least = all.map(chain => chain.size).min()
+  all.filter(chain => chain.size == least)
+}

@@ -66,7 +66,8 @@ fn with_one_more(fits: [Fit], pairs: [Fit]) -> List<Fit>? {
   none
 }
 
-fn is_dressed(pairs: [Fit], arm: Arm) -> Bool { pairs.any(pair => pair.arm == arm) }
+pub fn is_dressed(pairs: [Fit], arm: Arm) -> Bool { pairs.any(pair => pair.arm == arm) }
+pub fn is_worn(pairs: [Fit], sleeve: Sleeve) -> Bool { pairs.any(pair => pair.sleeve == sleeve) }
 
 // Finds a sleeve for a bare arm. It may take another arm's, if that one can be dressed again.
 fn dress(fits: [Fit], pairs: [Fit], arm: Arm, edit tried: Tried) -> List<Fit>? {

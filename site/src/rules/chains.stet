@@ -1,0 +1,74 @@
+// The chains along which more could be paired, which mathematicians call augmenting paths.
+import ./fits { Arm, Fit, most_sleeves }
+import ./pairing { is_dressed, is_largest, is_pairing, is_worn }
+
+// A trail goes from an arm with no ribbon, along an unpinned fit, back along a ribbon, and so on,
+// to a sleeve. It's given by its unpinned fits, which are its links.
+pub spec fn is_trail(fits: [Fit], ribbons: [Fit], links: [Fit]) -> Bool {
+  links.size > 0
+    and not is_dressed(ribbons, links[0].arm)
+    and links.all_distinct(link => link.sleeve)
+    and (every link in links { fits.has(link) and not ribbons.has(link) })
+    and every at in 1..links.size {
+      ribbons.has(Fit { arm: links[at].arm, sleeve: links[at - 1].sleeve })
+    }
+}
+
+// A chain is a trail that ends at a sleeve with no ribbon.
+pub spec fn is_chain(fits: [Fit], ribbons: [Fit], links: [Fit]) -> Bool {
+  is_trail(fits, ribbons, links) and not is_worn(ribbons, links[links.size - 1].sleeve)
+}
+
+pub spec fn is_shortest_chain(fits: [Fit], ribbons: [Fit], links: [Fit]) -> Bool {
+  is_chain(fits, ribbons, links) and every other: List<Fit> {
+    if is_chain(fits, ribbons, other) { links.size <= other.size }
+  }
+}
+
+// A shortest trail to each sleeve that has one.
+pub type Trails = [List<Fit>?; most_sleeves]
+
+// Finds all the trails of one link, then those of two, and so on.
+pub fn shortest_trails(fits: [Fit], ribbons: [Fit]) -> Trails {
+  proved require is_pairing(fits, ribbons)
+
+  var trails: Trails = [none; most_sleeves]
+  for length in 0..=most_sleeves {
+    for fit in fits {
+      if trails[fit.sleeve] is not none { continue }
+      if links_to(trails, ribbons, fit.arm) is some(links) and links.size == length {
+        trails[fit.sleeve] = links + [fit]
+      }
+    }
+  }
+
+  trails
+}
+
+// An arm is reached back along its ribbon. If it has none, trails begin there.
+fn links_to(trails: Trails, ribbons: [Fit], arm: Arm) -> List<Fit>? {
+  ribbon = ribbons.first_where(ribbon => ribbon.arm == arm) else return []
+  trails[ribbon.sleeve]
+}
+
+pub fn shortest_chain(fits: [Fit], ribbons: [Fit]) -> List<Fit>? {
+  proved require is_pairing(fits, ribbons)
+  claim (result is none) == is_largest(fits, ribbons)
+  claim if result is some(chain) { is_shortest_chain(fits, ribbons, chain) }
+
+  trails = shortest_trails(fits, ribbons)
+  var shortest: List<Fit>? = none
+  for sleeve in 0..most_sleeves {
+    if is_worn(ribbons, sleeve) { continue }
+    chain = trails[sleeve] else continue
+    if shortest is some(best) and best.size <= chain.size { continue }
+    shortest = chain
+  }
+
+  shortest
+}
+
+// Pins a chain's links in place of its ribbons.
+pub fn swapped(ribbons: [Fit], links: [Fit]) -> List<Fit> {
+  ribbons.filter(ribbon => not is_worn(links, ribbon.sleeve)) + links
+}
