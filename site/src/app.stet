@@ -48,6 +48,7 @@ live shown = match fitting.lesson_index {
     altering: fitting.altering,
     pinning: fitting.pinning,
     pinned: fitting.ribbons,
+    finding: fitting.finding,
     takes_choices: fitting.is_players_turn,
     is_celebrating: fitting.winner is some(side) and fitting.is_person(side),
   }

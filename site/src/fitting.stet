@@ -7,6 +7,7 @@ import ./kept
 import ./lesson { pages_for }
 import ./matches { Match, Origin, seed_count }
 import ./rivals { Rival }
+import ./rules/checking { Finding }
 import ./rules/fits { Fit, Side, Spot }
 import ./rules/foresight { favorite }
 import ./rules/game { Game }
@@ -53,6 +54,10 @@ pub var altering = forced_draft()
 
 // While the player is pinning, the ribbon that's being chosen.
 pub var pinning: Draft? = none
+
+// Check's verdict, until the ribbons change or pinning ends.
+var is_checked = false
+pub live finding: Finding? = if @is_checked { @current.finding() } else { none }
 
 // Why the last choice was refused, until something else happens.
 pub var refusal: Text? = none
@@ -178,12 +183,14 @@ pub fn open_lesson_at(index: Int) {
 
 pub fn ask_for_hint() {
   begin_afresh()
-  if not @current.record.has_had_help {
-    @current.note_help()
-    kept.save(@current)
-  }
-
+  note_help()
   @hint = hint_for(@game, @history)
+}
+
+fn note_help() {
+  if @current.record.has_had_help { return }
+  @current.note_help()
+  kept.save(@current)
 }
 
 pub fn choose(spot: Spot) {
@@ -215,6 +222,7 @@ pub fn start_pinning() {
   @refusal = none
   @altering = none
   @pinning = Draft {}
+  @is_checked = false
 }
 
 // A pair lets both of its ends go, even if it's refused.
@@ -232,6 +240,17 @@ pub fn unpin_all() {
   note_new_ribbons()
 }
 
+pub fn check_ribbons() {
+  start_pinning()
+  note_help()
+  @is_checked = true
+}
+
+pub fn swap_along_chain() {
+  @current.swap()
+  note_new_ribbons()
+}
+
 fn note_new_ribbons() {
   kept.save(@current)
   start_pinning()
@@ -241,6 +260,7 @@ fn note_new_ribbons() {
 pub fn begin_afresh() {
   @refusal = none
   @pinning = none
+  @is_checked = false
   @altering = forced_draft()
 }
 

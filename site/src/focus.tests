@@ -11,6 +11,8 @@ const screens: List<Text> = [
   "Arm 2",
   "Alter a fit, Arm 2, Lace",
   "Arm 1, Spots, Arm 6",
+  "Pin ribbons, Arm 2, Hearts, Check",
+  "Arm 1, Spots, Pin ribbons, Arm 3",
   "Patterns",
   "Arm 2, Patterns",
   "Arm 2, Purl",
@@ -63,4 +65,11 @@ test "Unpick keeps the focus for as long as it can be pressed again" {
   expect tab.is_focused("Unpick")
   tab.press("enter")
   expect tab.is_disabled("Unpick") and has_focus(tab, ".prompt .tools")
+}
+
+test "Escape ends pinning without dropping the focus" {
+  tab = open_screen("Pin ribbons, Arm 2, Hearts, Check", "tab")
+  tab.focus(each("Clear", "Check", "Swap along it", "Done"))
+  tab.press("escape")
+  expect tab.is_visible("Pin ribbons") and has_focus(tab, ".prompt .tools")
 }

@@ -79,7 +79,7 @@ test "an unaided win earns its button, however often the page is reloaded" {
 test "a reload doesn't forget help" {
   set_time_limit(120s)
   tab = open_tab("/")
-  click_all(tab, each("Hint", "Arm 1, Unpick").split_text(", "))
+  click_all(tab, each("Hint", "Arm 1, Unpick", "Pin ribbons, Check").split_text(", "))
   tab.reload()
   win_unaided(tab)
   for _ in 0..2 {

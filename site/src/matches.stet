@@ -1,6 +1,8 @@
 // A match from its start, and the record of it from which it can be brought back.
 import json { Json }
 import ./rivals { Rival }
+import ./rules/chains { swapped }
+import ./rules/checking { Finding, check }
 import ./rules/fits { Fit }
 import ./rules/game { Cardigan, Game }
 import ./rules/moves { Move }
@@ -20,7 +22,7 @@ pub table Origin.cardigan(self) -> Cardigan {
   :rag_bag(seed)    => from_rag_bag(seed)
 }
 
-// All that's kept of a match. Help is a hint, or going back.
+// All that's kept of a match. Help is a hint, a Check, or going back.
 pub data Record {
   origin: Origin,
   rival: Rival,
@@ -121,8 +123,27 @@ pub fn Match.unpin_all(edit self) {
   @record.ribbons[@history.size] = []
 }
 
+pub fn Match.finding(self) -> Finding { check(@game, @ribbons()) }
+
+// Swaps along the chain that Check finds, if it finds one.
+pub fn Match.swap(edit self) {
+  spec before = (old self).ribbons()
+  claim @is_repinned(old self)
+  claim match (old self).finding() {
+    :chain(links) => @ribbons().size == before.size + 1 and every fit: Fit {
+      @ribbons().has(fit)
+        == (links.has(fit) or (before.has(fit) and links.all(link => link.sleeve != fit.sleeve)))
+    }
+    :largest(_) => identical(self, old self)
+  }
+
+  :chain(links) = @finding() else return
+  @record.ribbons[@history.size] = swapped(@ribbons(), links)
+}
+
 pub fn Match.note_help(edit self) {
   claim @record == Record { ..old @record, has_had_help: true }
+  claim @game == old @game and @history == old @history
 
   @record.has_had_help = true
 }

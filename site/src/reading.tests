@@ -200,3 +200,15 @@ pub fn pin(tab: BrowserTab, pairs: Str) {
     click_all(tab, [title_of(:arm(pair[0] - '1')), title_of(:sleeve(pair[1] - 'a'))])
   }
 }
+
+// The arms and sleeves that are marked as a crowd, read from their marks' coordinates.
+pub fn crowded(tab: BrowserTab) -> Text {
+  marks = List.filled_by(tab.count(css(".crowd > *")), at => ".crowd > :nth-child({at + 1})")
+  marks
+    .map(mark => {
+      // A mark stands a little above its spot.
+      place = numbers_in(tab, css(mark), "transform")
+      title_of(spot_near(tab, [place[0], place[1] + 20.0]))
+    })
+    .join(", ")
+}

@@ -2,6 +2,8 @@
 import ./draft { Draft }
 import ./hints { Hint }
 import ./knits { ends_of, name_of, title_of }
+import ./rules/checking { Finding }
+import ./rules/crowds { Crowd }
 import ./rules/fits { Fit, Side, Spot, arm_count }
 import ./rules/game { Alteration, Game }
 import ./rules/moves { Move }
@@ -88,6 +90,41 @@ pub fn ribbon_ends(ribbons: [Fit]) -> Text {
     .sorted_by(ribbon => ribbon.arm)
     .map(ribbon => "{name_of(:arm(ribbon.arm))} to {name_of(:sleeve(ribbon.sleeve))}")
     .join(", ")
+}
+
+pub fn verdict(finding: Finding) -> Text {
+  match finding {
+    :chain(links) => {
+      stops = links.map(link => "{name_of(:arm(link.arm))}, {name_of(:sleeve(link.sleeve))}")
+      "More could be paired, along this chain: {stops.join(", ")}."
+    }
+    :largest(crowd) => why_none_is_larger(crowd)
+  }
+}
+
+const number_words: List<Text> = [
+  "none", "one", "two", "three", "four", "five", "six", "seven", "eight",
+]
+
+pub fn why_none_is_larger(crowd: Crowd) -> Text {
+  if crowd.arms.is_empty() {
+    return "No pairing is larger: every arm that's left has a ribbon."
+  }
+
+  numbers = listed(crowd.arms.map(arm => "{arm + 1}"))
+  arms_fit = if crowd.arms.size == 1 { "arm {numbers} fits" } else { "arms {numbers} fit" }
+  sleeves = if crowd.sleeves.is_empty() {
+    "no sleeve that's left"
+  } else {
+    "only {listed(crowd.sleeves.map(sleeve => name_of(:sleeve(sleeve))))}"
+  }
+
+  "No pairing is larger: {arms_fit} {sleeves}, so {number_words[crowd.going_without()]} must go without."
+}
+
+fn listed(names: [Text]) -> Text {
+  last = names.size - 1
+  if last == 0 { names[0] } else { "{names[..last].join(", ")} and {names[last]}" }
 }
 
 // An alteration, as it's told after its tailor's name.

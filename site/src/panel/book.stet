@@ -25,7 +25,7 @@ pub view PatternBook(on.close) {
     </header>
     <p>
       "You can win on every cardigan, even against Sepia. "
-      "Beat a tailor on one of these eight, without a hint or going back, to earn a button. "
+      "Beat a tailor on one of these eight, without a hint, a Check or going back, to earn a button. "
       <strong class="tally">
         "You have {tin.buttons.size} of {Pattern.all.size * beatable.size}."
       </strong>

@@ -9,7 +9,9 @@ pub view HowToPlay() {
       <li>
         "Once a match, just before your step, you may sew a new fit or snip one. It pays to be the last to do so."
       </li>
-      <li>"On your turn, pin ribbons along fits to plan a pairing of arms and sleeves."</li>
+      <li>
+        "On your turn, pin ribbons along fits to plan a pairing. Check tells you if more could be paired."
+      </li>
     </ul>
   </section>
 }

@@ -2,3 +2,5 @@
 .ribbon-row button { min-width: 8.5rem; }
 
 .count { position: relative; font-weight: 700; }
+
+small { width: 100%; color: var(--muted-foreground); font-size: 0.8rem; }

@@ -14,7 +14,7 @@ pub view RibbonRow() {
       }
     </span>
     if fitting.pinning is not none {
-      <button class="primary" on.click={fitting.begin_afresh()}>"Done"</button>
+      <button on.click={fitting.begin_afresh()}>"Done"</button>
     } else if fitting.winner is none {
       <button disabled={not fitting.is_players_turn} on.click={fitting.start_pinning()}>
         <Icon name={icons.pin}/>"Pin ribbons"
@@ -33,4 +33,11 @@ pub view WhilePinning() {
   >
     <Icon name={icons.pin_off}/>"Clear"
   </button>
+  <button aria-describedby="cost-of-checking" on.click={fitting.check_ribbons()}>
+    <Icon name={icons.search_check}/>"Check"
+  </button>
+  if fitting.finding is some(:chain(_)) {
+    <button class="primary" on.click={fitting.swap_along_chain()}>"Swap along it"</button>
+  }
+  <small id="cost-of-checking">"Check counts as help: a win then earns no button."</small>
 }

@@ -1,6 +1,7 @@
 import test_tabs { BrowserTab, css, open_tab, wait }
 import ../reading {
-  click_all, fit_lines, has_focus, offered, open_for_two, pin, pinned, prompt, strands, the_six,
+  click_all, crowded, fit_lines, has_focus, lines, offered, open_for_two, pin, pinned, prompt,
+  strands, the_six,
 }
 
 with test_tabs
@@ -89,4 +90,81 @@ test "nothing can be pinned in a rival's turn" {
   expect tab.is_disabled("Pin ribbons")
   wait(1s)
   expect tab.is_enabled("Pin ribbons")
+}
+
+fn verdict(tab: BrowserTab) -> Text { tab.texts(css(".verdict")).join("") }
+
+fn check(tab: BrowserTab) -> Text {
+  if tab.is_visible("Pin ribbons") { tab.click("Pin ribbons") }
+  tab.click("Check")
+  verdict(tab)
+}
+
+const more = "More could be paired, along this chain:"
+
+test "Check draws a shortest chain, and swapping along it dresses every arm, on a phone too" {
+  set_time_limit(120s)
+  tab = open_for_two()
+  tab.resize(360, 740)
+  click_all(tab, ["Patterns", "Sunday Best"])
+  pin(tab, "1c 2a 3d 4e 5g 6f 8i")
+  expect not tab.overflows_horizontally(css("html"))
+  expect check(tab) == "{more} arm 7, Cable, arm 6, Argyle, arm 3, Spots."
+  expect lines(tab, ".chain", selector: ".link") == "3b 6d 7f"
+  expect lines(tab, ".chain", selector: ".back") == "3d 6f"
+  expect not tab.overflows_horizontally(css("html"))
+  press_all(tab, ["Swap along it"])
+  expect pinned(tab) == "1c 2a 3b 4e 5g 6d 7f 8i" and tab.count(css(".verdict, .chain")) == 0
+  expect not tab.overflows_horizontally(css("html"))
+  expect check(tab) == "No pairing is larger: every arm that's left has a ribbon."
+  expect crowded(tab) == "" and not tab.is_visible("Swap along it")
+  expect not tab.overflows_horizontally(css("html"))
+}
+
+test "Check names and marks the crowd, among what the yarn has left" {
+  tab = open_for_two()
+  pin(tab, the_six)
+  expect check(tab)
+    == "No pairing is larger: arms 2, 3, 4, 5, 7 and 8 fit only Zigzag, Hearts, Cable and Tartan, so two must go without."
+  expect crowded(tab) == "Arm 2, Arm 3, Arm 4, Arm 5, Arm 7, Arm 8, Zigzag, Hearts, Cable, Tartan"
+  click_all(tab, ["Done", "Arm 2", "Hearts"])
+  expect pinned(tab) == the_six
+  expect check(tab).ends_with(
+    ": arms 3, 4, 5, 7 and 8 fit only Zigzag, Hearts, Cable and Tartan, so one must go without."
+  )
+  click_all(tab, ["Arm 2", "Zigzag"])
+  expect prompt(tab).contains("The yarn has passed arm 2") and pinned(tab) == the_six
+  click_all(tab, ["Done", "Arm 4"])
+  expect pinned(tab) == "1a 3c 5h 6i 8f"
+  expect check(tab)
+    .ends_with(": arms 3, 4, 5, 7 and 8 fit only Zigzag, Cable and Tartan, so two must go without.")
+  expect crowded(tab) == "Arm 3, Arm 4, Arm 5, Arm 7, Arm 8, Zigzag, Cable, Tartan"
+}
+
+test "a snip takes its ribbon off, Unpick brings it back, and a sewn fit makes room for more" {
+  tab = open_for_two()
+  pin(tab, the_six)
+  click_all(tab, ["Done", "Arm 2", "Alter a fit", "Arm 6", "Lace", "Snip it"])
+  expect pinned(tab) == "1a 3c 4e 5h 8f" and check(tab) == "{more} arm 6, Waves."
+  tab.click("Swap along it")
+  tab.reload()
+  expect pinned(tab) == "1a 3c 4e 5h 6g 8f"
+  tab.click("Unpick")
+  expect fit_lines(tab).contains("6i") and pinned(tab) == the_six
+  click_all(tab, ["Alter a fit", "Arm 2", "Lace", "Sew it"])
+  expect pinned(tab) == the_six and check(tab) == "{more} arm 2, Lace, arm 6, Waves."
+  tab.click("Swap along it")
+  expect pinned(tab) == "1a 2i 3c 4e 5h 6g 8f"
+}
+
+test "the verdict outlasts a pick and a refusal, but not a change or the end of pinning" {
+  tab = open_for_two()
+  pin(tab, "1a")
+  expect tab.has_text(css(".prompt"), "Check counts as help")
+  given = check(tab)
+  click_all(tab, ["Arm 2", "Lace", "Arm 3"])
+  expect verdict(tab) == given and tab.count(css(".chain")) == 1
+  way = each("Zigzag", "Arm 1, Stripes", "Clear", "Done, Pin ribbons", "Purl, Start a new match")
+  click_all(tab, way.split_text(", "))
+  expect tab.count(css(".verdict, .chain")) == 0 and not tab.is_visible("Swap along it")
 }

@@ -1,12 +1,19 @@
 // Says whose turn it is, and what they have to do.
 import ../fitting
 import ../hints { Hint }
+import ../scene/findings { CrowdKey }
 import ../words
 
 pub view Status() {
   <div role="status">
     <h2>{headline()}</h2>
     <p class.danger={fitting.refusal is not none}>{fitting.refusal else detail()}</p>
+    if fitting.finding is some(finding) {
+      <p class="verdict">
+        if finding is :largest(crowd) { <CrowdKey crowd={crowd}/> }
+        {words.verdict(finding)}
+      </p>
+    }
     if fitting.is_stand_in {
       <p class="lost">"Your last match couldn't be brought back, so this is a fresh one."</p>
     }

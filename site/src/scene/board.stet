@@ -6,6 +6,7 @@ import ../rules/pairing { partner }
 import ../words
 import ./alterations { Alterations }
 import ./cardigan { CardiganArt, KnitPatterns }
+import ./findings { Chain, CrowdMarks }
 import ./layout { Layout }
 import ./octopus { Octopus }
 import ./picture { Picture }
@@ -36,6 +37,11 @@ pub view Board(picture: Picture, on.choose: Spot) {
       />
       <Yarn layout={@plan} yarn={picture.game.yarn}/>
       <Alterations layout={@plan} game={picture.game} proposed={picture.altering?.fit()}/>
+      match picture.finding {
+        some(:chain(links)) => <Chain layout={@plan} links={links}/>
+        some(:largest(crowd)) => <CrowdMarks layout={@plan} crowd={crowd}/>
+        none => {}
+      }
       if not picture.marks.is_empty() {
         <SlipMarks layout={@plan} game={picture.game} marks={picture.marks}/>
       }

@@ -1,6 +1,7 @@
 // All that the board has to show.
 import ../draft { Draft }
 import ../lesson { LessonPage }
+import ../rules/checking { Finding }
 import ../rules/fits { Fit, Spot }
 import ../rules/game { Game }
 import ../rules/revealing { Revealed }
@@ -17,6 +18,7 @@ pub data Picture {
   pinning: Draft? = none,
   // The player's own ribbons.
   pinned: List<Fit> = [],
+  finding: Finding? = none,
   takes_choices: Bool = false,
   is_celebrating: Bool = false,
   revealed: Revealed? = none,

@@ -1,0 +1,58 @@
+// The marks of a chain and of a crowd. Each has a shape of its own, so neither relies on its color.
+import ../rules/crowds { Crowd }
+import ../rules/fits { Fit, every_spot }
+import ./curves { Curve, point }
+import ./layout { Layout }
+
+// A row of dots runs down each unpinned fit, and back up each ribbon between them. The legs are
+// numbered in order.
+pub view Chain(layout: Layout, links: [Fit]) {
+  legs = legs_of(layout, links)
+
+  <g class="chain">
+    for at, leg in legs key at {
+      <path class={if at % 2 == 0 { "link" } else { "back" }} d={leg.path()}/>
+    }
+  </g>
+  <g class="order">
+    for at, leg in legs key at {
+      <g transform="translate({leg.at(0.38).text()})">
+        <circle r="15"/>
+        <text y="7">"{at + 1}"</text>
+      </g>
+    }
+  </g>
+}
+
+fn legs_of(layout: Layout, links: [Fit]) -> List<Curve> {
+  var legs = List<Curve>()
+  for at, link in links {
+    if at > 0 {
+      legs.push(layout.line(:sleeve(links[at - 1].sleeve), :arm(link.arm)))
+    }
+
+    legs.push(layout.fit(link))
+  }
+
+  legs
+}
+
+// A triangle sits just above each arm's tip, and on each sleeve's cuff.
+pub view CrowdMarks(layout: Layout, crowd: Crowd) {
+  <g class="crowd">
+    for spot in every_spot.filter(spot => crowd.has(spot)) key spot.index() {
+      place = layout.place(spot)
+      down = if spot is :arm(_) { -48.0 } else { 6.0 }
+      <g transform="translate({point(place.x, place.y + down).text()})"><Triangle/></g>
+    }
+  </g>
+}
+
+view Triangle() { <path class="triangle" d="M0-17L18 13H-18Z"/> }
+
+// The same triangle, for a sentence to point to the board with.
+pub view CrowdKey(crowd: Crowd) {
+  if not crowd.arms.is_empty() {
+    <svg class="inline" viewBox="-21 -22 42 42" aria-hidden="true"><Triangle/></svg>
+  }
+}
