@@ -42,7 +42,9 @@ pub live game = @current.game
 // The position before each step and each alteration so far.
 pub live history = @current.history
 
+// The ribbons that are pinned now, and how many there were in each position.
 pub live ribbons: List<Fit> = @current.ribbons()
+pub live ribbon_counts = @current.record.ribbons.map(pinned => pinned.size)
 
 pub live winner = @game.winner()
 pub live is_players_turn = @winner is none and is_person(@game.mover())

@@ -1,5 +1,6 @@
 // The lesson after a match, which has a page for each position.
 import ./knits { name_of, title_of }
+import ./rules/crowds { Crowd, crowd_of, is_crowd_of }
 import ./rules/fits { Side, arm_count }
 import ./rules/forcing { is_winning, plain_winner, sure_winner }
 import ./rules/foresight { favorite, winning_turn }
@@ -69,6 +70,14 @@ pub fn pages_for(positions: [Game]) -> List<LessonPage> {
   }
 
   pages
+}
+
+// Why the page's pairing is no larger.
+pub fn LessonPage.crowd(self) -> Crowd {
+  claim is_crowd_of(@revealed.game, result)
+  claim result.going_without() == crowds.arms_left(@revealed.game).size - @revealed.pairs.size
+
+  crowd_of(@revealed.game)
 }
 
 // How large the pairing is.

@@ -3,7 +3,7 @@ import ./draft { Draft }
 import ./hints { Hint }
 import ./knits { ends_of, name_of, title_of }
 import ./rules/checking { Finding }
-import ./rules/crowds { Crowd }
+import ./rules/crowds { Crowd, arms_left }
 import ./rules/fits { Fit, Side, Spot, arm_count }
 import ./rules/game { Alteration, Game }
 import ./rules/moves { Move }
@@ -106,7 +106,13 @@ const number_words: List<Text> = [
   "none", "one", "two", "three", "four", "five", "six", "seven", "eight",
 ]
 
-pub fn why_none_is_larger(crowd: Crowd) -> Text {
+// The lesson gives Check's reason, but it also has a page for when all eight arms are dressed.
+pub fn reason_for_size(game: Game, crowd: Crowd) -> Text {
+  if arms_left(game).is_empty() { return "No pairing is larger: no arm is left." }
+  why_none_is_larger(crowd)
+}
+
+fn why_none_is_larger(crowd: Crowd) -> Text {
   if crowd.arms.is_empty() {
     return "No pairing is larger: every arm that's left has a ribbon."
   }

@@ -5,6 +5,7 @@ test "a match that dresses every arm says so" {
   yarn = List.filled_by(16, n => if n % 2 == 0 { Spot.arm(n / 2) } else { Spot.sleeve(n / 2) })
   game = game_after(chain, yarn)
   expect ending(game) == "All eight arms are dressed, so there's none left to choose."
+  expect reason_for_size(game, crowds.crowd_of(game)) == "No pairing is larger: no arm is left."
   expect remark(game) == "Every arm! I'm so warm."
 }
 

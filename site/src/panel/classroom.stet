@@ -4,6 +4,7 @@ import ../fitting
 import ../focus
 import ../lesson { LessonPage, measure, moral }
 import ../rules/fits { Side }
+import ../scene/findings { CrowdKey }
 import ../scene/slip { InlineBadge }
 import ../words
 
@@ -38,7 +39,7 @@ pub view Classroom(pages: [LessonPage], index: Int) {
       </button>
     </header>
     <Beads pages={pages} index={index}/>
-    <Commentary current={pages[index]}/>
+    <Commentary current={pages[index]} pinned_count={fitting.ribbon_counts[index]}/>
     if pages[index].made is not none and fitting.is_person(pages[index].revealed.game.mover()) {
       <div class="tools">
         <button
@@ -93,11 +94,18 @@ view Shape(side: Side) {
   </svg>
 }
 
-view Commentary(current: LessonPage) {
+view Commentary(current: LessonPage, pinned_count: Int) {
   game = current.revealed.game
+  crowd = current.crowd()
 
   <div aria-live="polite">
     <p>"{measure(current.revealed)} {moral(current.revealed)}"</p>
+    <p class="reason"><CrowdKey crowd={crowd}/>{words.reason_for_size(game, crowd)}</p>
+    if pinned_count > 0 {
+      <p class="own">
+        "You had pinned {pinned_count} of a possible {current.revealed.pairs.size}."
+      </p>
+    }
     if current.is_upset() {
       <p>
         "Even so, the {current.favorite.name} can force a win, since they still have an alteration."

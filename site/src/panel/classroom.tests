@@ -1,5 +1,8 @@
 import test_tabs { BrowserTab, css }
-import ../reading { click_all, has_focus, lines, offered, open_for_two, slip_marks, strands }
+import ../reading {
+  click_all, crowded, has_focus, lines, offered, open_for_two, pin, pinned, slip_marks, strands,
+  the_six,
+}
 
 with test_tabs
 
@@ -12,7 +15,10 @@ fn open_lesson() -> BrowserTab {
   tab
 }
 
-fn commentary(tab: BrowserTab) -> List<Text> { tab.texts(css(".lesson p")) }
+// The reason for the pairing's size has tests of its own.
+fn commentary(tab: BrowserTab) -> List<Text> { tab.texts(css(".lesson p:not(.reason)")) }
+
+fn reason(tab: BrowserTab) -> Text { tab.texts(css(".lesson .reason")).join("") }
 
 test "the lesson opens on a largest pairing of the whole cardigan" {
   tab = open_lesson()
@@ -143,4 +149,35 @@ test "a step that only lacked an alteration has both marks, side by side" {
   expect slip_marks(tab, "mistake") == ["6h", "Arm 6"]
   expect slip_marks(tab, "better") == ["6e", "6h", "snip", "Arm 6"]
   expect not tab.bounding_box(css(".flag.mistake")).overlaps(tab.bounding_box(css(".flag.better")))
+}
+
+test "the lesson gives Check's reason, and counts the player's ribbons but doesn't draw them" {
+  tab = open_for_two()
+  pin(tab, the_six)
+  click_all(tab, ["Done", "Arm 1", "Spots", "Pin ribbons", "Done", "Arm 6", "Sew it", "Arm 6"])
+  click_all(tab, ["Lace", "Reveal the hidden pairing"])
+  expect reason(tab)
+    == "No pairing is larger: arms 2, 3, 4, 5, 7 and 8 fit only Zigzag, Hearts, Cable and Tartan, so two must go without."
+  expect crowded(tab) == "Arm 2, Arm 3, Arm 4, Arm 5, Arm 7, Arm 8, Zigzag, Hearts, Cable, Tartan"
+  for (number, count) in [(6, 4), (3, 5), (1, 6)] {
+    tab.click("Position {number}")
+    expect commentary(tab)[1] == "You had pinned {count} of a possible {count}."
+    expect pinned(tab) == "" and tab.count(css(".ribbons path")) == count
+  }
+
+  tab.click("Play on from here")
+  expect pinned(tab) == the_six and crowded(tab) == ""
+}
+
+test "only a position that had ribbons counts them, as they last stood there" {
+  tab = open_for_two()
+  tab.click("Arm 1")
+  pin(tab, "1a 2c 3f 2c")
+  click_all(tab, ["Done", "Spots", "Pin ribbons", "Clear", "Done", "Arm 6", "Sew it", "Arm 6"])
+  click_all(tab, ["Lace", "Reveal the hidden pairing"])
+  for number in 1..=6 {
+    tab.click("Position {number}")
+    expect tab.texts(css(".lesson .own")).join("")
+      == if number == 2 { "You had pinned 2 of a possible 6." } else { "" }
+  }
 }

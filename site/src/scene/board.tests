@@ -1,9 +1,10 @@
 import random
 import test_tabs { BoundingBox, BrowserTab, css }
 import ../reading {
-  across, click_all, drawn, fit_lines, move_at_random, open_for_two, slip_marks, spelled, strands,
+  across, click_all, crowded, drawn, fit_lines, move_at_random, open_for_two, slip_marks, spelled,
+  strands,
 }
-import ../rules/fits { Fit, every_spot }
+import ../rules/fits { Fit, are_joined, every_spot }
 import ../rules/foresight { favorite, winning_turn }
 import ../rules/game { Game }
 import ../rules/helpers { most_pairs }
@@ -49,6 +50,24 @@ fn expect_a_largest_pairing(tab: BrowserTab, game: Game, ribbons: [Fit]) {
 
   told = tab.texts(css(".lesson p"))[0]
   expect told.cut('.').0.contains(if ribbons.is_empty() { "Nothing" } else { " {ribbons.size} " })
+  expect_its_crowd(tab, game.spots().filter(spot => not behind.has(spot)), in_play, ribbons.size)
+}
+
+fn expect_its_crowd(tab: BrowserTab, left: [Spot], in_play: [Fit], most: Int) {
+  arms_left = left.filter(spot => spot is :arm(_))
+  arms =
+    arms_left.filter(arm => most_pairs(in_play.filter(fit => not fit.touches(arm)), 0, []) == most)
+  sleeves = left.filter(spot => arms.any(arm => are_joined(in_play, arm, spot)))
+  expect crowded(tab) == (arms + sleeves).map(title_of).join(", ")
+
+  told = tab.texts(css(".lesson .reason"))[0]
+  named = told.replace(",", "").words().list().map(word => Text(word))
+  expect left.filter(spot => named.has(title_of(spot).replace("Arm ", ""))) == arms + sleeves
+  expect told.ends_with(match arms_left.size - most {
+    0 if arms_left.is_empty() => "no arm is left."
+    0 => "every arm that's left has a ribbon."
+    without => "so {["one", "two", "three", "four"][without - 1]} must go without."
+  })
 }
 
 // All that the open page's bead means can be heard, and can be seen without color.

@@ -35,7 +35,14 @@ pub fn Picture.of_lesson(current: LessonPage) -> Picture {
     "Follow the gold, I suppose."
   }
 
-  Picture { game, remark, worn: revealed.pairs, revealed, marks: marks_for(current) }
+  Picture {
+    game,
+    remark,
+    worn: revealed.pairs,
+    finding: :largest(current.crowd()),
+    revealed,
+    marks: marks_for(current),
+  }
 }
 
 // At a slip, the move that was made, and then each part of the turn that would have kept the win.
