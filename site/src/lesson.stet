@@ -125,3 +125,12 @@ pub fn LessonPage.is_upset(self) -> Bool {
 
   mover_leads != (@favorite == game.mover())
 }
+
+// How the tailor would win even so, if it's their turn.
+pub fn LessonPage.upsetting_turn(self) -> Turn? {
+  spec game = @revealed.game
+  claim (result is not none) == (@is_upset() and sure_winner(game) == game.mover())
+  claim if result is some(turn) { is_winning(game, turn) }
+
+  if @is_upset() { winning_turn(@revealed.game) } else { none }
+}

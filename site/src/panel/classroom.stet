@@ -109,6 +109,7 @@ view Commentary(current: LessonPage, pinned_count: Int) {
     if current.is_upset() {
       <p>
         "Even so, the {current.favorite.name} can force a win, since they still have an alteration."
+        if current.upsetting_turn() is some(turn) { " One way is to {words.advice(game, turn)}." }
       </p>
     }
     <p class="deed" class.slip={current.better is not none}>

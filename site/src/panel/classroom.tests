@@ -181,3 +181,23 @@ test "only a position that had ribbons counts them, as they last stood there" {
       == if number == 2 { "You had pinned 2 of a possible 6." } else { "" }
   }
 }
+
+test "an upset names a winning turn, if it's the turn of the tailor who can force it" {
+  tab = open_for_two()
+  click_all(tab, ["Arm 2", "Alter a fit", "Arm 2", "Lace", "Sew it", "Lace", "Arm 6", "Stars"])
+  click_all(tab, ["Arm 1", "Sew it", "Arm 1", "Spots", "Reveal the hidden pairing"])
+  for number in 1..=tab.count(css(".bead")) {
+    tab.click("Position {number}")
+    expect not tab.has_text(css(".lesson"), "You had pinned")
+  }
+
+  upset = "Even so, the arms can force a win, since they still have an alteration."
+  for (number, way) in [
+    (3, ""),
+    (4, " One way is to choose arm 6."),
+    (6, " One way is to sew arm 3 to Stars, then choose arm 3."),
+  ] {
+    tab.click("Position {number}")
+    expect commentary(tab)[1] == upset + way
+  }
+}
