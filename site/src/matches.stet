@@ -7,7 +7,7 @@ import ./rules/fits { Fit }
 import ./rules/game { Cardigan, Game }
 import ./rules/moves { Move }
 import ./rules/patterns { Pattern, from_rag_bag }
-import ./rules/ribbons { after_choosing, can_pin, may_pin, staying_in }
+import ./rules/ribbons { after_choosing, can_pin, in_play, may_pin, staying_in }
 
 pub const seed_count = 1_000_000_000
 
@@ -41,7 +41,7 @@ pub type Match {
   pub readonly game: Game,
 }
   claim is_played_out(@record, @history + [@game])
-  claim is_pinned_out(@record, @history + [@game])
+  claim is_pinned_out(@record.ribbons, @history + [@game])
 
 // The positions begin with the record's cardigan, and each of its moves leads legally to the next.
 spec fn is_played_out(record: Record, positions: [Game]) -> Bool {
@@ -51,9 +51,8 @@ spec fn is_played_out(record: Record, positions: [Game]) -> Bool {
 }
 
 // Each position has a set of ribbons, which the rules allow there.
-spec fn is_pinned_out(record: Record, positions: [Game]) -> Bool {
-  record.ribbons.size == positions.size
-    and every at, game in positions { may_pin(game, record.ribbons[at]) }
+spec fn is_pinned_out(ribbons: [List<Fit>], positions: [Game]) -> Bool {
+  ribbons.size == positions.size and every at, game in positions { may_pin(game, ribbons[at]) }
 }
 
 pub fn Match.new(origin: Origin, rival: Rival) -> Match {
@@ -65,6 +64,8 @@ pub fn Match.new(origin: Origin, rival: Rival) -> Match {
 
 // The ribbons that are pinned now.
 pub fn Match.ribbons(self) -> [Fit] {
+  claim may_pin(@game, result)
+
   // They lie on current fits that are in play, and no two share an end.
   claim every ribbon in result { @game.fits.has(ribbon) and @game.is_in_play(ribbon) }
   claim result.all_distinct(ribbon => ribbon.arm) and result.all_distinct(ribbon => ribbon.sleeve)
@@ -99,6 +100,13 @@ spec fn Match.is_repinned(self, before: Match) -> Bool {
     and @record.ribbons[..@history.size] == before.record.ribbons[..@history.size]
 }
 
+fn Match.repin(edit self, take pinned: List<Fit>) {
+  proved require may_pin(@game, pinned)
+  claim @is_repinned(old self) and @ribbons() == pinned
+
+  @record.ribbons[@history.size] = pinned
+}
+
 // Pins a pair, or unpins it. Returns false if it isn't a fit that's in play.
 pub fn Match.choose_pair(edit self, pair: Fit) -> Bool {
   spec before = (old self).ribbons()
@@ -113,14 +121,14 @@ pub fn Match.choose_pair(edit self, pair: Fit) -> Bool {
   }
 
   if not can_pin(@game, [pair]) { return false }
-  @record.ribbons[@history.size] = after_choosing(@ribbons(), pair)
+  @repin(after_choosing(@ribbons(), pair))
   true
 }
 
 pub fn Match.unpin_all(edit self) {
   claim @is_repinned(old self) and @ribbons().is_empty()
 
-  @record.ribbons[@history.size] = []
+  @repin([])
 }
 
 pub fn Match.finding(self) -> Finding { check(@game, @ribbons()) }
@@ -138,7 +146,8 @@ pub fn Match.swap(edit self) {
   }
 
   :chain(links) = @finding() else return
-  @record.ribbons[@history.size] = swapped(@ribbons(), links)
+  proof chains.a_chain_gains_one(in_play(@game), @ribbons(), links)
+  @repin(swapped(@ribbons(), links))
 }
 
 pub fn Match.note_help(edit self) {
@@ -169,7 +178,7 @@ pub fn Match.go_back_to(edit self, index: Int) {
 // ribbons, the match has none.
 pub fn Match.replay(record: Record) -> Match? {
   claim if result is some(found) {
-    if is_pinned_out(record, found.history + [found.game]) {
+    if is_pinned_out(record.ribbons, found.history + [found.game]) {
       found.record == record
     } else {
       found.record == Record { ..record, ribbons: found.record.ribbons }
@@ -205,6 +214,13 @@ pub fn Match.replay(record: Record) -> Match? {
 }
 
 fn allowed_or_none(ribbons: [List<Fit>], positions: [Game]) -> List<List<Fit>> {
+  claim is_pinned_out(result, positions)
+  claim if is_pinned_out(ribbons, positions) {
+    result == ribbons
+  } else {
+    every pinned in result { pinned.is_empty() }
+  }
+
   is_allowed = ribbons.size == positions.size
     and every at, game in positions { can_pin(game, ribbons[at]) }
   if is_allowed { ribbons } else { List.filled(positions.size, List<Fit>()) }

@@ -2,6 +2,8 @@
 import ./fits { Arm, Fit, most_sleeves }
 import ./pairing { is_dressed, is_largest, is_pairing, is_worn }
 
+part proofs/chains
+
 // A trail goes from an arm with no ribbon, along an unpinned fit, back along a ribbon, and so on,
 // to a sleeve. It's given by its unpinned fits, which are its links.
 pub spec fn is_trail(fits: [Fit], ribbons: [Fit], links: [Fit]) -> Bool {
@@ -31,17 +33,27 @@ pub type Trails = [List<Fit>?; most_sleeves]
 // Finds all the trails of one link, then those of two, and so on.
 pub fn shortest_trails(fits: [Fit], ribbons: [Fit]) -> Trails {
   proved require is_pairing(fits, ribbons)
+  claim are_sound(fits, ribbons, result) and are_complete(fits, ribbons, result)
 
   var trails: Trails = [none; most_sleeves]
   for length in 0..=most_sleeves {
-    for fit in fits {
+    invariant are_sound(fits, ribbons, trails) and are_within(trails, length)
+    invariant every fit in fits { is_followed(ribbons, trails, fit, length) }
+
+    for at, fit in fits {
+      invariant are_sound(fits, ribbons, trails) and are_within(trails, length + 1)
+      invariant every other in fits { is_followed(ribbons, trails, other, length) }
+      invariant every done in fits[..at] { is_followed(ribbons, trails, done, length + 1) }
+
       if trails[fit.sleeve] is not none { continue }
       if links_to(trails, ribbons, fit.arm) is some(links) and links.size == length {
+        proof one_more_link(fits, ribbons, links, fit)
         trails[fit.sleeve] = links + [fit]
       }
     }
   }
 
+  proof no_trail_is_longer(fits, ribbons, trails)
   trails
 }
 
@@ -59,10 +71,28 @@ pub fn shortest_chain(fits: [Fit], ribbons: [Fit]) -> List<Fit>? {
   trails = shortest_trails(fits, ribbons)
   var shortest: List<Fit>? = none
   for sleeve in 0..most_sleeves {
+    invariant if shortest is some(best) { is_chain(fits, ribbons, best) }
+    invariant every done in 0..sleeve {
+      if not is_worn(ribbons, done) and trails[done] is some(links) {
+        shortest is some(best) and best.size <= links.size
+      }
+    }
+
     if is_worn(ribbons, sleeve) { continue }
     chain = trails[sleeve] else continue
     if shortest is some(best) and best.size <= chain.size { continue }
     shortest = chain
+  }
+
+  proof if shortest is some(chain) {
+    a_chain_gains_one(fits, ribbons, chain)
+    prove every other: List<Fit> {
+      if is_chain(fits, ribbons, other) { chain.size <= other.size }
+    } by {
+      none_is_shorter(fits, ribbons, trails, other)
+    }
+  } else {
+    without_a_chain_it_is_largest(fits, ribbons, trails)
   }
 
   shortest
@@ -70,5 +100,7 @@ pub fn shortest_chain(fits: [Fit], ribbons: [Fit]) -> List<Fit>? {
 
 // Pins a chain's links in place of its ribbons.
 pub fn swapped(ribbons: [Fit], links: [Fit]) -> List<Fit> {
+  claim result == after_swapping(ribbons, links)
+
   ribbons.filter(ribbon => not is_worn(links, ribbon.sleeve)) + links
 }

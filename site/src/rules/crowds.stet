@@ -1,9 +1,11 @@
 // The reason that no pairing is larger: some arms fit too few sleeves between them.
-import ./chains { shortest_trails }
-import ./fits { Arm, Fit, Sleeve, Spot, arm_count }
+import ./chains { Trails, after_swapping, are_complete, are_sound, shortest_trails }
+import ./fits { Arm, Fit, Sleeve, Spot, arm_count, most_sleeves }
 import ./game { Game }
-import ./pairing { is_dressed, is_largest, largest_pairing }
+import ./pairing { is_dressed, is_largest, is_pairing, is_worn, largest_pairing, largest_size }
 import ./ribbons { fits_in_play, in_play }
+
+part proofs/crowds
 
 // Both lists are in order from the left. They're empty if every arm that's left can be dressed.
 pub data Crowd { arms: List<Arm>, sleeves: List<Sleeve> }
@@ -18,6 +20,7 @@ pub fn Crowd.has(self, spot: Spot) -> Bool {
 }
 
 const every_arm: List<Arm> = List.filled_by(arm_count, arm => arm)
+const every_sleeve: List<Sleeve> = List.filled_by(most_sleeves, sleeve => sleeve)
 
 pub fn arms_left(game: Game) -> List<Arm> {
   claim every arm: Arm { result.has(arm) == not game.has_passed(:arm(arm)) }
@@ -47,21 +50,29 @@ pub spec fn is_crowd_of(game: Game, crowd: Crowd) -> Bool {
 }
 
 spec fn can_go_without(fits: [Fit], arm: Arm) -> Bool {
+  opaque
+
   any pairs: List<Fit> { is_largest(fits, pairs) and not is_dressed(pairs, arm) }
 }
 
-// Any largest pairing leads to the same crowd: the arms that it leaves bare, and the pairs that a
-// trail from one of those can reach.
+// Any largest pairing leads to the same crowd, which is all that its trails reach.
 pub fn crowd_of(game: Game) -> Crowd {
   claim is_crowd_of(game, result)
 
   fits = fits_in_play(game)
   pairs = largest_pairing(fits)
   trails = shortest_trails(fits, pairs)
-  bare = arms_left(game).filter(arm => not is_dressed(pairs, arm))
-  reached = pairs.filter(pair => trails[pair.sleeve] is not none)
-  Crowd {
-    arms: (bare + reached.map(pair => pair.arm)).sorted(),
-    sleeves: reached.map(pair => pair.sleeve).sorted(),
+  crowd = Crowd {
+    arms: arms_left(game).filter(arm => is_reached(pairs, trails, arm)),
+    sleeves: every_sleeve.filter(sleeve => trails[sleeve] is not none),
   }
+
+  proof what_is_reached_is_the_crowd(game, pairs, trails, crowd)
+  crowd
+}
+
+// A trail begins at this arm, or leads to its sleeve.
+fn is_reached(pairs: [Fit], trails: Trails, arm: Arm) -> Bool {
+  not is_dressed(pairs, arm)
+    or pairs.any(pair => pair.arm == arm and trails[pair.sleeve] is not none)
 }

@@ -13,7 +13,11 @@ pub fn fits_in_play(game: Game) -> List<Fit> {
 }
 
 // Each ribbon lies on a current fit that's in play, and no two share an end.
-pub spec fn may_pin(game: Game, ribbons: [Fit]) -> Bool { is_pairing(in_play(game), ribbons) }
+pub spec fn may_pin(game: Game, ribbons: [Fit]) -> Bool {
+  opaque
+
+  is_pairing(in_play(game), ribbons)
+}
 
 pub fn can_pin(game: Game, ribbons: [Fit]) -> Bool {
   claim result == may_pin(game, ribbons)
@@ -28,12 +32,28 @@ fn are_apart(a: Fit, b: Fit) -> Bool { a.arm != b.arm and a.sleeve != b.sleeve }
 
 // Choosing a pinned pair unpins it. Any other is pinned, in place of the ribbons at its ends.
 pub fn after_choosing(ribbons: [Fit], pair: Fit) -> List<Fit> {
+  claim result.has(pair) != ribbons.has(pair)
+  claim every other: Fit {
+    other == pair or result.has(other) == (ribbons.has(other) and are_apart(other, pair))
+  }
+
+  claim every game: Game {
+    if may_pin(game, ribbons) and may_pin(game, [pair]) { may_pin(game, result) }
+  }
+
   others = ribbons.filter(ribbon => are_apart(ribbon, pair))
   if ribbons.has(pair) { others } else { others + [pair] }
 }
 
 // The ribbons that stay on once the match has reached this position.
 pub fn staying_in(game: Game, ribbons: [Fit]) -> List<Fit> {
+  proved require ribbons.all_distinct(ribbon => ribbon.arm)
+    and ribbons.all_distinct(ribbon => ribbon.sleeve)
+  claim may_pin(game, result)
+  claim every fit: Fit {
+    result.has(fit) == (ribbons.has(fit) and game.fits.has(fit) and game.is_in_play(fit))
+  }
+
   fits = fits_in_play(game)
   ribbons.filter(ribbon => fits.has(ribbon))
 }
