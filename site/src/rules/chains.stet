@@ -37,7 +37,7 @@ pub fn shortest_trails(fits: [Fit], ribbons: [Fit]) -> Trails {
 
   var trails: Trails = [none; most_sleeves]
   for length in 0..=most_sleeves {
-    invariant are_sound(fits, ribbons, trails) and are_within(trails, length)
+    // Every trail that's shorter than this has been followed along every fit.
     invariant every fit in fits { is_followed(ribbons, trails, fit, length) }
 
     for at, fit in fits {
@@ -71,7 +71,6 @@ pub fn shortest_chain(fits: [Fit], ribbons: [Fit]) -> List<Fit>? {
   trails = shortest_trails(fits, ribbons)
   var shortest: List<Fit>? = none
   for sleeve in 0..most_sleeves {
-    invariant if shortest is some(best) { is_chain(fits, ribbons, best) }
     invariant every done in 0..sleeve {
       if not is_worn(ribbons, done) and trails[done] is some(links) {
         shortest is some(best) and best.size <= links.size

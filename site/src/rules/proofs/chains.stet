@@ -81,11 +81,6 @@ pub proof fn swapping_keeps_a_pairing(fits: [Fit], ribbons: [Fit], links: [Fit])
   claim is_pairing(fits, after_swapping(ribbons, links))
 
   prove links.all_distinct(link => link.arm)
-  prove every link in links {
-    every ribbon in ribbons {
-      if ribbon.arm == link.arm { is_worn(links, ribbon.sleeve) }
-    }
-  }
 }
 
 // There's one link for each ribbon that comes off, and one more if the last sleeve had no ribbon.

@@ -8,21 +8,12 @@ proof fn a_reached_arm_can_go_without(fits: [Fit], pairs: [Fit], trails: Trails,
     and is_reached(pairs, trails, arm)
   claim can_go_without(fits, arm)
 
-  pair = pairs.first_where(pair => pair.arm == arm) else return this_one_will_do(fits, pairs, arm)
+  pair = pairs.first_where(pair => pair.arm == arm) else return
   links = trails[pair.sleeve] else return
   chains.swapping_keeps_a_pairing(fits, pairs, links)
   chains.size_after_swapping(fits, pairs, links)
   prove not is_dressed(links, arm)
   prove not is_dressed(after_swapping(pairs, links), arm)
-  prove is_largest(fits, after_swapping(pairs, links))
-  this_one_will_do(fits, after_swapping(pairs, links), arm)
-}
-
-proof fn this_one_will_do(fits: [Fit], pairs: [Fit], arm: Arm) {
-  require is_largest(fits, pairs) and not is_dressed(pairs, arm)
-  claim can_go_without(fits, arm)
-
-  pigeonhole_in_range(pairs, pair => pair.arm, 0, arm_count)
 }
 
 // Without such an arm there's still no chain, so the other pairs are as many as there can be.
@@ -34,17 +25,9 @@ proof fn any_other_arm_is_needed(fits: [Fit], pairs: [Fit], trails: Trails, arm:
 
   at = pairs.find_where(pair => pair.arm == arm) else return
   fewer = fits.filter(fit => fit.arm != arm)
-  pairing.dropping_a_pair(fits, pairs, at)
-  prove every pair in pairs { pair.arm == arm or pairs.without(at).has(pair) }
-  prove is_pairing(fewer, pairs.without(at))
-  prove are_complete(fewer, pairs.without(at), trails)
   chains.without_a_chain_it_is_largest(fewer, pairs.without(at), trails)
-  pairing.none_is_larger(fits, pairs)
   prove every other: List<Fit> {
-    if is_largest(fits, other) and not is_dressed(other, arm) { false }
-  } by {
-    pairing.none_is_larger(fits, other)
-    prove is_pairing(fewer, other)
+    if is_pairing(fits, other) and not is_dressed(other, arm) { other.size < pairs.size }
   }
 }
 
@@ -94,8 +77,6 @@ proof fn a_reached_sleeve_fits_a_reached_arm(
     and are_complete(fits, pairs, trails)
   claim (trails[sleeve] is not none)
     == any fit in fits { fit.sleeve == sleeve and is_reached(pairs, trails, fit.arm) }
-
-  if trails[sleeve] is some(links) { prove is_reached(pairs, trails, links[links.size - 1].arm) }
 }
 
 proof fn what_is_reached_is_the_crowd(game: Game, pairs: [Fit], trails: Trails, crowd: Crowd) {

@@ -47,15 +47,9 @@ pub proof fn dead_ends_make_it_largest(fits: [Fit], pairs: [Fit], tried: [Bool])
   require every fit in fits { is_dressed(pairs, fit.arm) or tried[fit.sleeve] }
   claim is_largest(fits, pairs)
 
-  prove every fit in fits {
-    any pair in pairs { accounts_for(tried, pair, fit) }
-  }
-
   prove every other: List<Fit> {
     if is_pairing(fits, other) { other.size <= pairs.size }
   } by {
-    prove every fit in other { 0 <= account(pairs, tried, fit) < pairs.size }
-    prove other.all_distinct(fit => account(pairs, tried, fit))
     pigeonhole_in_range(other, fit => account(pairs, tried, fit), 0, pairs.size)
   }
 }
