@@ -94,6 +94,13 @@ test "the cardigan's name shows at every width, clear of its neighbors" {
   expect not tab.overflows_horizontally(css("html"))
 }
 
+test "the page survives being clicked at random while ribbons are being checked" {
+  set_time_limit(120s)
+  tab = open_for_two()
+  click_all(tab, ["Pin ribbons", "Arm 2", "Hearts", "Check"])
+  tab.run_random_steps(80)
+}
+
 test "the page survives being clicked at random" {
   set_time_limit(120s)
   tab = open_tab("/")

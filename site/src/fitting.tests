@@ -2,11 +2,12 @@ import random
 import test_tabs { BrowserTab, css, open_tab, wait }
 import ./knits { title_of }
 import ./reading {
-  click_all, drawn, fit_lines, has_focus, make_alteration, make_step, move_at_random, offered,
-  open_for_two, pin, pinned, prompt, strands, take_hint,
+  click_all, drawn, fit_lines, has_focus, spelled, make_alteration, make_step, move_at_random,
+  offered, open_for_two, pin, pinned, prompt, strands, take_hint,
 }
 import ./rules/foresight { winning_turn }
 import ./rules/game { Cardigan }
+import ./rules/helpers { most_pairs, shortest_chains }
 
 with test_tabs
 
@@ -243,4 +244,83 @@ test "a ribbon alone puts a match under way, and a new match has none" {
   pin(tab, "1a 1a")
   tab.click("Hem")
   expect not is_asking(tab) and tab.texts(css(".tailor strong")) == ["You", "Hem"]
+}
+
+// The fits that a ribbon may lie on, worked out apart from the page's own rules.
+fn left_of(position: Game) -> List<Fit> {
+  behind = position.yarn[..max(position.yarn.size - 1, 0)]
+  position.fits.filter(fit => not behind.any(spot => fit.touches(spot)))
+}
+
+// Chooses pairs at random and then checks them, both on the page and in `model`. Returns whether
+// there was a chain to swap along.
+fn pin_at_random(
+  tab: BrowserTab,
+  position: Game,
+  edit model: List<Fit>,
+  edit rng: random.Rng,
+) -> Bool {
+  left = left_of(position)
+  tab.click("Pin ribbons")
+  for _ in 0..4 {
+    pair = rng.choice(position.fits + model + [Fit { arm: rng.below(8), sleeve: rng.below(9) }])
+      else panic("there's always one")
+    for end in rng.sample([Spot.arm(pair.arm), Spot.sleeve(pair.sleeve)], 2) {
+      tab.click(title_of(end))
+    }
+
+    expect prompt(tab).contains("can't be pinned") == not left.has(pair)
+    if not left.has(pair) { continue }
+    was_pinned = model.has(pair)
+    model.retain(ribbon => ribbon.arm != pair.arm and ribbon.sleeve != pair.sleeve)
+    if not was_pinned { model.push(pair) }
+  }
+
+  tab.click("Check")
+  is_largest = model.size == most_pairs(left, 0, [])
+  expect pinned(tab) == spelled(model)
+    and prompt(tab).contains("No pairing is larger") == is_largest
+  if not is_largest {
+    links = drawn(tab, ".chain", selector: ".link")
+    expect shortest_chains(left, model).has(links)
+    model.retain(ribbon => links.all(link => link.arm != ribbon.arm))
+    model.extend(links)
+    tab.click("Swap along it")
+  }
+
+  tab.click("Done")
+  not is_largest
+}
+
+test "ribbons follow a plain model through pinning, moves, reloads and Unpick" {
+  set_time_limit(240s)
+  tab = open_tab("/")
+  name = each("A friend", "Hem")
+  tab.click(name)
+  var rng = random.new(1), swaps = 0, unpicks = 0
+  for chosen in [Pattern.tight_knit, Pattern.the_kraken] {
+    click_all(tab, ["Patterns", chosen.title])
+    var position = Game(chosen.cardigan()), model = List<Fit>(), turns = List<(Game, List<Fit>)>()
+    while position.winner() is none {
+      if name == "Hem" and position.mover() != chosen.side {
+        follow_rival(tab, edit position)
+      } else if rng.chance(0.2) and turns.pop() is some(earlier) {
+        tab.reload()
+        tab.click("Unpick")
+        (position, model) = earlier
+        unpicks += 1
+      } else {
+        swaps += Int(pin_at_random(tab, position, edit model, edit rng))
+        turns.push((copy position, copy model))
+        move_at_random(tab, edit position, edit rng)
+      }
+
+      left = left_of(position)
+      model.retain(ribbon => left.has(ribbon))
+      expect pinned(tab) == spelled(model) and fit_lines(tab) == spelled(position.fits)
+      expect tab.count(css(".peg.visited")) == position.yarn.size
+    }
+  }
+
+  expect swaps >= 4 and unpicks >= 1
 }
