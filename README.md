@@ -96,6 +96,7 @@ SPEC.md leaves these open.
 - If not, it says why. Either every arm that's left has a ribbon, or it names and marks the crowd:
   all the arms left that some largest pairing leaves out, and all the sleeves left that they fit.
   Those arms outnumber those sleeves by exactly the number that it says must go without.
+- A chain is a row of dots with its legs numbered, and a crowd's arms and sleeves have triangles.
 - The verdict goes when the ribbons or the position change, or pinning ends.
 - Every page of the lesson gives that same reason for its pairing's size, and marks any crowd. Where
   a position had ribbons pinned, it says how many of a possible how many, but draws only its own.
@@ -126,7 +127,16 @@ about what's drawn. Unless a row says otherwise, they're about calls that return
 | The lesson has a page for each position that it's given, with the move that was made there. Its bead is the tailor who can force a win, and it marks a slip just where the mover gave a win away, with a turn that would have kept it. | `pages_for` |
 | The lesson finds an upset just where its bead isn't the tailor who would win on the present fits. | `LessonPage.is_upset` |
 | A match's positions are just those that its recorded moves lead to from its cardigan, each by the rules. So no record, however damaged, can give a match that breaks the first three rows. | `Match`, `Move.made_in`, `Match.replay` |
-| Writing any match's record as JSON, reading it and playing it again gives that same match, with its cardigan, rival, earlier positions and whether the player has had help. | `a_match_comes_back` |
+| Writing any match's record as JSON, reading it and playing it again gives that same match, with its cardigan, rival, earlier positions, every position's ribbons and whether the player has had help. | `a_match_comes_back` |
+| In every position of a match, the ribbons lie on current fits that are in play, and no two share an end. | `Match`, `Match.ribbons` |
+| A pair is refused exactly when it isn't a fit that's in play. Otherwise it's pinned or unpinned, and just the other ribbons at its ends come off. | `Match.choose_pair` |
+| A move takes off just the ribbons that it passes or snips. Going back restores that position's ribbons, and a new match has none. | `Match.advance`, `Match.go_back_to`, `Match.new` |
+| Pinning, clearing and swapping change nothing in a match but its present ribbons, so they aren't help. Noting help changes no position. | `Match.choose_pair`, `Match.unpin_all`, `Match.swap`, `Match.note_help` |
+| A record whose ribbons break the rules gives its match without any. Reading past ribbons that can't be read is only tested. | `Match.replay` |
+| Check calls the ribbons largest exactly when no pairing is larger. Otherwise it gives a chain, and no chain is shorter. | `check` |
+| A swap pins that chain's unpinned fits in place of its ribbons, and gains exactly one. | `Match.swap` |
+| A crowd is all the arms left that some largest pairing leaves out, and all the sleeves left that they fit. Its arms outnumber its sleeves by exactly the number that must go without, in Check and on each page of the lesson. | `check`, `crowd_of`, `LessonPage.crowd` |
+| At an upset, the lesson has a turn to name exactly when the mover can force a win, and that turn keeps the win. | `LessonPage.upsetting_turn` |
 | Choosing a new match only starts one if `is_under_way` has said no, or the player has said yes. What counts as under way is only tested. | The `before` claim in app.stet |
 
 "Could win" is defined by trying every step and every reply (`can_win`), and "can force a win" by
@@ -154,15 +164,20 @@ foresight's shortcuts agree with them is part of the proof.
 - That the rag bag always makes a valid cardigan, with a fit for every arm and sleeve.
 - That the page saves each change to the match, and opens with it. It's reloaded at every position
   of several matches, with and without help, and beside other tabs.
-- That the page opens whatever is stored. It's given damaged text, and matches with a move out of
-  place.
+- That the page opens whatever is stored. It's given damaged text, damaged ribbons, and matches with
+  a move out of place.
 - That a rag bag cardigan's seed, which is all that's kept of it, gives the same fits in a later
   version. One seed's fits are written out in a test.
-- That pressing a control never drops the focus. The buttons of eleven screens are pressed by
+- That the page pins, checks and swaps when it's asked to, that no choice steps or alters meanwhile,
+  and that it draws the ribbons, chains and crowds that the rules give it. Random matches against a
+  friend and Hem are compared with a plain model, through reloads and Unpick, and the lesson's crowds
+  with an exhaustive search.
+- That Check counts as help, and when its verdict goes.
+- That pressing a control never drops the focus. The buttons of thirteen screens are pressed by
   keyboard. What a screen reader is told is read from the markup, and no real one has been tried.
 - That doing what a hint says makes its turn, whatever was pressed before it or since.
-- The words of the hints, the lesson and the prompts; Unpick; awarding and keeping buttons; and that
-  Hem is stronger than Purl.
+- The words of the hints, the verdicts, the lesson and the prompts; Unpick; awarding and keeping
+  buttons; and that Hem is stronger than Purl.
 
 Nothing proves or tests how long a rival or a hint takes. Timed by hand in Chromium over 600
 matches, no hint, lesson or move of Sepia's took over 80 ms.
@@ -171,12 +186,12 @@ matches, no hint, lesson or move of Sepia's took over 80 ms.
 
 | In site/src | What it has |
 |-|-|
-| rules/ | The game, the pairing and the opponents, with no vars or views. Their lemmas are in rules/proofs/ |
+| rules/ | The game, the pairing, the opponents, and ribbons with their chains and crowds, with no vars or views. Their lemmas are in rules/proofs/ |
 | rivals.stet | Who the rivals are, and their moves. Sepia's promise is in proofs/ |
-| matches.stet | A match from its start, and the record that brings it back |
+| matches.stet | A match from its start, with its ribbons, and the record that brings it back |
 | fitting.stet, kept.stet, tin.stet | The state: this tab's match, the one that's kept, and the buttons |
 | focus.stet | Where the focus goes when its control does |
-| draft.stet, hints.stet, lesson.stet, words.stet | A half-chosen alteration, the hints, the lesson's pages, and what the page says |
+| draft.stet, hints.stet, lesson.stet, words.stet | A half-chosen alteration or ribbon, the hints, the lesson's pages, and what the page says |
 | scene/ | The drawing |
 | panel/ | The cards beside it, and the pattern book |
 

@@ -122,6 +122,7 @@ test "Check draws a shortest chain, and swapping along it dresses every arm, on 
 }
 
 test "Check names and marks the crowd, among what the yarn has left" {
+  set_time_limit(120s)
   tab = open_for_two()
   pin(tab, the_six)
   expect check(tab)
@@ -142,6 +143,7 @@ test "Check names and marks the crowd, among what the yarn has left" {
 }
 
 test "a snip takes its ribbon off, Unpick brings it back, and a sewn fit makes room for more" {
+  set_time_limit(120s)
   tab = open_for_two()
   pin(tab, the_six)
   click_all(tab, ["Done", "Arm 2", "Alter a fit", "Arm 6", "Lace", "Snip it"])

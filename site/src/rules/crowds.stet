@@ -45,7 +45,9 @@ pub spec fn is_crowd_of(game: Game, crowd: Crowd) -> Bool {
 
   // Its arms outnumber its sleeves by just as many as any largest pairing leaves out.
   has_its_arms and has_its_sleeves and every pairs: List<Fit> {
-    if is_largest(fits, pairs) { crowd.going_without() == arms_left(game).size - pairs.size }
+    if is_largest(fits, pairs) {
+      crowd.arms.size - crowd.sleeves.size == arms_left(game).size - pairs.size
+    }
   }
 }
 
