@@ -21,14 +21,21 @@ to pick out its fits, and click one that's lit to take the yarn there.
 - You can play a friend, or Purl, who steps at random, Hem, who looks a little way ahead, or Sepia,
   the master.
 - **Reveal the hidden pairing**, after a match, goes through it one position at a time. It draws the
-  largest pairing of arms and sleeves in gold, marks where a win slipped, and lets you play on from
-  there.
+  largest pairing of arms and sleeves in gold, built on any ribbons that you had pinned, marks where
+  a win slipped, and lets you play on from there.
 - **Patterns** has eight cardigans, and a rag bag of random ones. You're given the side that can
   force a win. Beating Purl, Hem or Sepia on one of the eight, with no hint, Check or going back,
   earns a button. The browser keeps your buttons, your latest pattern and rival, and the match.
 
 Mathematicians know the game, without its alterations, as undirected vertex geography. The tailor
 who's to move can win exactly when every largest pairing of what's left uses the end of the yarn.
+
+## An open question
+
+Should a pinned ribbon stay in the gold when it would pair a yarn's end that can be left over? For
+now it gives way. The lesson reads who's ahead from whether that end has a gold ribbon, so keeping it
+would show a losing step as a winning one. The page counts the ribbons that stayed, and doesn't say
+why one went.
 
 ## The rules that it keeps
 
@@ -73,6 +80,8 @@ SPEC.md leaves these open.
   reason, and both of its ends are let go. The yarn's end can be pinned.
 - Pinned ribbons and their count stay on show until the lesson opens. A ribbon is a broad band with
   a bow, so it doesn't rely on its color, and a screen reader is told each one's ends.
+- No bow hides another, in play or in the lesson. Each slides along its ribbon to where there's room,
+  and keeps off the other ribbons if it can.
 - Friends share one set. Rivals and hints ignore it. Pinning isn't help, and costs no button.
 - A ribbon comes off when the yarn leaves either end behind, or its fit is snipped. The others stay.
   A new match has none.
@@ -99,9 +108,24 @@ SPEC.md leaves these open.
 - A chain is a row of dots with its legs numbered, and a crowd's arms and sleeves have triangles.
 - The verdict goes when the ribbons or the position change, or pinning ends.
 - Every page of the lesson gives that same reason for its pairing's size, and marks any crowd. Where
-  a position had ribbons pinned, it says how many of a possible how many, but draws only its own.
+  a position had ribbons pinned, it says how many of a possible how many.
 - Where the lesson says that a tailor can force a win even so, and it's their turn, it names a
-  winning turn.
+  winning turn. If that page is a slip too, the turn is named just once, with the slip.
+
+### The gold, and the player's ribbons
+
+- Where a position had ribbons pinned, the gold is built on them, as they last stood there, and the
+  lesson adds the rest. They never give way to others that are merely as good, even where the next
+  step didn't follow them. A page with nothing pinned has the lesson's own gold.
+- Two rules come first: the gold is as large as possible, and it leaves out the yarn's end whenever
+  a largest pairing can. Where the player's ribbons can't all stay under those, as many stay as can.
+- A gold ribbon has a bow exactly when the player had it pinned in that position, and a screen reader
+  is told so at both of its ends. A pinned ribbon that gave way isn't drawn.
+- After the count of those pinned, the page says how many of the gold ribbons are the player's, even
+  if that's 0. It's always the number of bows.
+- The page's words, and the sleeves that the octopus wears, go with the gold that's drawn. Beads,
+  slips and crowds don't depend on it, so a slip's remedy needn't follow the gold.
+- Looking through the lesson never changes the pinned ribbons, or anything else in the match.
 
 ### Proved
 
