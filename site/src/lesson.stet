@@ -126,11 +126,12 @@ pub fn LessonPage.is_upset(self) -> Bool {
   mover_leads != (@favorite == game.mover())
 }
 
-// How the tailor would win even so, if it's their turn.
+// How the tailor would win even so, if it's their turn. A slip has already named the way.
 pub fn LessonPage.upsetting_turn(self) -> Turn? {
   spec game = @revealed.game
-  claim (result is not none) == (@is_upset() and sure_winner(game) == game.mover())
+  claim (result is not none)
+    == (@is_upset() and sure_winner(game) == game.mover() and @better is none)
   claim if result is some(turn) { is_winning(game, turn) }
 
-  if @is_upset() { winning_turn(@revealed.game) } else { none }
+  if @is_upset() and @better is none { winning_turn(@revealed.game) } else { none }
 }

@@ -182,7 +182,7 @@ test "only a position that had ribbons counts them, as they last stood there" {
   }
 }
 
-test "an upset names a winning turn, if it's the turn of the tailor who can force it" {
+test "an upset names a winning turn just once, if it's the turn of the tailor who can force it" {
   tab = open_for_two()
   click_all(tab, ["Arm 2", "Alter a fit", "Arm 2", "Lace", "Sew it", "Lace", "Arm 6", "Stars"])
   click_all(tab, ["Arm 1", "Sew it", "Arm 1", "Spots", "Reveal the hidden pairing"])
@@ -192,12 +192,13 @@ test "an upset names a winning turn, if it's the turn of the tailor who can forc
   }
 
   upset = "Even so, the arms can force a win, since they still have an alteration."
-  for (number, way) in [
-    (3, ""),
-    (4, " One way is to choose arm 6."),
-    (6, " One way is to sew arm 3 to Stars, then choose arm 3."),
-  ] {
+  for (number, way) in [(3, ""), (4, " One way is to choose arm 6."), (6, "")] {
     tab.click("Position {number}")
     expect commentary(tab)[1] == upset + way
   }
+
+  expect commentary(tab)[2..] == [
+    "The arm tailor sewed arm 1 to Stars. That let the win slip. "
+      + "The way to keep it was to sew arm 3 to Stars, then choose arm 3.",
+  ]
 }
