@@ -190,8 +190,18 @@ pub fn strands(tab: BrowserTab) -> Text {
 // The ribbons that the player has pinned.
 pub fn pinned(tab: BrowserTab) -> Text { lines(tab, ".pinned", selector: " .satin") }
 
+// As the browser lays them out, there are this many bows, and no two touch.
+pub fn expect_separate_bows(tab: BrowserTab, count: Int) {
+  boxes = tab.bounding_boxes(css(".bows > *"))
+  expect boxes.size == count
+  for at, box in boxes { expect boxes[..at].all(earlier => not earlier.overlaps(box)) }
+}
+
 // A largest pairing of the first pattern.
 pub const the_six = "1a 3c 4e 5h 6i 8f"
+
+// Another, whose last two ribbons cross close to their arms.
+pub const the_crossed_six = "1d 2e 3f 5h 6j 7c"
 
 // Starts pinning, and chooses each of these pairs, which are written as `spelled` writes them.
 pub fn pin(tab: BrowserTab, pairs: Str) {

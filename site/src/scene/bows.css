@@ -1,0 +1,1 @@
+.bows { fill: #cfe0ff; stroke: var(--outline); stroke-width: 2.2; stroke-linejoin: round; }

@@ -1,0 +1,49 @@
+import random
+import test_tabs
+import ../reading { expect_separate_bows, open_for_two, pin, the_crossed_six }
+import ../rules/fits { arm_count }
+import ../rules/helpers { fit }
+
+test "there's a row for each arm, and no bow in one can touch a bow in another" {
+  layout = Layout { is_narrow: each(true, false), sleeve_count: each(9..=12) }
+  expect rows.size == arm_count
+  heights = rows.map(row => layout.fit(fit(0, 0)).at(row).y)
+  for at, height in heights {
+    expect heights[..at].all(earlier => (height - earlier).abs() >= bow_height)
+    for arm in 0..arm_count {
+      for sleeve in 0..layout.sleeve_count {
+        expect layout.fit(fit(arm, sleeve)).at(rows[at]).y == height
+      }
+    }
+  }
+}
+
+test "eight ribbons each have a bow of their own, however they cross" (seed: Int) {
+  layout = Layout { is_narrow: each(true, false), sleeve_count: each(9..=12) }
+  var rng = random.new(seed)
+  sleeves = rng.sample(List.filled_by(layout.sleeve_count, sleeve => sleeve), arm_count)
+  order = each(sleeves, sleeves.sorted().reversed())
+  ribbons = rng.sample(List.filled_by(arm_count, arm => fit(arm, order[arm])), arm_count)
+  places = places_for(layout, ribbons, ribbons)
+  expect places.size == arm_count
+  for at, place in places {
+    expect rows.any(row => layout.fit(ribbons[at]).at(row) == place)
+    for other in places[..at] {
+      expect (place.x - other.x).abs() > 45.2 or (place.y - other.y).abs() > 26.2
+    }
+  }
+}
+
+test "a bow moves off a ribbon that crosses its own, even one that has no bow" {
+  layout = Layout { is_narrow: false, sleeve_count: 10 }
+  (own, crossing) = (fit(5, 9), fit(6, 2))
+  expect places_for(layout, [own], [own]) == [layout.fit(own).at(rows[0])]
+  expect places_for(layout, [own], [own, crossing]) == [layout.fit(own).at(rows[1])]
+}
+
+test "six ribbons show six bows, though two of them cross" with test_tabs {
+  tab = open_for_two()
+  tab.resize(each(1280, 360), 800)
+  pin(tab, the_crossed_six)
+  expect_separate_bows(tab, 6)
+}
