@@ -28,7 +28,7 @@ pub fn can_pin(game: Game, ribbons: [Fit]) -> Bool {
   }
 }
 
-fn are_apart(a: Fit, b: Fit) -> Bool { a.arm != b.arm and a.sleeve != b.sleeve }
+pub fn are_apart(a: Fit, b: Fit) -> Bool { a.arm != b.arm and a.sleeve != b.sleeve }
 
 // Choosing a pinned pair unpins it. Any other is pinned, in place of the ribbons at its ends.
 pub fn after_choosing(ribbons: [Fit], pair: Fit) -> List<Fit> {
