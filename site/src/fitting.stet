@@ -42,9 +42,8 @@ pub live game = @current.game
 // The position before each step and each alteration so far.
 pub live history = @current.history
 
-// The ribbons that are pinned now, and how many there were in each position.
+// The ribbons that are pinned now.
 pub live ribbons: List<Fit> = @current.ribbons()
-pub live ribbon_counts = @current.record.ribbons.map(pinned => pinned.size)
 
 pub live winner = @game.winner()
 pub live is_players_turn = @winner is none and is_person(@game.mover())
@@ -75,7 +74,7 @@ pub live earns_button = @winner == @own_side
   and @pattern is not none
   and not @current.record.has_had_help
 
-pub live lesson_pages = if @winner is none { [] } else { pages_for(@history + [@game]) }
+pub live lesson_pages = if @winner is none { [] } else { pages_for(@current) }
 
 // Where Unpick would go back to in `history`.
 pub live last_choice = @history.find_last_where(position => is_person(position.mover()))

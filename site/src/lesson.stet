@@ -1,5 +1,6 @@
 // The lesson after a match, which has a page for each position.
 import ./knits { name_of, title_of }
+import ./matches { Match }
 import ./rules/crowds { Crowd, crowd_of, is_crowd_of }
 import ./rules/fits { Side, arm_count }
 import ./rules/forcing { is_winning, plain_winner, sure_winner }
@@ -43,10 +44,14 @@ pub spec fn is_true_of(page: LessonPage, positions: [Game], at: Int) -> Bool {
     }
 }
 
-pub fn pages_for(positions: [Game]) -> List<LessonPage> {
-  claim result.size == positions.size
-  claim every at, page in result { is_true_of(page, positions, at) }
+pub fn pages_for(played: Match) -> List<LessonPage> {
+  claim result.size == played.history.size + 1
+  claim every at, page in result { is_true_of(page, played.history + [played.game], at) }
 
+  // Each page is built on the ribbons of its own position.
+  claim every at, page in result { page.revealed.pinned == played.record.ribbons[at] }
+
+  positions = played.history + [played.game]
   favorites = positions.map(favorite)
   var pages = List<LessonPage>()
   for at, game in positions {
@@ -62,7 +67,7 @@ pub fn pages_for(positions: [Game]) -> List<LessonPage> {
     }
 
     pages.push(LessonPage {
-      revealed: Revealed(game, step_to_explain),
+      revealed: Revealed(game, played.record.ribbons[at], step_to_explain),
       favorite: favorites[at],
       made: next.map(later => Move.between(game, later)),
       better,

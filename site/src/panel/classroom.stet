@@ -39,7 +39,7 @@ pub view Classroom(pages: [LessonPage], index: Int) {
       </button>
     </header>
     <Beads pages={pages} index={index}/>
-    <Commentary current={pages[index]} pinned_count={fitting.ribbon_counts[index]}/>
+    <Commentary current={pages[index]}/>
     if pages[index].made is not none and fitting.is_person(pages[index].revealed.game.mover()) {
       <div class="tools">
         <button
@@ -94,9 +94,10 @@ view Shape(side: Side) {
   </svg>
 }
 
-view Commentary(current: LessonPage, pinned_count: Int) {
+view Commentary(current: LessonPage) {
   game = current.revealed.game
   crowd = current.crowd()
+  pinned_count = current.revealed.pinned.size
 
   <div aria-live="polite">
     <p>"{measure(current.revealed)} {moral(current.revealed)}"</p>

@@ -151,7 +151,7 @@ test "a step that only lacked an alteration has both marks, side by side" {
   expect not tab.bounding_box(css(".flag.mistake")).overlaps(tab.bounding_box(css(".flag.better")))
 }
 
-test "the lesson gives Check's reason, and counts the player's ribbons but doesn't draw them" {
+test "the lesson gives Check's reason, and counts the player's ribbons but draws only the gold" {
   tab = open_for_two()
   pin(tab, the_six)
   click_all(tab, ["Done", "Arm 1", "Spots", "Pin ribbons", "Done", "Arm 6", "Sew it", "Arm 6"])

@@ -1,19 +1,31 @@
 // The pairing that the lesson reveals for a position.
 import ./fits { Fit, Spot, may_step }
 import ./game { Game }
-import ./pairing { is_largest, is_pairing, largest_pairing, largest_size, partner }
+import ./keeping { keeps_most, kept_count, largest_keeping }
+import ./pairing { is_largest, largest_size, partner }
+import ./ribbons { may_pin }
 import ./strategy { can_win, free, free_fits }
 
 part proofs/revealing
 
-// The lesson draws nothing but these, and only this file can make one.
-pub type Revealed { pub readonly game: Game, pub readonly pairs: List<Fit> }
+// The lesson draws nothing but these, and only this file can make one. `pinned` has the player's
+// ribbons, as they last stood in this position.
+pub type Revealed {
+  pub readonly game: Game,
+  pub readonly pairs: List<Fit>,
+  pub readonly pinned: List<Fit>,
+}
   // No pairing of the spots that are still in play is larger.
   claim is_largest(free(@game.fits, passed(@game.yarn)), @pairs)
   // It uses the yarn's end just when the mover would win on these fits.
   claim if @game.yarn.last() is some(end) {
     can_win(@game.fits, @game.yarn) == any pair in @pairs { pair.touches(end) }
   }
+  // No pairing that keeps those two rules has more of the player's ribbons.
+  claim every other: List<Fit> {
+    if could_reveal(@game, other) { kept_count(other, @pinned) <= kept_count(@pairs, @pinned) }
+  }
+  claim may_pin(@game, @pinned)
 
 // The yarn's end is still in play, unlike the spots before it.
 fn passed(yarn: [Spot]) -> [Spot] {
@@ -22,38 +34,51 @@ fn passed(yarn: [Spot]) -> [Spot] {
   yarn[..max(yarn.size - 1, 0)]
 }
 
-// There are often several largest pairings, and this finds the one that explains the most. It
-// leaves out the yarn's end if it can, since the mover is then behind. Otherwise it agrees with the
-// step that came next if it can, so that a good step never looks like a mistake.
-pub fn Revealed.new(game: Game, next_step: Spot?) -> Revealed {
-  claim result.game == game
-
-  fits = free_fits(game.fits, passed(game.yarn))
-  var pairs = largest_pairing(fits)
-  if game.yarn.last() is some(end) {
-    if next_step is some(to) {
-      prefer(edit pairs, fits, fits.filter(fit => fit.touches(to) or not fit.touches(end)))
+// The pairing is a largest one, and the yarn's end has a pair just when the mover would win.
+pub spec fn could_reveal(game: Game, pairs: [Fit]) -> Bool {
+  is_largest(free(game.fits, passed(game.yarn)), pairs)
+    and if game.yarn.last() is some(end) {
+      can_win(game.fits, game.yarn) == any pair in pairs { pair.touches(end) }
     }
-
-    prefer(edit pairs, fits, fits.filter(fit => not fit.touches(end)))
-    proof a_winning_end_is_always_paired(game, end, pairs)
-    proof a_losing_end_can_be_left_out(game, end, fits.filter(fit => not fit.touches(end)))
-  } else if next_step is some(first) {
-    prefer(edit pairs, fits, fits.filter(fit => not fit.touches(first)))
-  }
-
-  Revealed { game, pairs }
 }
 
-// Changes to a pairing that uses only the preferred fits, unless that would be smaller.
-fn prefer(edit pairs: List<Fit>, fits: [Fit], preferred: [Fit]) {
-  proved require is_largest(fits, pairs) and every fit in preferred { fits.has(fit) }
-  claim is_largest(fits, pairs)
-  claim if largest_size(preferred) == largest_size(fits) { is_pairing(preferred, pairs) }
+// There are often several largest pairings, and this finds the one that explains the most. It
+// leaves out the yarn's end if it can, since the mover is then behind. Next it keeps as many pinned
+// ribbons as it can. Last, it agrees with the step that came next if it can, so that a good step
+// doesn't look like a mistake.
+pub fn Revealed.new(game: Game, pinned: [Fit], next_step: Spot?) -> Revealed {
+  proved require may_pin(game, pinned)
+  claim result.game == game and result.pinned == pinned
 
-  other = largest_pairing(preferred)
-  proof pairing.none_is_larger(fits, pairs)
-  if other.size == pairs.size { pairs = other }
+  fits = free_fits(game.fits, passed(game.yarn))
+  var pairs = largest_keeping(fits, pinned)
+  if game.yarn.last() is some(end) {
+    if next_step is some(to) {
+      prefer(edit pairs, fits, pinned, fits.filter(fit => fit.touches(to) or not fit.touches(end)))
+    }
+
+    elsewhere = fits.filter(fit => not fit.touches(end))
+    without_end = largest_keeping(elsewhere, pinned)
+    if without_end.size == pairs.size { pairs = without_end }
+    proof a_winning_end_is_always_paired(game, end, pairs)
+    proof a_losing_end_can_be_left_out(game, end, elsewhere)
+  } else if next_step is some(first) {
+    prefer(edit pairs, fits, pinned, fits.filter(fit => not fit.touches(first)))
+  }
+
+  Revealed { game, pairs, pinned }
+}
+
+// Changes to a pairing that uses only the preferred fits, unless that would be smaller or cost a
+// pinned ribbon.
+fn prefer(edit pairs: List<Fit>, fits: [Fit], pinned: [Fit], preferred: [Fit]) {
+  proved require keeps_most(fits, pinned, pairs) and every fit in preferred { fits.has(fit) }
+  claim keeps_most(fits, pinned, pairs)
+
+  other = largest_keeping(preferred, pinned)
+  if other.size == pairs.size and kept_count(other, pinned) == kept_count(pairs, pinned) {
+    pairs = other
+  }
 }
 
 // The spots that are in play, but in no pair.
