@@ -97,6 +97,13 @@ pub fn measure(revealed: Revealed) -> Text {
   "The largest pairing of what's left has {size.with_noun("pair", "pairs")}."
 }
 
+// How much of the pairing the player had found.
+pub fn credit(revealed: Revealed) -> Text {
+  own = revealed.own().size
+  "You had pinned {revealed.pinned.size} of a possible {revealed.pairs.size}. "
+    + "{own} of the gold ribbons {if own == 1 { "is" } else { "are" }} yours."
+}
+
 // What the pairing says about the position, as long as the fits stay as they are.
 pub fn moral(revealed: Revealed) -> Text {
   end = revealed.game.yarn.last() else return opening_moral(revealed)

@@ -5,6 +5,7 @@ import ./knits { title_of }
 import ./rules/fits { Fit, Spot, every_spot }
 import ./rules/game { Game }
 import ./rules/turns { altering_turns }
+import ./scene/layout { Layout }
 
 // The first pattern, with nobody but the test to take turns.
 pub fn open_for_two() -> BrowserTab {
@@ -189,6 +190,30 @@ pub fn strands(tab: BrowserTab) -> Text {
 
 // The ribbons that the player has pinned.
 pub fn pinned(tab: BrowserTab) -> Text { lines(tab, ".pinned", selector: " .satin") }
+
+// The ribbons that have bows, of those that are drawn. Each bow has to lie on just one of them.
+pub fn bowed(tab: BrowserTab) -> Text {
+  ribbons = drawn(tab, ".ribbons") + drawn(tab, ".pinned", selector: " .satin")
+  is_narrow = tab.count(css(".board.upright")) == 1
+  layout = Layout { is_narrow, sleeve_count: tab.count(css(".sleeve")) }
+  var found = List<Fit>()
+  for child in 1..=tab.count(css(".bows > *")) {
+    knot = numbers_in(tab, css(".bows > :nth-child({child})"), "transform")
+    under = ribbons.filter(ribbon => any step in 0..=1000 {
+      on_line = layout.fit(ribbon).at(F64(step) / 1000.0)
+      (on_line.x - knot[0]).abs() < 1.0 and (on_line.y - knot[1]).abs() < 1.0
+    })
+    expect under.size == 1
+    found.append(under)
+  }
+
+  spelled(found)
+}
+
+// The arms and sleeves whose ribbon a screen reader is told is the player's.
+pub fn told_as_own(tab: BrowserTab) -> List<Text> {
+  tab.texts(css(".peg[aria-description*=yours] .tag"))
+}
 
 // As the browser lays them out, there are this many bows, and no two touch.
 pub fn expect_separate_bows(tab: BrowserTab, count: Int) {

@@ -189,12 +189,16 @@ pub fn remark(game: Game) -> Text {
   small_talk[dressed]
 }
 
-// What the lines at a spot show, for someone who can't see them.
-pub fn description(game: Game, spot: Spot, paired_with: Spot?, pinned: [Fit]) -> Text {
+// What the lines at a spot show, for someone who can't see them. `own` has the ribbons with bows.
+pub fn description(game: Game, spot: Spot, paired_with: Spot?, own: [Fit]) -> Text {
   if game.has_passed(spot) { return "Visited" }
-  if paired_with is some(other) { return "Paired with {name_of(other)}" }
+  if paired_with is some(other) {
+    whose = if partner(own, spot) == other { ". This ribbon is yours" } else { "" }
+    return "Paired with {name_of(other)}{whose}"
+  }
+
   lines = game.fits.filter(fit => fit.touches(spot) and game.is_in_play(fit))
   if lines.is_empty() { return "No fits left" }
-  ribbon = if partner(pinned, spot) is some(other) { "Pinned to {name_of(other)}. " } else { "" }
+  ribbon = if partner(own, spot) is some(other) { "Pinned to {name_of(other)}. " } else { "" }
   "{ribbon}Fits {lines.map(fit => name_of(fit.across_from(spot))).join(", ")}"
 }

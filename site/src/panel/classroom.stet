@@ -2,7 +2,7 @@
 import icons { Icon }
 import ../fitting
 import ../focus
-import ../lesson { LessonPage, measure, moral }
+import ../lesson { LessonPage, credit, measure, moral }
 import ../rules/fits { Side }
 import ../scene/findings { CrowdKey }
 import ../scene/slip { InlineBadge }
@@ -97,16 +97,11 @@ view Shape(side: Side) {
 view Commentary(current: LessonPage) {
   game = current.revealed.game
   crowd = current.crowd()
-  pinned_count = current.revealed.pinned.size
 
   <div aria-live="polite">
     <p>"{measure(current.revealed)} {moral(current.revealed)}"</p>
     <p class="reason"><CrowdKey crowd={crowd}/>{words.reason_for_size(game, crowd)}</p>
-    if pinned_count > 0 {
-      <p class="own">
-        "You had pinned {pinned_count} of a possible {current.revealed.pairs.size}."
-      </p>
-    }
+    if not current.revealed.pinned.is_empty() { <p class="own">{credit(current.revealed)}</p> }
     if current.is_upset() {
       <p>
         "Even so, the {current.favorite.name} can force a win, since they still have an alteration."

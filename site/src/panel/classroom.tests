@@ -161,7 +161,8 @@ test "the lesson gives Check's reason, and counts the player's ribbons but draws
   expect crowded(tab) == "Arm 2, Arm 3, Arm 4, Arm 5, Arm 7, Arm 8, Zigzag, Hearts, Cable, Tartan"
   for (number, count) in [(6, 4), (3, 5), (1, 6)] {
     tab.click("Position {number}")
-    expect commentary(tab)[1] == "You had pinned {count} of a possible {count}."
+    expect commentary(tab)[1]
+      == "You had pinned {count} of a possible {count}. {count} of the gold ribbons are yours."
     expect pinned(tab) == "" and tab.count(css(".ribbons path")) == count
   }
 
@@ -178,7 +179,11 @@ test "only a position that had ribbons counts them, as they last stood there" {
   for number in 1..=6 {
     tab.click("Position {number}")
     expect tab.texts(css(".lesson .own")).join("")
-      == if number == 2 { "You had pinned 2 of a possible 6." } else { "" }
+      == if number == 2 {
+        "You had pinned 2 of a possible 6. 2 of the gold ribbons are yours."
+      } else {
+        ""
+      }
   }
 }
 

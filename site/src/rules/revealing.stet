@@ -81,6 +81,14 @@ fn prefer(edit pairs: List<Fit>, fits: [Fit], pinned: [Fit], preferred: [Fit]) {
   }
 }
 
+// The pairs that are the player's own. The page both ties its bows on these and counts them.
+pub fn Revealed.own(self) -> List<Fit> {
+  claim every fit: Fit { result.has(fit) == (@pairs.has(fit) and @pinned.has(fit)) }
+  claim result.all_distinct(fit => fit) and result.size == kept_count(@pairs, @pinned)
+
+  @pinned.filter(ribbon => @pairs.has(ribbon))
+}
+
 // The spots that are in play, but in no pair.
 pub fn Revealed.left_over(self) -> List<Spot> {
   @game.spots().filter(spot => not @game.has_passed(spot) and partner(@pairs, spot) is none)

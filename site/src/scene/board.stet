@@ -5,6 +5,7 @@ import ../rules/fits { Spot }
 import ../rules/pairing { partner }
 import ../words
 import ./alterations { Alterations }
+import ./bows { Bows }
 import ./cardigan { CardiganArt, KnitPatterns }
 import ./findings { Chain, CrowdMarks }
 import ./layout { Layout }
@@ -28,7 +29,10 @@ pub view Board(picture: Picture, on.choose: Spot) {
       <KnitPatterns/>
       <PinnedRibbons layout={@plan} ribbons={picture.pinned}/>
       <FitLines layout={@plan} game={picture.game} inspected={@inspected}/>
-      if picture.revealed is some(revealed) { <Ribbons layout={@plan} pairs={revealed.pairs}/> }
+      if picture.revealed is some(revealed) {
+        <Ribbons layout={@plan} pairs={revealed.pairs}/>
+        <Bows layout={@plan} own={revealed.own()} ribbons={revealed.pairs}/>
+      }
       <CardiganArt layout={@plan}/>
       <Octopus
         layout={@plan}
@@ -71,6 +75,7 @@ view Peg(picture: Picture, spot: Spot, ...button) {
   } else {
     none
   }
+  own = picture.revealed?.own() else picture.pinned
   <button
     class="plain peg {spot.side().name}"
     class.offered={picture.offered.has(spot)}
@@ -80,7 +85,7 @@ view Peg(picture: Picture, spot: Spot, ...button) {
     class.tip={picture.game.yarn.last() == spot}
     aria-pressed={(picture.altering else picture.pinning)?.has(spot)}
     aria-label={title_of(spot)}
-    aria-description={words.description(picture.game, spot, paired_with, picture.pinned)}
+    aria-description={words.description(picture.game, spot, paired_with, own)}
     aria-disabled={not picture.takes_choices}
     ...
   >
