@@ -7,10 +7,13 @@ import ./layout { Layout }
 const bow_width = 46.0
 const bow_height = 26.5
 
-// How far down its ribbon a bow can be tied. Those that keep clear of the board's other marks come
-// first. Every fit is at the same height at each of them, so they make eight rows, a bow's height
-// apart. However the ribbons cross, the other seven bows leave a row free.
-const rows: List<F64> = [0.284, 0.716, 0.542, 0.458, 0.374, 0.626, 0.181, 0.819]
+// How far down its ribbon a bow can be tied, in order of preference. Every fit is at the same
+// height at each of these, so they make eight rows, a bow's height apart. However the ribbons
+// cross, the other seven bows leave a row free.
+const rows: List<F64> = [0.284, 0.716, 0.542, 0.458, 0.181, 0.819] + last_resorts
+
+// A slip's labels lie in these rows, and are large enough to cover a bow.
+const last_resorts: List<F64> = [0.374, 0.626]
 
 // Ties a bow on each of `own`, which are some or all of the ribbons that are drawn.
 pub view Bows(layout: Layout, own: [Fit], ribbons: [Fit]) {
@@ -31,8 +34,9 @@ fn places_for(layout: Layout, own: [Fit], ribbons: [Fit]) -> List<Point> {
   for ribbon in own {
     line = layout.fit(ribbon)
     free = rows.filter(row => places.all(place => are_clear(place, line.at(row))))
-    best = free.max_by(row => room_beside(layout, ribbon, ribbons, row))
-      else panic("there's a row for each arm")
+    best = free.max_by(
+      row => (not last_resorts.has(row), room_beside(layout, ribbon, ribbons, row))
+    ) else panic("there's a row for each arm")
     places.push(line.at(best))
   }
 

@@ -3,6 +3,7 @@ import test_tabs
 import ../reading { expect_separate_bows, open_for_two, pin, the_crossed_six }
 import ../rules/fits { arm_count }
 import ../rules/helpers { fit }
+import ./slip { Verdict }
 
 test "there's a row for each arm, and no bow in one can touch a bow in another" {
   layout = Layout { is_narrow: each(true, false), sleeve_count: each(9..=12) }
@@ -39,6 +40,18 @@ test "a bow moves off a ribbon that crosses its own, even one that has no bow" {
   (own, crossing) = (fit(5, 9), fit(6, 2))
   expect places_for(layout, [own], [own]) == [layout.fit(own).at(rows[0])]
   expect places_for(layout, [own], [own, crossing]) == [layout.fit(own).at(rows[1])]
+}
+
+test "a bow keeps out from under a slip's labels while another row is free" (seed: Int) {
+  layout = Layout { is_narrow: each(true, false), sleeve_count: 10 }
+  var rng = random.new(seed)
+  sleeves = rng.sample(List.filled_by(10, sleeve => sleeve), arm_count)
+  ribbons = List.filled_by(arm_count, arm => fit(arm, sleeves[arm]))
+  for place in places_for(layout, ribbons[..6], ribbons) {
+    for verdict in Verdict.all {
+      expect (place.y - layout.fit(ribbons[0]).at(verdict.label_at).y).abs() > 20.0
+    }
+  }
 }
 
 test "six ribbons show six bows, though two of them cross" with test_tabs {
