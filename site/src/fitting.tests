@@ -7,7 +7,7 @@ import ./reading {
 }
 import ./rules/foresight { winning_turn }
 import ./rules/game { Cardigan }
-import ./rules/helpers { most_pairs, shortest_chains }
+import ./rules/helpers { left_of, most_pairs, shortest_chains }
 
 with test_tabs
 
@@ -244,12 +244,6 @@ test "a ribbon alone puts a match under way, and a new match has none" {
   pin(tab, "1a 1a")
   tab.click("Hem")
   expect not is_asking(tab) and tab.texts(css(".tailor strong")) == ["You", "Hem"]
-}
-
-// The fits that a ribbon may lie on, worked out apart from the page's own rules.
-fn left_of(position: Game) -> List<Fit> {
-  behind = position.yarn[..max(position.yarn.size - 1, 0)]
-  position.fits.filter(fit => not behind.any(spot => fit.touches(spot)))
 }
 
 // Chooses pairs at random and then checks them, both on the page and in `model`. Returns whether

@@ -203,6 +203,7 @@ pub fn bowed(tab: BrowserTab) -> Text {
       on_line = layout.fit(ribbon).at(F64(step) / 1000.0)
       (on_line.x - knot[0]).abs() < 1.0 and (on_line.y - knot[1]).abs() < 1.0
     })
+
     expect under.size == 1
     found.append(under)
   }

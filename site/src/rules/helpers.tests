@@ -24,6 +24,12 @@ pub fn random_game(edit rng: random.Rng, fit_count: Int, length: Int) -> Game {
   game
 }
 
+// The fits that a ribbon may lie on, worked out apart from the page's own rules.
+pub fn left_of(position: Game) -> List<Fit> {
+  behind = position.yarn[..max(position.yarn.size - 1, 0)]
+  position.fits.filter(fit => not behind.any(spot => fit.touches(spot)))
+}
+
 // Tries every way of dressing the arms from `arm` on, in the sleeves that aren't taken.
 pub fn most_pairs(fits: [Fit], arm: Int, taken: [Int]) -> Int {
   if arm == 8 { return 0 }

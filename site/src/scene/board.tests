@@ -1,13 +1,14 @@
 import random
 import test_tabs { BoundingBox, BrowserTab, css }
+import ../knits { name_of }
 import ../reading {
-  across, click_all, crowded, drawn, fit_lines, move_at_random, open_for_two, slip_marks, spelled,
-  strands,
+  across, bowed, click_all, crowded, drawn, fit_lines, move_at_random, open_for_two, pin,
+  slip_marks, spelled, strands, told_as_own,
 }
 import ../rules/fits { Fit, are_joined, every_spot }
 import ../rules/foresight { favorite, winning_turn }
 import ../rules/game { Game }
-import ../rules/helpers { most_pairs }
+import ../rules/helpers { left_of, most_kept, most_pairs, random_ribbons }
 import ../rules/patterns { Pattern }
 
 with test_tabs
@@ -30,7 +31,7 @@ fn expect_position(tab: BrowserTab, game: Game) {
 // This goes by an exhaustive search, and not by the page's own way of pairing.
 fn expect_a_largest_pairing(tab: BrowserTab, game: Game, ribbons: [Fit]) {
   behind = game.yarn[..max(game.yarn.size - 1, 0)]
-  in_play = game.fits.filter(fit => not behind.any(spot => fit.touches(spot)))
+  in_play = left_of(game)
   expect ribbons.all(ribbon => in_play.has(ribbon))
   expect every_spot.all(spot => ribbons.count(ribbon => ribbon.touches(spot)) <= 1)
   expect ribbons.size == most_pairs(in_play, 0, [])
@@ -154,6 +155,78 @@ test "every position of a match and of its lesson is drawn in full, on every pat
   for spot in every_spot {
     expect all_steps.has(spot) and all_ribbons.any(ribbon => ribbon.touches(spot))
   }
+}
+
+fn unpin_all(tab: BrowserTab) {
+  tab.click("Pin ribbons")
+  if tab.is_enabled("Clear") { tab.click("Clear") }
+  tab.click("Done")
+}
+
+// Returns how many of the pinned ribbons gave way.
+fn expect_built_on(tab: BrowserTab, game: Game, ribbons: [Fit], pinned: [Fit]) -> Int {
+  var allowed = left_of(game)
+  if game.yarn.last() is some(end) {
+    elsewhere = allowed.filter(fit => not fit.touches(end))
+    if most_pairs(elsewhere, 0, []) == ribbons.size { allowed = elsewhere }
+    told = tab.texts(css(".lesson p"))[0]
+    expect told.contains(match ribbons.first_where(ribbon => ribbon.touches(end)) {
+      some(ribbon) => "the ribbon to {name_of(ribbon.across_from(end))} wins"
+      none => "{title_of(end)} is left over"
+    })
+  }
+
+  own = ribbons.filter(ribbon => pinned.has(ribbon))
+  expect ribbons.all(ribbon => allowed.has(ribbon))
+  expect (ribbons.size, own.size) == most_kept(allowed, pinned, 0, [])
+  expect bowed(tab) == spelled(own)
+  ends = game.spots().filter(spot => own.any(ribbon => ribbon.touches(spot)))
+  expect told_as_own(tab) == ends.map(spot => title_of(spot).replace("Arm ", ""))
+  counts = "You had pinned {pinned.size} of a possible {ribbons.size}. {own.size} of the gold "
+  expect tab.texts(css(".lesson .own")).map(told => told.starts_with(counts))
+    == List.filled(Int(not pinned.is_empty()), true)
+  pinned.size - own.size
+}
+
+test "each page's gold is built on its own ribbons, and looking through them changes nothing" {
+  set_time_limit(240s)
+  tab = open_for_two()
+  var rng = random.new(2), stayed = 0, gave_way = 0
+  for pattern in [Pattern.first_fitting, Pattern.tight_knit, Pattern.the_kraken] {
+    click_all(tab, ["Patterns", pattern.title])
+    var game = Game(pattern.cardigan()), pinned = List<Fit>(), stood = List<(Game, List<Fit>)>()
+    while game.winner() is none {
+      pinned = random_ribbons(edit rng, left_of(game), rng.between(0, 8))
+      unpin_all(tab)
+      pin(tab, spelled(pinned))
+      tab.click("Done")
+      stood.push((copy game, copy pinned))
+      move_at_random(tab, edit game, edit rng)
+    }
+
+    stood.push((copy game, pinned.filter(ribbon => left_of(game).has(ribbon))))
+    before = tab.stored(:local, "match")
+    tab.click("Reveal the hidden pairing")
+    for at, (position, own) in stood {
+      tab.click("Position {at + 1}")
+      tab.fire_event("Arm 1", "click")
+      tab.fire_event("Stripes", "click")
+      tab.press("escape")
+      ribbons = drawn(tab, ".ribbons")
+      expect_a_largest_pairing(tab, position, ribbons)
+      lost = expect_built_on(tab, position, ribbons, own)
+      (stayed, gave_way) = (stayed + own.size - lost, gave_way + lost)
+      expect_a_readable_bead(tab, position, stood.get(at + 1)?.0)
+      _ = expect_any_slip_marked(tab, position, stood.get(at + 1)?.0)
+    }
+
+    expect tab.stored(:local, "match") == before
+    click_all(tab, ["Position 1", "Play on from here"])
+    expect reading.pinned(tab) == spelled(stood[0].1)
+    unpin_all(tab)
+  }
+
+  expect stayed >= 30 and gave_way >= 5
 }
 
 // A mover can choose a step, or if they're stuck, any spot of their own to sew a fit to.
