@@ -179,6 +179,9 @@ pub fn go_back_to(index: Int) {
 }
 
 pub fn open_lesson_at(index: Int) {
+  claim identical(@current, old @current)
+  claim never uses kept.save
+
   if 0 <= index < @lesson_pages.size { @lesson_index = index }
 }
 

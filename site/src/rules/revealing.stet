@@ -59,6 +59,8 @@ pub fn Revealed.new(game: Game, pinned: [Fit], next_step: Spot?) -> Revealed {
 
     elsewhere = fits.filter(fit => not fit.touches(end))
     without_end = largest_keeping(elsewhere, pinned)
+    proof pairing.none_is_larger(fits, pairs)
+    proof pairing.none_is_larger(elsewhere, without_end)
     if without_end.size == pairs.size { pairs = without_end }
     proof a_winning_end_is_always_paired(game, end, pairs)
     proof a_losing_end_can_be_left_out(game, end, elsewhere)
@@ -87,6 +89,13 @@ pub fn Revealed.own(self) -> List<Fit> {
   claim result.all_distinct(fit => fit) and result.size == kept_count(@pairs, @pinned)
 
   @pinned.filter(ribbon => @pairs.has(ribbon))
+}
+
+// No ribbon gives way to one that's merely as good: if they could all be shown, they all are.
+pub proof fn no_ribbon_is_corrected(revealed: Revealed, other: [Fit]) {
+  require could_reveal(revealed.game, other)
+  require every ribbon in revealed.pinned { other.has(ribbon) }
+  claim every ribbon in revealed.pinned { revealed.pairs.has(ribbon) }
 }
 
 // The spots that are in play, but in no pair.

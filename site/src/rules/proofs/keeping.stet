@@ -1,0 +1,47 @@
+// Why trying each ribbon both ways finds a pairing that keeps the most.
+part of keeping
+
+// Any largest pairing either lacks the last ribbon, and so keeps no more than `ignoring`, or has
+// it, and so keeps no more than `making_room`.
+proof fn one_way_keeps_most(
+  fits: [Fit],
+  room: [Fit],
+  pinned: [Fit],
+  ribbon: Fit,
+  ignoring: [Fit],
+  making_room: [Fit],
+  other: [Fit],
+) {
+  require pinned.last() == ribbon
+
+  spec earlier = pinned[..pinned.size - 1]
+
+  require room == fits.filter(fit => fit == ribbon or are_apart(fit, ribbon))
+  require keeps_most(fits, earlier, ignoring) and keeps_most(room, earlier, making_room)
+  require is_largest(fits, other)
+
+  claim if other.has(ribbon) {
+    making_room.size == ignoring.size
+      and kept_count(other, pinned) <= kept_count(making_room, pinned)
+  } else {
+    kept_count(other, pinned) <= kept_count(ignoring, pinned)
+  }
+
+  prove pinned == earlier + [ribbon]
+  pigeonhole_in_range(other, pair => pair.arm, 0, arm_count)
+  if other.has(ribbon) {
+    prove is_pairing(room, other)
+    prove is_pairing(fits, making_room)
+    prove is_largest(room, other)
+    a_fit_with_room_is_paired(room, ribbon, making_room)
+  }
+}
+
+proof fn a_fit_with_room_is_paired(room: [Fit], ribbon: Fit, pairs: [Fit]) {
+  require room.has(ribbon) and every fit in room { fit == ribbon or are_apart(fit, ribbon) }
+  require is_largest(room, pairs)
+  claim pairs.has(ribbon)
+
+  pigeonhole_in_range(pairs, pair => pair.arm, 0, arm_count)
+  if not pairs.has(ribbon) { prove is_pairing(room, pairs + [ribbon]) }
+}
