@@ -26,7 +26,6 @@ pub fn largest_keeping(fits: [Fit], pinned: [Fit]) -> List<Fit> {
 
   room = fits.filter(fit => fit == ribbon or are_apart(fit, ribbon))
   making_room = largest_keeping(room, earlier)
-  prove pinned == earlier + [ribbon]
   prove every other: List<Fit> {
     if is_largest(fits, other) {
       kept_count(other, pinned) <= kept_count(ignoring, pinned)

@@ -27,11 +27,8 @@ proof fn one_way_keeps_most(
     kept_count(other, pinned) <= kept_count(ignoring, pinned)
   }
 
-  prove pinned == earlier + [ribbon]
-  pigeonhole_in_range(other, pair => pair.arm, 0, arm_count)
   if other.has(ribbon) {
     prove is_pairing(room, other)
-    prove is_pairing(fits, making_room)
     prove is_largest(room, other)
     a_fit_with_room_is_paired(room, ribbon, making_room)
   }
