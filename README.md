@@ -81,7 +81,7 @@ SPEC.md leaves these open.
 - Pinned ribbons and their count stay on show until the lesson opens. A ribbon is a broad band with
   a bow, so it doesn't rely on its color, and a screen reader is told each one's ends.
 - No bow hides another, in play or in the lesson. Each slides along its ribbon to where there's room,
-  and keeps off the other ribbons if it can.
+  and prefers a place that's clear of the other ribbons.
 - Friends share one set. Rivals and hints ignore it. Pinning isn't help, and costs no button.
 - A ribbon comes off when the yarn leaves either end behind, or its fit is snipped. The others stay.
   A new match has none.
@@ -148,7 +148,11 @@ about what's drawn. Unless a row says otherwise, they're about calls that return
 | A hint finds a turn exactly when the mover can force a win, and that turn keeps the win. Otherwise it suggests Unpick just when they could force one in an earlier position that it's given. | `winning_turn`, `hint_for` |
 | The revealed pairing is as large as possible, among the arms and sleeves that the yarn hasn't left behind. | `Revealed`, `largest_pairing` |
 | The yarn's end has a ribbon exactly when a step wins on the present fits, and the ribbon is such a step. | `Revealed.ribbon` |
-| The lesson has a page for each position that it's given, with the move that was made there. Its bead is the tailor who can force a win, and it marks a slip just where the mover gave a win away, with a turn that would have kept it. | `pages_for` |
+| Of all the pairings that keep those two rules, none has more of the player's ribbons than the gold. So if one has them all, none gives way. | `Revealed`, `no_ribbon_is_corrected` |
+| Each page is built on the ribbons that the match holds for its own position. | `pages_for` |
+| The ribbons that a page has to tie bows on, and to count, are just those that are both gold and pinned there, each once. | `Revealed.own` |
+| Opening the lesson or turning its page changes nothing in the match, ribbons included. That the lesson's other presses don't either, apart from Play on from here, is only tested. | `open_lesson_at` |
+| The lesson has a page for each position of the match, with the move that was made there. Its bead is the tailor who can force a win, and it marks a slip just where the mover gave a win away, with a turn that would have kept it. | `pages_for` |
 | The lesson finds an upset just where its bead isn't the tailor who would win on the present fits. | `LessonPage.is_upset` |
 | A match's positions are just those that its recorded moves lead to from its cardigan, each by the rules. So no record, however damaged, can give a match that breaks the first three rows. | `Match`, `Move.made_in`, `Match.replay` |
 | Writing any match's record as JSON, reading it and playing it again gives that same match, with its cardigan, rival, earlier positions, every position's ribbons and whether the player has had help. | `a_match_comes_back` |
@@ -160,7 +164,7 @@ about what's drawn. Unless a row says otherwise, they're about calls that return
 | Check calls the ribbons largest exactly when no pairing is larger. Otherwise it gives a chain, and no chain is shorter. | `check` |
 | A swap pins that chain's unpinned fits in place of its ribbons, and gains exactly one. | `Match.swap` |
 | A crowd is all the arms left that some largest pairing leaves out, and all the sleeves left that they fit. Its arms outnumber its sleeves by exactly the number that must go without, in Check and on each page of the lesson. | `check`, `crowd_of`, `LessonPage.crowd` |
-| At an upset, the lesson has a turn to name exactly when the mover can force a win, and that turn keeps the win. | `LessonPage.upsetting_turn` |
+| At an upset, the lesson has a turn to name exactly when the mover can force a win and the page isn't a slip, and that turn keeps the win. | `LessonPage.upsetting_turn` |
 | Choosing a new match only starts one if `is_under_way` has said no, or the player has said yes. What counts as under way is only tested. | The `before` claim in app.stet |
 
 "Could win" is defined by trying every step and every reply (`can_win`), and "can force a win" by
@@ -171,7 +175,7 @@ foresight's shortcuts agree with them is part of the proof.
 
 - By the compiler: the page can only step or alter by way of a person's choice or `Rival.move`,
   apart from what foresight tries on its own copies and the moves of a kept match that's played
-  again (the claims in app.stet).
+  again (the claims in app.stet). Turning the lesson's page never saves the match.
 - At run time, whenever a cardigan is made: it has nine to twelve sleeves, each of its fits goes to
   one of them, and none is listed twice.
 
@@ -196,6 +200,12 @@ foresight's shortcuts agree with them is part of the proof.
   and that it draws the ribbons, chains and crowds that the rules give it. Random matches against a
   friend and Hem are compared with a plain model, through reloads and Unpick, and the lesson's crowds
   with an exhaustive search.
+- That the page draws the gold and its bows, says their count and tells a screen reader as the rules
+  have them, and that looking through it leaves the kept match alone. Random matches with random
+  ribbons are compared with an exhaustive search.
+- That no bow hides another. Eight ribbons are crossed at random on every size of board, and one set
+  of six is measured in Chromium at two widths.
+- That a page with nothing pinned has the gold that it had before. Two such pages are written out.
 - That Check counts as help, and when its verdict goes.
 - That pressing a control never drops the focus. The buttons of thirteen screens are pressed by
   keyboard. What a screen reader is told is read from the markup, and no real one has been tried.
@@ -204,13 +214,15 @@ foresight's shortcuts agree with them is part of the proof.
   buttons; and that Hem is stronger than Purl.
 
 Nothing proves or tests how long a rival or a hint takes. Timed by hand in Chromium over 600
-matches, no hint, lesson or move of Sepia's took over 80 ms.
+matches, no hint, lesson or move of Sepia's took over 80 ms. That was with nothing pinned. The
+most awkward ribbons that a random search found, in every position of a long match, added about 30 ms to a
+lesson.
 
 ## The code
 
 | In site/src | What it has |
 |-|-|
-| rules/ | The game, the pairing, the opponents, and ribbons with their chains and crowds, with no vars or views. Their lemmas are in rules/proofs/ |
+| rules/ | The game, the pairing and how it's built on the player's, the opponents, and ribbons with their chains and crowds, with no vars or views. Their lemmas are in rules/proofs/ |
 | rivals.stet | Who the rivals are, and their moves. Sepia's promise is in proofs/ |
 | matches.stet | A match from its start, with its ribbons, and the record that brings it back |
 | fitting.stet, kept.stet, tin.stet | The state: this tab's match, the one that's kept, and the buttons |
