@@ -129,47 +129,61 @@ SPEC.md leaves these open.
 
 ### Proved
 
-These hold for every cardigan of nine to twelve sleeves. They're about the rules' values, and not
-about what's drawn. Unless a row says otherwise, they're about calls that return.
+These hold for every cardigan of nine to twelve sleeves. They're proved of the code that works out
+each answer. That the page asks that code the right question, and draws, says and saves its answer,
+is only tested. So is whether a match earns a button. That the code always finishes is proved just
+where a row says so.
 
-| Rule | Claim |
+| The game | Claim |
 |-|-|
 | No arm or sleeve is visited twice, and the yarn goes from arm to sleeve to arm. | `Game` |
 | Every step follows a current fit, and no alteration removes a fit that the yarn has used. | `Game` |
 | Each tailor begins with one alteration, which adds or removes just one fit. Neither alters twice. | `Game`, `Game.new`, `Game.alter` |
 | A tailor who has an alteration may make any that leaves them a step and touches nothing that the yarn has left behind, and no other. | `Game.can_alter`, `Game.alter` |
 | Picking an arm and a sleeve can make every alteration that's allowed, and no other. | `every_alteration_can_be_picked`, `Draft.can_pick` |
-| The mover has lost exactly when they can neither step nor alter. So a stuck tailor who can sew plays on, and the sleeves win once all eight arms are dressed. | `Game.winner` |
+| A tailor loses exactly when it's their turn and they can neither step nor alter. So a stuck tailor who can sew plays on, and the sleeves win once all eight arms are dressed. | `Game.winner` |
+
+| Rivals and hints | Claim |
+|-|-|
 | Purl, Hem and Sepia each have a move whenever the match isn't over, and it's a legal one. | `choose_turn`, `Rival.move` |
-| Working out a rival's move or a hint always ends, and never panics, unless it runs out of stack. | `Rival.move`, `hint_for` |
-| Once both alterations are spent, the master never loses a position that she could win, whatever the replies. | `choose_turn`, `master_never_loses` |
-| Sepia never loses from a position where she can force a win, whether or not any alteration is left. | `Rival.move`, `sepia_never_loses` |
+| Working out a rival's move or a hint always finishes, and never crashes unless it runs out of stack. | `Rival.move`, `hint_for` |
+| Once both alterations are spent, Sepia never loses a position that she could win, whatever the replies. | `choose_turn`, `master_never_loses`, `Rival.move` |
+| Nor does she lose from a position where she can force a win while an alteration is left. | `Rival.move`, `sepia_never_loses` |
 | The tailor who's said to be able to force a win can do so, alterations included. | `favorite` |
-| A hint finds a turn exactly when the mover can force a win, and that turn keeps the win. Otherwise it suggests Unpick just when they could force one in an earlier position that it's given. | `winning_turn`, `hint_for` |
-| The revealed pairing is as large as possible, among the arms and sleeves that the yarn hasn't left behind. | `Revealed`, `largest_pairing` |
-| The yarn's end has a ribbon exactly when a step wins on the present fits, and the ribbon is such a step. | `Revealed.ribbon` |
-| Of all the pairings that keep those two rules, none has more of the player's ribbons than the gold. So if one has them all, none gives way. | `Revealed`, `no_ribbon_is_corrected` |
-| Each page is built on the ribbons that the match holds for its own position. | `pages_for` |
-| The ribbons that a page has to tie bows on, and to count, are just those that are both gold and pinned there, each once. | `Revealed.own` |
-| Opening the lesson or turning its page changes nothing in the match, ribbons included. That the lesson's other presses don't either, apart from Play on from here, is only tested. | `open_lesson_at` |
-| The lesson has a page for each position of the match, with the move that was made there. Its bead is the tailor who can force a win, and it marks a slip just where the mover gave a win away, with a turn that would have kept it. | `pages_for` |
-| The lesson finds an upset just where its bead isn't the tailor who would win on the present fits. | `LessonPage.is_upset` |
-| A match's positions are just those that its recorded moves lead to from its cardigan, each by the rules. So no record, however damaged, can give a match that breaks the first three rows. | `Match`, `Move.made_in`, `Match.replay` |
-| Writing any match's record as JSON, reading it and playing it again gives that same match, with its cardigan, rival, earlier positions, every position's ribbons and whether the player has had help. | `a_match_comes_back` |
-| In every position of a match, the ribbons lie on current fits that are in play, and no two share an end. | `Match`, `Match.ribbons` |
-| A pair is refused exactly when it isn't a fit that's in play. Otherwise it's pinned or unpinned, and just the other ribbons at its ends come off. | `Match.choose_pair` |
+| A hint names a turn exactly when you can force a win, and that turn keeps the win. Otherwise it suggests Unpick just when you could have forced one earlier. | `winning_turn`, `hint_for` |
+
+| Pinned ribbons and Check | Claim |
+|-|-|
+| In every position of a match, the pinned ribbons lie on current fits that the yarn hasn't left behind, and no two share an end. | `Match`, `Match.ribbons` |
+| A pair is refused exactly when it isn't such a fit. Otherwise it's pinned or unpinned, and just the other ribbons at its ends come off. | `Match.choose_pair` |
 | A move takes off just the ribbons that it passes or snips. Going back restores that position's ribbons, and a new match has none. | `Match.advance`, `Match.go_back_to`, `Match.new` |
-| Pinning, clearing and swapping change nothing in a match but its present ribbons, so they aren't help. Noting help changes no position. | `Match.choose_pair`, `Match.unpin_all`, `Match.swap`, `Match.note_help` |
-| A record whose ribbons break the rules gives its match without any. Reading past ribbons that can't be read is only tested. | `Match.replay` |
+| Pinning, clearing and swapping change nothing in a match but its present ribbons. A swap comes after a Check, though, which counts as help. Counting help changes no position. | `Match.choose_pair`, `Match.unpin_all`, `Match.swap`, `Match.note_help` |
 | Check calls the ribbons largest exactly when no pairing is larger. Otherwise it gives a chain, and no chain is shorter. | `check` |
 | A swap pins that chain's unpinned fits in place of its ribbons, and gains exactly one. | `Match.swap` |
-| A crowd is all the arms left that some largest pairing leaves out, and all the sleeves left that they fit. Its arms outnumber its sleeves by exactly the number that must go without, in Check and on each page of the lesson. | `check`, `crowd_of`, `LessonPage.crowd` |
-| At an upset, the lesson has a turn to name exactly when the mover can force a win and the page isn't a slip, and that turn keeps the win. | `LessonPage.upsetting_turn` |
-| Choosing a new match only starts one if `is_under_way` has said no, or the player has said yes. What counts as under way is only tested. | The `before` claim in app.stet |
+| A crowd is all the arms left that some largest pairing leaves out, and all the sleeves left that they fit. Its arms outnumber its sleeves by exactly the number that must go without, in Check and in the lesson. | `check`, `crowd_of`, `LessonPage.crowd` |
+
+| The lesson | Claim |
+|-|-|
+| There's a page for each position of the match, with the move that was made there, and a bead that shows who could force a win. | `pages_for` |
+| A page marks a slip just where its move gave a win away, and has a turn that would have kept the win. | `pages_for` |
+| The gold pairing is as large as possible, among the arms and sleeves that the yarn hasn't left behind. | `Revealed`, `largest_pairing` |
+| The yarn's end has a gold ribbon exactly when the next tailor could win if no more fits were altered. Stepping along that ribbon then wins on those fits. | `Revealed.ribbon` |
+| The gold has as many of the ribbons that you pinned in that position as the two rows above allow. If they allow all of yours, it has them all. | `Revealed`, `no_ribbon_is_corrected`, `pages_for` |
+| The ribbons that get a bow, and are counted as yours, are just those that are both gold and pinned there, each once. | `Revealed.own` |
+| A page says "Even so" just where the tailor who can force a win isn't the one who would win if no more fits were altered. | `LessonPage.is_upset` |
+| "Even so" names a turn exactly when that tailor is to move and the page isn't a slip. That turn keeps the win. | `LessonPage.upsetting_turn` |
+| Opening the lesson or turning its page changes nothing in the match, ribbons included. That its other controls don't either, apart from Play on from here, is only tested. | `open_lesson_at` |
+
+| Keeping a match | Claim |
+|-|-|
+| A match is brought back by playing its saved moves again, by the rules. So no damage to what's saved can give a match that breaks them. | `Match`, `Move.made_in`, `Match.replay` |
+| A match that's written out and read back is the same match: its cardigan, rival, earlier positions, every position's ribbons and whether you've had help. | `a_match_comes_back` |
+| If its saved ribbons break the rules, the match comes back without any. That it also does when they can't be read is only tested. | `Match.replay` |
+| A tab asks before it gives up its own match that's under way, and starts a new one only on a yes. Telling whether a match is under way is only tested. Another tab can still replace the kept match without asking. | The `before` claim in app.stet |
 
 "Could win" is defined by trying every step and every reply (`can_win`), and "can force a win" by
-trying every alteration as well (`can_force`). Neither mentions pairings. That the pairings and
-foresight's shortcuts agree with them is part of the proof.
+trying every alteration as well (`can_force`). Neither mentions pairings. That the page's faster
+reasoning from pairings agrees with them is part of the proof.
 
 ### Checked
 
