@@ -54,3 +54,67 @@ All of it was on the built page, in Chromium. No other browser or real screen re
   full and blocked storage; two tabs; and leaving the page and coming back.
 - Double clicks on ten buttons that are replaced when pressed, Escape in both dialogs and after a
   click on the background, dark mode, and twelve sleeves at widths from 320 to 1000.
+
+## 2027-01-08, of 357ed2d
+
+A second look at the same code, where the review above didn't go. I found three bugs, all in what the
+player can see. I found no wrong answer and no lost work. The two bugs above haven't been fixed.
+
+### Bugs
+
+Each is with a friend, on First Fitting unless it says otherwise.
+
+1. **In a light high-contrast theme, the fits that you can take vanish.** Turn on forced colors with
+   a white background, as a Windows contrast theme does. In Chromium's developer tools, that's
+   `forced-colors: active` with `prefers-color-scheme: light`. Choose Arm 1, and click the background.
+   - Right: lines run from arm 1 to Stripes, Spots, Zigzag and Argyle, and those four are lit.
+     SPEC.md says that lines show the fits, and README.md says to click one that's lit.
+   - Seen: those four lines are white on white, while every other fit shows. No sleeve is lit. The
+     page says "Choose a sleeve that fits arm 1.", and arm 1 seems to fit none.
+   - In the same theme, the chosen rival's name and the book's current pattern are white on cream. In
+     a dark one the lines show, but still nothing is lit.
+2. **On a phone, the page scrolls away from what was just asked for.** At 360 by 640, tap Arm 1,
+   Spots, Arm 6, Sew it, Arm 6, Lace, and Reveal the hidden pairing.
+   - Right: the gold is in sight, since it's what the button reveals.
+   - Seen: the page jumps down to the lesson's words, "as the gold ribbons show", and every ribbon is
+     above the top of the screen. About an eighth of their height shows at 390 by 664, half at 360 by
+     740, and all at 390 by 844. At 390 by 664, if you scroll back up and turn the pages with Later,
+     the last one jumps down again.
+   - Then tap Rematch or Next cardigan, below the lesson. The new match's prompt and arms should be
+     in sight, as the prompt is after Play on from here. They're above the screen, even at 390 by
+     844, and so are the controls that have the focus. At 390 by 664, no fit shows either.
+3. **One of a chain's numbers can hide another.** On Jumble Sale, pin arm 2 to Zigzag, 4 to Argyle, 5
+   to Waves, 6 to Stars, 7 to Hearts and 8 to Lace, and press Check.
+   - Right: the chain "arm 3, Waves, arm 5, Spots" shows 1, 2 and 3. README.md says that its legs are
+     numbered.
+   - Seen: only 2 and 3. The 3 lies exactly on the 1, where those legs cross, so the chain's first
+     leg seems to be its third.
+   - It isn't rare. I pinned random ribbons on the eight patterns until no more would go on. A number
+     was at least half covered in 90 of 1,581 chains at a width of 1280, and 208 of 1,587 at 360.
+
+### For the owner to decide
+
+No rule covers these.
+
+- **Should one alteration's patch hide the other's?** Snip arm 4 from Cable, choose Arm 1, and snip
+  arm 5 from Hearts. The second patch covers most of the first. Both dotted lines still show.
+- **Should the page allow for a larger font?** With the browser's font at 24 pixels, The Kraken's
+  board shrinks to 355 pixels in a window of 1000, and its sleeves' names cut each other off. In a
+  window of 360, Patterns runs off the edge and the page scrolls sideways.
+
+### What I tried
+
+All of it was on the built page, in Chromium. Phones, touch and forced colors were emulated.
+
+- Opening the lesson by touch at eleven sizes of phone and tablet, windows as small as 320 by 256,
+  larger fonts, and both kinds of forced colors.
+- Double clicks and double taps on the book's ten buttons, both answers to "Give up this match?",
+  Snip it and a match's last step. None made a stray move, or counted as help.
+- The book and that question by keyboard, Sepia moving behind the question, and Unpick just before
+  she moves. All went as README.md says.
+- Two tabs that each won a button, one of them frozen while the other won, and a win while storage
+  was full, followed by a new match once there was room. Every button was kept.
+- Rag bag matches saved by real builds of 3f7ba87, c897d7b and 0ca86e6. Each came back the same.
+- All 64 first steps on the eight patterns. The lesson never called a leftover arm a slip.
+- 514 cardigans from the rag bag, with a hint on each and the processor slowed four times. Every arm
+  and sleeve had a fit, and no press took over 0.3 seconds.
