@@ -66,3 +66,65 @@ test "a match that's started from below the lesson opens with its prompt, arms a
     has_focus(phone.tab, ".prompt .tools")
   }
 }
+
+// From the smallest phone up, with the least height at each end of each layout's widths.
+const sizes = [(360, 640), (412, 640), (540, 720), (699, 640), (700, 640), (999, 640), (1000, 640)]
+
+fn Phone.scroll_to_end(self) { @tab.scroll_by(css(".rivals"), 0.0, 2000.0) }
+
+test "at every size, the lesson and a new match open in sight, however they're reached" {
+  set_time_limit(240s)
+  phone = open_phone(sizes[each(0..sizes.size)], short_match)
+  phone.tab.reload()
+  phone.scroll_to_end()
+  phone.tap("Reveal the hidden pairing")
+  expect phone.shows_all(lesson_parts)
+  ways = [
+    "Rematch",
+    "Arm 2, Sepia, Start a new match",
+    "A friend",
+    "Patterns, The Kraken",
+    "Arm 1, Patterns, First Fitting, Start a new match",
+    "{short_match}, Next cardigan",
+    "Patterns, A random one from the rag bag",
+  ]
+  for way in ways {
+    phone.scroll_to_end()
+    phone.tap(way)
+    expect (way, phone.shows_all(match_parts)) == (way, true)
+  }
+
+  expect phone.tab.count(css(".strand")) == 0
+}
+
+test "at every size, the page first loads with its match in sight" {
+  set_time_limit(120s)
+  (width, height) = sizes[each(0..sizes.size)]
+  tab = open_blank_tab()
+  tab.add_touch_screen()
+  tab.resize(width, height)
+  tab.visit("/")
+  expect Phone { tab, height }.shows_all(match_parts)
+}
+
+test "no way of turning a page scrolls, wherever the reader has scrolled to" {
+  set_time_limit(240s)
+  phone = open_phone(each((360, 640), (390, 844), (1280, 640)), in_lesson)
+  phone.tab.focus("Play on from here")
+  if each(false, true) { phone.scroll_to_end() }
+  before = phone.scrolled()
+  for key in ["right", "left"] {
+    for _ in 0..6 {
+      phone.tab.press(key)
+      expect phone.scrolled() == before and has_focus(phone.tab, ".lesson")
+    }
+  }
+
+  // With the arrows at the top of the screen, as much as possible of the words is in sight.
+  phone.tab.scroll_by(css(".lesson h2"), 0.0, phone.tab.bounding_box("Later").y - 1.0)
+  reading_at = phone.scrolled()
+  for control in ["Position 5", "Later", "Position 2", "Earlier", "Position 6", "Position 1"] {
+    phone.tap(control)
+    expect (control, phone.scrolled()) == (control, reading_at)
+  }
+}
