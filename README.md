@@ -65,6 +65,10 @@ SPEC.md leaves these open.
   so neither relies on its color to stand out from the other or from the ribbons.
 - When pressing a control removes or disables it, the focus goes to the lesson if that's open, and
   otherwise to the match's controls. An arm or a sleeve keeps the focus, even in a rival's turn.
+- In a window of 360 by 640 or larger, the lesson opens with the arms, all the gold, Earlier and
+  Later in sight, and a new match with its prompt, arms and fits. Both go to the top of the page, and
+  the board shrinks if it has to. In a shorter window, the lesson scrolls on as far as its arrows.
+- Turning the lesson's page never scrolls, and nor does handing the focus to the lesson.
 - A bead is round where the arms could force a win, and a diamond where the sleeves could. It tells
   a screen reader the same, and whether a win slipped.
 - The cardigan's name shows at every width.
@@ -223,6 +227,8 @@ reasoning from pairings agrees with them is part of the proof.
 - That Check counts as help, and when its verdict goes.
 - That pressing a control never drops the focus. The buttons of thirteen screens are pressed by
   keyboard. What a screen reader is told is read from the markup, and no real one has been tried.
+- What's in sight, at nine sizes of window and by each way of starting a match, and that turning a
+  page doesn't scroll. Phones and touch are emulated.
 - That doing what a hint says makes its turn, whatever was pressed before it or since.
 - The words of the hints, the verdicts, the lesson and the prompts; Unpick; awarding and keeping
   buttons; and that Hem is stronger than Purl.

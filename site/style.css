@@ -76,6 +76,15 @@ dialog.confirm { background: var(--linen); }
   .stage, .counter > .lesson { order: -1; }
 }
 
+/* The board leaves room on the first screen for the lesson's arrows, and so for the prompt and fits. */
+@media (max-width: 999px) and (min-height: 640px) {
+  .stage { --board-width: 1000; justify-self: center; width: min(100%, (100svh - 8.25rem) * var(--board-width) / 790); }
+  .stage:has(.upright) { --board-width: 560; }
+}
+
+/* The lesson's words change length as its pages turn, and the screen mustn't follow them. */
+body:has(.lesson) { overflow-anchor: none; }
+
 /* A phone has no room for the cardigan's name beside the title, so it goes underneath. */
 @media (max-width: 699px) {
   .masthead { display: grid; grid-template-columns: 1fr auto; align-content: center; height: 3.75rem; }

@@ -131,6 +131,7 @@ fn start(new_origin: Origin, new_rival: Rival) {
   @is_stand_in = false
   tin.remember(Matchup { pattern: @pattern else tin.latest.pattern, rival: @rival })
   note_change()
+  Window.scroll("html", 0, 0)
 }
 
 // An alteration is shown by itself for a moment. That restarts this task, which then steps.

@@ -1,7 +1,16 @@
 // Keeps the keyboard's place, which a browser drops when the control that has it goes.
+import browser
 import ./fitting
 
 // For a control to call when pressing it has removed or disabled it.
 pub fn hand_on() {
-  Window.focus(if fitting.lesson_index is none { "tools" } else { "lesson" })
+  if fitting.lesson_index is none { Window.focus("tools") } else { focus_lesson() }
+}
+
+// Window.focus would scroll to the lesson's words, and away from its gold.
+action focus_lesson() {
+  restart if running
+
+  await next_draw()
+  document.get_element_by_id("lesson")?.focus(prevent_scroll: true)
 }

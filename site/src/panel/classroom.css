@@ -30,3 +30,5 @@ b { color: var(--outline); white-space: nowrap; }
 .deed { padding: 0.45rem 0.7rem; border-radius: 8px; background: #f1e1bf; }
 .deed.slip { background: #fbd9d0; }
 .remedy { display: block; margin-top: 0.2rem; }
+
+.prop { position: absolute; top: 0; width: 1px; visibility: hidden; }

@@ -1,4 +1,5 @@
 // The words of the lesson, and the beads that turn its pages.
+import browser
 import icons { Icon }
 import ../fitting
 import ../focus
@@ -9,9 +10,17 @@ import ../scene/slip { InlineBadge }
 import ../words
 
 pub view Classroom(pages: [LessonPage], index: Int) {
+  // How far down the document the screen reached when the page was last turned.
+  var screen_bottom = 0.0
+
+  fn open_page(at: Int) {
+    @screen_bottom = window.scroll_y + F64(Window.size().1)
+    fitting.open_lesson_at(at)
+  }
+
   // An arrow is disabled once it has led to its end of the lesson.
   fn turn_to(at: Int) {
-    fitting.open_lesson_at(at)
+    open_page(at)
     if at == 0 or at == pages.size - 1 { focus.hand_on() }
   }
 
@@ -24,7 +33,7 @@ pub view Classroom(pages: [LessonPage], index: Int) {
     on.keydown.left={turn_to(index - 1)}
     on.keydown.right={turn_to(index + 1)}
   >
-    <header>
+    <header id="lesson-arrows">
       <h2 id="lesson-title">"The hidden pairing"</h2>
       <button class="icon" aria-label="Earlier" disabled={index == 0} on.click={turn_to(index - 1)}>
         <Icon name={icons.arrow_left}/>
@@ -38,7 +47,7 @@ pub view Classroom(pages: [LessonPage], index: Int) {
         <Icon name={icons.arrow_right}/>
       </button>
     </header>
-    <Beads pages={pages} index={index}/>
+    <Beads pages={pages} index={index} on.choose={open_page(value)}/>
     <Commentary current={pages[index]}/>
     if pages[index].made is not none and fitting.is_person(pages[index].revealed.game.mover()) {
       <div class="tools">
@@ -52,10 +61,12 @@ pub view Classroom(pages: [LessonPage], index: Int) {
         </button>
       </div>
     }
+    // A page with fewer words would otherwise shorten the document, and pull the screen back.
+    <div class="prop" style.height="{@screen_bottom}px"></div>
   </section>
 }
 
-view Beads(pages: [LessonPage], index: Int) {
+view Beads(pages: [LessonPage], index: Int, on.choose: Int) {
   <div class="beads">
     for at, one in pages key at {
       slip = if one.better is none { "" } else { " A win slipped here." }
@@ -64,7 +75,7 @@ view Beads(pages: [LessonPage], index: Int) {
         aria-label="Position {at + 1}"
         aria-description="The {one.favorite.name} could force a win.{slip}"
         aria-current={if at == index { "step" }}
-        on.click={fitting.open_lesson_at(at)}
+        on.click={on.choose(at)}
       >
         <Shape side={one.favorite}/>
         if one.better is not none { <span>"!"</span> }

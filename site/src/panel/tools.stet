@@ -22,7 +22,7 @@ pub view Tools() {
 
 view AfterMatch() {
   if fitting.lesson_index is none {
-    <button class="primary whole" on.click={fitting.open_lesson_at(0)}>
+    <button class="primary whole" on.click={reveal_pairing()}>
       <Icon name={icons.sparkles}/>"Reveal the hidden pairing"
     </button>
   }
@@ -34,6 +34,13 @@ view AfterMatch() {
   >
     <Icon name={icons.shirt}/>"Next cardigan"
   </button>
+}
+
+// The style sheet leaves room for the board and the arrows, unless the window is very short.
+fn reveal_pairing() {
+  fitting.open_lesson_at(0)
+  Window.scroll("html", 0, 0)
+  Window.scroll_into_view("lesson-arrows")
 }
 
 view DuringMatch() {
