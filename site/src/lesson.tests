@@ -1,8 +1,8 @@
 // The gold, as it's built on the player's ribbons.
 import test_tabs { BrowserTab, css }
 import ./reading {
-  bowed, click_all, expect_separate_bows, lines, open_for_two, pin, pinned, the_crossed_six,
-  told_as_own,
+  bowed, click_all, expect_separate_bows, lines, open_for_two, pin, pinned, slip_marks,
+  the_crossed_six, told_as_own,
 }
 
 with test_tabs
@@ -124,4 +124,42 @@ test "a ribbon at a yarn's end that can be left over gives way, and the others s
     .ends_with("Arm 2 is left over, so wherever the yarn goes, a ribbon has the answer.")
   tab.click("Play on from here")
   expect pinned(tab) == the_crossed_six
+}
+
+fn remedy_told(tab: BrowserTab) -> Text { tab.texts(css(".remedy")).join("") }
+
+test "an opening's remedy is an arm that the gold leaves over" {
+  (ribbons, arms) = each(("1d 2e 3f 5h 6j 7c", "4 8"), ("", "2"))
+  tab = open_lesson_with(ribbons)
+  expect ribbons == "" or gold(tab) == ribbons
+  expect arms.words().list().any(arm => {
+    remedy_told(tab) == "The way to keep it was to choose arm {arm}."
+      and slip_marks(tab, "better") == ["Arm {arm}"]
+      and tab.texts(css(".left-over .tag")).has(arm)
+  })
+}
+
+test "a remedy follows the gold ribbon that's said to win" {
+  tab = open_for_two()
+  arm = each(7, 3)
+  pin(tab, "{arm}c")
+  click_all(tab, ["Done", "Arm 2", "Zigzag", "Arm 1", "Stripes", "Arm 6", "Sew it", "Arm 6"])
+  click_all(tab, ["Waves", "Reveal the hidden pairing", "Position 3"])
+  expect moral_told(tab).ends_with("so the ribbon to arm {arm} wins on these fits.")
+  expect remedy_told(tab) == "The way to keep it was to choose arm {arm}."
+  expect slip_marks(tab, "better") == ["{arm}c", "Arm {arm}"]
+}
+
+test "a remedy leaves the gold where an alteration would beat it" {
+  tab = open_for_two()
+  click_all(tab, ["Patterns", "Hand-Me-Down"])
+  pin(tab, "5f")
+  click_all(tab, ["Done", "Arm 7", "Stars", "Arm 5", "Alter a fit", "Arm 3", "Cable", "Sew it"])
+  click_all(tab, ["Cable", "Arm 3", "Stripes", "Arm 1", "Spots", "Arm 2"])
+  click_all(tab, ["Reveal the hidden pairing", "Position 5"])
+  expect gold(tab).contains("5f")
+    and tab.has_text(css(".deed"), "chose Cable. That let the win slip")
+  expect ["Zigzag", "Hearts", "Tartan"].any(
+    sleeve => remedy_told(tab) == "The way to keep it was to choose {sleeve}."
+  )
 }
