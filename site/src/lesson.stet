@@ -2,12 +2,12 @@
 import ./knits { name_of, title_of }
 import ./matches { Match }
 import ./rules/crowds { Crowd, crowd_of, is_crowd_of }
-import ./rules/fits { Side, arm_count }
+import ./rules/fits { Side, Spot, arm_count }
 import ./rules/forcing { is_winning, plain_winner, sure_winner }
 import ./rules/foresight { favorite, winning_turn }
 import ./rules/game { Game }
 import ./rules/moves { Move }
-import ./rules/revealing { Revealed }
+import ./rules/revealing { Revealed, points_to }
 import ./rules/turns { Turn }
 
 pub data LessonPage {
@@ -22,7 +22,7 @@ pub data LessonPage {
 
 // The page shows this position and the move that was made there, and its bead the tailor who can
 // force a win. It marks a slip just where the mover gave a win away, and then names a turn that
-// would have kept it.
+// would have kept it, and that doesn't go against the gold.
 pub spec fn is_true_of(page: LessonPage, positions: [Game], at: Int) -> Bool {
   game = positions.get(at) else return false
   has_slipped = sure_winner(game) == game.mover()
@@ -38,10 +38,20 @@ pub spec fn is_true_of(page: LessonPage, positions: [Game], at: Int) -> Bool {
     and has_its_move
     and page.favorite == sure_winner(game)
     and if page.better is some(turn) {
-      has_slipped and is_winning(game, turn)
+      has_slipped and is_winning(game, turn) and heeds_the_gold(page.revealed, turn)
     } else {
       not has_slipped
     }
+}
+
+// If any step that the gold points to keeps the win, the turn is such a step, and alters nothing.
+spec fn heeds_the_gold(revealed: Revealed, turn: Turn) -> Bool {
+  (game, gold) = (revealed.game, revealed.pairs)
+  if any to: Spot { points_to(game, gold, to) and is_winning(game, Turn { to }) } {
+    turn.alteration is none and points_to(game, gold, turn.to)
+  } else {
+    true
+  }
 }
 
 pub fn pages_for(played: Match) -> List<LessonPage> {

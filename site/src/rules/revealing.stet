@@ -42,6 +42,16 @@ pub spec fn could_reveal(game: Game, pairs: [Fit]) -> Bool {
     }
 }
 
+// A pairing points along the pair at the yarn's end or, before the yarn begins, to any arm that it
+// leaves over.
+pub spec fn points_to(game: Game, pairs: [Fit], to: Spot) -> Bool {
+  if game.yarn.last() is some(end) {
+    to != end and any pair in pairs { pair.touches(end) and pair.touches(to) }
+  } else {
+    to is :arm(_) and every pair in pairs { not pair.touches(to) }
+  }
+}
+
 // There are often several largest pairings, and this finds the one that explains the most. It
 // leaves out the yarn's end if it can, since the mover is then behind. Next it keeps as many pinned
 // ribbons as it can. Last, it agrees with the step that came next if it can, so that a good step

@@ -10,6 +10,8 @@ import ../rules/foresight { favorite, winning_turn }
 import ../rules/game { Game }
 import ../rules/helpers { left_of, most_kept, most_pairs, random_ribbons }
 import ../rules/patterns { Pattern }
+import ../rules/turns { Turn }
+import ../words { advice }
 
 with test_tabs
 
@@ -89,12 +91,32 @@ fn expect_any_slip_marked(tab: BrowserTab, game: Game, next: read Game?) -> Bool
   if winning_turn(game) is some(turn) and next is some(later) and favorite(later) != game.mover() {
     made = if later.yarn == game.yarn { later.alterations.last()?.fit } else { none }
     expect slip_marks(tab, "mistake") == marks_of(game, made, later.yarn.get(game.yarn.size))
-    expect slip_marks(tab, "better") == marks_of(game, turn.alteration, turn.to)
+    expect remedies(game, drawn(tab, ".ribbons"), turn).any(remedy => {
+      slip_marks(tab, "better") == marks_of(game, remedy.alteration, remedy.to)
+        and tab.texts(css(".remedy")) == ["The way to keep it was to {advice(game, remedy)}."]
+    })
+
     return true
   }
 
   expect tab.count(css(".marks, .emblem")) == 0
   false
+}
+
+// The steps that the gold points to and that keep the win. The hint's turn stands if it's one of
+// them, or if there are none.
+fn remedies(game: Game, gold: [Fit], hinted: Turn) -> List<Turn> {
+  pointed = game.steps().filter(to => match game.yarn.last() {
+    some(end) => are_joined(gold, end, to)
+    none => not gold.any(ribbon => ribbon.touches(to))
+  })
+
+  winning = pointed.map(to => Turn { to }).filter(turn => {
+    var next = copy game
+    next.step(turn.to) and favorite(next) == game.mover()
+  })
+
+  if winning.is_empty() or winning.has(hinted) { [hinted] } else { winning }
 }
 
 fn marks_of(game: Game, altered: Fit?, to: Spot?) -> List<Text> {
