@@ -128,7 +128,10 @@ SPEC.md leaves these open.
 - After the count of those pinned, the page says how many of the gold ribbons are the player's, even
   if that's 0. It's always the number of bows.
 - The page's words, and the sleeves that the octopus wears, go with the gold that's drawn. Beads,
-  slips and crowds don't depend on it, so a slip's remedy needn't follow the gold.
+  crowds, hints and where a win slipped don't depend on it.
+- The gold points along the ribbon at the yarn's end or, before the yarn begins, to any arm that's
+  left over. Where such a step would have kept the win, a slip's remedy is that step alone, in words
+  and on the board. Otherwise it's the turn that a hint would have named.
 - Looking through the lesson never changes the pinned ribbons, or anything else in the match.
 
 ### Proved
@@ -170,6 +173,7 @@ where a row says so.
 |-|-|
 | There's a page for each position of the match, with the move that was made there, and a bead that shows who could force a win. | `pages_for` |
 | A page marks a slip just where its move gave a win away, and has a turn that would have kept the win. | `pages_for` |
+| That turn is a step that the gold points to, with no alteration, whenever one of those would have kept the win. | `pages_for` |
 | The gold pairing is as large as possible, among the arms and sleeves that the yarn hasn't left behind. | `Revealed`, `largest_pairing` |
 | The yarn's end has a gold ribbon exactly when the next tailor could win if no more fits were altered. Stepping along that ribbon then wins on those fits. | `Revealed.ribbon` |
 | The gold has as many of the ribbons that you pinned in that position as the two rows above allow. If they allow all of yours, it has them all. | `Revealed`, `no_ribbon_is_corrected`, `pages_for` |

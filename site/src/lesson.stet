@@ -69,22 +69,36 @@ pub fn pages_for(played: Match) -> List<LessonPage> {
 
     next: read Game? = positions.get(at + 1)
     is_slip = favorites[at] == game.mover() and favorites.get(at + 1) == game.mover().other()
-    better = if is_slip { winning_turn(game) } else { none }
-    step_to_explain = if better is some(turn) {
+    hinted = if is_slip { winning_turn(game) } else { none }
+    step_to_explain = if hinted is some(turn) {
       some(turn.to)
     } else {
       next?.yarn.get(game.yarn.size)
     }
 
+    revealed = Revealed(game, played.record.ribbons[at], step_to_explain)
     pages.push(LessonPage {
-      revealed: Revealed(game, played.record.ribbons[at], step_to_explain),
+      revealed,
       favorite: favorites[at],
       made: next.map(later => Move.between(game, later)),
-      better,
+      better: hinted.map(turn => remedy(revealed, turn)),
     })
   }
 
   pages
+}
+
+// The gold follows the hint's step if it can, but pinned ribbons may have led it to another. If the
+// hint has to alter a fit, no step would do.
+fn remedy(revealed: Revealed, hinted: Turn) -> Turn {
+  spec game = revealed.game
+  proved require is_winning(game, hinted)
+  proved require hinted.alteration is none or every to: Spot { not is_winning(game, Turn { to }) }
+  claim is_winning(game, result) and heeds_the_gold(revealed, result)
+
+  pointed = revealed.pointed_steps()
+  if hinted.alteration is not none or pointed.has(hinted.to) { return hinted }
+  winning_turn(revealed.game, favored: pointed) else panic("the hint's turn wins")
 }
 
 // Why the page's pairing is no larger.

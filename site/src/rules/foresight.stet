@@ -2,7 +2,7 @@
 //
 // A plain search would be far too slow, since there are about a hundred alterations to try on
 // every turn. But pairings settle most positions at once, so only the rest are searched.
-import ./fits { Side, arm_count, steps }
+import ./fits { Side, Spot, arm_count, steps }
 import ./forcing { is_winning, plain_winner, spare_arms, sure_winner }
 import ./game { Game }
 import ./pairing { largest_pairing }
@@ -22,7 +22,7 @@ pub fn favorite(game: Game) -> Side {
 
 fn first_winning(game: Game, turns: [Turn]) -> Turn? {
   proved require every turn in turns { is_legal(game, turn) }
-  claim if result is some(turn) { is_winning(game, turn) }
+  claim if result is some(turn) { turns.has(turn) and is_winning(game, turn) }
   claim if result is none {
     every turn in turns { not is_winning(game, turn) }
   }
@@ -37,10 +37,19 @@ fn first_winning(game: Game, turns: [Turn]) -> Turn? {
 }
 
 // A turn that keeps the win, if there's one to keep. It only alters a fit if it has to. It prefers
-// a spare spot, and then one that leaves few replies, so as not to toy with a beaten player.
-pub fn winning_turn(game: Game) -> Turn? {
+// one of the `favored` steps, then a spare spot, and then one that leaves few replies, so as not to
+// toy with a beaten player.
+pub fn winning_turn(game: Game, favored: [Spot] = []) -> Turn? {
   claim (result is none) == (sure_winner(game) != game.mover())
   claim if result is some(turn) { is_winning(game, turn) }
+  claim if result?.alteration is not none {
+    every to: Spot { not is_winning(game, Turn { to }) }
+  }
+
+  claim if any to in favored { is_winning(game, Turn { to }) } {
+    result is some(turn) and turn.alteration is none and favored.has(turn.to)
+  }
+
   claim terminates
   claim never panics except ["deep recursion"]
 
@@ -51,7 +60,18 @@ pub fn winning_turn(game: Game) -> Turn? {
     (not is_spare(game.fits, game.yarn, turn.to), replies.size)
   })
 
-  first_winning(game, plain + altering_turns(game))
+  to_try_first = plain.filter(turn => favored.has(turn.to))
+  prove every to: Spot {
+    if is_winning(game, Turn { to }) { plain.has(Turn { to }) }
+  }
+
+  prove every to in favored {
+    if is_winning(game, Turn { to }) { to_try_first.has(Turn { to }) }
+  }
+
+  first_winning(game, to_try_first)
+    else first_winning(game, plain)
+    else first_winning(game, altering_turns(game))
 }
 
 // A spare spot is a refuge for a tailor who has an alteration, since they can sew a fit to it.

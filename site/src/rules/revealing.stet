@@ -113,6 +113,17 @@ pub fn Revealed.left_over(self) -> List<Spot> {
   @game.spots().filter(spot => not @game.has_passed(spot) and partner(@pairs, spot) is none)
 }
 
+// The steps that the gold points to.
+pub fn Revealed.pointed_steps(self) -> List<Spot> {
+  claim every to: Spot { result.has(to) == points_to(@game, @pairs, to) }
+
+  if @game.yarn.is_empty() {
+    return @game.steps().filter(arm => partner(@pairs, arm) is none)
+  }
+
+  if @ribbon() is some(to) { [to] } else { [] }
+}
+
 // Where the ribbon at the yarn's end leads, if it has one.
 pub fn Revealed.ribbon(self) -> Spot? {
   // On these fits, the ribbon is a winning step, and without one no step wins.
