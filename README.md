@@ -177,6 +177,7 @@ where a row says so.
 | The gold pairing is as large as possible, among the arms and sleeves that the yarn hasn't left behind. | `Revealed`, `largest_pairing` |
 | The yarn's end has a gold ribbon exactly when the next tailor could win if no more fits were altered. Stepping along that ribbon then wins on those fits. | `Revealed.ribbon` |
 | The gold has as many of the ribbons that you pinned in that position as the two rows above allow. If they allow all of yours, it has them all. | `Revealed`, `no_ribbon_is_corrected`, `pages_for` |
+| Unless a page is a slip, its gold points to the step that was made there, wherever that costs no pair and no pinned ribbon, and the yarn's end can't be left over. | `Revealed.new`, `prefer`, `pages_for` |
 | The ribbons that get a bow, and are counted as yours, are just those that are both gold and pinned there, each once. | `Revealed.own` |
 | A page says "Even so" just where the tailor who can force a win isn't the one who would win if no more fits were altered. | `LessonPage.is_upset` |
 | "Even so" names a turn exactly when that tailor is to move and the page isn't a slip. That turn keeps the win. | `LessonPage.upsetting_turn` |

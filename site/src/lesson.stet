@@ -61,6 +61,11 @@ pub fn pages_for(played: Match) -> List<LessonPage> {
   // Each page is built on the ribbons of its own position.
   claim every at, page in result { page.revealed.pinned == played.record.ribbons[at] }
 
+  // Its gold prefers the step that was made there, unless that was a slip.
+  claim every page in result {
+    if page.better is none and page.made is some(:step(to)) { page.revealed.prefers(to) }
+  }
+
   positions = played.history + [played.game]
   favorites = positions.map(favorite)
   var pages = List<LessonPage>()

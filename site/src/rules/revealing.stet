@@ -2,7 +2,7 @@
 import ./fits { Fit, Spot, may_step }
 import ./game { Game }
 import ./keeping { keeps_most, kept_count, largest_keeping }
-import ./pairing { is_largest, largest_size, partner }
+import ./pairing { is_largest, is_pairing, largest_size, partner }
 import ./ribbons { may_pin }
 import ./strategy { can_win, free, free_fits }
 
@@ -52,6 +52,16 @@ pub spec fn points_to(game: Game, pairs: [Fit], to: Spot) -> Bool {
   }
 }
 
+// The gold points to this step, unless that would cost a pair or a pinned ribbon, or would pair a
+// yarn's end that can be left over.
+pub spec fn Revealed.prefers(self, to: Spot) -> Bool {
+  points_to(@game, @pairs, to) or every other: List<Fit> {
+    if could_reveal(@game, other) and points_to(@game, other, to) {
+      kept_count(other, @pinned) < kept_count(@pairs, @pinned)
+    }
+  }
+}
+
 // There are often several largest pairings, and this finds the one that explains the most. It
 // leaves out the yarn's end if it can, since the mover is then behind. Next it keeps as many pinned
 // ribbons as it can. Last, it agrees with the step that came next if it can, so that a good step
@@ -59,6 +69,7 @@ pub spec fn points_to(game: Game, pairs: [Fit], to: Spot) -> Bool {
 pub fn Revealed.new(game: Game, pinned: [Fit], next_step: Spot?) -> Revealed {
   proved require may_pin(game, pinned)
   claim result.game == game and result.pinned == pinned
+  claim if next_step is some(to) { result.prefers(to) }
 
   fits = free_fits(game.fits, passed(game.yarn))
   var pairs = largest_keeping(fits, pinned)
@@ -86,6 +97,13 @@ pub fn Revealed.new(game: Game, pinned: [Fit], next_step: Spot?) -> Revealed {
 fn prefer(edit pairs: List<Fit>, fits: [Fit], pinned: [Fit], preferred: [Fit]) {
   proved require keeps_most(fits, pinned, pairs) and every fit in preferred { fits.has(fit) }
   claim keeps_most(fits, pinned, pairs)
+  claim every as_good: List<Fit> {
+    if is_pairing(preferred, as_good)
+        and as_good.size >= pairs.size
+        and kept_count(as_good, pinned) >= kept_count(pairs, pinned) {
+      is_pairing(preferred, pairs)
+    }
+  }
 
   other = largest_keeping(preferred, pinned)
   if other.size == pairs.size and kept_count(other, pinned) == kept_count(pairs, pinned) {
