@@ -30,13 +30,6 @@ to pick out its fits, and click one that's lit to take the yarn there.
 Mathematicians know the game, without its alterations, as undirected vertex geography. The tailor
 who's to move can win exactly when every largest pairing of what's left uses the end of the yarn.
 
-## An open question
-
-Should a pinned ribbon stay in the gold when it would pair a yarn's end that can be left over? For
-now it gives way. The lesson reads who's ahead from whether that end has a gold ribbon, so keeping it
-would show a losing step as a winning one. The page counts the ribbons that stayed, and doesn't say
-why one went.
-
 ## The rules that it keeps
 
 SPEC.md leaves these open.
@@ -123,6 +116,7 @@ SPEC.md leaves these open.
   step didn't follow them. A page with nothing pinned has the lesson's own gold.
 - Two rules come first: the gold is as large as possible, and it leaves out the yarn's end whenever
   a largest pairing can. Where the player's ribbons can't all stay under those, as many stay as can.
+  So a pinned ribbon gives way where it would pair a yarn's end that can be left over.
 - A gold ribbon has a bow exactly when the player had it pinned in that position, and a screen reader
   is told so at both of its ends. A pinned ribbon that gave way isn't drawn.
 - After the count of those pinned, the page says how many of the gold ribbons are the player's, even
