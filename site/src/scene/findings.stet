@@ -1,7 +1,7 @@
 // The marks of a chain and of a crowd. Each has a shape of its own, so neither relies on its color.
 import ../rules/crowds { Crowd }
 import ../rules/fits { Fit, every_spot }
-import ./curves { Curve, point }
+import ./curves { Curve, Point, point }
 import ./layout { Layout }
 
 // A row of dots runs down each unpinned fit, and back up each ribbon between them. The legs are
@@ -15,13 +15,17 @@ pub view Chain(layout: Layout, links: [Fit]) {
     }
   </g>
   <g class="order">
-    for at, leg in legs key at {
-      <g transform="translate({leg.at(0.38).text()})">
+    for at, place in number_places(layout, links) key at {
+      <g transform="translate({place.text()})">
         <circle r="15"/>
         <text y="7">"{at + 1}"</text>
       </g>
     }
   </g>
+}
+
+fn number_places(layout: Layout, links: [Fit]) -> List<Point> {
+  legs_of(layout, links).map(leg => leg.at(0.38))
 }
 
 fn legs_of(layout: Layout, links: [Fit]) -> List<Curve> {

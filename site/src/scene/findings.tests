@@ -1,3 +1,4 @@
+import random
 import test_tabs { css }
 import ../reading { click_all, open_for_two, pin }
 import ../rules/helpers { fit }
@@ -24,9 +25,35 @@ test "a chain whose first and last legs cross shows three numbers, each on its l
   }
 }
 
-fn lies_on(line: Curve, place: curves.Point) -> Bool {
+fn lies_on(line: Curve, place: Point) -> Bool {
   any step in 0..=1000 {
     on_line = line.at(F64(step) / 1000.0)
     (on_line.x - place.x).abs() < 1.0 and (on_line.y - place.y).abs() < 1.0
+  }
+}
+
+// Some cardigan has any chain of distinct arms and sleeves, and a number is 33 across.
+test "every number lies on its own leg, clear of the arms' tags and of the others, in any chain" (
+  seed: Int,
+) {
+  var rng = random.new(seed)
+  layout = Layout { is_narrow: rng.chance(0.7), sleeve_count: rng.between(9, 12) }
+  link_count = each(rng.between(1, 7), 8)
+  var arms = rng.sample(List.filled_by(8, arm => arm), link_count)
+  var sleeves = rng.sample(List.filled_by(layout.sleeve_count, sleeve => sleeve), link_count)
+
+  // Nearly every leg then crosses every other.
+  if rng.chance(0.3) {
+    (arms, sleeves) = (arms.sorted(), sleeves.sorted().reversed())
+  }
+
+  places = number_places(layout, List.filled_by(link_count, at => fit(arms[at], sleeves[at])))
+  expect places.size == 2 * link_count - 1
+  for at, place in places {
+    expect lies_on(layout.fit(fit(arms[(at + 1) / 2], sleeves[at / 2])), place)
+    expect 324.0 <= place.y <= 532.0
+    for other in places[..at] {
+      expect (place.x - other.x).abs() > 33.1 or (place.y - other.y).abs() > 33.1
+    }
   }
 }
