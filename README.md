@@ -103,6 +103,8 @@ SPEC.md leaves these open.
   all the arms left that some largest pairing leaves out, and all the sleeves left that they fit.
   Those arms outnumber those sleeves by exactly the number that it says must go without.
 - A chain is a row of dots with its legs numbered, and a crowd's arms and sleeves have triangles.
+- No number of a chain hides another. Each slides along its own leg to where there's room, and
+  prefers a place that's clear of the other legs.
 - The verdict goes when the ribbons or the position change, or pinning ends.
 - Every page of the lesson gives that same reason for its pairing's size, and marks any crowd. Where
   a position had ribbons pinned, it says how many of a possible how many.
@@ -222,6 +224,9 @@ reasoning from pairings agrees with them is part of the proof.
   ribbons are compared with an exhaustive search.
 - That no bow hides another. Eight ribbons are crossed at random on every size of board, and one set
   of six is measured in Chromium at two widths.
+- That no number of a chain hides another. Numbers start at berths and only move to where there's
+  room. Every pair of berths is compared, on every size of board. Random chains of up to fifteen
+  legs are placed, and one is measured in Chromium at two widths.
 - That a page with nothing pinned has the gold that it had before. Two such pages are written out.
 - That Check counts as help, and when its verdict goes.
 - That pressing a control never drops the focus. The buttons of thirteen screens are pressed by

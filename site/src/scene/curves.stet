@@ -32,6 +32,12 @@ pub fn Curve.beside(self, along: F64, distance: F64) -> Point {
   point(here.x - dy * scale, here.y + dx * scale)
 }
 
+// How far to one side of the curve a point is, as seen from this far along it.
+pub fn Curve.sideways_to(self, along: F64, place: Point) -> F64 {
+  (here, aside) = (@at(along), @beside(along, 1.0))
+  (place.x - here.x) * (aside.x - here.x) + (place.y - here.y) * (aside.y - here.y)
+}
+
 const outline_points = 40
 
 // The outline of a limb that narrows evenly along the curve, leaving out the part before `start`.

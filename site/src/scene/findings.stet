@@ -1,44 +1,28 @@
 // The marks of a chain and of a crowd. Each has a shape of its own, so neither relies on its color.
 import ../rules/crowds { Crowd }
 import ../rules/fits { Fit, every_spot }
-import ./curves { Curve, Point, point }
+import ./curves { point }
 import ./layout { Layout }
+import ./numbering { legs_of, number_places }
 
 // A row of dots runs down each unpinned fit, and back up each ribbon between them. The legs are
 // numbered in order.
 pub view Chain(layout: Layout, links: [Fit]) {
-  legs = legs_of(layout, links)
+  legs = legs_of(links)
 
   <g class="chain">
     for at, leg in legs key at {
-      <path class={if at % 2 == 0 { "link" } else { "back" }} d={leg.path()}/>
+      <path class={if leg.is_link { "link" } else { "back" }} d={layout.fit(leg.fit).path()}/>
     }
   </g>
   <g class="order">
-    for at, place in number_places(layout, links) key at {
+    for at, place in number_places(layout, legs) key at {
       <g transform="translate({place.text()})">
         <circle r="15"/>
         <text y="7">"{at + 1}"</text>
       </g>
     }
   </g>
-}
-
-fn number_places(layout: Layout, links: [Fit]) -> List<Point> {
-  legs_of(layout, links).map(leg => leg.at(0.38))
-}
-
-fn legs_of(layout: Layout, links: [Fit]) -> List<Curve> {
-  var legs = List<Curve>()
-  for at, link in links {
-    if at > 0 {
-      legs.push(layout.line(:sleeve(links[at - 1].sleeve), :arm(link.arm)))
-    }
-
-    legs.push(layout.fit(link))
-  }
-
-  legs
 }
 
 // A triangle sits just above each arm's tip, and on each sleeve's cuff.

@@ -2,6 +2,8 @@ import random
 import test_tabs { css }
 import ../reading { click_all, open_for_two, pin }
 import ../rules/helpers { fit }
+import ../rules/ribbons { are_apart }
+import ./curves { Curve, point }
 
 test "a chain whose first and last legs cross shows three numbers, each on its leg" with test_tabs {
   tab = open_for_two()
@@ -47,13 +49,44 @@ test "every number lies on its own leg, clear of the arms' tags and of the other
     (arms, sleeves) = (arms.sorted(), sleeves.sorted().reversed())
   }
 
-  places = number_places(layout, List.filled_by(link_count, at => fit(arms[at], sleeves[at])))
+  links = List.filled_by(link_count, at => fit(arms[at], sleeves[at]))
+  places = number_places(layout, legs_of(links))
   expect places.size == 2 * link_count - 1
   for at, place in places {
     expect lies_on(layout.fit(fit(arms[(at + 1) / 2], sleeves[at / 2])), place)
     expect 324.0 <= place.y <= 532.0
     for other in places[..at] {
       expect (place.x - other.x).abs() > 33.1 or (place.y - other.y).abs() > 33.1
+    }
+  }
+}
+
+test "no two berths touch, for any two legs that could be in one chain, on any board" {
+  layout = Layout { is_narrow: each(true, false), sleeve_count: each(9..=12) }
+  fits = List.filled_by(8 * layout.sleeve_count, at => fit(at % 8, at / 8))
+  legs = fits.map(fit => Leg { fit, is_link: true }) + fits.map(fit => Leg { fit, is_link: false })
+  berths = legs.map(leg => layout.fit(leg.fit).at(leg.berth()))
+  for at, leg in legs {
+    expect 324.0 <= berths[at].y <= 532.0
+    for earlier, other in legs[..at] {
+      if leg.is_link != other.is_link or are_apart(leg.fit, other.fit) {
+        expect are_clear(berths[at], berths[earlier])
+      }
+    }
+  }
+}
+
+test "a number moves off a crossing, and otherwise sits a little before the middle of its leg" {
+  layout = Layout { is_narrow: false, sleeve_count: 10 }
+  alone = fit(2, 6)
+  expect (number_places(layout, legs_of([alone]))[0].y - layout.fit(alone).at(0.38).y).abs() < 0.1
+  legs = legs_of([alone, fit(4, 1)])
+  for at, place in number_places(layout, legs) {
+    for other in legs.filter(leg => leg != legs[at]) {
+      expect every step in 0..=1000 {
+        on_line = layout.fit(other.fit).at(F64(step) / 1000.0)
+        (on_line.x - place.x).hypot(on_line.y - place.y) > 20.0
+      }
     }
   }
 }
