@@ -104,7 +104,7 @@ SPEC.md leaves these open.
   Those arms outnumber those sleeves by exactly the number that it says must go without.
 - A chain is a row of dots with its legs numbered, and a crowd's arms and sleeves have triangles.
 - No number of a chain hides another. Each slides along its own leg to where there's room, and
-  prefers a place that's clear of the other legs.
+  prefers a place that's clear of the other legs, and then of the bows.
 - The verdict goes when the ribbons or the position change, or pinning ends.
 - Every page of the lesson gives that same reason for its pairing's size, and marks any crowd. Where
   a position had ribbons pinned, it says how many of a possible how many.

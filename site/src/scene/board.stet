@@ -42,7 +42,7 @@ pub view Board(picture: Picture, on.choose: Spot) {
       <Yarn layout={@plan} yarn={picture.game.yarn}/>
       <Alterations layout={@plan} game={picture.game} proposed={picture.altering?.fit()}/>
       match picture.finding {
-        some(:chain(links)) => <Chain layout={@plan} links={links}/>
+        some(:chain(links)) => <Chain layout={@plan} links={links} ribbons={picture.pinned}/>
         some(:largest(crowd)) => <CrowdMarks layout={@plan} crowd={crowd}/>
         none => {}
       }

@@ -4,8 +4,8 @@ import ./curves { Point }
 import ./layout { Layout }
 
 // These include the outline.
-const bow_width = 46.0
-const bow_height = 26.5
+pub const bow_width = 46.0
+pub const bow_height = 26.5
 
 // How far down its ribbon a bow can be tied, in order of preference. Every fit is at the same
 // height at each of these, so they make eight rows, a bow's height apart. However the ribbons
@@ -29,7 +29,7 @@ pub view Bows(layout: Layout, own: [Fit], ribbons: [Fit]) {
   </g>
 }
 
-fn places_for(layout: Layout, own: [Fit], ribbons: [Fit]) -> List<Point> {
+pub fn places_for(layout: Layout, own: [Fit], ribbons: [Fit]) -> List<Point> {
   var places = List<Point>()
   for ribbon in own {
     line = layout.fit(ribbon)

@@ -1,14 +1,16 @@
 // The marks of a chain and of a crowd. Each has a shape of its own, so neither relies on its color.
 import ../rules/crowds { Crowd }
 import ../rules/fits { Fit, every_spot }
+import ./bows
 import ./curves { point }
 import ./layout { Layout }
 import ./numbering { legs_of, number_places }
 
 // A row of dots runs down each unpinned fit, and back up each ribbon between them. The legs are
 // numbered in order.
-pub view Chain(layout: Layout, links: [Fit]) {
+pub view Chain(layout: Layout, links: [Fit], ribbons: [Fit]) {
   legs = legs_of(links)
+  places = number_places(layout, legs, bows.places_for(layout, ribbons, ribbons))
 
   <g class="chain">
     for at, leg in legs key at {
@@ -16,7 +18,7 @@ pub view Chain(layout: Layout, links: [Fit]) {
     }
   </g>
   <g class="order">
-    for at, place in number_places(layout, legs) key at {
+    for at, place in places key at {
       <g transform="translate({place.text()})">
         <circle r="15"/>
         <text y="7">"{at + 1}"</text>

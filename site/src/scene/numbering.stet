@@ -4,6 +4,7 @@
 // slides to the best place that's clear of the rest. It can always stay put, so it never runs out
 // of room.
 import ../rules/fits { Fit }
+import ./bows { bow_height, bow_width }
 import ./curves { Point }
 import ./layout { Layout }
 
@@ -45,15 +46,17 @@ fn Leg.best_stop(self) -> F64 {
   if @is_link { 0.38 } else { 0.62 }
 }
 
-pub fn number_places(layout: Layout, legs: [Leg]) -> List<Point> {
+pub fn number_places(layout: Layout, legs: [Leg], bow_places: [Point]) -> List<Point> {
   var places = legs.map(leg => layout.fit(leg.fit).at(leg.berth()))
   for at, leg in legs {
     line = layout.fit(leg.fit)
     others = places[..at] + places[at + 1..]
     free = stops.filter(stop => others.all(other => are_clear(other, line.at(stop))))
-    best = free.max_by(
-      stop => (room_beside(layout, leg, legs, stop), -(stop - leg.best_stop()).abs())
-    ) else continue
+    best = free.max_by(stop => {
+      spares_bows = not bow_places.any(bow => covers(line.at(stop), bow))
+      (room_beside(layout, leg, legs, stop), spares_bows, -(stop - leg.best_stop()).abs())
+    }) else continue
+
     places[at] = line.at(best)
   }
 
@@ -64,8 +67,13 @@ fn are_clear(a: Point, b: Point) -> Bool {
   (a.x - b.x).abs() >= number_size or (a.y - b.y).abs() >= number_size
 }
 
-// At this distance from another leg, a number doesn't touch its dots.
-const ample_room = 24.0
+fn covers(number: Point, bow: Point) -> Bool {
+  (number.x - bow.x).abs() < (number_size + bow_width) / 2.0
+    and (number.y - bow.y).abs() < (number_size + bow_height) / 2.0
+}
+
+// At this distance from the other legs, it's plain which one a number is on.
+const ample_room = 40.0
 
 // A number at a crossing would seem to be on both legs.
 fn room_beside(layout: Layout, leg: Leg, legs: [Leg], stop: F64) -> F64 {

@@ -24,6 +24,7 @@ test "a chain whose first and last legs cross shows three numbers, each on its l
     middle = (box.x + box.width / 2.0 - board.x, box.y + box.height / 2.0 - board.y)
     expect lies_on(layout.fit(leg), point(middle.0 * scale, middle.1 * scale))
     expect boxes[..at].all(earlier => not earlier.overlaps(box))
+    expect tab.bounding_boxes(css(".bows > *")).all(bow => not bow.overlaps(box))
   }
 }
 
@@ -50,7 +51,9 @@ test "every number lies on its own leg, clear of the arms' tags and of the other
   }
 
   links = List.filled_by(link_count, at => fit(arms[at], sleeves[at]))
-  places = number_places(layout, legs_of(links))
+  legs = legs_of(links)
+  ribbons = legs.filter(leg => not leg.is_link).map(leg => leg.fit)
+  places = number_places(layout, legs, bows.places_for(layout, ribbons, ribbons))
   expect places.size == 2 * link_count - 1
   for at, place in places {
     expect lies_on(layout.fit(fit(arms[(at + 1) / 2], sleeves[at / 2])), place)
@@ -79,9 +82,10 @@ test "no two berths touch, for any two legs that could be in one chain, on any b
 test "a number moves off a crossing, and otherwise sits a little before the middle of its leg" {
   layout = Layout { is_narrow: false, sleeve_count: 10 }
   alone = fit(2, 6)
-  expect (number_places(layout, legs_of([alone]))[0].y - layout.fit(alone).at(0.38).y).abs() < 0.1
+  expect (number_places(layout, legs_of([alone]), [])[0].y - layout.fit(alone).at(0.38).y).abs()
+    < 0.1
   legs = legs_of([alone, fit(4, 1)])
-  for at, place in number_places(layout, legs) {
+  for at, place in number_places(layout, legs, []) {
     for other in legs.filter(leg => leg != legs[at]) {
       expect every step in 0..=1000 {
         on_line = layout.fit(other.fit).at(F64(step) / 1000.0)
