@@ -38,6 +38,48 @@ async function checkTheShortMatch(open, theme) {
   expectContrast(`${theme}, the gold`, await marks(tab, ".ribbons path"), forShapes, 6);
 }
 
+// One tour of every kind of screen. Each stop is reached by clicking on from the one before.
+const tour = [
+  "A friend",
+  "Pin ribbons, Arm 1, Argyle, Arm 2, Hearts, Arm 3, Cable, Arm 5, Tartan, Arm 6, Stars, Arm 7, Zigzag, Check",
+  "Arm 7, Zigzag, Arm 2, Zigzag, Arm 4, Hearts, Arm 6, Stars, Arm 3, Cable, Arm 6, Cable, Check, Arm 3",
+  "Done, Arm 1, Lace",
+  "Purl",
+  "Keep playing, Spots, Arm 6",
+  "Sew it, Arm 6, Alter a fit, Arm 8, Tartan",
+  "Snip it, Lace",
+  "Reveal the hidden pairing",
+  "Position 2",
+  "Position 5",
+  "Patterns",
+  "Sunday Best, Arm 5, Alter a fit, Arm 2, Stars, Sew it, Cable, Arm 7, Reveal the hidden pairing, Position 2",
+];
+
+const drawing = ":is(.fits, .pinned, .bows, .ribbons, .yarn, .chain, .order, .crowd, .marks) > *, .stitches, .patch";
+
+// If the tour stopped showing one of these, it would be going untested.
+const sights = [".passed", ".pinned *", ".chain .back", ".crowd *", ".sew", ".snip", ".proposed", ".flag", ".label", ".bead span"];
+
+async function checkEveryScreen(open, theme) {
+  const tab = await open(forcedThemes[theme]);
+  let unseen = sights;
+  for (const clicks of tour) {
+    await tab.click(clicks);
+    const where = `${theme}, after ${clicks}`;
+    const isInDialog = await tab.run(() => !!document.querySelector("dialog"));
+    expectContrast(where, await words(tab, isInDialog ? "dialog" : "body"), forWords);
+    if (isInDialog) continue;
+    expectContrast(where, await marks(tab, drawing), forShapes);
+    expectContrast(where, await standingOut(tab, ".offered .tag", unlit), forShapes);
+    unseen = await tab.run(unseen => unseen.filter(sight => !document.querySelector(sight)), unseen);
+  }
+
+  expect(unseen.length === 0, `the tour never showed ${unseen.join(", ")}`);
+}
+
 await withChromium(async open => {
-  for (const theme in forcedThemes) await checkTheShortMatch(open, theme);
+  for (const theme in forcedThemes) {
+    await checkTheShortMatch(open, theme);
+    await checkEveryScreen(open, theme);
+  }
 });
