@@ -5,7 +5,7 @@ written in Stet. Stet's pages are experimental, and this one has been tried only
 
     stet run --watch                 # serves the page
     stet prove --thorough            # proves its claims
-    stet test --thorough --scripts   # runs its tests, a few of them in Chromium
+    stet test --thorough --scripts   # runs its tests, some of them in Chromium
 
 ## How to play
 
@@ -65,6 +65,9 @@ SPEC.md leaves these open.
 - A bead is round where the arms could force a win, and a diamond where the sleeves could. It tells
   a screen reader the same, and whether a win slipped.
 - The cardigan's name shows at every width.
+- In a high-contrast theme, light or dark, the board keeps its own colors on dark water. What can be
+  chosen is lit, the other tags are dark, and the fits that the yarn has passed are dashed. The rest
+  of the page takes the theme's colors, with its highlight on the chosen rival and pattern.
 
 ### Pinning
 
@@ -233,6 +236,8 @@ reasoning from pairings agrees with them is part of the proof.
   keyboard. What a screen reader is told is read from the markup, and no real one has been tried.
 - What's in sight, at nine sizes of window and by each way of starting a match, and that turning a
   page doesn't scroll. Phones and touch are emulated.
+- That every word, line and mark shows in both high-contrast themes, and that what can be chosen
+  stands out. test/colors.mjs measures their contrast on thirteen screens, in Chromium's emulation.
 - That doing what a hint says makes its turn, whatever was pressed before it or since.
 - The words of the hints, the verdicts, the lesson and the prompts; Unpick; awarding and keeping
   buttons; and that Hem is stronger than Purl.

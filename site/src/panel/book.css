@@ -33,3 +33,9 @@ h2 { margin: 0; font-size: 1.6rem; }
 @media (max-width: 699px) {
   .patterns { grid-template-columns: repeat(2, 1fr); }
 }
+
+@media (forced-colors: active) {
+  .entry[aria-current] { background: Highlight; color: HighlightText; box-shadow: none; }
+  .entry small { color: inherit; }
+  .earned i { forced-color-adjust: none; }
+}

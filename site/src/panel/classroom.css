@@ -32,3 +32,9 @@ b { color: var(--outline); white-space: nowrap; }
 .remedy { display: block; margin-top: 0.2rem; }
 
 .prop { position: absolute; top: 0; width: 1px; visibility: hidden; }
+
+@media (forced-colors: active) {
+  .bead { forced-color-adjust: none; border-color: transparent; background: none; color: var(--outline); }
+  .bead[aria-current] { box-shadow: 0 0 0 2px Canvas, 0 0 0 4px CanvasText; }
+  .bead:focus-visible { outline-color: CanvasText; outline-offset: 5px; }
+}

@@ -15,3 +15,9 @@ h3 { margin: 0 0 0.4rem; font-size: 1.05rem; }
 .rivals button[aria-pressed="true"] { background: #f1e1bf; box-shadow: inset 0 0 0 2px #8a683a; }
 .rivals small { font-size: 0.72rem; }
 .habit { margin-top: 0.4rem; text-align: center; }
+
+@media (forced-colors: active) {
+  .tailor[aria-current] { outline: 2px solid Highlight; }
+  .rivals button[aria-pressed="true"] { background: Highlight; color: HighlightText; box-shadow: none; }
+  .rivals small { color: inherit; }
+}

@@ -97,6 +97,15 @@
   transform-origin: bottom left;
 }
 
+/* Forced colors would take away the dark water that the drawing is made for, and light nothing. So
+   the board brings its own water, and only what can be chosen has a pale tag. */
+@media (forced-colors: active) {
+  .board { forced-color-adjust: none; border-radius: 12px; background: var(--sea); }
+  .peg { border-color: transparent; }
+  .peg .tag { border-color: var(--thread); }
+  .arms .tag { background: #173947; color: var(--foam); }
+}
+
 @media (prefers-reduced-motion: no-preference) {
   .remark { animation: speak 0.3s ease-out; }
 }

@@ -14,6 +14,11 @@ path { fill: none; stroke-linecap: round; }
 .ball { stroke: #8f231b; stroke-width: 2.2; }
 .ball circle { fill: var(--yarn); }
 
+@media (forced-colors: active) {
+  .fit { stroke: #a9d3d8; }
+  .fit.passed { opacity: 0.55; stroke-dasharray: 3 6; }
+}
+
 @media (prefers-reduced-motion: no-preference) {
   .strand .edge, .strand .core { stroke-dasharray: 1 2; animation: unwind 0.5s ease-out; }
   .strand .twist { animation: appear 0.3s 0.4s backwards; }
