@@ -38,6 +38,21 @@ async function checkTheShortMatch(open, theme) {
   expectContrast(`${theme}, the gold`, await marks(tab, ".ribbons path"), forShapes, 6);
 }
 
+function fillStorage() {
+  for (let size = 1 << 23, key = 0; size >= 1; ) {
+    try { localStorage.setItem(key++, "x".repeat(size)); } catch { size >>= 1; }
+  }
+}
+
+async function checkDismiss(open) {
+  const tab = await open({});
+  await tab.click("A friend");
+  await tab.run(fillStorage);
+  await tab.click("Arm 2");
+  const dismiss = (await words(tab, "button")).filter(([word]) => word === "Dismiss");
+  expectContrast("a refused save", dismiss, forWords, 1);
+}
+
 // One tour of every kind of screen. Each stop is reached by clicking on from the one before.
 const tour = [
   "A friend",
@@ -78,6 +93,7 @@ async function checkEveryScreen(open, theme) {
 }
 
 await withChromium(async open => {
+  await checkDismiss(open);
   for (const theme in forcedThemes) {
     await checkTheShortMatch(open, theme);
     await checkEveryScreen(open, theme);

@@ -1,5 +1,5 @@
-import test_tabs { BrowserTab, css, open_tab }
-import ./reading { click_all, has_focus }
+import test_tabs { BrowserTab, css, open_tab, role }
+import ./reading { click_all, has_focus, strands }
 
 with test_tabs
 
@@ -72,4 +72,15 @@ test "Escape ends pinning without dropping the focus" {
   tab.focus(each("Clear", "Check", "Swap along it", "Done"))
   tab.press("escape")
   expect tab.is_visible("Pin ribbons") and has_focus(tab, ".prompt .tools")
+}
+
+test "dismissing the notice of a refused save hands the focus to the match, which plays on" {
+  tab = open_screen("A friend", "tab")
+  tab.set_storage_full(true)
+  tab.click("Arm 2")
+  expect tab.has_text(role(:alert), "couldn't be saved")
+  tab.press_in("Dismiss", "enter")
+  expect tab.count(role(:alert)) == 0 and has_focus(tab, ".prompt .tools")
+  tab.click("Hearts")
+  expect strands(tab) == "2e"
 }
