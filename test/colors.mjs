@@ -8,6 +8,12 @@ const forcedThemes = {
   "forced dark": { "forced-colors": "active", "prefers-color-scheme": "dark" },
 };
 
+const themes = {
+  "light": { "prefers-color-scheme": "light" },
+  "dark": { "prefers-color-scheme": "dark" },
+  ...forcedThemes,
+};
+
 // WCAG's least contrasts.
 const forWords = 4.5, forShapes = 3;
 
@@ -73,20 +79,26 @@ const tour = [
 const drawing = ":is(.fits, .pinned, .bows, .ribbons, .yarn, .chain, .order, .crowd, .marks) > *, .stitches, .patch";
 
 // If the tour stopped showing one of these, it would be going untested.
-const sights = [".passed", ".pinned *", ".chain .back", ".crowd *", ".sew", ".snip", ".proposed", ".flag", ".label", ".bead span"];
+const sights = [
+  ".passed", ".pinned *", ".chain .back", ".crowd *", ".sew", ".snip", ".proposed", ".flag", ".label",
+  ".bead span", "[role=alert]",
+];
 
+// With storage full, each screen has the notice of a refused save too. In the page's own colors,
+// some lines are meant to be faint, so only the words are measured.
 async function checkEveryScreen(open, theme) {
-  const tab = await open(forcedThemes[theme]);
+  const tab = await open(themes[theme]);
+  await tab.run(fillStorage);
   let unseen = sights;
   for (const clicks of tour) {
     await tab.click(clicks);
     const where = `${theme}, after ${clicks}`;
     const isInDialog = await tab.run(() => !!document.querySelector("dialog"));
     expectContrast(where, await words(tab, isInDialog ? "dialog" : "body"), forWords);
-    if (isInDialog) continue;
+    unseen = await tab.run(unseen => unseen.filter(sight => !document.querySelector(sight)), unseen);
+    if (isInDialog || !(theme in forcedThemes)) continue;
     expectContrast(where, await marks(tab, drawing), forShapes);
     expectContrast(where, await standingOut(tab, ".offered .tag", unlit), forShapes);
-    unseen = await tab.run(unseen => unseen.filter(sight => !document.querySelector(sight)), unseen);
   }
 
   expect(unseen.length === 0, `the tour never showed ${unseen.join(", ")}`);
@@ -94,8 +106,6 @@ async function checkEveryScreen(open, theme) {
 
 await withChromium(async open => {
   await checkDismiss(open);
-  for (const theme in forcedThemes) {
-    await checkTheShortMatch(open, theme);
-    await checkEveryScreen(open, theme);
-  }
+  for (const theme in forcedThemes) await checkTheShortMatch(open, theme);
+  for (const theme in themes) await checkEveryScreen(open, theme);
 });

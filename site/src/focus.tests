@@ -6,6 +6,9 @@ with test_tabs
 const lost_match = "Arm 1, Spots, Arm 6, Sew it, Arm 6, Lace"
 const in_lesson = "{lost_match}, Reveal the hidden pairing"
 
+// A screen that begins with this is reached while the browser's storage is full.
+const with_no_room = "With no room: "
+
 // What to click to reach each kind of screen, in a match with a friend.
 const screens: List<Text> = [
   "Arm 2",
@@ -21,12 +24,15 @@ const screens: List<Text> = [
   "{in_lesson}, Position 2",
   "{in_lesson}, Position 5",
   "{in_lesson}, Patterns",
+  "{with_no_room}Arm 2",
+  "{with_no_room}{in_lesson}",
 ]
 
 fn open_screen(clicks: Str, browser: Str) -> BrowserTab {
   tab = open_tab("/", browser: browser)
   tab.click("A friend")
-  click_all(tab, clicks.split_text(", "))
+  tab.set_storage_full(clicks.starts_with(with_no_room))
+  click_all(tab, clicks.replace(with_no_room, "").split_text(", "))
   tab
 }
 
