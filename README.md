@@ -45,6 +45,9 @@ SPEC.md leaves these open.
 - Open tabs play their own matches. The browser keeps just one, so a tab that opens or reloads gets
   the match that changed last. If the browser refuses a save, the page says so and plays on, and a
   reload gets the last match that was saved.
+- The notice of a refused save lies at the top of the screen, until it's dismissed or a save works.
+  Once it's dismissed, it comes back only when there's a change in what can't be saved, of the match
+  and the tin.
 - If the kept match can't be read, or the rules don't allow it, a fresh one begins on the latest
   pattern and rival, and the page says so until a person moves. That costs no buttons.
 - A damaged tin of buttons isn't rescued. If it can't be read, or names a pattern or a rival from a
@@ -232,12 +235,13 @@ reasoning from pairings agrees with them is part of the proof.
   legs are placed, and one is measured in Chromium at two widths.
 - That a page with nothing pinned has the gold that it had before. Two such pages are written out.
 - That Check counts as help, and when its verdict goes.
-- That pressing a control never drops the focus. The buttons of thirteen screens are pressed by
+- That pressing a control never drops the focus. The buttons of fifteen screens are pressed by
   keyboard. What a screen reader is told is read from the markup, and no real one has been tried.
 - What's in sight, at nine sizes of window and by each way of starting a match, and that turning a
   page doesn't scroll. Phones and touch are emulated.
 - That every word, line and mark shows in both high-contrast themes, and that what can be chosen
   stands out. test/colors.mjs measures their contrast on thirteen screens, in Chromium's emulation.
+  It measures the words in the page's own colors too, including the notice of a refused save.
 - That doing what a hint says makes its turn, whatever was pressed before it or since.
 - The words of the hints, the verdicts, the lesson and the prompts; Unpick; awarding and keeping
   buttons; and that Hem is stronger than Purl.
@@ -258,9 +262,10 @@ lesson.
 | focus.stet | Where the focus goes when its control does |
 | draft.stet, hints.stet, lesson.stet, words.stet | A half-chosen alteration or ribbon, the hints, the lesson's pages, and what the page says |
 | scene/ | The drawing |
-| panel/ | The cards beside it, and the pattern book |
+| panel/ | The cards beside it, the pattern book, and the notice of a refused save |
 
 It uses Stet's look, icons and dialog. It leaves out tabs, since choosing a rival starts a match and
 the lesson's beads each need a shape and a color of their own; toasts, since a refusal belongs in the prompt that
 it corrects; tooltips, since the main buttons have words on them; and shortcuts, since its only keys
-are Escape and the lesson's arrows.
+are Escape and the lesson's arrows. It draws its own notice of a refused save, since Stet's doesn't
+hand the focus on.

@@ -56,8 +56,9 @@ main {
   box-shadow: 0 6px 18px #0004;
 }
 
-button:not(.plain, .primary, .danger, .ghost) { background: #eedcb6; }
-button:not(.plain, .primary, .danger, .ghost, :disabled):hover { background: #e6ce9d; }
+/* Any message of Stet's own is outside the shop, and keeps its own colors. */
+:where(.shop) button:not(.plain, .primary, .danger, .ghost) { background: #eedcb6; }
+:where(.shop) button:not(.plain, .primary, .danger, .ghost, :disabled):hover { background: #e6ce9d; }
 
 dialog.confirm { background: var(--linen); }
 

@@ -6,6 +6,7 @@ import ./matches { Match }
 import ./panel/book { PatternBook }
 import ./panel/classroom { Classroom }
 import ./panel/how_to_play { HowToPlay }
+import ./panel/save_notice { SaveNotice }
 import ./panel/status { Status }
 import ./panel/tailors { RivalPicker, Tailors }
 import ./panel/tools { Tools }
@@ -79,5 +80,6 @@ view Page() {
         <RivalPicker/>
       </div>
     </main>
+    <SaveNotice/>
   </div>
 }

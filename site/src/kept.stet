@@ -10,7 +10,9 @@ import ./tin
 const key = "match"
 
 // A slot doesn't save its default over text that it can't read, so a fresh match can't be that.
-live saved = storage.slot<Record?>(key, none)
+live saved = storage.slot<Record?>(key, none, shows_notice: false)
+
+pub live has_failed = @saved.has_failed
 
 pub fn fresh() -> Match { Match(:pattern(tin.latest.pattern), tin.latest.rival) }
 

@@ -227,6 +227,26 @@ test "a match plays on in a browser that can't save it, and the page says so" {
   expect strands(tab) == "2e" and tab.has_text(role(:alert), "saved")
 }
 
+test "the notice of a refused save stays dismissed, until a save has worked and another is refused" {
+  tab = open_for_two()
+  tab.set_storage_full(true)
+  click_all(tab, ["Arm 2", "Dismiss", "Hearts"])
+  expect tab.count(role(:alert)) == 0
+  for (is_full, step) in [(false, "Arm 4"), (true, "Cable"), (false, "Arm 3")] {
+    tab.set_storage_full(is_full)
+    tab.click(step)
+    expect tab.count(role(:alert)) == Int(is_full)
+  }
+}
+
+test "a button that can't be saved is told of, though the match's notice was dismissed" {
+  tab = open_tab("/")
+  tab.set_storage_full(true)
+  click_all(tab, ["Arm 2", "Dismiss"])
+  win_unaided(tab)
+  expect prompt(tab).starts_with("You win Hem's button!") and tab.has_text(role(:alert), "saved")
+}
+
 // The moves of a whole match, played at random.
 fn random_moves(take game: Game, edit rng: random.Rng) -> List<Move> {
   var moves = List<Move>()

@@ -128,3 +128,17 @@ test "no way of turning a page scrolls, wherever the reader has scrolled to" {
     expect (control, phone.scrolled()) == (control, reading_at)
   }
 }
+
+test "the notice of a refused save is in sight, and covers nothing that the page opens on" {
+  set_time_limit(120s)
+  phone = open_phone((360, 640), "A friend")
+
+  // Full storage refuses only what's longer than it has, as both of these matches are.
+  phone.tab.set_storage_full(true)
+  for (taps, parts) in [(in_lesson, lesson_parts), ("Sepia", match_parts)] {
+    phone.tap(taps)
+    notice = phone.tab.bounding_box(css("[role=alert]"))
+    expect phone.shows_all("[role=alert], {parts}")
+    expect phone.tab.bounding_boxes(css(parts)).all(part => not part.overlaps(notice))
+  }
+}

@@ -15,8 +15,9 @@ data Tin {
 
 Tin is Json
 
-live saved = storage.slot("tin", Tin {})
+live saved = storage.slot("tin", Tin {}, shows_notice: false)
 
+pub live has_failed = @saved.has_failed
 pub live buttons = @saved.value.buttons
 pub live latest = @saved.value.latest
 
