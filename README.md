@@ -45,9 +45,9 @@ SPEC.md leaves these open.
 - Open tabs play their own matches. The browser keeps just one, so a tab that opens or reloads gets
   the match that changed last. If the browser refuses a save, the page says so and plays on, and a
   reload gets the last match that was saved.
-- The notice of a refused save lies at the top of the screen, until it's dismissed or a save works.
-  Once it's dismissed, it comes back only when there's a change in what can't be saved, of the match
-  and the tin.
+- The notice of a refused save lies at the top of the screen, until it's dismissed or both the match
+  and the tin have been saved. Once it's dismissed, it comes back only when there's a change in which
+  of the two can't be saved.
 - If the kept match can't be read, or the rules don't allow it, a fresh one begins on the latest
   pattern and rival, and the page says so until a person moves. That costs no buttons.
 - A damaged tin of buttons isn't rescued. If it can't be read, or names a pattern or a rival from a
@@ -175,7 +175,7 @@ where a row says so.
 |-|-|
 | There's a page for each position of the match, with the move that was made there, and a bead that shows who could force a win. | `pages_for` |
 | A page marks a slip just where its move gave a win away, and has a turn that would have kept the win. | `pages_for` |
-| That turn is a step that the gold points to, with no alteration, whenever one of those would have kept the win. | `pages_for` |
+| A slip's remedy is a step that the gold points to, with no alteration, whenever one of those would have kept the win. | `pages_for` |
 | The gold pairing is as large as possible, among the arms and sleeves that the yarn hasn't left behind. | `Revealed`, `largest_pairing` |
 | The yarn's end has a gold ribbon exactly when the next tailor could win if no more fits were altered. Stepping along that ribbon then wins on those fits. | `Revealed.ribbon` |
 | The gold has as many of the ribbons that you pinned in that position as the two rows above allow. If they allow all of yours, it has them all. | `Revealed`, `no_ribbon_is_corrected`, `pages_for` |
@@ -267,5 +267,8 @@ lesson.
 It uses Stet's look, icons and dialog. It leaves out tabs, since choosing a rival starts a match and
 the lesson's beads each need a shape and a color of their own; toasts, since a refusal belongs in the prompt that
 it corrects; tooltips, since the main buttons have words on them; and shortcuts, since its only keys
-are Escape and the lesson's arrows. It draws its own notice of a refused save, since Stet's doesn't
-hand the focus on.
+are Escape and the lesson's arrows. The notice of a refused save is its own too, since neither Stet's
+nor a toast hands the focus to the match's controls.
+
+The script in test/ needs node. It drives Chromium itself, since Stet's page tests can't force colors
+or read the screen's pixels.
