@@ -1,5 +1,6 @@
 import test_tabs { BoundingBox, css, open_tab }
-import ./reading { click_all, fit_lines, offered, open_for_two, prompt, strands }
+import ./testing/playing { click_all, open_for_two }
+import ./testing/reading { fit_lines, offered, prompt, strands }
 
 with test_tabs
 

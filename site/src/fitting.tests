@@ -1,13 +1,13 @@
 import random
 import test_tabs { BrowserTab, css, open_tab, wait }
 import ./knits { title_of }
-import ./reading {
-  click_all, drawn, fit_lines, has_focus, spelled, make_alteration, make_step, move_at_random,
-  offered, open_for_two, pin, pinned, prompt, strands, take_hint,
-}
 import ./rules/foresight { winning_turn }
 import ./rules/game { Cardigan }
 import ./rules/helpers { left_of, most_pairs, shortest_chains }
+import ./testing/playing {
+  click_all, make_alteration, make_step, move_at_random, open_for_two, pin, take_hint,
+}
+import ./testing/reading { drawn, fit_lines, has_focus, offered, pinned, prompt, spelled, strands }
 
 with test_tabs
 

@@ -1,5 +1,6 @@
 import test_tabs { BrowserTab, css, open_tab, role }
-import ./reading { click_all, has_focus, strands }
+import ./testing/playing { click_all }
+import ./testing/reading { has_focus, strands }
 
 with test_tabs
 

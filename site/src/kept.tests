@@ -2,14 +2,15 @@ import json
 import random
 import test_tabs { BrowserTab, becomes_true, css, open_blank_tab, open_tab, role, wait }
 import ./matches { Origin, seed_count }
-import ./reading {
-  click_all, fit_lines, follow_hint, move_at_random, offered, open_for_two, pin, pinned, prompt,
-  spelled, strands, take_hint, the_six, win_unaided,
-}
 import ./rules/game { Game }
 import ./rules/moves { Move }
 import ./rules/patterns { Pattern }
 import ./rules/turns { altering_turns, plain_turns }
+import ./testing/fixtures { the_six }
+import ./testing/playing {
+  click_all, follow_hint, move_at_random, open_for_two, pin, take_hint, win_unaided,
+}
+import ./testing/reading { fit_lines, offered, pinned, prompt, spelled, strands }
 
 with test_tabs
 

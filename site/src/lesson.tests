@@ -1,9 +1,8 @@
 // The gold, as it's built on the player's ribbons.
 import test_tabs { BrowserTab, css }
-import ./reading {
-  bowed, click_all, expect_separate_bows, lines, open_for_two, pin, pinned, slip_marks,
-  the_crossed_six, told_as_own,
-}
+import ./testing/fixtures { the_crossed_six }
+import ./testing/playing { click_all, open_for_two, pin }
+import ./testing/reading { bowed, expect_separate_bows, lines, pinned, slip_marks, told_as_own }
 
 with test_tabs
 

@@ -1,6 +1,6 @@
 // What's on the screen, as Chromium lays it out.
 import test_tabs { BrowserTab, css, open_blank_tab, wait }
-import ./reading { has_focus }
+import ./testing/reading { has_focus }
 
 with test_tabs
 

@@ -1,6 +1,7 @@
 import json
 import test_tabs { BrowserTab, css, open_tab, wait }
-import ../reading { click_all, play_by_hints, prompt, win_unaided }
+import ../testing/playing { click_all, play_by_hints, win_unaided }
+import ../testing/reading { prompt }
 
 with test_tabs
 

@@ -1,8 +1,7 @@
 import test_tabs { BrowserTab, css }
-import ../reading {
-  click_all, crowded, has_focus, lines, offered, open_for_two, pin, pinned, slip_marks, strands,
-  the_six,
-}
+import ../testing/fixtures { the_six }
+import ../testing/playing { click_all, open_for_two, pin }
+import ../testing/reading { crowded, has_focus, lines, offered, pinned, slip_marks, strands }
 
 with test_tabs
 

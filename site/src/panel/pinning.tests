@@ -1,8 +1,7 @@
 import test_tabs { BrowserTab, css, open_tab, wait }
-import ../reading {
-  click_all, crowded, fit_lines, has_focus, lines, offered, open_for_two, pin, pinned, prompt,
-  strands, the_six,
-}
+import ../testing/fixtures { the_six }
+import ../testing/playing { click_all, open_for_two, pin }
+import ../testing/reading { crowded, fit_lines, has_focus, lines, offered, pinned, prompt, strands }
 
 with test_tabs
 

@@ -1,13 +1,12 @@
 import random { Rng }
 import test_tabs { BrowserTab, css }
 import ../knits { title_of }
-import ../reading {
-  click_all, fit_lines, follow_hint, move_at_random, open_for_two, prompt, spelled,
-}
 import ../rules/foresight { winning_turn }
 import ../rules/game { Game }
 import ../rules/patterns { Pattern }
 import ../rules/turns { after }
+import ../testing/playing { click_all, follow_hint, move_at_random, open_for_two }
+import ../testing/reading { fit_lines, prompt, spelled }
 
 with test_tabs
 

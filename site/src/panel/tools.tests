@@ -1,5 +1,6 @@
 import test_tabs { open_tab, wait }
-import ../reading { click_all, fit_lines, lines, offered, open_for_two, prompt, strands }
+import ../testing/playing { click_all, open_for_two }
+import ../testing/reading { fit_lines, lines, offered, prompt, strands }
 
 with test_tabs
 

@@ -1,16 +1,16 @@
 import random
 import test_tabs { BoundingBox, BrowserTab, css }
 import ../knits { name_of }
-import ../reading {
-  across, bowed, click_all, crowded, drawn, fit_lines, move_at_random, open_for_two, pin,
-  slip_marks, spelled, strands, told_as_own,
-}
 import ../rules/fits { Fit, are_joined, every_spot }
 import ../rules/foresight { favorite, winning_turn }
 import ../rules/game { Game }
 import ../rules/helpers { left_of, most_kept, most_pairs, random_ribbons }
 import ../rules/patterns { Pattern }
 import ../rules/turns { Turn }
+import ../testing/playing { click_all, move_at_random, open_for_two, pin }
+import ../testing/reading {
+  across, bowed, crowded, drawn, fit_lines, slip_marks, spelled, strands, told_as_own,
+}
 import ../words { advice }
 
 with test_tabs

@@ -1,8 +1,10 @@
 import random
 import test_tabs
-import ../reading { expect_separate_bows, open_for_two, pin, the_crossed_six }
 import ../rules/fits { arm_count }
 import ../rules/helpers { fit }
+import ../testing/fixtures { the_crossed_six }
+import ../testing/playing { open_for_two, pin }
+import ../testing/reading { expect_separate_bows }
 import ./slip { Verdict }
 
 test "there's a row for each arm, and no bow in one can touch a bow in another" {

@@ -1,8 +1,8 @@
 import random
 import test_tabs { css }
-import ../reading { click_all, open_for_two, pin }
 import ../rules/helpers { fit }
 import ../rules/ribbons { are_apart }
+import ../testing/playing { click_all, open_for_two, pin }
 import ./curves { Curve, point }
 
 test "a chain whose first and last legs cross shows three numbers, each on its leg" with test_tabs {
