@@ -77,7 +77,7 @@ async function openTab(sendToBrowser, url, media) {
 
   return {
     run,
-    click: labels => run(clickAll, labels.split(", ")),
+    clickAll: labels => run(clickAll, labels),
     screenshot: async () => (await send("Page.captureScreenshot", { optimizeForSpeed: true })).data,
   };
 }

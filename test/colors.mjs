@@ -34,13 +34,13 @@ function expectContrast(where, measured, least, count = measured.length) {
 
 async function checkTheShortMatch(open, theme) {
   const tab = await open(forcedThemes[theme]);
-  await tab.click("A friend, Arm 1");
+  await tab.clickAll(["A friend", "Arm 1"]);
   expectContrast(`${theme}, arm 1's fits`, await marks(tab, ".fit.next"), forShapes, 4);
   expectContrast(`${theme}, its sleeves`, await standingOut(tab, ".offered .tag", `.sleeves${unlit}`), forShapes, 4);
   expectContrast(`${theme}, the rival`, await words(tab, ".rivals [aria-pressed=true]"), forWords, 2);
-  await tab.click("Patterns");
+  await tab.clickAll(["Patterns"]);
   expectContrast(`${theme}, the pattern`, await words(tab, ".entry[aria-current] strong"), forWords, 1);
-  await tab.click("Close, Spots, Arm 6, Sew it, Arm 6, Lace, Reveal the hidden pairing");
+  await tab.clickAll(["Close", "Spots", "Arm 6", "Sew it", "Arm 6", "Lace", "Reveal the hidden pairing"]);
   expectContrast(`${theme}, the gold`, await marks(tab, ".ribbons path"), forShapes, 6);
 }
 
@@ -52,28 +52,37 @@ function fillStorage() {
 
 async function checkDismiss(open) {
   const tab = await open({});
-  await tab.click("A friend");
+  await tab.clickAll(["A friend"]);
   await tab.run(fillStorage);
-  await tab.click("Arm 2");
+  await tab.clickAll(["Arm 2"]);
   const dismiss = (await words(tab, "button")).filter(([word]) => word === "Dismiss");
   expectContrast("a refused save", dismiss, forWords, 1);
 }
 
 // One tour of every kind of screen. Each stop is reached by clicking on from the one before.
 const tour = [
-  "A friend",
-  "Pin ribbons, Arm 1, Argyle, Arm 2, Hearts, Arm 3, Cable, Arm 5, Tartan, Arm 6, Stars, Arm 7, Zigzag, Check",
-  "Arm 7, Zigzag, Arm 2, Zigzag, Arm 4, Hearts, Arm 6, Stars, Arm 3, Cable, Arm 6, Cable, Check, Arm 3",
-  "Done, Arm 1, Lace",
-  "Purl",
-  "Keep playing, Spots, Arm 6",
-  "Sew it, Arm 6, Alter a fit, Arm 8, Tartan",
-  "Snip it, Lace",
-  "Reveal the hidden pairing",
-  "Position 2",
-  "Position 5",
-  "Patterns",
-  "Sunday Best, Arm 5, Alter a fit, Arm 2, Stars, Sew it, Cable, Arm 7, Reveal the hidden pairing, Position 2",
+  ["A friend"],
+  [
+    "Pin ribbons", "Arm 1", "Argyle", "Arm 2", "Hearts", "Arm 3", "Cable", "Arm 5", "Tartan",
+    "Arm 6", "Stars", "Arm 7", "Zigzag", "Check",
+  ],
+  [
+    "Arm 7", "Zigzag", "Arm 2", "Zigzag", "Arm 4", "Hearts", "Arm 6", "Stars",
+    "Arm 3", "Cable", "Arm 6", "Cable", "Check", "Arm 3",
+  ],
+  ["Done", "Arm 1", "Lace"],
+  ["Purl"],
+  ["Keep playing", "Spots", "Arm 6"],
+  ["Sew it", "Arm 6", "Alter a fit", "Arm 8", "Tartan"],
+  ["Snip it", "Lace"],
+  ["Reveal the hidden pairing"],
+  ["Position 2"],
+  ["Position 5"],
+  ["Patterns"],
+  [
+    "Sunday Best", "Arm 5", "Alter a fit", "Arm 2", "Stars", "Sew it", "Cable", "Arm 7",
+    "Reveal the hidden pairing", "Position 2",
+  ],
 ];
 
 const drawing = ":is(.fits, .pinned, .bows, .ribbons, .yarn, .chain, .order, .crowd, .marks) > *, .stitches, .patch";
@@ -91,8 +100,8 @@ async function checkEveryScreen(open, theme) {
   await tab.run(fillStorage);
   let unseen = sights;
   for (const clicks of tour) {
-    await tab.click(clicks);
-    const where = `${theme}, after ${clicks}`;
+    await tab.clickAll(clicks);
+    const where = `${theme}, after ${clicks.join(", ")}`;
     const isInDialog = await tab.run(() => !!document.querySelector("dialog"));
     expectContrast(where, await words(tab, isInDialog ? "dialog" : "body"), forWords);
     unseen = await tab.run(unseen => unseen.filter(sight => !document.querySelector(sight)), unseen);

@@ -1,4 +1,5 @@
 import test_tabs { BoundingBox, css, open_tab }
+import ./testing/fixtures { to_short_lesson }
 import ./testing/playing { click_all, open_for_two }
 import ./testing/reading { fit_lines, offered, prompt, strands }
 
@@ -47,17 +48,7 @@ test "pointing at a spot picks out its fits, and a screen reader is told them" {
 
 test "no screen keeps words in a tooltip, which only a mouse can bring up" {
   tab = open_for_two()
-  labels = [
-    "Arm 1",
-    "Spots",
-    "Arm 6",
-    "Sew it",
-    "Arm 6",
-    "Lace",
-    "Reveal the hidden pairing",
-    "Patterns",
-  ]
-  for label in labels {
+  for label in to_short_lesson + ["Patterns"] {
     tab.click(label)
     expect tab.count(css("[title], svg title")) == 0
   }

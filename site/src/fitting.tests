@@ -4,6 +4,7 @@ import ./knits { title_of }
 import ./rules/foresight { winning_turn }
 import ./rules/game { Cardigan }
 import ./rules/helpers { left_of, most_pairs, shortest_chains }
+import ./testing/fixtures { short_match }
 import ./testing/playing {
   click_all, make_alteration, make_step, move_at_random, open_for_two, pin, take_hint,
 }
@@ -76,9 +77,9 @@ test "a rival's alteration is announced before their step" {
 
 test "each tailor's alteration is listed, and the one left without a fit loses" {
   tab = open_for_two()
-  click_all(tab, ["Arm 1", "Spots", "Arm 6", "Sew it", "Arm 6"])
+  click_all(tab, short_match[..5])
   expect tab.texts(css(".tailor small")) == ["sewed arm 6 to Spots", "one alteration left"]
-  tab.click("Lace")
+  click_all(tab, short_match[5..])
   expect prompt(tab).starts_with("The sleeve tailor wins: Lace has no fit left")
   expect offered(tab) == [] and tab.count(css(".shower")) == 1
   expect tab.is_visible("2 of 8. I'll take it!")
@@ -235,7 +236,8 @@ test "the question still stands when the rival moves behind it" {
 test "a ribbon alone puts a match under way, and a new match has none" {
   tab = open_for_two()
   pin(tab, "1a")
-  click_all(tab, each("Done, Purl", "Purl").split_text(", "))
+  if each(true, false) { tab.click("Done") }
+  tab.click("Purl")
   expect is_asking(tab)
   tab.click("Keep playing")
   expect pinned(tab) == "1a"

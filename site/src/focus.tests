@@ -1,39 +1,36 @@
 import test_tabs { BrowserTab, css, open_tab, role }
-import ./testing/playing { click_all }
+import ./testing/fixtures { short_match, short_opening, to_short_lesson }
+import ./testing/playing { click_all, open_for_two }
 import ./testing/reading { has_focus, strands }
 
 with test_tabs
 
-const lost_match = "Arm 1, Spots, Arm 6, Sew it, Arm 6, Lace"
-const in_lesson = "{lost_match}, Reveal the hidden pairing"
+// What to click to reach a kind of screen, in a match with a friend.
+data Screen { clicks: List<Text>, is_storage_full: Bool = false }
 
-// A screen that begins with this is reached while the browser's storage is full.
-const with_no_room = "With no room: "
-
-// What to click to reach each kind of screen, in a match with a friend.
-const screens: List<Text> = [
-  "Arm 2",
-  "Alter a fit, Arm 2, Lace",
-  "Arm 1, Spots, Arm 6",
-  "Pin ribbons, Arm 2, Hearts, Check",
-  "Arm 1, Spots, Pin ribbons, Arm 3",
-  "Patterns",
-  "Arm 2, Patterns",
-  "Arm 2, Purl",
-  "Arm 2, Patterns, Rock Pool",
-  lost_match,
-  "{in_lesson}, Position 2",
-  "{in_lesson}, Position 5",
-  "{in_lesson}, Patterns",
-  "{with_no_room}Arm 2",
-  "{with_no_room}{in_lesson}",
+const screens: List<Screen> = [
+  Screen { clicks: ["Arm 2"] },
+  Screen { clicks: ["Alter a fit", "Arm 2", "Lace"] },
+  Screen { clicks: short_opening + ["Arm 6"] },
+  Screen { clicks: ["Pin ribbons", "Arm 2", "Hearts", "Check"] },
+  Screen { clicks: short_opening + ["Pin ribbons", "Arm 3"] },
+  Screen { clicks: ["Patterns"] },
+  Screen { clicks: ["Arm 2", "Patterns"] },
+  Screen { clicks: ["Arm 2", "Purl"] },
+  Screen { clicks: ["Arm 2", "Patterns", "Rock Pool"] },
+  Screen { clicks: short_match },
+  Screen { clicks: to_short_lesson + ["Position 2"] },
+  Screen { clicks: to_short_lesson + ["Position 5"] },
+  Screen { clicks: to_short_lesson + ["Patterns"] },
+  Screen { clicks: ["Arm 2"], is_storage_full: true },
+  Screen { clicks: to_short_lesson, is_storage_full: true },
 ]
 
-fn open_screen(clicks: Str, browser: Str) -> BrowserTab {
+fn open_screen(screen: Screen, browser: Str) -> BrowserTab {
   tab = open_tab("/", browser: browser)
   tab.click("A friend")
-  tab.set_storage_full(clicks.starts_with(with_no_room))
-  click_all(tab, clicks.replace(with_no_room, "").split_text(", "))
+  tab.set_storage_full(screen.is_storage_full)
+  click_all(tab, screen.clicks)
   tab
 }
 
@@ -52,11 +49,11 @@ fn controls(tab: BrowserTab) -> List<Text> {
 
 test "any control that's pressed keeps the focus, or hands it to the lesson or the match's tools" {
   set_time_limit(240s)
-  clicks = screens[each(0..screens.size)]
-  names = controls(open_screen(clicks, "survey"))
+  screen = screens[each(0..screens.size)]
+  names = controls(open_screen(screen, "survey"))
   expect names.size >= 2
   for name in names {
-    tab = open_screen(clicks, name)
+    tab = open_screen(screen, name)
     tab.press_in(name, "enter")
     is_kept = has_focus(tab, "button:enabled") and tab.name_of(css(":focus")) == name
     home =
@@ -67,7 +64,8 @@ test "any control that's pressed keeps the focus, or hands it to the lesson or t
 }
 
 test "Unpick keeps the focus for as long as it can be pressed again" {
-  tab = open_screen("Arm 2, Hearts", "tab")
+  tab = open_for_two()
+  click_all(tab, ["Arm 2", "Hearts"])
   tab.press_in("Unpick", "enter")
   expect tab.is_focused("Unpick")
   tab.press("enter")
@@ -75,14 +73,15 @@ test "Unpick keeps the focus for as long as it can be pressed again" {
 }
 
 test "Escape ends pinning without dropping the focus" {
-  tab = open_screen("Pin ribbons, Arm 2, Hearts, Check", "tab")
+  tab = open_for_two()
+  click_all(tab, ["Pin ribbons", "Arm 2", "Hearts", "Check"])
   tab.focus(each("Clear", "Check", "Swap along it", "Done"))
   tab.press("escape")
   expect tab.is_visible("Pin ribbons") and has_focus(tab, ".prompt .tools")
 }
 
 test "dismissing the notice of a refused save hands the focus to the match, which plays on" {
-  tab = open_screen("A friend", "tab")
+  tab = open_for_two()
   tab.set_storage_full(true)
   tab.click("Arm 2")
   expect tab.has_text(role(:alert), "couldn't be saved")

@@ -6,7 +6,7 @@ import ./rules/game { Game }
 import ./rules/moves { Move }
 import ./rules/patterns { Pattern }
 import ./rules/turns { altering_turns, plain_turns }
-import ./testing/fixtures { the_six }
+import ./testing/fixtures { short_ending, short_opening, the_six }
 import ./testing/playing {
   click_all, follow_hint, move_at_random, open_for_two, pin, take_hint, win_unaided,
 }
@@ -41,10 +41,10 @@ test "a reload keeps an alteration, which Unpick still takes back" {
 
 test "a stuck tailor comes back with the needle, and a finished match with its lesson" {
   tab = open_for_two()
-  click_all(tab, ["Arm 1", "Spots"])
+  click_all(tab, short_opening)
   tab.reload()
   expect prompt(tab).ends_with(": Spots has no fit left, but you can sew one. Pick an arm.")
-  click_all(tab, ["Arm 6", "Sew it", "Arm 6", "Lace"])
+  click_all(tab, short_ending)
   tab.reload()
   expect prompt(tab).starts_with("The sleeve tailor wins")
   tab.click("Reveal the hidden pairing")
@@ -80,7 +80,8 @@ test "an unaided win earns its button, however often the page is reloaded" {
 test "a reload doesn't forget help" {
   set_time_limit(120s)
   tab = open_tab("/")
-  click_all(tab, each("Hint", "Arm 1, Unpick", "Pin ribbons, Check").split_text(", "))
+  help: List<Text> = each(["Hint"], ["Arm 1", "Unpick"], ["Pin ribbons", "Check"])
+  click_all(tab, help)
   tab.reload()
   win_unaided(tab)
   for _ in 0..2 {

@@ -1,23 +1,10 @@
 // The gold, as it's built on the player's ribbons.
 import test_tabs { BrowserTab, css }
-import ./testing/fixtures { the_crossed_six }
-import ./testing/playing { click_all, open_for_two, pin }
+import ./testing/fixtures { short_ending, the_crossed_six, to_short_lesson }
+import ./testing/playing { click_all, open_for_two, open_short_lesson, pin }
 import ./testing/reading { bowed, expect_separate_bows, lines, pinned, slip_marks, told_as_own }
 
 with test_tabs
-
-fn finish_short_match(tab: BrowserTab) {
-  click_all(tab, ["Arm 6", "Sew it", "Arm 6", "Lace", "Reveal the hidden pairing"])
-}
-
-// The lesson of the short match, with these pinned before its first step.
-fn open_lesson_with(ribbons: Str) -> BrowserTab {
-  tab = open_for_two()
-  pin(tab, ribbons)
-  click_all(tab, ["Done", "Arm 1", "Spots"])
-  finish_short_match(tab)
-  tab
-}
 
 fn gold(tab: BrowserTab) -> Text { lines(tab, ".ribbons") }
 fn moral_told(tab: BrowserTab) -> Text { tab.texts(css(".lesson p"))[0] }
@@ -25,7 +12,7 @@ fn credit_told(tab: BrowserTab) -> Text { tab.texts(css(".lesson .own")).join(""
 
 test "a largest pairing that was pinned is the gold, and the page's words follow it" {
   set_time_limit(120s)
-  tab = open_lesson_with(the_crossed_six)
+  tab = open_short_lesson(pinning: the_crossed_six)
   tab.resize(each(1280, 360), 800)
   for number in 1..=2 {
     tab.click("Position {number}")
@@ -57,7 +44,7 @@ test "the lesson adds the rest, and the octopus wears them all" {
 }
 
 test "with nothing pinned, the gold is the lesson's own" {
-  tab = open_lesson_with("")
+  tab = open_short_lesson()
   tab.click("Position 2")
   expect gold(tab) == "1b 2c 3f 4e 5h 6g"
   for number in 1..=6 {
@@ -67,7 +54,7 @@ test "with nothing pinned, the gold is the lesson's own" {
 }
 
 test "only the player's ribbons have bows, after a reload too, and playing on gives back just those" {
-  tab = open_lesson_with("6j 8h")
+  tab = open_short_lesson(pinning: "6j 8h")
   for _ in 0..2 {
     expect tab.count(css(".ribbons path")) == 6 and bowed(tab) == "6j 8h"
     expect credit_told(tab) == "You had pinned 2 of a possible 6. 2 of the gold ribbons are yours."
@@ -90,12 +77,12 @@ fn read_pages(tab: BrowserTab) -> List<(Text, Text, Text)> {
 }
 
 test "ribbons change only the page of the position where they stood" {
-  tab = open_lesson_with("")
+  tab = open_short_lesson()
   unpinned = read_pages(tab)
   click_all(tab, ["Rematch", "Arm 1"])
   pin(tab, "1d 8f")
   click_all(tab, ["Done", "Spots", "Pin ribbons", "Clear", "Done"])
-  finish_short_match(tab)
+  click_all(tab, short_ending + ["Reveal the hidden pairing"])
   for at, page in read_pages(tab) {
     if at != 1 { expect page == unpinned[at] }
   }
@@ -105,7 +92,7 @@ test "ribbons change only the page of the position where they stood" {
 }
 
 test "a ribbon that would cost a pair gives way, and isn't counted" {
-  tab = open_lesson_with("1c")
+  tab = open_short_lesson(pinning: "1c")
   expect tab.count(css(".ribbons path")) == 6 and not gold(tab).contains("1c")
   expect bowed(tab) == "" and told_as_own(tab) == []
   expect credit_told(tab) == "You had pinned 1 of a possible 6. 0 of the gold ribbons are yours."
@@ -114,8 +101,7 @@ test "a ribbon that would cost a pair gives way, and isn't counted" {
 test "a ribbon at a yarn's end that can be left over gives way, and the others stay" {
   tab = open_for_two()
   pin(tab, the_crossed_six)
-  click_all(tab, ["Done", "Arm 2", "Zigzag", "Arm 1", "Spots"])
-  finish_short_match(tab)
+  click_all(tab, ["Done", "Arm 2", "Zigzag"] + to_short_lesson)
   tab.click("Position 2")
   expect gold(tab) == "1d 3f 4e 5h 6j 7c" and bowed(tab) == "1d 3f 5h 6j 7c"
   expect credit_told(tab) == "You had pinned 6 of a possible 6. 5 of the gold ribbons are yours."
@@ -128,8 +114,8 @@ test "a ribbon at a yarn's end that can be left over gives way, and the others s
 fn remedy_told(tab: BrowserTab) -> Text { tab.texts(css(".remedy")).join("") }
 
 test "an opening's remedy is an arm that the gold leaves over" {
-  (ribbons, arms) = each(("1d 2e 3f 5h 6j 7c", "4 8"), ("", "2"))
-  tab = open_lesson_with(ribbons)
+  (ribbons, arms) = each((the_crossed_six, "4 8"), ("", "2"))
+  tab = open_short_lesson(pinning: ribbons)
   expect ribbons == "" or gold(tab) == ribbons
   expect arms.words().list().any(arm => {
     remedy_told(tab) == "The way to keep it was to choose arm {arm}."

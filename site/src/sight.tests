@@ -1,32 +1,33 @@
 // What's on the screen, as Chromium lays it out.
 import test_tabs { BrowserTab, css, open_blank_tab, wait }
+import ./testing/fixtures { short_match, to_short_lesson }
 import ./testing/reading { has_focus }
 
 with test_tabs
 
-const short_match = "Arm 1, Spots, Arm 6, Sew it, Arm 6, Lace"
-const in_lesson = "{short_match}, Reveal the hidden pairing"
-
 data Phone { tab: BrowserTab, height: Int }
 
 // The first pattern with a friend, after these taps.
-fn open_phone(size: (Int, Int), taps: Str) -> Phone {
+fn open_phone(size: (Int, Int), taps: [Text]) -> Phone {
   tab = open_blank_tab()
   tab.add_touch_screen()
   tab.resize(size.0, size.1)
   tab.visit("/")
   phone = Phone { tab, height: size.1 }
-  phone.tap("A friend, {taps}")
+  phone.tap("A friend")
+  phone.tap_all(taps)
   phone
 }
 
 // A control that's off the screen is scrolled to first. The pause keeps two taps from counting as
 // a double one.
-fn Phone.tap(self, labels: Str) {
-  for label in labels.split_text(", ") {
-    @tab.tap(label)
-    wait(600ms)
-  }
+fn Phone.tap(self, label: Str) {
+  @tab.tap(label)
+  wait(600ms)
+}
+
+fn Phone.tap_all(self, labels: [Text]) {
+  for label in labels { @tap(label) }
 }
 
 fn Phone.scrolled(self) -> F64 { -@tab.bounding_box(css(".masthead")).y }
@@ -40,7 +41,7 @@ const match_parts = ".prompt, .peg.arms, .fit"
 
 test "the lesson opens with its arms, gold and arrows in sight, and stays put as its pages turn" {
   set_time_limit(120s)
-  phone = open_phone(each((360, 640), (390, 664)), in_lesson)
+  phone = open_phone(each((360, 640), (390, 664)), to_short_lesson)
   expect phone.tab.count(css(".ribbons path")) == 6 and phone.shows_all(lesson_parts)
   expect has_focus(phone.tab, ".lesson")
   before = phone.scrolled()
@@ -56,7 +57,7 @@ test "the lesson opens with its arms, gold and arrows in sight, and stays put as
 
 test "a match that's started from below the lesson opens with its prompt, arms and fits in sight" {
   set_time_limit(120s)
-  phone = open_phone(each((360, 640), (390, 844)), in_lesson)
+  phone = open_phone(each((360, 640), (390, 844)), to_short_lesson)
   button = each("Rematch", "Next cardigan", "Purl")
   phone.tap(button)
   expect phone.tab.is_visible("Choose any arm to begin the yarn.") and phone.shows_all(match_parts)
@@ -79,18 +80,18 @@ test "at every size, the lesson and a new match open in sight, however they're r
   phone.scroll_to_end()
   phone.tap("Reveal the hidden pairing")
   expect phone.shows_all(lesson_parts)
-  ways = [
-    "Rematch",
-    "Arm 2, Sepia, Start a new match",
-    "A friend",
-    "Patterns, The Kraken",
-    "Arm 1, Patterns, First Fitting, Start a new match",
-    "{short_match}, Next cardigan",
-    "Patterns, A random one from the rag bag",
+  ways: List<List<Text>> = [
+    ["Rematch"],
+    ["Arm 2", "Sepia", "Start a new match"],
+    ["A friend"],
+    ["Patterns", "The Kraken"],
+    ["Arm 1", "Patterns", "First Fitting", "Start a new match"],
+    short_match + ["Next cardigan"],
+    ["Patterns", "A random one from the rag bag"],
   ]
   for way in ways {
     phone.scroll_to_end()
-    phone.tap(way)
+    phone.tap_all(way)
     expect (way, phone.shows_all(match_parts)) == (way, true)
   }
 
@@ -109,7 +110,7 @@ test "at every size, the page first loads with its match in sight" {
 
 test "no way of turning a page scrolls, wherever the reader has scrolled to" {
   set_time_limit(240s)
-  phone = open_phone(each((360, 640), (390, 844), (1280, 640)), in_lesson)
+  phone = open_phone(each((360, 640), (390, 844), (1280, 640)), to_short_lesson)
   phone.tab.focus("Play on from here")
   if each(false, true) { phone.scroll_to_end() }
   before = phone.scrolled()
@@ -131,12 +132,13 @@ test "no way of turning a page scrolls, wherever the reader has scrolled to" {
 
 test "the notice of a refused save is in sight, and covers nothing that the page opens on" {
   set_time_limit(120s)
-  phone = open_phone((360, 640), "A friend")
+  phone = open_phone((360, 640), ["A friend"])
 
   // Full storage refuses only what's longer than it has, as both of these matches are.
   phone.tab.set_storage_full(true)
-  for (taps, parts) in [(in_lesson, lesson_parts), ("Sepia", match_parts)] {
-    phone.tap(taps)
+  stops: List<(List<Text>, Str)> = [(to_short_lesson, lesson_parts), (["Sepia"], match_parts)]
+  for (taps, parts) in stops {
+    phone.tap_all(taps)
     notice = phone.tab.bounding_box(css("[role=alert]"))
     expect phone.shows_all("[role=alert], {parts}")
     expect phone.tab.bounding_boxes(css(parts)).all(part => not part.overlaps(notice))

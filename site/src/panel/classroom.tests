@@ -1,6 +1,6 @@
 import test_tabs { BrowserTab, css }
-import ../testing/fixtures { the_six }
-import ../testing/playing { click_all, open_for_two, pin }
+import ../testing/fixtures { short_ending, short_match, short_opening, the_six }
+import ../testing/playing { click_all, open_for_two, open_short_lesson, pin }
 import ../testing/reading { crowded, has_focus, lines, offered, pinned, slip_marks, strands }
 
 with test_tabs
@@ -8,7 +8,7 @@ with test_tabs
 // The arms begin well, go wrong at arm 1, and have to spend their alteration.
 fn open_lesson() -> BrowserTab {
   tab = open_for_two()
-  click_all(tab, ["Arm 2", "Zigzag", "Arm 1", "Spots", "Arm 6", "Sew it", "Arm 6", "Lace"])
+  click_all(tab, ["Arm 2", "Zigzag"] + short_match)
   expect lines(tab, ".ribbons") == ""
   tab.click("Reveal the hidden pairing")
   tab
@@ -90,14 +90,6 @@ test "the opening's moral depends on whether an arm is left over" {
   ]
 }
 
-// The arms go wrong at once, and lose in six positions.
-fn open_short_lesson() -> BrowserTab {
-  tab = open_for_two()
-  click_all(tab, ["Arm 1", "Spots", "Arm 6", "Sew it", "Arm 6", "Lace"])
-  tab.click("Reveal the hidden pairing")
-  tab
-}
-
 test "the focus stays in the lesson when its first page or its last is reached" {
   tab = open_short_lesson()
   (from, button, arrow) = each(("Position 5", "Later", "right"), ("Position 2", "Earlier", "left"))
@@ -153,8 +145,8 @@ test "a step that only lacked an alteration has both marks, side by side" {
 test "the lesson gives Check's reason, and counts the player's ribbons but draws only the gold" {
   tab = open_for_two()
   pin(tab, the_six)
-  click_all(tab, ["Done", "Arm 1", "Spots", "Pin ribbons", "Done", "Arm 6", "Sew it", "Arm 6"])
-  click_all(tab, ["Lace", "Reveal the hidden pairing"])
+  click_all(tab, ["Done"] + short_opening + ["Pin ribbons", "Done"] + short_ending)
+  tab.click("Reveal the hidden pairing")
   expect reason(tab)
     == "No pairing is larger: arms 2, 3, 4, 5, 7 and 8 fit only Zigzag, Hearts, Cable and Tartan, so two must go without."
   expect crowded(tab) == "Arm 2, Arm 3, Arm 4, Arm 5, Arm 7, Arm 8, Zigzag, Hearts, Cable, Tartan"
@@ -173,8 +165,8 @@ test "only a position that had ribbons counts them, as they last stood there" {
   tab = open_for_two()
   tab.click("Arm 1")
   pin(tab, "1a 2c 3f 2c")
-  click_all(tab, ["Done", "Spots", "Pin ribbons", "Clear", "Done", "Arm 6", "Sew it", "Arm 6"])
-  click_all(tab, ["Lace", "Reveal the hidden pairing"])
+  click_all(tab, ["Done", "Spots", "Pin ribbons", "Clear", "Done"] + short_ending)
+  tab.click("Reveal the hidden pairing")
   for number in 1..=6 {
     tab.click("Position {number}")
     expect tab.texts(css(".lesson .own")).join("")

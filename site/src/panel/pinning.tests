@@ -1,5 +1,5 @@
 import test_tabs { BrowserTab, css, open_tab, wait }
-import ../testing/fixtures { the_six }
+import ../testing/fixtures { short_opening, the_six }
 import ../testing/playing { click_all, open_for_two, pin }
 import ../testing/reading { crowded, fit_lines, has_focus, lines, offered, pinned, prompt, strands }
 
@@ -76,7 +76,7 @@ test "pinning drops a half-chosen alteration, and puts a hint's words away until
 test "a tailor who's stuck can pin, and is then asked for the sewing again" {
   tab = open_for_two()
   pin(tab, the_six)
-  click_all(tab, ["Done", "Arm 1", "Spots", "Pin ribbons"])
+  click_all(tab, ["Done"] + short_opening + ["Pin ribbons"])
   expect pinned(tab) == "3c 4e 5h 6i 8f"
   click_all(tab, ["Arm 6", "Waves", "Done"])
   expect pinned(tab) == "3c 4e 5h 6g 8f"
@@ -165,7 +165,13 @@ test "the verdict outlasts a pick and a refusal, but not a change or the end of 
   given = check(tab)
   click_all(tab, ["Arm 2", "Lace", "Arm 3"])
   expect verdict(tab) == given and tab.count(css(".chain")) == 1
-  way = each("Zigzag", "Arm 1, Stripes", "Clear", "Done, Pin ribbons", "Purl, Start a new match")
-  click_all(tab, way.split_text(", "))
+  way: List<Text> = each(
+    ["Zigzag"],
+    ["Arm 1", "Stripes"],
+    ["Clear"],
+    ["Done", "Pin ribbons"],
+    ["Purl", "Start a new match"],
+  )
+  click_all(tab, way)
   expect tab.count(css(".verdict, .chain")) == 0 and not tab.is_visible("Swap along it")
 }

@@ -1,4 +1,5 @@
 import test_tabs { open_tab, wait }
+import ../testing/fixtures { short_opening }
 import ../testing/playing { click_all, open_for_two }
 import ../testing/reading { fit_lines, lines, offered, prompt, strands }
 
@@ -51,7 +52,7 @@ test "an alteration can't touch what's passed, or take its tailor's last fit" {
 
 test "a tailor who's stuck has to sew from the end of the yarn" {
   tab = open_for_two()
-  click_all(tab, ["Arm 1", "Spots"])
+  click_all(tab, short_opening)
   tab.press("escape")
   expect prompt(tab).ends_with("Spots has no fit left, but you can sew one. Pick an arm.")
   expect offered(tab) == ["2", "3", "4", "5", "6", "7", "8"]
@@ -91,7 +92,7 @@ test "a hint lasts until the position changes, and admits when there's no win" {
 
 test "a hint only suggests Unpick to a tailor who has had a win to go back to" {
   tab = open_for_two()
-  click_all(tab, ["Arm 1", "Spots", "Hint"])
+  click_all(tab, short_opening + ["Hint"])
   expect prompt(tab).ends_with("no sure win from here. Unpick, or hope for a slip.")
   click_all(tab, ["Patterns", "Sunday Best", "Start a new match", "Hint"])
   expect tab.is_disabled("Unpick")

@@ -1,10 +1,11 @@
-// Helpers that play on the page.
+// Helpers that play on the page. A run of clicks is always a list of the buttons' names.
 import random { Rng }
 import test_tabs { BrowserTab, css, open_tab, wait }
 import ../knits { title_of }
 import ../rules/fits { Fit, Spot }
 import ../rules/game { Game }
 import ../rules/turns { altering_turns }
+import ./fixtures { to_short_lesson }
 import ./reading { offered, prompt }
 
 // The first pattern, with nobody but the test to take turns.
@@ -14,7 +15,7 @@ pub fn open_for_two() -> BrowserTab {
   tab
 }
 
-pub fn click_all(tab: BrowserTab, labels: [Str]) {
+pub fn click_all(tab: BrowserTab, labels: [Text]) {
   for label in labels { tab.click(label) }
 }
 
@@ -50,6 +51,18 @@ pub fn pin(tab: BrowserTab, pairs: Str) {
   for pair in pairs.words() {
     click_all(tab, [title_of(:arm(pair[0] - '1')), title_of(:sleeve(pair[1] - 'a'))])
   }
+}
+
+// The lesson of the short match, with any of these pairs pinned before its first step.
+pub fn open_short_lesson(pinning: Str = "") -> BrowserTab {
+  tab = open_for_two()
+  if pinning != "" {
+    pin(tab, pinning)
+    tab.click("Done")
+  }
+
+  click_all(tab, to_short_lesson)
+  tab
 }
 
 pub fn take_hint(tab: BrowserTab) {
