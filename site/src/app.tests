@@ -1,4 +1,4 @@
-import test_tabs { BoundingBox, css, open_tab }
+import test_tabs { css, open_tab }
 import ./testing/fixtures { to_short_lesson }
 import ./testing/playing { click_all, open_for_two }
 import ./testing/reading { fit_lines, offered, prompt, strands }
@@ -51,16 +51,6 @@ test "no screen keeps words in a tooltip, which only a mouse can bring up" {
   for label in to_short_lesson + ["Patterns"] {
     tab.click(label)
     expect tab.count(css("[title], svg title")) == 0
-  }
-}
-
-test "each button lies over the end of its lines" {
-  tab = open_tab("/")
-  board = tab.bounding_box(css(".board"))
-  for (label, x, y) in [("Arm 1", 80.0, 290.0), ("Arm 7", 800.0, 290.0), ("Cable", 550.0, 545.0)] {
-    scale = board.width / 1000.0
-    dot = BoundingBox { x: board.x + x * scale, y: board.y + y * scale, width: 1.0, height: 1.0 }
-    expect tab.bounding_box(label).overlaps(dot)
   }
 }
 

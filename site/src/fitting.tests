@@ -6,7 +6,7 @@ import ./rules/game { Cardigan }
 import ./rules/helpers { left_of, most_pairs, shortest_chains }
 import ./testing/fixtures { short_match }
 import ./testing/playing {
-  click_all, make_alteration, make_step, move_at_random, open_for_two, pin, take_hint,
+  click_all, make_alteration, make_step, move_at_random, open_for_two, pin, play_until_rival_alters,
 }
 import ./testing/reading { drawn, fit_lines, has_focus, offered, pinned, prompt, spelled, strands }
 
@@ -65,11 +65,7 @@ test "once both alterations are spent, Sepia finds the one winning step of three
 
 test "a rival's alteration is announced before their step" {
   tab = open_tab("/")
-  while tab.texts(css(".tailor small"))[1] == "one alteration left" {
-    take_hint(tab)
-    wait(1s)
-  }
-
+  play_until_rival_alters(tab)
   expect prompt(tab) == "Hem's turn: Hem {tab.texts(css(".tailor small"))[1]}!"
   wait(1s)
   expect prompt(tab).starts_with("Your ")

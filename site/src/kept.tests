@@ -8,7 +8,7 @@ import ./rules/patterns { Pattern }
 import ./rules/turns { altering_turns, plain_turns }
 import ./testing/fixtures { short_ending, short_opening, the_six }
 import ./testing/playing {
-  click_all, follow_hint, move_at_random, open_for_two, pin, take_hint, win_unaided,
+  click_all, move_at_random, open_for_two, pin, play_until_rival_alters, take_hint, win_unaided,
 }
 import ./testing/reading { fit_lines, offered, pinned, prompt, spelled, strands }
 
@@ -104,8 +104,7 @@ test "a cardigan from the rag bag comes back, and the rival takes just one turn"
   }
 
   expect becomes_true(3s, () => prompt(tab).starts_with("Your turn"))
-  tab.click("Hint")
-  follow_hint(tab)
+  take_hint(tab)
   (before, length) = (shown(tab), tab.count(css(".peg.visited")))
   tab.reload()
   expect shown(tab) == before and prompt(tab).starts_with("Sepia's turn")
@@ -116,11 +115,7 @@ test "a cardigan from the rag bag comes back, and the rival takes just one turn"
 
 test "a rival who has altered goes on to step, and doesn't alter again" {
   tab = open_tab("/")
-  while tab.texts(css(".tailor small"))[1] == "one alteration left" {
-    take_hint(tab)
-    wait(1s)
-  }
-
+  play_until_rival_alters(tab)
   (before, fits, length) = (shown(tab), fit_lines(tab), tab.count(css(".peg.visited")))
   tab.reload()
   expect shown(tab) == before

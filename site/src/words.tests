@@ -1,9 +1,7 @@
-import ./rules/helpers { fit, game_after }
+import ./rules/helpers { game_after, longest_yarn, longest_yarns_fits }
 
 test "a match that dresses every arm says so" {
-  chain = List.filled_by(15, n => fit((n + 1) / 2, n / 2))
-  yarn = List.filled_by(16, n => if n % 2 == 0 { Spot.arm(n / 2) } else { Spot.sleeve(n / 2) })
-  game = game_after(chain, yarn)
+  game = game_after(longest_yarns_fits, longest_yarn)
   expect ending(game) == "All eight arms are dressed, so there's none left to choose."
   expect reason_for_size(game, crowds.crowd_of(game)) == "No pairing is larger: no arm is left."
   expect remark(game) == "Every arm! I'm so warm."

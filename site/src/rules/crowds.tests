@@ -1,5 +1,5 @@
 import random
-import ./helpers { fit, game_after, most_pairs, random_game }
+import ./helpers { behind, fit, game_after, left_of, most_pairs, random_game }
 import ./patterns { Pattern }
 
 test "the crowd changes as the yarn leaves its arms and sleeves behind" {
@@ -18,9 +18,8 @@ test "an arm with no fit is in the crowd, and there's none if every arm can be d
 test "the crowd is what an exhaustive search finds" (seed: Int) {
   var rng = random.new(seed)
   game = random_game(edit rng, each(10, 16), each(0, 2, 5))
-  behind = game.yarn[..max(game.yarn.size - 1, 0)]
-  fits = game.fits.filter(one => not behind.any(spot => one.touches(spot)))
-  left = every_arm.filter(arm => not behind.has(:arm(arm)))
+  fits = left_of(game)
+  left = every_arm.filter(arm => not behind(game).has(:arm(arm)))
   most = most_pairs(fits, 0, [])
   crowd = crowd_of(game)
   expect crowd.arms

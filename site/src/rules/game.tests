@@ -1,6 +1,4 @@
-import ./helpers { fit, game_after }
-
-const square: List<Fit> = [fit(0, 0), fit(0, 1), fit(1, 0), fit(1, 1)]
+import ./helpers { fit, game_after, longest_yarn, longest_yarns_fits, square }
 
 test "the yarn begins at any arm, and at no sleeve" {
   var game = game_after(square, [])
@@ -43,22 +41,13 @@ test "a tailor without a fit can sew one once, and loses the next time" {
 }
 
 test "an alteration is no help once all eight arms are dressed" {
-  var fits = List<Fit>(), yarn = List<Spot>()
-  for arm in 0..8 {
-    if arm > 0 { fits.push(fit(arm, arm - 1)) }
-    fits.push(fit(arm, arm))
-    yarn.extend([Spot.arm(arm), Spot.sleeve(arm)])
-  }
-
-  game = game_after(fits, yarn)
+  game = game_after(longest_yarns_fits, longest_yarn)
   expect game.has_alteration(:arms) and game.winner() == :sleeves
 }
 
 test "a stuck tailor can sew right up to the eighth arm and the eighth sleeve" {
   length = each(1..16)
-  chain = List.filled_by(15, n => fit((n + 1) / 2, n / 2))
-  yarn = List.filled_by(length, n => if n % 2 == 0 { Spot.arm(n / 2) } else { Spot.sleeve(n / 2) })
-  var game = game_after(chain[..length - 1], yarn)
+  var game = game_after(longest_yarns_fits[..length - 1], longest_yarn[..length])
   expect game.steps() == [] and game.winner() is none
-  expect game.alter(chain[length - 1])
+  expect game.alter(longest_yarns_fits[length - 1])
 }

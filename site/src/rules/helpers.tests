@@ -4,6 +4,15 @@ import ./game { Cardigan, Game }
 
 pub fn fit(arm: Arm, sleeve: Sleeve) -> Fit { Fit { arm, sleeve } }
 
+// Two arms that both fit the same two sleeves.
+pub const square: List<Fit> = [fit(0, 0), fit(0, 1), fit(1, 0), fit(1, 1)]
+
+// A yarn through every arm and the first eight sleeves, and the fits that it follows.
+pub const longest_yarn: List<Spot> =
+  List.filled_by(16, n => if n % 2 == 0 { Spot.arm(n / 2) } else { Spot.sleeve(n / 2) })
+
+pub const longest_yarns_fits: List<Fit> = List.filled_by(15, n => fit((n + 1) / 2, n / 2))
+
 // A match on a cardigan of twelve sleeves, after these steps.
 pub fn game_after(fits: [Fit], yarn: [Spot]) -> Game {
   var game = Game(Cardigan { sleeve_count: 12, fits })
@@ -24,10 +33,12 @@ pub fn random_game(edit rng: random.Rng, fit_count: Int, length: Int) -> Game {
   game
 }
 
-// The fits that a ribbon may lie on, worked out apart from the page's own rules.
+// The spots that the yarn has left behind, worked out apart from the page's own rules.
+pub fn behind(position: Game) -> [Spot] { position.yarn[..max(position.yarn.size - 1, 0)] }
+
+// The fits that are still in play, worked out in the same way.
 pub fn left_of(position: Game) -> List<Fit> {
-  behind = position.yarn[..max(position.yarn.size - 1, 0)]
-  position.fits.filter(fit => not behind.any(spot => fit.touches(spot)))
+  position.fits.filter(fit => not behind(position).any(spot => fit.touches(spot)))
 }
 
 // Tries every way of dressing the arms from `arm` on, in the sleeves that aren't taken.

@@ -1,6 +1,4 @@
-import ./helpers { fit, game_after }
-
-const square: List<Fit> = [fit(0, 0), fit(0, 1), fit(1, 0), fit(1, 1)]
+import ./helpers { fit, game_after, square }
 
 test "a move can be read back from the positions on either side of it" {
   game = game_after(square, [:arm(0)])

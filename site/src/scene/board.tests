@@ -4,19 +4,19 @@ import ../knits { name_of }
 import ../rules/fits { Fit, are_joined, every_spot }
 import ../rules/foresight { favorite, winning_turn }
 import ../rules/game { Game }
-import ../rules/helpers { left_of, most_kept, most_pairs, random_ribbons }
+import ../rules/helpers { behind, left_of, most_kept, most_pairs, random_ribbons }
 import ../rules/patterns { Pattern }
 import ../rules/turns { Turn }
 import ../testing/playing { click_all, move_at_random, open_for_two, pin }
 import ../testing/reading {
-  across, bowed, crowded, drawn, fit_lines, slip_marks, spelled, strands, told_as_own,
+  across, bowed, crowded, drawn, fit_lines, slip_marks, spelled, strands, tag_of, told_as_own,
 }
 import ../words { advice }
 
 with test_tabs
 
 fn expect_marked(tab: BrowserTab, mark: Str, spots: [Spot]) {
-  tags = spots.sorted_by(spot => spot.index()).map(spot => title_of(spot).replace("Arm ", ""))
+  tags = spots.sorted_by(spot => spot.index()).map(tag_of)
   expect tab.texts(css(".peg.{mark} .tag")) == tags
 }
 
@@ -32,7 +32,7 @@ fn expect_position(tab: BrowserTab, game: Game) {
 
 // This goes by an exhaustive search, and not by the page's own way of pairing.
 fn expect_a_largest_pairing(tab: BrowserTab, game: Game, ribbons: [Fit]) {
-  behind = game.yarn[..max(game.yarn.size - 1, 0)]
+  left = game.spots().filter(spot => not behind(game).has(spot))
   in_play = left_of(game)
   expect ribbons.all(ribbon => in_play.has(ribbon))
   expect every_spot.all(spot => ribbons.count(ribbon => ribbon.touches(spot)) <= 1)
@@ -40,11 +40,7 @@ fn expect_a_largest_pairing(tab: BrowserTab, game: Game, ribbons: [Fit]) {
 
   paired = game.spots().filter(spot => ribbons.any(ribbon => ribbon.touches(spot)))
   expect_marked(tab, "paired", paired)
-  expect_marked(
-    tab,
-    "left-over",
-    game.spots().filter(spot => not paired.has(spot) and not behind.has(spot)),
-  )
+  expect_marked(tab, "left-over", left.filter(spot => not paired.has(spot)))
   expect tab.count(css(".worn")) == ribbons.size
   for ribbon in ribbons {
     expect tab.attribute(css(".worn[data-arm='{ribbon.arm}']"), "fill")
@@ -53,7 +49,7 @@ fn expect_a_largest_pairing(tab: BrowserTab, game: Game, ribbons: [Fit]) {
 
   told = tab.texts(css(".lesson p"))[0]
   expect told.cut('.').0.contains(if ribbons.is_empty() { "Nothing" } else { " {ribbons.size} " })
-  expect_its_crowd(tab, game.spots().filter(spot => not behind.has(spot)), in_play, ribbons.size)
+  expect_its_crowd(tab, left, in_play, ribbons.size)
 }
 
 fn expect_its_crowd(tab: BrowserTab, left: [Spot], in_play: [Fit], most: Int) {
@@ -65,7 +61,7 @@ fn expect_its_crowd(tab: BrowserTab, left: [Spot], in_play: [Fit], most: Int) {
 
   told = tab.texts(css(".lesson .reason"))[0]
   named = told.replace(",", "").words().list().map(word => Text(word))
-  expect left.filter(spot => named.has(title_of(spot).replace("Arm ", ""))) == arms + sleeves
+  expect left.filter(spot => named.has(tag_of(spot))) == arms + sleeves
   expect told.ends_with(match arms_left.size - most {
     0 if arms_left.is_empty() => "no arm is left."
     0 => "every arm that's left has a ribbon."
@@ -203,7 +199,7 @@ fn expect_built_on(tab: BrowserTab, game: Game, ribbons: [Fit], pinned: [Fit]) -
   expect (ribbons.size, own.size) == most_kept(allowed, pinned, 0, [])
   expect bowed(tab) == spelled(own)
   ends = game.spots().filter(spot => own.any(ribbon => ribbon.touches(spot)))
-  expect told_as_own(tab) == ends.map(spot => title_of(spot).replace("Arm ", ""))
+  expect told_as_own(tab) == ends.map(tag_of)
   counts = "You had pinned {pinned.size} of a possible {ribbons.size}. {own.size} of the gold "
   expect tab.texts(css(".lesson .own")).map(told => told.starts_with(counts))
     == List.filled(Int(not pinned.is_empty()), true)

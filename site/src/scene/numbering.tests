@@ -3,7 +3,8 @@ import test_tabs { css }
 import ../rules/helpers { fit }
 import ../rules/ribbons { are_apart }
 import ../testing/playing { click_all, open_for_two, pin }
-import ./curves { Curve, point }
+import ../testing/reading { lies_on }
+import ./curves { point }
 
 test "a chain whose first and last legs cross shows three numbers, each on its leg" with test_tabs {
   tab = open_for_two()
@@ -25,13 +26,6 @@ test "a chain whose first and last legs cross shows three numbers, each on its l
     expect lies_on(layout.fit(leg), point(middle.0 * scale, middle.1 * scale))
     expect boxes[..at].all(earlier => not earlier.overlaps(box))
     expect tab.bounding_boxes(css(".bows > *")).all(bow => not bow.overlaps(box))
-  }
-}
-
-fn lies_on(line: Curve, place: Point) -> Bool {
-  any step in 0..=1000 {
-    on_line = line.at(F64(step) / 1000.0)
-    (on_line.x - place.x).abs() < 1.0 and (on_line.y - place.y).abs() < 1.0
   }
 }
 

@@ -3,7 +3,7 @@ import random { Rng }
 import test_tabs { BrowserTab, css, open_tab, wait }
 import ../knits { title_of }
 import ../rules/fits { Fit, Spot }
-import ../rules/game { Game }
+import ../rules/game { Change, Game }
 import ../rules/turns { altering_turns }
 import ./fixtures { to_short_lesson }
 import ./reading { offered, prompt }
@@ -25,13 +25,19 @@ pub fn make_step(tab: BrowserTab, edit game: Game, to: Spot) {
 }
 
 pub fn make_alteration(tab: BrowserTab, edit game: Game, fit: Fit) {
+  ends = [title_of(:arm(fit.arm)), title_of(:sleeve(fit.sleeve))]
+  click_alteration(tab, ends, if game.fits.has(fit) { :snip } else { :sew })
+  expect game.alter(fit)
+}
+
+// This goes on from whatever has been picked already.
+fn click_alteration(tab: BrowserTab, ends: [Text], change: Change) {
   if tab.is_visible("Alter a fit") { tab.click("Alter a fit") }
-  for end in [title_of(:arm(fit.arm)), title_of(:sleeve(fit.sleeve))] {
+  for end in ends {
     if tab.attribute(end, "aria-pressed") != "true" { tab.click(end) }
   }
 
-  tab.click(if game.fits.has(fit) { "Snip it" } else { "Sew it" })
-  expect game.alter(fit)
+  tab.click(if change == :sew { "Sew it" } else { "Snip it" })
 }
 
 // Makes one random move, both on the page and in `game`.
@@ -74,17 +80,21 @@ pub fn take_hint(tab: BrowserTab) {
 pub fn follow_hint(tab: BrowserTab) {
   advice = prompt(tab).cut_text("whispers: ").1 else panic("there's no win to hint at")
   for order in advice.replace(".", "").replace("arm ", "Arm ").split_text(", then ") {
-    if order.strip_prefix("choose ") is some(spot) {
-      tab.click(spot)
-      continue
+    (verb, some(rest)) = order.cut(' ') else panic("the hint says only {order}")
+    if verb == "choose" {
+      tab.click(rest)
+    } else {
+      ends = rest.replace(" from ", " to ").split_text(" to ").map(end => Text(end))
+      click_alteration(tab, ends, Change.from_name(verb) else panic("nobody can {verb}"))
     }
+  }
+}
 
-    if tab.is_visible("Alter a fit") { tab.click("Alter a fit") }
-    for end in (order.cut(' ').1 else "").replace(" from ", " to ").split_text(" to ") {
-      if tab.attribute(end, "aria-pressed") != "true" { tab.click(end) }
-    }
-
-    tab.click(if order.starts_with("sew") { "Sew it" } else { "Snip it" })
+// Takes hints until the rival, who has the sleeves, has just made their alteration.
+pub fn play_until_rival_alters(tab: BrowserTab) {
+  while tab.texts(css(".tailor small"))[1] == "one alteration left" {
+    take_hint(tab)
+    wait(1s)
   }
 }
 

@@ -2,6 +2,7 @@
 import test_tabs { BrowserTab, css }
 import ../knits { title_of }
 import ../rules/fits { Fit, Spot, every_spot }
+import ../scene/curves { Curve, Point, point }
 import ../scene/layout { Layout }
 
 // The heading of the prompt, and its sentence.
@@ -11,6 +12,9 @@ pub fn prompt(tab: BrowserTab) -> Text { tab.texts(css(".prompt h2, .prompt p"))
 pub fn has_focus(tab: BrowserTab, selector: Str) -> Bool {
   tab.count(css(":is({selector}):focus, :is({selector}) :focus:not(:disabled)")) == 1
 }
+
+// What's written on a spot's button.
+pub fn tag_of(spot: Spot) -> Text { title_of(spot).replace("Arm ", "") }
 
 pub fn offered(tab: BrowserTab) -> List<Text> { tab.texts(css(".peg.offered .tag")) }
 
@@ -65,13 +69,13 @@ pub fn slip_marks(tab: BrowserTab, verdict: Str) -> List<Text> {
   found
 }
 
-fn spot_near(tab: BrowserTab, point: [F64]) -> Spot {
+fn spot_near(tab: BrowserTab, place: [F64]) -> Spot {
   width = numbers_in(tab, css(".board > svg"), "viewBox")[2]
   sleeve_count = tab.count(css(".sleeve"))
   every_spot[..8 + sleeve_count].first_where(spot => {
     y = if spot is :arm(_) { 290.0 } else { 545.0 }
-    (point[0] - width * across(spot, sleeve_count)).abs() < 20.0 and (point[1] - y).abs() < 40.0
-  }) else panic("no spot is near {point[0]}, {point[1]}")
+    (place[0] - width * across(spot, sleeve_count)).abs() < 20.0 and (place[1] - y).abs() < 40.0
+  }) else panic("no spot is near {place[0]}, {place[1]}")
 }
 
 fn numbers_in(tab: BrowserTab, target: Str, attribute: Str) -> List<F64> {
@@ -100,6 +104,13 @@ pub fn strands(tab: BrowserTab) -> Text {
 // The ribbons that the player has pinned.
 pub fn pinned(tab: BrowserTab) -> Text { lines(tab, ".pinned", selector: " .satin") }
 
+pub fn lies_on(line: Curve, place: Point) -> Bool {
+  any step in 0..=1000 {
+    on_line = line.at(F64(step) / 1000.0)
+    (on_line.x - place.x).abs() < 1.0 and (on_line.y - place.y).abs() < 1.0
+  }
+}
+
 // The ribbons that have bows, of those that are drawn. Each bow has to lie on just one of them.
 pub fn bowed(tab: BrowserTab) -> Text {
   ribbons = drawn(tab, ".ribbons") + drawn(tab, ".pinned", selector: " .satin")
@@ -108,11 +119,7 @@ pub fn bowed(tab: BrowserTab) -> Text {
   var found = List<Fit>()
   for child in 1..=tab.count(css(".bows > *")) {
     knot = numbers_in(tab, css(".bows > :nth-child({child})"), "transform")
-    under = ribbons.filter(ribbon => any step in 0..=1000 {
-      on_line = layout.fit(ribbon).at(F64(step) / 1000.0)
-      (on_line.x - knot[0]).abs() < 1.0 and (on_line.y - knot[1]).abs() < 1.0
-    })
-
+    under = ribbons.filter(ribbon => lies_on(layout.fit(ribbon), point(knot[0], knot[1])))
     expect under.size == 1
     found.append(under)
   }
