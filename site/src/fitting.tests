@@ -2,13 +2,14 @@ import random
 import test_tabs { BrowserTab, css, open_tab, wait }
 import ./knits { title_of }
 import ./rules/foresight { winning_turn }
-import ./rules/game { Cardigan }
 import ./rules/helpers { left_of, most_pairs, shortest_chains }
 import ./testing/fixtures { short_match }
 import ./testing/playing {
   click_all, make_alteration, make_step, move_at_random, open_for_two, pin, play_until_rival_alters,
 }
-import ./testing/reading { drawn, fit_lines, has_focus, offered, pinned, prompt, spelled, strands }
+import ./testing/reading {
+  drawn, fit_lines, fresh_game, has_focus, offered, pinned, prompt, spelled, strands,
+}
 
 with test_tabs
 
@@ -128,8 +129,7 @@ test "each rival plays every pattern to its end by the rules, and only Sepia kee
 
 // Reads a new match from the page, and wins it with no hint.
 fn play_perfectly(tab: BrowserTab) {
-  var position =
-    Game(Cardigan { sleeve_count: tab.count(css(".sleeve")), fits: drawn(tab, ".fits") })
+  var position = fresh_game(tab)
   while position.winner() is none {
     if winning_turn(position) is some(turn) {
       if turn.alteration is some(fit) { make_alteration(tab, edit position, fit) }

@@ -55,6 +55,21 @@ test "the lesson opens with its arms, gold and arrows in sight, and stays put as
   }
 }
 
+test "on a phone on its side, the lesson opens with its arrows in sight, and Later doesn't scroll" {
+  set_time_limit(120s)
+  phone = open_phone((844, 390), to_short_lesson)
+
+  // They're scrolled to the foot of the screen, and a browser scrolls by whole pixels.
+  for arrow in ["Earlier", "Later"] {
+    box = phone.tab.bounding_box(arrow)
+    expect box.y >= 0.0 and (box.y + box.height).round() <= 390.0
+  }
+
+  before = phone.scrolled()
+  phone.tap("Later")
+  expect phone.tab.attribute("Position 2", "aria-current") == "step" and phone.scrolled() == before
+}
+
 test "a match that's started from below the lesson opens with its prompt, arms and fits in sight" {
   set_time_limit(120s)
   phone = open_phone(each((360, 640), (390, 844)), to_short_lesson)

@@ -1,7 +1,10 @@
 import json
+import random
 import test_tabs { BrowserTab, css, open_tab, wait }
-import ../testing/playing { click_all, play_by_hints, win_unaided }
-import ../testing/reading { prompt }
+import ../testing/playing {
+  click_all, make_alteration, move_at_random, open_for_two, play_by_hints, win_unaided,
+}
+import ../testing/reading { fit_lines, fresh_game, prompt }
 
 with test_tabs
 
@@ -35,6 +38,29 @@ test "the rag bag gives the player a side that can beat the master" {
   }
 
   expect dealt.has("You then Sepia") and dealt.has("Sepia then You")
+}
+
+// A match between friends, from its start to its end.
+fn play_with_an_alteration(tab: BrowserTab, edit rng: random.Rng) {
+  var game = fresh_game(tab)
+  make_alteration(tab, edit game, game.fits[0])
+  while game.winner() is none { move_at_random(tab, edit game, edit rng) }
+}
+
+test "Rematch gives a rag bag cardigan as it first was, and Next cardigan draws another" {
+  set_time_limit(120s)
+  tab = open_for_two()
+  click_all(tab, ["Patterns", "A random one from the rag bag"])
+  first_fits = fit_lines(tab)
+  var rng = random.new(1)
+  play_with_an_alteration(tab, edit rng)
+  tab.click("Rematch")
+  expect fit_lines(tab) == first_fits
+  expect tab.texts(css(".tailor small")) == ["one alteration left", "one alteration left"]
+  play_with_an_alteration(tab, edit rng)
+  tab.click("Next cardigan")
+  expect fit_lines(tab) != first_fits and tab.count(css(".peg.visited")) == 0
+  expect tab.is_visible("From the rag bag")
 }
 
 test "the rival casts on when the player has the sleeves, and a reload keeps the matchup" {

@@ -1,7 +1,9 @@
-import test_tabs { BrowserTab, css }
+import test_tabs { BrowserTab, css, open_tab, wait }
 import ../testing/fixtures { short_ending, short_match, short_opening, the_six }
 import ../testing/playing { click_all, open_for_two, open_short_lesson, pin }
-import ../testing/reading { crowded, has_focus, lines, offered, pinned, slip_marks, strands }
+import ../testing/reading {
+  crowded, has_focus, lines, offered, pinned, prompt, slip_marks, strands,
+}
 
 with test_tabs
 
@@ -197,4 +199,37 @@ test "an upset names a winning turn just once, if it's the turn of the tailor wh
     "The arm tailor sewed arm 1 to Stars. That let the win slip. "
       + "The way to keep it was to sew arm 3 to Stars, then choose arm 3.",
   ]
+}
+
+test "the count of ribbons stays until the lesson opens, and Escape doesn't close that" {
+  tab = open_for_two()
+  pin(tab, "2c 6j")
+  click_all(tab, ["Done"] + short_match)
+  expect tab.texts(css(".count")) == ["1 ribbon pinned (arm 2 to Zigzag)"]
+  expect not tab.is_visible("Pin ribbons")
+  tab.click("Reveal the hidden pairing")
+  expect tab.count(css(".count")) == 0 and tab.is_visible("So that's how it goes on!")
+  tab.click("Later")
+  expect tab.is_visible("Follow the gold, I suppose.")
+  tab.press("escape")
+  expect tab.attribute("Position 2", "aria-current") == "step"
+}
+
+test "against a rival, only the player's own turns can be played on from" {
+  tab = open_tab("/")
+  click_all(tab, ["Sepia", "Arm 1"])
+  wait(1s)
+  click_all(tab, ["Arm 6", "Sew it", "Arm 6"])
+  wait(2s)
+  expect prompt(tab).starts_with("Sepia wins")
+  tab.click("Reveal the hidden pairing")
+  expect tab.count(css(".bead")) == 6
+  sleeves = tab.texts(css(".peg.sleeves"))
+  for number in 1..=6 {
+    tab.click("Position {number}")
+    expect tab.is_visible("Play on from here") == (number is 1 | 3 | 4)
+    deed = tab.texts(css(".deed"))[0]
+    expect sleeves.any(sleeve => deed == "Sepia chose {sleeve}.") == (number is 2 | 5)
+    expect (deed == "You had nowhere to go.") == (number == 6)
+  }
 }

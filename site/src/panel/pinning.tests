@@ -1,7 +1,9 @@
 import test_tabs { BrowserTab, css, open_tab, wait }
 import ../testing/fixtures { short_opening, the_six }
 import ../testing/playing { click_all, open_for_two, pin }
-import ../testing/reading { crowded, fit_lines, has_focus, lines, offered, pinned, prompt, strands }
+import ../testing/reading {
+  crowded, fit_lines, has_focus, lines, offered, picked, pinned, prompt, strands,
+}
 
 with test_tabs
 
@@ -34,7 +36,7 @@ test "a ribbon's first end offers its fits, and can be changed or let go" {
   tab = open_for_two()
   click_all(tab, ["Pin ribbons", "Arm 3", "Arm 2"])
   expect prompt(tab).ends_with("Now pick a sleeve that fits arm 2.")
-  expect offered(tab) == ["Zigzag", "Hearts"] and tab.texts(css(".peg[aria-pressed=true]")) == ["2"]
+  expect offered(tab) == ["Zigzag", "Hearts"] and picked(tab) == ["2"]
   click_all(tab, ["Arm 2", "Hearts"])
   expect offered(tab) == ["2", "4", "5"] and pinned(tab) == ""
 }
@@ -60,7 +62,7 @@ test "ribbons stay on show in play, a screen reader is told their ends, and Clea
   expect tab.attribute("Arm 4", "aria-description") == "Pinned to Hearts. Fits Hearts, Cable"
   expect tab.attribute("Hearts", "aria-description") == "Pinned to arm 4. Fits arm 2, arm 4, arm 5"
   press_all(tab, ["Pin ribbons", "Arm 3", "Clear"])
-  expect pinned(tab) == "" and tab.count(css(".peg[aria-pressed=true]")) == 0
+  expect pinned(tab) == "" and picked(tab) == []
 }
 
 test "pinning drops a half-chosen alteration, and puts a hint's words away until it ends" {
@@ -174,4 +176,37 @@ test "the verdict outlasts a pick and a refusal, but not a change or the end of 
   )
   click_all(tab, way)
   expect tab.count(css(".verdict, .chain")) == 0 and not tab.is_visible("Swap along it")
+}
+
+test "Check lets a picked end go, and its verdict stays when another is picked" {
+  tab = open_for_two()
+  pin(tab, "2c")
+  click_all(tab, ["Arm 3", "Check"])
+  given = "{more} arm 1, Stripes."
+  expect picked(tab) == []
+  expect prompt(tab)
+    == "Pinning ribbons: Pick an arm and a sleeve, to pin a ribbon along their fit or take one off.: {given}"
+  tab.click("Cable")
+  expect prompt(tab) == "Pinning ribbons: Now pick an arm that fits Cable.: {given}"
+  expect pinned(tab) == "2c"
+}
+
+test "a hint comes back after a refusal, and after checking and swapping" {
+  tab = open_for_two()
+  whisper = "The arm tailor's turn: The octopus whispers: choose arm 2."
+  click_all(tab, ["Hint", "Lace"])
+  expect prompt(tab) == "The arm tailor's turn: The yarn has to begin at an arm."
+  tab.press("escape")
+  expect prompt(tab) == whisper
+  click_all(tab, ["Pin ribbons", "Check", "Swap along it", "Done"])
+  expect pinned(tab) == "1a" and prompt(tab) == whisper
+}
+
+test "a first end that the yarn has passed is told of at once, and offers nothing until it's let go" {
+  tab = open_for_two()
+  click_all(tab, ["Arm 2", "Hearts", "Pin ribbons", "Arm 2"])
+  expect prompt(tab) == "Pinning ribbons: The yarn has passed arm 2, so it can't be pinned."
+  expect picked(tab) == ["2"] and offered(tab) == []
+  tab.click("Arm 2")
+  expect picked(tab) == [] and offered(tab) == tab.texts(css(".peg .tag")).filter(tag => tag != "2")
 }

@@ -1,7 +1,7 @@
-import test_tabs { open_tab, wait }
+import test_tabs { css, open_tab, wait }
 import ../testing/fixtures { short_opening }
 import ../testing/playing { click_all, open_for_two }
-import ../testing/reading { fit_lines, lines, offered, prompt, strands }
+import ../testing/reading { fit_lines, lines, offered, picked, prompt, strands }
 
 with test_tabs
 
@@ -60,6 +60,17 @@ test "a tailor who's stuck has to sew from the end of the yarn" {
   expect prompt(tab).contains("Your new fit has to start where the yarn ends.")
   click_all(tab, ["Arm 3", "Arm 5", "Sew it"])
   expect offered(tab) == ["5"]
+}
+
+test "a tailor who's stuck can cancel the end that they picked, but not the sewing" {
+  tab = open_for_two()
+  click_all(tab, short_opening)
+  expect tab.texts(css(".tools button")) == ["Hint", "Unpick", "Pin ribbons"]
+  tab.click("Arm 3")
+  expect tab.texts(css(".tools button")) == ["Cancel", "Sew it", "Pin ribbons"]
+  tab.click("Cancel")
+  expect picked(tab) == ["Spots"]
+  expect prompt(tab).ends_with(": Spots has no fit left, but you can sew one. Pick an arm.")
 }
 
 test "Unpick takes back the player's step along with the answer to it" {

@@ -2,6 +2,7 @@
 import test_tabs { BrowserTab, css }
 import ../knits { title_of }
 import ../rules/fits { Fit, Spot, every_spot }
+import ../rules/game { Cardigan, Game }
 import ../scene/curves { Curve, Point, point }
 import ../scene/layout { Layout }
 
@@ -17,6 +18,7 @@ pub fn has_focus(tab: BrowserTab, selector: Str) -> Bool {
 pub fn tag_of(spot: Spot) -> Text { title_of(spot).replace("Arm ", "") }
 
 pub fn offered(tab: BrowserTab) -> List<Text> { tab.texts(css(".peg.offered .tag")) }
+pub fn picked(tab: BrowserTab) -> List<Text> { tab.texts(css(".peg[aria-pressed=true]")) }
 
 // How far across the board each arm's tip and each sleeve's cuff should be, from 0 to 1.
 pub fn across(spot: Spot, sleeve_count: Int) -> F64 {
@@ -94,6 +96,11 @@ pub fn lines(tab: BrowserTab, group: Str, selector: Str = "") -> Text {
 
 pub fn fit_lines(tab: BrowserTab, selector: Str = "") -> Text {
   lines(tab, ".fits", selector: selector)
+}
+
+// The game that's on the board, if nobody has moved yet.
+pub fn fresh_game(tab: BrowserTab) -> Game {
+  Game(Cardigan { sleeve_count: tab.count(css(".sleeve")), fits: drawn(tab, ".fits") })
 }
 
 // This leaves out the first strand, which comes from the ball.
