@@ -39,17 +39,17 @@ claim before fitting.start(_, _) {
 
 claim never uses Match.new except [fitting.start, kept.fresh]
 
-live shown = match fitting.lesson_index {
-  some(index) => Picture.of_lesson(fitting.lesson_pages[index])
-  none => Picture {
+live shown = match fitting.mode {
+  :in_lesson(index) => Picture.of_lesson(fitting.lesson_pages[index])
+  else => Picture {
     game: fitting.game,
     remark: words.remark(fitting.game),
     worn: fitting.game.worn(),
     offered: fitting.choices,
-    altering: fitting.altering,
-    pinning: fitting.pinning,
+    picked: fitting.mode.draft(),
+    proposal: fitting.mode.proposal(),
     pinned: fitting.ribbons,
-    finding: fitting.finding,
+    finding: fitting.mode.finding(),
     takes_choices: fitting.is_players_turn,
     is_celebrating: fitting.winner is some(side) and fitting.is_person(side),
   }
@@ -58,7 +58,7 @@ live shown = match fitting.lesson_index {
 view Page() {
   var is_book_open = false
 
-  <div class="shop light" on.keydown.escape={fitting.begin_afresh()}>
+  <div class="shop light" on.keydown.escape={fitting.back_to_play()}>
     <Seabed/>
     <header class="masthead">
       <h1>"A Cardigan for Eight"</h1>
@@ -71,12 +71,12 @@ view Page() {
       <div class="stage"><Board picture={@shown} on.choose={fitting.choose(value)}/></div>
       <div class="counter">
         <section class="prompt"><Status/><Tools/></section>
-        if fitting.lesson_index is some(index) {
+        if fitting.mode is :in_lesson(index) {
           <Classroom pages={fitting.lesson_pages} index={index}/>
         } else {
           <Tailors/>
+          <HowToPlay/>
         }
-        if fitting.lesson_index is none { <HowToPlay/> }
         <RivalPicker/>
       </div>
     </main>

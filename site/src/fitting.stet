@@ -6,13 +6,13 @@ import ./hints { Hint, hint_for }
 import ./kept
 import ./lesson { pages_for }
 import ./matches { Match, Origin, seed_count }
+import ./mode { Mode }
 import ./rivals { Rival }
 import ./rules/checking { Finding }
 import ./rules/fits { Fit, Side, Spot }
 import ./rules/foresight { favorite }
 import ./rules/game { Game }
 import ./rules/patterns { Pattern }
-import ./rules/ribbons { fits_in_play }
 import ./tin { Matchup }
 import ./words
 
@@ -50,24 +50,23 @@ pub live is_players_turn = @winner is none and is_person(@game.mover())
 pub live is_stuck = @game.steps().is_empty()
 pub live may_alter = @is_players_turn and @game.has_alteration(@game.mover())
 
-// The alteration that's being chosen, if one is.
-pub var altering = forced_draft()
+// The mode that the player has gone into, until they leave it or the position changes.
+var entered: Mode? = none
 
-// While the player is pinning, the ribbon that's being chosen.
-pub var pinning: Draft? = none
+pub live mode = @entered else resting_mode()
 
-// Check's verdict, until the ribbons change or pinning ends.
-var is_checked = false
-pub live finding: Finding? = if @is_checked { @current.finding() } else { none }
+// A player who's stuck is handed the needle.
+fn resting_mode() -> Mode {
+  if @winner is not none { return :finished }
+  if not @is_players_turn { return :waiting_for_rival }
+  if @is_stuck { :altering(Draft(@game)) } else { :stepping }
+}
 
 // Why the last choice was refused, until something else happens.
 pub var refusal: Text? = none
 
 // What the octopus advised in this position, if it was asked.
 pub var hint: Hint? = none
-
-// The page of the lesson that's open, once the match is over.
-pub var lesson_index: Int? = none
 
 pub live earns_button = @winner == @own_side
   and @rival != :friend
@@ -80,17 +79,7 @@ pub live lesson_pages = if @winner is none { [] } else { pages_for(@current) }
 pub live last_choice = @history.find_last_where(position => is_person(position.mover()))
 
 // The spots that the player could choose now.
-pub live choices = @game.spots().filter(spot => @is_players_turn and is_offered(spot))
-
-fn is_offered(spot: Spot) -> Bool {
-  if @pinning is some(so_far) {
-    return so_far.lacks(spot.side())
-      and fits_in_play(@game).any(fit => fit.touches(spot) and so_far.leads_to(fit))
-  }
-
-  so_far = @altering else return @game.steps().has(spot)
-  so_far.can_pick(@game, spot) and so_far.lacks(spot.side())
-}
+pub live choices = @game.spots().filter(spot => @mode.offers(@game, spot))
 
 pub fn is_person(side: Side) -> Bool { side == @own_side or @rival == :friend }
 
@@ -169,8 +158,18 @@ fn advance(take next: Game) {
 fn note_change() {
   kept.save(@current)
   @hint = none
-  @lesson_index = none
-  begin_afresh()
+  enter(none)
+}
+
+// With none, the player goes back to the mode that the position calls for.
+fn enter(next: Mode?) {
+  @entered = next
+  @refusal = none
+}
+
+// Done, Cancel and Escape all leave pinning or altering. None of them closes the lesson.
+pub fn back_to_play() {
+  if @mode is not :in_lesson(_) { enter(none) }
 }
 
 // Plays on from one of the positions in `history`.
@@ -183,11 +182,11 @@ pub fn open_lesson_at(index: Int) {
   claim identical(@current, old @current)
   claim never uses kept.save
 
-  if 0 <= index < @lesson_pages.size { @lesson_index = index }
+  if 0 <= index < @lesson_pages.size { enter(:in_lesson(index)) }
 }
 
 pub fn ask_for_hint() {
-  begin_afresh()
+  back_to_play()
   note_help()
   @hint = hint_for(@game, @history)
 }
@@ -199,44 +198,43 @@ fn note_help() {
 }
 
 pub fn choose(spot: Spot) {
-  if not @is_players_turn { return }
-  if @pinning is some(so_far) { return pick_ribbon_end(so_far, spot) }
-  if @altering is some(so_far) { pick_end(so_far, spot) } else { step(spot) }
+  match @mode {
+    :stepping => step(spot)
+    :altering(so_far) => pick_alteration_end(so_far, spot)
+    :pinning(so_far, finding) => pick_ribbon_end(so_far.picking(spot), finding)
+    :waiting_for_rival | :finished | :in_lesson(_) => {}
+  }
 }
 
-fn pick_end(so_far: Draft, spot: Spot) {
+fn pick_alteration_end(so_far: Draft, spot: Spot) {
   if so_far.can_pick(@game, spot) {
-    @altering = so_far.picking(spot)
-    @refusal = none
+    enter(:altering(so_far.picking(spot)))
   } else {
     @refusal = words.why_not_pick(@game, spot)
   }
 }
 
 pub fn start_altering() {
-  @refusal = none
-  if @may_alter { @altering = Draft(@game) }
+  if @may_alter { enter(:altering(Draft(@game))) }
 }
 
 pub fn finish_altering() {
-  if @altering?.fit() is some(fit) { alter(fit) }
+  if @mode.proposal() is some(fit) { alter(fit) }
 }
+
+// Pinning, with neither end picked.
+fn between_pairs(finding: Finding? = none) -> Mode { :pinning(Draft {}, finding) }
 
 pub fn start_pinning() {
-  if not @is_players_turn { return }
-  @refusal = none
-  @altering = none
-  @pinning = Draft {}
-  @is_checked = false
+  if @is_players_turn { enter(between_pairs()) }
 }
 
-// A pair lets both of its ends go, even if it's refused.
-fn pick_ribbon_end(so_far: Draft, spot: Spot) {
-  @refusal = none
-  @pinning = so_far.picking(spot)
-  pair = @pinning?.fit() else return
+// A pair lets both of its ends go, even if it's refused. The verdict stays until the ribbons
+// change.
+fn pick_ribbon_end(picked: Draft, finding: Finding?) {
+  pair = picked.fit() else return enter(:pinning(picked, finding))
   if @current.choose_pair(pair) { return note_new_ribbons() }
-  @pinning = Draft {}
+  enter(between_pairs(finding: finding))
   @refusal = words.why_not_pin(@game, pair)
 }
 
@@ -246,9 +244,8 @@ pub fn unpin_all() {
 }
 
 pub fn check_ribbons() {
-  start_pinning()
   note_help()
-  @is_checked = true
+  enter(between_pairs(finding: @current.finding()))
 }
 
 pub fn swap_along_chain() {
@@ -258,18 +255,5 @@ pub fn swap_along_chain() {
 
 fn note_new_ribbons() {
   kept.save(@current)
-  start_pinning()
-}
-
-// Drops whatever the player was in the middle of.
-pub fn begin_afresh() {
-  @refusal = none
-  @pinning = none
-  @is_checked = false
-  @altering = forced_draft()
-}
-
-// A player who's stuck is handed the needle.
-fn forced_draft() -> Draft? {
-  if @may_alter and @is_stuck { Draft(@game) } else { none }
+  enter(between_pairs())
 }

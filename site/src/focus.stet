@@ -4,7 +4,7 @@ import ./fitting
 
 // For a control to call when pressing it has removed or disabled it.
 pub fn hand_on() {
-  if fitting.lesson_index is none { Window.focus("tools") } else { focus_lesson() }
+  if fitting.mode is :in_lesson(_) { focus_lesson() } else { Window.focus("tools") }
 }
 
 // Window.focus would scroll to the lesson's words, and away from its gold.

@@ -13,9 +13,9 @@ pub view RibbonRow() {
         <span class="sr-only">"({words.ribbon_ends(fitting.ribbons)})"</span>
       }
     </span>
-    if fitting.pinning is not none {
-      <button on.click={fitting.begin_afresh()}>"Done"</button>
-    } else if fitting.winner is none {
+    if fitting.mode is :pinning(_, _) {
+      <button on.click={fitting.back_to_play()}>"Done"</button>
+    } else if fitting.mode is not :finished {
       <button disabled={not fitting.is_players_turn} on.click={fitting.start_pinning()}>
         <Icon name={icons.pin}/>"Pin ribbons"
       </button>
@@ -36,7 +36,7 @@ pub view WhilePinning() {
   <button aria-describedby="cost-of-checking" on.click={fitting.check_ribbons()}>
     <Icon name={icons.search_check}/>"Check"
   </button>
-  if fitting.finding is some(:chain(_)) {
+  if fitting.mode.finding() is some(:chain(_)) {
     <button class="primary" on.click={fitting.swap_along_chain()}>"Swap along it"</button>
   }
   <small id="cost-of-checking">"Check counts as help: a win then earns no button."</small>

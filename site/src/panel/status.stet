@@ -1,6 +1,8 @@
 // Says whose turn it is, and what they have to do.
+import ../draft { Draft }
 import ../fitting
 import ../hints { Hint }
+import ../rules/fits { Side }
 import ../scene/findings { CrowdKey }
 import ../words
 
@@ -8,7 +10,7 @@ pub view Status() {
   <div role="status">
     <h2>{headline()}</h2>
     <p class.danger={fitting.refusal is not none}>{fitting.refusal else detail()}</p>
-    if fitting.finding is some(finding) {
+    if fitting.mode.finding() is some(finding) {
       <p class="verdict">
         if finding is :largest(crowd) { <CrowdKey crowd={crowd}/> }
         {words.verdict(finding)}
@@ -21,26 +23,41 @@ pub view Status() {
 }
 
 fn headline() -> Text {
-  if fitting.pinning is not none { return "Pinning ribbons" }
-  if fitting.earns_button { return "You win {fitting.rival.title}'s button!" }
-  side = fitting.winner else fitting.game.mover()
-  name = fitting.tailor_name(side)
-  is_you = side == fitting.own_side and fitting.rival != :friend
-  if fitting.winner is not none {
-    return if is_you { "You win!" } else { "{name} wins" }
+  match fitting.mode {
+    :waiting_for_rival | :stepping => "{whose(fitting.game.mover())} turn"
+    :altering(_) => "{whose(fitting.game.mover())} alteration"
+    :pinning(_, _) => "Pinning ribbons"
+    :finished | :in_lesson(_) => outcome()
   }
+}
 
-  what = if fitting.altering is none { "turn" } else { "alteration" }
-  if is_you { "Your {what}" } else { "{name}'s {what}" }
+fn is_you(side: Side) -> Bool { side == fitting.own_side and fitting.rival != :friend }
+
+fn whose(side: Side) -> Text {
+  if is_you(side) { "Your" } else { "{fitting.tailor_name(side)}'s" }
+}
+
+fn outcome() -> Text {
+  if fitting.earns_button { return "You win {fitting.rival.title}'s button!" }
+  side = fitting.winner else panic("a finished match has a winner")
+  if is_you(side) { "You win!" } else { "{fitting.tailor_name(side)} wins" }
 }
 
 fn detail() -> Text {
   game = fitting.game
-  if fitting.winner is not none { return words.ending(game) }
-  if fitting.pinning is some(so_far) { return words.pinning_instruction(game, so_far) }
-  if fitting.hint is some(hint) and can_follow(hint) { return words.hint(game, hint) }
-  if fitting.altering is some(so_far) { return words.altering_instruction(game, so_far) }
-  if fitting.is_players_turn { return words.instruction(game) }
+  match (fitting.mode, fitting.hint) {
+    (:waiting_for_rival, _) => rivals_news()
+    (:stepping, some(hint)) => words.hint(game, hint)
+    (:stepping, none) => words.instruction(game)
+    (:altering(so_far), some(hint)) if can_follow(hint, so_far) => words.hint(game, hint)
+    (:altering(so_far), _) => words.altering_instruction(game, so_far)
+    (:pinning(so_far, _), _) => words.pinning_instruction(game, so_far)
+    (:finished | :in_lesson(_), _) => words.ending(game)
+  }
+}
+
+fn rivals_news() -> Text {
+  game = fitting.game
   if game.alterations.last() is some(made) and fitting.history.last()?.yarn == game.yarn {
     return "{fitting.rival.title} {words.deed(made)}!"
   }
@@ -50,8 +67,7 @@ fn detail() -> Text {
 
 // A hint stays while its own alteration is picked, until there's a question to answer. It makes way
 // for any other, except the one that a stuck tailor can't put down.
-fn can_follow(hint: Hint) -> Bool {
-  so_far = fitting.altering else return true
+fn can_follow(hint: Hint, so_far: Draft) -> Bool {
   if so_far.fit() is not none { return false }
   if hint is :play(turn) and turn.alteration is some(fit) { return so_far.leads_to(fit) }
   fitting.is_stuck

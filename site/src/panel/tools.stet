@@ -2,26 +2,29 @@
 import icons { Icon }
 import ../fitting
 import ../focus
+import ../mode { Mode }
 import ./pinning { RibbonRow, WhilePinning }
 
 pub view Tools() {
   // With a tabindex, this takes the focus from any of its buttons that's removed.
   <div id="tools" class="tools" role="group" aria-label="The match's controls" tabindex="-1">
-    if fitting.winner is not none {
-      <AfterMatch/>
-    } else if fitting.pinning is none {
-      <DuringMatch/>
-    } else {
-      <WhilePinning/>
+    match fitting.mode {
+      :waiting_for_rival | :stepping | :altering(_) => <DuringMatch/>
+      :pinning(_, _) => <WhilePinning/>
+      :finished | :in_lesson(_) => <AfterMatch/>
     }
-    if fitting.winner is none or (fitting.lesson_index is none and not fitting.ribbons.is_empty()) {
-      <RibbonRow/>
-    }
+    if has_ribbon_row(fitting.mode) { <RibbonRow/> }
   </div>
 }
 
+table has_ribbon_row(mode: Mode) -> Bool {
+  :finished     => not fitting.ribbons.is_empty()
+  :in_lesson(_) => false
+  else          => true
+}
+
 view AfterMatch() {
-  if fitting.lesson_index is none {
+  if fitting.mode is :finished {
     <button class="primary whole" on.click={reveal_pairing()}>
       <Icon name={icons.sparkles}/>"Reveal the hidden pairing"
     </button>
@@ -44,14 +47,14 @@ fn reveal_pairing() {
 }
 
 view DuringMatch() {
-  if fitting.altering is none {
+  if fitting.mode is not :altering(_) {
     <button disabled={not fitting.may_alter} on.click={fitting.start_altering()}>
       <Icon name={icons.scissors}/>"Alter a fit"
     </button>
-  } else if not fitting.is_stuck or fitting.altering?.fit() is not none {
-    <button on.click={fitting.begin_afresh()}>"Cancel"</button>
+  } else if not fitting.is_stuck or fitting.mode.proposal() is not none {
+    <button on.click={fitting.back_to_play()}>"Cancel"</button>
   }
-  if fitting.altering?.fit() is some(fit) {
+  if fitting.mode.proposal() is some(fit) {
     <button class="primary" on.click={fitting.finish_altering()}>
       if fitting.game.change_for(fit) == :sew { "Sew it" } else { "Snip it" }
     </button>

@@ -40,7 +40,7 @@ pub view Board(picture: Picture, on.choose: Spot) {
         watching={@inspected else picture.game.yarn.last()}
       />
       <Yarn layout={@plan} yarn={picture.game.yarn}/>
-      <Alterations layout={@plan} game={picture.game} proposed={picture.altering?.fit()}/>
+      <Alterations layout={@plan} game={picture.game} proposed={picture.proposal}/>
       match picture.finding {
         some(:chain(links)) => <Chain layout={@plan} links={links} ribbons={picture.pinned}/>
         some(:largest(crowd)) => <CrowdMarks layout={@plan} crowd={crowd}/>
@@ -83,7 +83,7 @@ view Peg(picture: Picture, spot: Spot, ...button) {
     class.paired={paired_with is not none}
     class.left-over={picture.revealed?.left_over().has(spot) else false}
     class.tip={picture.game.yarn.last() == spot}
-    aria-pressed={(picture.altering else picture.pinning)?.has(spot)}
+    aria-pressed={picture.picked?.has(spot)}
     aria-label={title_of(spot)}
     aria-description={words.description(picture.game, spot, paired_with, own)}
     aria-disabled={not picture.takes_choices}

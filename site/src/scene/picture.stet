@@ -14,8 +14,8 @@ pub data Picture {
   worn: List<Fit>,
   // The spots that it would make sense to choose now.
   offered: List<Spot> = [],
-  altering: Draft? = none,
-  pinning: Draft? = none,
+  picked: Draft? = none,
+  proposal: Fit? = none,
   // The player's own ribbons.
   pinned: List<Fit> = [],
   finding: Finding? = none,
