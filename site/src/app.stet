@@ -14,9 +14,8 @@ import ./rivals { Rival }
 import ./rules/foresight { favorite, winning_turn }
 import ./rules/game { Game }
 import ./scene/board { Board }
-import ./scene/picture { Picture }
+import ./scene/picture { Picture, Play }
 import ./scene/seabed { Seabed }
-import ./words
 
 // A step or an alteration is only ever made by a person's choice or by `Rival.move`, apart from
 // those that foresight tries on copies of its own, and those of a kept match that's played again.
@@ -41,18 +40,11 @@ claim never uses Match.new except [fitting.start, kept.fresh]
 
 live shown = match fitting.mode {
   :in_lesson(index) => Picture.of_lesson(fitting.lesson_pages[index])
-  else => Picture {
-    game: fitting.game,
-    remark: words.remark(fitting.game),
-    worn: fitting.game.worn(),
-    offered: fitting.choices,
-    picked: fitting.mode.draft(),
-    proposal: fitting.mode.proposal(),
+  else => Picture.of_play(fitting.game, Play {
+    mode: fitting.mode,
     pinned: fitting.ribbons,
-    finding: fitting.mode.finding(),
-    takes_choices: fitting.is_players_turn,
     is_celebrating: fitting.winner is some(side) and fitting.is_person(side),
-  }
+  })
 }
 
 view Page() {

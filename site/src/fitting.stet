@@ -78,9 +78,6 @@ pub live lesson_pages = if @winner is none { [] } else { pages_for(@current) }
 // Where Unpick would go back to in `history`.
 pub live last_choice = @history.find_last_where(position => is_person(position.mover()))
 
-// The spots that the player could choose now.
-pub live choices = @game.spots().filter(spot => @mode.offers(@game, spot))
-
 pub fn is_person(side: Side) -> Bool { side == @own_side or @rival == :friend }
 
 pub fn tailor_name(side: Side) -> Text {

@@ -15,6 +15,8 @@ pub type Mode =
   | finished
   | in_lesson(index: Int)
 
+pub fn Mode.takes_choices(self) -> Bool { self is :stepping | :altering(_) | :pinning(_, _) }
+
 // Whether it would make sense to choose this spot now.
 pub fn Mode.offers(self, game: Game, spot: Spot) -> Bool {
   match self {

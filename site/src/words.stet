@@ -8,6 +8,7 @@ import ./rules/fits { Fit, Side, Spot, arm_count }
 import ./rules/game { Alteration, Game }
 import ./rules/moves { Move }
 import ./rules/pairing { partner }
+import ./rules/revealing { Revealed }
 import ./rules/turns { Turn }
 
 pub table one_of(side: Side) -> Str {
@@ -189,16 +190,21 @@ pub fn remark(game: Game) -> Text {
   small_talk[dressed]
 }
 
-// What the lines at a spot show, for someone who can't see them. `own` has the ribbons with bows.
-pub fn description(game: Game, spot: Spot, paired_with: Spot?, own: [Fit]) -> Text {
-  if game.has_passed(spot) { return "Visited" }
-  if paired_with is some(other) {
-    whose = if partner(own, spot) == other { ". This ribbon is yours" } else { "" }
-    return "Paired with {name_of(other)}{whose}"
-  }
+// What the lines at a spot show, for someone who can't see them.
+pub fn spot_in_play(game: Game, pinned: [Fit], spot: Spot) -> Text {
+  ribbon = if partner(pinned, spot) is some(other) { "Pinned to {name_of(other)}. " } else { "" }
+  "{ribbon}{fits_at(game, spot)}"
+}
 
+pub fn spot_in_lesson(revealed: Revealed, spot: Spot) -> Text {
+  other = partner(revealed.pairs, spot) else return fits_at(revealed.game, spot)
+  whose = if partner(revealed.own(), spot) == other { ". This ribbon is yours" } else { "" }
+  "Paired with {name_of(other)}{whose}"
+}
+
+fn fits_at(game: Game, spot: Spot) -> Text {
+  if game.has_passed(spot) { return "Visited" }
   lines = game.fits.filter(fit => fit.touches(spot) and game.is_in_play(fit))
   if lines.is_empty() { return "No fits left" }
-  ribbon = if partner(own, spot) is some(other) { "Pinned to {name_of(other)}. " } else { "" }
-  "{ribbon}Fits {lines.map(fit => name_of(fit.across_from(spot))).join(", ")}"
+  "Fits {lines.map(fit => name_of(fit.across_from(spot))).join(", ")}"
 }

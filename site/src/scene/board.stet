@@ -2,15 +2,14 @@
 import viewport
 import ../knits { title_of }
 import ../rules/fits { Spot }
-import ../rules/pairing { partner }
-import ../words
+import ../rules/game { Game }
 import ./alterations { Alterations }
 import ./bows { Bows }
 import ./cardigan { CardiganArt, KnitPatterns }
 import ./findings { Chain, CrowdMarks }
 import ./layout { Layout }
 import ./octopus { Octopus }
-import ./picture { Picture }
+import ./picture { PegLook, Picture, Play, Teaching }
 import ./pins { PinnedRibbons }
 import ./shower { Shower }
 import ./slip { SlipMarks }
@@ -27,11 +26,11 @@ pub view Board(picture: Picture, on.choose: Spot) {
       aria-label="An octopus above a cardigan, with lines from its arms to the sleeves that they fit"
     >
       <KnitPatterns/>
-      <PinnedRibbons layout={@plan} ribbons={picture.pinned}/>
+      if picture.overlay is :play(play) { <PinnedRibbons layout={@plan} ribbons={play.pinned}/> }
       <FitLines layout={@plan} game={picture.game} inspected={@inspected}/>
-      if picture.revealed is some(revealed) {
-        <Ribbons layout={@plan} pairs={revealed.pairs}/>
-        <Bows layout={@plan} own={revealed.own()} ribbons={revealed.pairs}/>
+      if picture.overlay is :lesson(teaching) {
+        <Ribbons layout={@plan} pairs={teaching.revealed.pairs}/>
+        <Bows layout={@plan} own={teaching.revealed.own()} ribbons={teaching.revealed.pairs}/>
       }
       <CardiganArt layout={@plan}/>
       <Octopus
@@ -40,23 +39,18 @@ pub view Board(picture: Picture, on.choose: Spot) {
         watching={@inspected else picture.game.yarn.last()}
       />
       <Yarn layout={@plan} yarn={picture.game.yarn}/>
-      <Alterations layout={@plan} game={picture.game} proposed={picture.proposal}/>
-      match picture.finding {
-        some(:chain(links)) => <Chain layout={@plan} links={links} ribbons={picture.pinned}/>
-        some(:largest(crowd)) => <CrowdMarks layout={@plan} crowd={crowd}/>
-        none => {}
+      match picture.overlay {
+        :play(play) => <PlayMarks layout={@plan} game={picture.game} play={play}/>
+        :lesson(teaching) => <LessonMarks layout={@plan} game={picture.game} teaching={teaching}/>
       }
-      if not picture.marks.is_empty() {
-        <SlipMarks layout={@plan} game={picture.game} marks={picture.marks}/>
-      }
-      if picture.is_celebrating { <Shower width={@plan.width()}/> }
     </svg>
     <p class="remark" key={picture.remark}>{picture.remark}</p>
     for spot in picture.game.spots() key spot.index() {
       place = @plan.place(spot)
       <Peg
-        picture={picture}
+        game={picture.game}
         spot={spot}
+        look={picture.look_of(spot)}
         style.left="{100.0 * place.x / @plan.width()}%"
         style.top="{100.0 * place.y / @plan.height()}%"
         on.click={on.choose(spot)}
@@ -69,24 +63,36 @@ pub view Board(picture: Picture, on.choose: Spot) {
   </div>
 }
 
-view Peg(picture: Picture, spot: Spot, ...button) {
-  paired_with = if picture.revealed is some(revealed) {
-    partner(revealed.pairs, spot)
-  } else {
-    none
+view PlayMarks(layout: Layout, game: Game, play: Play) {
+  <Alterations layout={layout} game={game} proposed={play.mode.proposal()}/>
+  match play.mode.finding() {
+    some(:chain(links)) => <Chain layout={layout} links={links} ribbons={play.pinned}/>
+    some(:largest(crowd)) => <CrowdMarks layout={layout} crowd={crowd}/>
+    none => {}
   }
-  own = picture.revealed?.own() else picture.pinned
+  if play.is_celebrating { <Shower width={layout.width()}/> }
+}
+
+view LessonMarks(layout: Layout, game: Game, teaching: Teaching) {
+  <Alterations layout={layout} game={game} proposed={none}/>
+  <CrowdMarks layout={layout} crowd={teaching.crowd}/>
+  if not teaching.slip_marks.is_empty() {
+    <SlipMarks layout={layout} game={game} marks={teaching.slip_marks}/>
+  }
+}
+
+view Peg(game: Game, spot: Spot, look: PegLook, ...button) {
   <button
     class="plain peg {spot.side().name}"
-    class.offered={picture.offered.has(spot)}
-    class.visited={picture.game.yarn.has(spot)}
-    class.paired={paired_with is not none}
-    class.left-over={picture.revealed?.left_over().has(spot) else false}
-    class.tip={picture.game.yarn.last() == spot}
-    aria-pressed={picture.picked?.has(spot)}
+    class.offered={look.is_offered}
+    class.visited={game.yarn.has(spot)}
+    class.paired={look.is_paired}
+    class.left-over={look.is_left_over}
+    class.tip={game.yarn.last() == spot}
+    aria-pressed={look.is_picked}
     aria-label={title_of(spot)}
-    aria-description={words.description(picture.game, spot, paired_with, own)}
-    aria-disabled={not picture.takes_choices}
+    aria-description={look.description}
+    aria-disabled={not look.takes_choices}
     ...
   >
     <span class="tag">

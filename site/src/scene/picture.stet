@@ -1,28 +1,25 @@
 // All that the board has to show.
-import ../draft { Draft }
 import ../lesson { LessonPage }
-import ../rules/checking { Finding }
+import ../mode { Mode }
+import ../rules/crowds { Crowd }
 import ../rules/fits { Fit, Spot }
 import ../rules/game { Game }
+import ../rules/pairing { partner }
 import ../rules/revealing { Revealed }
+import ../words
 import ./slip { SlipMark }
 
-pub data Picture {
-  game: Game,
-  remark: Text,
-  // The sleeves that the octopus has on.
-  worn: List<Fit>,
-  // The spots that it would make sense to choose now.
-  offered: List<Spot> = [],
-  picked: Draft? = none,
-  proposal: Fit? = none,
-  // The player's own ribbons.
-  pinned: List<Fit> = [],
-  finding: Finding? = none,
-  takes_choices: Bool = false,
-  is_celebrating: Bool = false,
-  revealed: Revealed? = none,
-  marks: List<SlipMark> = [],
+// `worn` has the sleeves that the octopus has on.
+pub data Picture { game: Game, remark: Text, worn: List<Fit>, overlay: Overlay }
+
+// What's laid over the fits and the yarn.
+pub type Overlay = play(Play) | lesson(Teaching)
+
+pub data Play { mode: Mode, pinned: List<Fit>, is_celebrating: Bool }
+pub data Teaching { revealed: Revealed, crowd: Crowd, slip_marks: List<SlipMark> }
+
+pub fn Picture.of_play(game: Game, play: Play) -> Picture {
+  Picture { game, remark: words.remark(game), worn: game.worn(), overlay: :play(play) }
 }
 
 // In the lesson, the octopus tries on the whole pairing.
@@ -35,14 +32,8 @@ pub fn Picture.of_lesson(current: LessonPage) -> Picture {
     "Follow the gold, I suppose."
   }
 
-  Picture {
-    game,
-    remark,
-    worn: revealed.pairs,
-    finding: :largest(current.crowd()),
-    revealed,
-    marks: marks_for(current),
-  }
+  teaching = Teaching { revealed, crowd: current.crowd(), slip_marks: marks_for(current) }
+  Picture { game, remark, worn: revealed.pairs, overlay: :lesson(teaching) }
 }
 
 // At a slip, the move that was made, and then each part of the turn that would have kept the win.
@@ -52,4 +43,31 @@ fn marks_for(current: LessonPage) -> List<SlipMark> {
   if turn.alteration is some(fit) { marks.push(SlipMark { verdict: :better, move: :alter(fit) }) }
   marks.push(SlipMark { verdict: :better, move: :step(turn.to) })
   marks
+}
+
+// How the button over an arm or a sleeve looks, and what it tells a screen reader.
+pub data PegLook {
+  description: Text,
+  takes_choices: Bool = false,
+  is_offered: Bool = false,
+  // This is none unless a choice would pick it as the end of a fit.
+  is_picked: Bool? = none,
+  is_paired: Bool = false,
+  is_left_over: Bool = false,
+}
+
+pub fn Picture.look_of(self, spot: Spot) -> PegLook {
+  match @overlay {
+    :play(play) => PegLook {
+      description: words.spot_in_play(@game, play.pinned, spot),
+      takes_choices: play.mode.takes_choices(),
+      is_offered: play.mode.offers(@game, spot),
+      is_picked: play.mode.draft()?.has(spot),
+    }
+    :lesson(teaching) => PegLook {
+      description: words.spot_in_lesson(teaching.revealed, spot),
+      is_paired: partner(teaching.revealed.pairs, spot) is not none,
+      is_left_over: teaching.revealed.left_over().has(spot),
+    }
+  }
 }
