@@ -1,6 +1,7 @@
 // The button tin, which keeps the player's buttons and latest choices between visits.
 import json { Json }
 import storage
+import ./matches { Match }
 import ./rivals { Rival }
 import ./rules/patterns { Pattern }
 
@@ -23,6 +24,15 @@ pub live latest = @saved.value.latest
 
 pub fn remember(matchup: Matchup) { @saved.change(it => it.latest = matchup) }
 
-pub fn add_button(won: Matchup) {
+// The button that a match has earned, which takes beating a rival on a pattern without help.
+pub fn button_for(played: Match) -> Matchup? {
+  :pattern(pattern) = played.record.origin else return none
+  rival = played.record.rival
+  if rival == :friend or played.record.has_had_help { return none }
+  if played.game.winner() == pattern.side { Matchup { pattern, rival } } else { none }
+}
+
+pub fn award(played: Match) {
+  won = button_for(played) else return
   @saved.change(it => if not it.buttons.has(won) { it.buttons.push(won) })
 }

@@ -8,6 +8,7 @@ import ../rivals { Rival }
 import ../rules/fits { arm_count }
 import ../rules/game { Cardigan }
 import ../rules/patterns { Pattern }
+import ../starting
 import ../tin { Matchup }
 
 const beatable = Rival.all.filter(rival => rival.skill is not none)
@@ -35,7 +36,7 @@ pub view PatternBook(on.close) {
         <Entry
           pattern={pattern}
           on.click={
-            fitting.try_on(pattern)
+            starting.try_on(pattern)
             put_away()
           }
         />
@@ -44,7 +45,7 @@ pub view PatternBook(on.close) {
     <button
       class="rag-bag"
       on.click={
-        fitting.rummage()
+        starting.rummage()
         put_away()
       }
     >

@@ -4,6 +4,7 @@ import icons { Icon }
 import ../fitting
 import ../focus
 import ../lesson { LessonPage, credit, measure, moral }
+import ../player
 import ../rules/fits { Side }
 import ../scene/findings { CrowdKey }
 import ../scene/slip { InlineBadge }
@@ -15,7 +16,7 @@ pub view Classroom(pages: [LessonPage], index: Int) {
 
   fn open_page(at: Int) {
     @screen_bottom = window.scroll_y + F64(Window.size().1)
-    fitting.open_lesson_at(at)
+    player.open_lesson_at(at)
   }
 
   // An arrow is disabled once it has led to its end of the lesson.

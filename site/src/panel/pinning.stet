@@ -2,6 +2,7 @@
 import icons { Icon }
 import ../fitting
 import ../focus
+import ../player
 import ../words
 
 // How many ribbons are pinned, and the way into pinning and out of it.
@@ -13,10 +14,10 @@ pub view RibbonRow() {
         <span class="sr-only">"({words.ribbon_ends(fitting.ribbons)})"</span>
       }
     </span>
-    if fitting.mode is :pinning(_, _) {
-      <button on.click={fitting.back_to_play()}>"Done"</button>
-    } else if fitting.mode is not :finished {
-      <button disabled={not fitting.is_players_turn} on.click={fitting.start_pinning()}>
+    if player.mode is :pinning(_, _) {
+      <button on.click={player.back_to_play()}>"Done"</button>
+    } else if player.mode is not :finished {
+      <button disabled={not fitting.is_players_turn} on.click={player.start_pinning()}>
         <Icon name={icons.pin}/>"Pin ribbons"
       </button>
     }
@@ -27,17 +28,17 @@ pub view WhilePinning() {
   <button
     disabled={fitting.ribbons.is_empty()}
     on.click={
-      fitting.unpin_all()
+      player.unpin_all()
       focus.hand_on()
     }
   >
     <Icon name={icons.pin_off}/>"Clear"
   </button>
-  <button aria-describedby="cost-of-checking" on.click={fitting.check_ribbons()}>
+  <button aria-describedby="cost-of-checking" on.click={player.check_ribbons()}>
     <Icon name={icons.search_check}/>"Check"
   </button>
-  if fitting.mode.finding() is some(:chain(_)) {
-    <button class="primary" on.click={fitting.swap_along_chain()}>"Swap along it"</button>
+  if player.mode.finding() is some(:chain(_)) {
+    <button class="primary" on.click={player.swap_along_chain()}>"Swap along it"</button>
   }
   <small id="cost-of-checking">"Check counts as help: a win then earns no button."</small>
 }

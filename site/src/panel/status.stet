@@ -2,15 +2,17 @@
 import ../draft { Draft }
 import ../fitting
 import ../hints { Hint }
+import ../player
 import ../rules/fits { Side }
 import ../scene/findings { CrowdKey }
+import ../tin { button_for }
 import ../words
 
 pub view Status() {
   <div role="status">
     <h2>{headline()}</h2>
-    <p class.danger={fitting.refusal is not none}>{fitting.refusal else detail()}</p>
-    if fitting.mode.finding() is some(finding) {
+    <p class.danger={player.refusal is not none}>{player.refusal else detail()}</p>
+    if player.mode.finding() is some(finding) {
       <p class="verdict">
         if finding is :largest(crowd) { <CrowdKey crowd={crowd}/> }
         {words.verdict(finding)}
@@ -23,7 +25,7 @@ pub view Status() {
 }
 
 fn headline() -> Text {
-  match fitting.mode {
+  match player.mode {
     :waiting_for_rival | :stepping => "{whose(fitting.game.mover())} turn"
     :altering(_) => "{whose(fitting.game.mover())} alteration"
     :pinning(_, _) => "Pinning ribbons"
@@ -38,14 +40,14 @@ fn whose(side: Side) -> Text {
 }
 
 fn outcome() -> Text {
-  if fitting.earns_button { return "You win {fitting.rival.title}'s button!" }
+  if button_for(fitting.current) is some(won) { return "You win {won.rival.title}'s button!" }
   side = fitting.winner else panic("a finished match has a winner")
   if is_you(side) { "You win!" } else { "{fitting.tailor_name(side)} wins" }
 }
 
 fn detail() -> Text {
   game = fitting.game
-  match (fitting.mode, fitting.hint) {
+  match (player.mode, player.hint) {
     (:waiting_for_rival, _) => rivals_news()
     (:stepping, some(hint)) => words.hint(game, hint)
     (:stepping, none) => words.instruction(game)
@@ -70,5 +72,5 @@ fn rivals_news() -> Text {
 fn can_follow(hint: Hint, so_far: Draft) -> Bool {
   if so_far.fit() is not none { return false }
   if hint is :play(turn) and turn.alteration is some(fit) { return so_far.leads_to(fit) }
-  fitting.is_stuck
+  player.is_stuck
 }

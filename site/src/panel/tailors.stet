@@ -2,6 +2,7 @@
 import ../fitting
 import ../rivals { Rival }
 import ../rules/fits { Side }
+import ../starting
 import ../words
 import ./portraits { Portrait }
 
@@ -43,7 +44,7 @@ pub view RivalPicker() {
           aria-label={rival.title}
           aria-description={rival.rank}
           aria-pressed={rival == fitting.rival}
-          on.click={fitting.challenge(rival)}
+          on.click={starting.challenge(rival)}
         >
           <Portrait of={rival}/>
           <strong>{rival.title}</strong>
