@@ -41,7 +41,7 @@ async function checkTheShortMatch(open, theme) {
   await tab.clickAll(["Patterns"]);
   expectContrast(`${theme}, the pattern`, await words(tab, ".entry[aria-current] strong"), forWords, 1);
   await tab.clickAll(["Close", "Spots", "Arm 6", "Sew it", "Arm 6", "Lace", "Reveal the hidden pairing"]);
-  expectContrast(`${theme}, the gold`, await marks(tab, ".ribbons path"), forShapes, 6);
+  expectContrast(`${theme}, the gold`, await marks(tab, ".gold path"), forShapes, 6);
 }
 
 function fillStorage() {
@@ -85,7 +85,7 @@ const tour = [
   ],
 ];
 
-const drawing = ":is(.fits, .pinned, .bows, .ribbons, .yarn, .chain, .order, .crowd, .marks) > *, .stitches, .patch";
+const drawing = ":is(.fits, .pinned, .bows, .gold, .yarn, .chain, .order, .crowd, .marks) > *, .stitches, .patch";
 
 // If the tour stopped showing one of these, it would be going untested.
 const sights = [

@@ -44,7 +44,7 @@ live shown = match player.mode {
   :in_lesson(index) => Picture.of_lesson(player.lesson_pages[index])
   else => Picture.of_play(fitting.game, Play {
     mode: player.mode,
-    pinned: fitting.ribbons,
+    pinned: fitting.pinned,
     is_celebrating: fitting.winner is some(side) and fitting.is_person(side),
   })
 }

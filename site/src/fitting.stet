@@ -35,7 +35,7 @@ pub live game = @current.game
 pub live history = @current.history
 
 // The ribbons that are pinned now.
-pub live ribbons: List<Fit> = @current.ribbons()
+pub live pinned: List<Fit> = @current.pinned()
 
 pub live winner = @game.winner()
 pub live is_players_turn = @winner is none and is_person(@game.mover())
@@ -54,7 +54,7 @@ pub fn tailor_name(side: Side) -> Text {
 }
 
 pub fn is_under_way() -> Bool {
-  @winner is none and (@last_choice is not none or not @ribbons.is_empty())
+  @winner is none and (@last_choice is not none or not @pinned.is_empty())
 }
 
 pub fn begin(new_origin: Origin, new_rival: Rival) {

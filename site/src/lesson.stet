@@ -46,7 +46,7 @@ pub spec fn is_true_of(page: LessonPage, positions: [Game], at: Int) -> Bool {
 
 // If any step that the gold points to keeps the win, the turn is such a step, and alters nothing.
 spec fn heeds_the_gold(revealed: Revealed, turn: Turn) -> Bool {
-  (game, gold) = (revealed.game, revealed.pairs)
+  (game, gold) = (revealed.game, revealed.gold)
   if any to: Spot { points_to(game, gold, to) and is_winning(game, Turn { to }) } {
     turn.alteration is none and points_to(game, gold, turn.to)
   } else {
@@ -109,14 +109,14 @@ fn remedy(revealed: Revealed, hinted: Turn) -> Turn {
 // Why the page's pairing is no larger.
 pub fn LessonPage.crowd(self) -> Crowd {
   claim is_crowd_of(@revealed.game, result)
-  claim result.going_without() == crowds.arms_left(@revealed.game).size - @revealed.pairs.size
+  claim result.going_without() == crowds.arms_left(@revealed.game).size - @revealed.gold.size
 
   crowd_of(@revealed.game)
 }
 
 // How large the pairing is.
 pub fn measure(revealed: Revealed) -> Text {
-  size = revealed.pairs.size
+  size = revealed.gold.size
   if revealed.game.yarn.is_empty() {
     how_many = if size == arm_count { "All" } else { "At most" }
     return "{how_many} {size} arms can wear a sleeve at once, as the gold ribbons show."
@@ -128,15 +128,15 @@ pub fn measure(revealed: Revealed) -> Text {
 
 // How much of the pairing the player had found.
 pub fn credit(revealed: Revealed) -> Text {
-  own = revealed.own().size
-  "You had pinned {revealed.pinned.size} of a possible {revealed.pairs.size}. "
-    + "{own} of the gold ribbons {if own == 1 { "is" } else { "are" }} yours."
+  yours = revealed.pinned_gold().size
+  "You had pinned {revealed.pinned.size} of a possible {revealed.gold.size}. "
+    + "{yours} of the gold ribbons {if yours == 1 { "is" } else { "are" }} yours."
 }
 
 // What the pairing says about the position, as long as the fits stay as they are.
 pub fn moral(revealed: Revealed) -> Text {
   end = revealed.game.yarn.last() else return opening_moral(revealed)
-  if revealed.ribbon() is some(to) {
+  if revealed.partner_of_end() is some(to) {
     return "It can't do without {name_of(end)}, so the ribbon to {name_of(to)} wins on these fits."
   }
 
@@ -145,7 +145,7 @@ pub fn moral(revealed: Revealed) -> Text {
 }
 
 fn opening_moral(revealed: Revealed) -> Text {
-  if revealed.pairs.size == arm_count {
+  if revealed.gold.size == arm_count {
     "So wherever the yarn begins, the sleeves can keep answering along a ribbon."
   } else {
     "Begin at an arm that's left over, and every sleeve after it has a ribbon to answer along."
@@ -158,10 +158,10 @@ pub fn LessonPage.is_upset(self) -> Bool {
 
   game = @revealed.game
   mover_leads = if game.yarn.is_empty() {
-    proof forcing.the_opening_is_won_by_a_spare_arm(game, @revealed.pairs)
-    @revealed.pairs.size < arm_count
+    proof forcing.the_opening_is_won_by_a_spare_arm(game, @revealed.gold)
+    @revealed.gold.size < arm_count
   } else {
-    @revealed.ribbon() is not none
+    @revealed.partner_of_end() is not none
   }
 
   mover_leads != (@favorite == game.mover())

@@ -2,13 +2,13 @@
 import test_tabs { BrowserTab, css }
 import ./testing/fixtures { short_ending, the_crossed_six, to_short_lesson }
 import ./testing/playing { click_all, open_for_two, open_short_lesson, pin }
-import ./testing/reading { bowed, expect_separate_bows, lines, pinned, slip_marks, told_as_own }
+import ./testing/reading { bowed, expect_separate_bows, lines, pinned, slip_marks, told_as_yours }
 
 with test_tabs
 
-fn gold(tab: BrowserTab) -> Text { lines(tab, ".ribbons") }
+fn gold(tab: BrowserTab) -> Text { lines(tab, ".gold") }
 fn moral_told(tab: BrowserTab) -> Text { tab.texts(css(".lesson p"))[0] }
-fn credit_told(tab: BrowserTab) -> Text { tab.texts(css(".lesson .own")).join("") }
+fn credit_told(tab: BrowserTab) -> Text { tab.texts(css(".lesson .credit")).join("") }
 
 test "a largest pairing that was pinned is the gold, and the page's words follow it" {
   set_time_limit(120s)
@@ -37,7 +37,7 @@ test "the lesson adds the rest, and the octopus wears them all" {
   expect gold(tab) == "1b 2c 3d 4a 5e 6g 7f 8j" and bowed(tab) == "1b 2c 5e 8j"
   expect tab.attribute("Arm 8", "aria-description") == "Paired with Stars. This ribbon is yours"
   expect tab.attribute("Arm 7", "aria-description") == "Paired with Cable"
-  expect told_as_own(tab) == ["1", "2", "5", "8", "Spots", "Zigzag", "Hearts", "Stars"]
+  expect told_as_yours(tab) == ["1", "2", "5", "8", "Spots", "Zigzag", "Hearts", "Stars"]
   for arm, sleeve in [1, 2, 3, 0, 4, 6, 5, 9] {
     expect tab.attribute(css(".worn[data-arm='{arm}']"), "fill") == "url(#knit-{sleeve})"
   }
@@ -49,17 +49,17 @@ test "with nothing pinned, the gold is the lesson's own" {
   expect gold(tab) == "1b 2c 3f 4e 5h 6g"
   for number in 1..=6 {
     tab.click("Position {number}")
-    expect bowed(tab) == "" and told_as_own(tab) == [] and not tab.screen().contains("yours")
+    expect bowed(tab) == "" and told_as_yours(tab) == [] and not tab.screen().contains("yours")
   }
 }
 
 test "only the player's ribbons have bows, after a reload too, and playing on gives back just those" {
   tab = open_short_lesson(pinning: "6j 8h")
   for _ in 0..2 {
-    expect tab.count(css(".ribbons path")) == 6 and bowed(tab) == "6j 8h"
+    expect tab.count(css(".gold path")) == 6 and bowed(tab) == "6j 8h"
     expect credit_told(tab) == "You had pinned 2 of a possible 6. 2 of the gold ribbons are yours."
     tab.click("Position 6")
-    expect tab.count(css(".ribbons path")) == 4 and bowed(tab) == "8h"
+    expect tab.count(css(".gold path")) == 4 and bowed(tab) == "8h"
     expect credit_told(tab) == "You had pinned 1 of a possible 4. 1 of the gold ribbons is yours."
     tab.reload()
     tab.click("Reveal the hidden pairing")
@@ -88,13 +88,13 @@ test "ribbons change only the page of the position where they stood" {
   }
 
   tab.click("Position 2")
-  expect tab.count(css(".ribbons path")) == 6 and bowed(tab) == "1d 8f"
+  expect tab.count(css(".gold path")) == 6 and bowed(tab) == "1d 8f"
 }
 
 test "a ribbon that would cost a pair gives way, and isn't counted" {
   tab = open_short_lesson(pinning: "1c")
-  expect tab.count(css(".ribbons path")) == 6 and not gold(tab).contains("1c")
-  expect bowed(tab) == "" and told_as_own(tab) == []
+  expect tab.count(css(".gold path")) == 6 and not gold(tab).contains("1c")
+  expect bowed(tab) == "" and told_as_yours(tab) == []
   expect credit_told(tab) == "You had pinned 1 of a possible 6. 0 of the gold ribbons are yours."
 }
 

@@ -7,7 +7,7 @@ import ./rules/fits { Fit }
 import ./rules/game { Cardigan, Game }
 import ./rules/moves { Move }
 import ./rules/patterns { Pattern, from_rag_bag }
-import ./rules/ribbons { after_choosing, can_pin, in_play, may_pin, staying_in }
+import ./rules/pins { after_choosing, can_pin, in_play, may_pin, staying_in }
 
 pub const seed_count = 1_000_000_000
 
@@ -28,7 +28,8 @@ pub data Record {
   rival: Rival,
   moves: List<Move>,
   has_had_help: Bool,
-  // The ribbons as they last stood in each position. An older version of the page kept none.
+  // The pinned ribbons as they last stood in each position, under the name that browsers have
+  // stored. An older version of the page kept none.
   ribbons: List<List<Fit>> = [],
 }
 
@@ -63,7 +64,7 @@ pub fn Match.new(origin: Origin, rival: Rival) -> Match {
 }
 
 // The ribbons that are pinned now.
-pub fn Match.ribbons(self) -> [Fit] {
+pub fn Match.pinned(self) -> [Fit] {
   claim may_pin(@game, result)
 
   // They lie on current fits that are in play, and no two share an end.
@@ -80,13 +81,13 @@ pub fn Match.advance(edit self, take next: Game) {
 
   // A ribbon comes off just when the yarn leaves an end of it behind, or its fit is snipped.
   claim every fit: Fit {
-    @ribbons().has(fit)
-      == ((old self).ribbons().has(fit) and @game.fits.has(fit) and @game.is_in_play(fit))
+    @pinned().has(fit)
+      == ((old self).pinned().has(fit) and @game.fits.has(fit) and @game.is_in_play(fit))
   }
 
   claim @record.ribbons[..@history.size] == (old @record).ribbons
 
-  staying = staying_in(next, @ribbons())
+  staying = staying_in(next, @pinned())
   @record.ribbons.push(staying)
   @record.moves.push(Move.between(@game, next))
   @history.push(replace(edit @game, next))
@@ -102,52 +103,52 @@ spec fn Match.is_repinned(self, before: Match) -> Bool {
 
 fn Match.repin(edit self, take pinned: List<Fit>) {
   proved require may_pin(@game, pinned)
-  claim @is_repinned(old self) and @ribbons() == pinned
+  claim @is_repinned(old self) and @pinned() == pinned
 
   @record.ribbons[@history.size] = pinned
 }
 
 // Pins a pair, or unpins it. Returns false if it isn't a fit that's in play.
 pub fn Match.choose_pair(edit self, pair: Fit) -> Bool {
-  spec before = (old self).ribbons()
+  spec before = (old self).pinned()
   claim @is_repinned(old self)
   claim result == (@game.fits.has(pair) and @game.is_in_play(pair))
-  claim if result { @ribbons().has(pair) != before.has(pair) } else { identical(self, old self) }
+  claim if result { @pinned().has(pair) != before.has(pair) } else { identical(self, old self) }
   claim every other: Fit {
     if result and other != pair {
-      @ribbons().has(other)
+      @pinned().has(other)
         == (before.has(other) and other.arm != pair.arm and other.sleeve != pair.sleeve)
     }
   }
 
   if not can_pin(@game, [pair]) { return false }
-  @repin(after_choosing(@ribbons(), pair))
+  @repin(after_choosing(@pinned(), pair))
   true
 }
 
 pub fn Match.unpin_all(edit self) {
-  claim @is_repinned(old self) and @ribbons().is_empty()
+  claim @is_repinned(old self) and @pinned().is_empty()
 
   @repin([])
 }
 
-pub fn Match.finding(self) -> Finding { check(@game, @ribbons()) }
+pub fn Match.finding(self) -> Finding { check(@game, @pinned()) }
 
 // Swaps along the chain that Check finds, if it finds one.
 pub fn Match.swap(edit self) {
-  spec before = (old self).ribbons()
+  spec before = (old self).pinned()
   claim @is_repinned(old self)
   claim match (old self).finding() {
-    :chain(links) => @ribbons().size == before.size + 1 and every fit: Fit {
-      @ribbons().has(fit)
+    :chain(links) => @pinned().size == before.size + 1 and every fit: Fit {
+      @pinned().has(fit)
         == (links.has(fit) or (before.has(fit) and links.all(link => link.sleeve != fit.sleeve)))
     }
     :largest(_) => identical(self, old self)
   }
 
   :chain(links) = @finding() else return
-  proof chains.a_chain_gains_one(in_play(@game), @ribbons(), links)
-  @repin(swapped(@ribbons(), links))
+  proof chains.a_chain_gains_one(in_play(@game), @pinned(), links)
+  @repin(swapped(@pinned(), links))
 }
 
 pub fn Match.note_help(edit self) {

@@ -49,26 +49,26 @@ const four_hearts = Fit { arm: 3, sleeve: 4 }
 test "a pair takes the place of the ribbons at its ends, and comes off if it's chosen again" {
   var played = after([])
   expect played.choose_pair(two_zigzag) and played.choose_pair(four_hearts)
-  expect played.ribbons() == [two_zigzag, four_hearts]
-  expect played.choose_pair(two_hearts) and played.ribbons() == [two_hearts]
+  expect played.pinned() == [two_zigzag, four_hearts]
+  expect played.choose_pair(two_hearts) and played.pinned() == [two_hearts]
   expect played.choose_pair(two_hearts) and played == after([])
 }
 
 test "the yarn's end can be pinned, but not what it has passed, or a pair that doesn't fit" {
   var played = after([arm_2, hearts])
   expect not played.choose_pair(each(two_zigzag, two_hearts, Fit { arm: 2, sleeve: 8 }))
-  expect played.choose_pair(four_hearts) and played.ribbons() == [four_hearts]
+  expect played.choose_pair(four_hearts) and played.pinned() == [four_hearts]
 }
 
 test "a ribbon comes off when it's passed or snipped, and going back restores it" {
   var played = after([arm_2])
   expect played.choose_pair(two_zigzag) and played.choose_pair(four_hearts)
   make(edit played, each(hearts, Move.alter(two_zigzag)))
-  expect played.ribbons() == [four_hearts]
+  expect played.pinned() == [four_hearts]
   played.unpin_all()
-  expect played.ribbons() == [] and Match.replay(played.record) == played
+  expect played.pinned() == [] and Match.replay(played.record) == played
   played.go_back_to(1)
-  expect played.ribbons() == [two_zigzag, four_hearts]
+  expect played.pinned() == [two_zigzag, four_hearts]
 }
 
 test "a record whose ribbons break a rule in any position is a match without any" {

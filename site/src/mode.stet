@@ -3,7 +3,7 @@ import ./draft { Draft }
 import ./rules/checking { Finding }
 import ./rules/fits { Fit, Spot }
 import ./rules/game { Game }
-import ./rules/ribbons { fits_in_play }
+import ./rules/pins { fits_in_play }
 
 // Altering and pinning each have the ends that are picked so far. Pinning also has Check's verdict,
 // until the ribbons change.

@@ -36,13 +36,13 @@ fn Phone.shows_all(self, selector: Str) -> Bool {
   @tab.bounding_boxes(css(selector)).all(box => box.y >= 0.0 and box.y + box.height <= F64(@height))
 }
 
-const lesson_parts = ".peg.arms, .ribbons path, .lesson header button"
+const lesson_parts = ".peg.arms, .gold path, .lesson header button"
 const match_parts = ".prompt, .peg.arms, .fit"
 
 test "the lesson opens with its arms, gold and arrows in sight, and stays put as its pages turn" {
   set_time_limit(120s)
   phone = open_phone(each((360, 640), (390, 664)), to_short_lesson)
-  expect phone.tab.count(css(".ribbons path")) == 6 and phone.shows_all(lesson_parts)
+  expect phone.tab.count(css(".gold path")) == 6 and phone.shows_all(lesson_parts)
   expect has_focus(phone.tab, ".lesson")
   before = phone.scrolled()
   for arrow in ["Later", "Earlier"] {

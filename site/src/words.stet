@@ -85,9 +85,9 @@ fn too_late_to_pin(spot: Spot) -> Text {
   "The yarn has passed {name_of(spot)}, so it can't be pinned."
 }
 
-// Where each ribbon runs, for someone who can't see them.
-pub fn ribbon_ends(ribbons: [Fit]) -> Text {
-  ribbons
+// Where each pinned ribbon runs, for someone who can't see them.
+pub fn ribbon_ends(pinned: [Fit]) -> Text {
+  pinned
     .sorted_by(ribbon => ribbon.arm)
     .map(ribbon => "{name_of(:arm(ribbon.arm))} to {name_of(:sleeve(ribbon.sleeve))}")
     .join(", ")
@@ -197,8 +197,8 @@ pub fn spot_in_play(game: Game, pinned: [Fit], spot: Spot) -> Text {
 }
 
 pub fn spot_in_lesson(revealed: Revealed, spot: Spot) -> Text {
-  other = partner(revealed.pairs, spot) else return fits_at(revealed.game, spot)
-  whose = if partner(revealed.own(), spot) == other { ". This ribbon is yours" } else { "" }
+  other = partner(revealed.gold, spot) else return fits_at(revealed.game, spot)
+  whose = if partner(revealed.pinned_gold(), spot) == other { ". This ribbon is yours" } else { "" }
   "Paired with {name_of(other)}{whose}"
 }
 

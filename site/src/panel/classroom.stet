@@ -113,7 +113,7 @@ view Commentary(current: LessonPage) {
   <div aria-live="polite">
     <p>"{measure(current.revealed)} {moral(current.revealed)}"</p>
     <p class="reason"><CrowdKey crowd={crowd}/>{words.reason_for_size(game, crowd)}</p>
-    if not current.revealed.pinned.is_empty() { <p class="own">{credit(current.revealed)}</p> }
+    if not current.revealed.pinned.is_empty() { <p class="credit">{credit(current.revealed)}</p> }
     if current.is_upset() {
       <p>
         "Even so, the {current.favorite.name} can force a win, since they still have an alteration."

@@ -11,7 +11,7 @@ with test_tabs
 fn open_lesson() -> BrowserTab {
   tab = open_for_two()
   click_all(tab, ["Arm 2", "Zigzag"] + short_match)
-  expect lines(tab, ".ribbons") == ""
+  expect lines(tab, ".gold") == ""
   tab.click("Reveal the hidden pairing")
   tab
 }
@@ -26,7 +26,7 @@ test "the lesson opens on a largest pairing of the whole cardigan" {
 
   // Six arms share four sleeves, so two of them go without.
   expect commentary(tab)[0].starts_with("At most 6 arms can wear a sleeve at once")
-  expect lines(tab, ".ribbons") == "1a 3f 4e 5h 6g 7c"
+  expect lines(tab, ".gold") == "1a 3f 4e 5h 6g 7c"
   expect tab.texts(css(".left-over .tag")) == ["2", "8", "Spots", "Argyle", "Lace", "Stars"]
   expect tab.count(css(".worn")) == 6 and strands(tab) == ""
   expect tab.attribute("Arm 4", "aria-description") == "Paired with Hearts"
@@ -37,7 +37,7 @@ test "the beads show who could win, and mark the slip" {
   expect tab.texts(css(".bead")) == ["", "", "!", "", "", "", "", ""]
   expect tab.count(css(".bead.arms")) == 3 and tab.count(css(".bead.sleeves")) == 5
   tab.click("Position 3")
-  expect strands(tab) == "2c" and lines(tab, ".ribbons").contains("3c")
+  expect strands(tab) == "2c" and lines(tab, ".gold").contains("3c")
   expect commentary(tab) == [
     "The largest pairing of what's left has 6 pairs. It can't do without Zigzag, so the ribbon to arm 3 wins on these fits.",
     "The arm tailor chose arm 1. That let the win slip. The way to keep it was to choose arm 3.",
@@ -73,7 +73,7 @@ test "the arrow keys turn the pages, and stop at the first" {
 test "playing on from a position hides the pairing again" {
   tab = open_lesson()
   click_all(tab, ["Position 3", "Play on from here"])
-  expect lines(tab, ".ribbons") == "" and offered(tab) == ["1", "3", "7"]
+  expect lines(tab, ".gold") == "" and offered(tab) == ["1", "3", "7"]
   expect tab.is_enabled("Alter a fit")
   click_all(tab, ["Unpick", "Unpick"])
   expect tab.is_disabled("Unpick")
@@ -84,7 +84,7 @@ test "the opening's moral depends on whether an arm is left over" {
   expect commentary(tab)[0].contains("Begin at an arm that's left over")
   click_all(tab, ["Next cardigan", "Arm 8", "Stars", "Arm 7", "Sew it", "Arm 7"])
   click_all(tab, ["Alter a fit", "Arm 7", "Lace", "Sew it", "Lace", "Reveal the hidden pairing"])
-  expect tab.count(css(".ribbons path")) == 8
+  expect tab.count(css(".gold path")) == 8
   expect commentary(tab) == [
     "All 8 arms can wear a sleeve at once, as the gold ribbons show. "
       + "So wherever the yarn begins, the sleeves can keep answering along a ribbon.",
@@ -156,7 +156,7 @@ test "the lesson gives Check's reason, and counts the player's ribbons but draws
     tab.click("Position {number}")
     expect commentary(tab)[1]
       == "You had pinned {count} of a possible {count}. {count} of the gold ribbons are yours."
-    expect pinned(tab) == "" and tab.count(css(".ribbons path")) == count
+    expect pinned(tab) == "" and tab.count(css(".gold path")) == count
   }
 
   tab.click("Play on from here")
@@ -171,7 +171,7 @@ test "only a position that had ribbons counts them, as they last stood there" {
   tab.click("Reveal the hidden pairing")
   for number in 1..=6 {
     tab.click("Position {number}")
-    expect tab.texts(css(".lesson .own")).join("")
+    expect tab.texts(css(".lesson .credit")).join("")
       == if number == 2 {
         "You had pinned 2 of a possible 6. 2 of the gold ribbons are yours."
       } else {

@@ -9,9 +9,9 @@ import ../words
 pub view RibbonRow() {
   <div class="ribbon-row">
     <span class="count" aria-live="polite" aria-atomic="true">
-      "{fitting.ribbons.size.with_noun("ribbon", "ribbons")} pinned"
-      if not fitting.ribbons.is_empty() {
-        <span class="sr-only">"({words.ribbon_ends(fitting.ribbons)})"</span>
+      "{fitting.pinned.size.with_noun("ribbon", "ribbons")} pinned"
+      if not fitting.pinned.is_empty() {
+        <span class="sr-only">"({words.ribbon_ends(fitting.pinned)})"</span>
       }
     </span>
     if player.mode is :pinning(_, _) {
@@ -26,7 +26,7 @@ pub view RibbonRow() {
 
 pub view WhilePinning() {
   <button
-    disabled={fitting.ribbons.is_empty()}
+    disabled={fitting.pinned.is_empty()}
     on.click={
       player.unpin_all()
       focus.hand_on()

@@ -20,7 +20,7 @@ pub view Tools() {
 }
 
 table has_ribbon_row(mode: Mode) -> Bool {
-  :finished     => not fitting.ribbons.is_empty()
+  :finished     => not fitting.pinned.is_empty()
   :in_lesson(_) => false
   else          => true
 }

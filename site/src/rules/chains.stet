@@ -1,4 +1,5 @@
-// The chains along which more could be paired, which mathematicians call augmenting paths.
+// The chains along which more could be paired, which mathematicians call augmenting paths. Here
+// `ribbons` can be any pairing, whether or not the player pinned it.
 import ./fits { Arm, Fit, most_sleeves }
 import ./pairing { is_dressed, is_largest, is_pairing, is_worn }
 

@@ -4,19 +4,19 @@ import ./crowds { Crowd, crowd_of, is_crowd_of }
 import ./fits { Fit }
 import ./game { Game }
 import ./pairing { is_largest }
-import ./ribbons { fits_in_play, in_play, may_pin }
+import ./pins { fits_in_play, in_play, may_pin }
 
 // Either how to pair more, or why no more can be paired.
 pub type Finding = chain(List<Fit>) | largest(Crowd)
 
-pub fn check(game: Game, ribbons: [Fit]) -> Finding {
-  proved require may_pin(game, ribbons)
-  claim (result is :largest(_)) == is_largest(in_play(game), ribbons)
+pub fn check(game: Game, pinned: [Fit]) -> Finding {
+  proved require may_pin(game, pinned)
+  claim (result is :largest(_)) == is_largest(in_play(game), pinned)
   claim match result {
-    :chain(links) => is_shortest_chain(in_play(game), ribbons, links)
+    :chain(links) => is_shortest_chain(in_play(game), pinned, links)
     :largest(crowd) => is_crowd_of(game, crowd)
   }
 
-  links = shortest_chain(fits_in_play(game), ribbons) else return :largest(crowd_of(game))
+  links = shortest_chain(fits_in_play(game), pinned) else return :largest(crowd_of(game))
   :chain(links)
 }

@@ -3,7 +3,7 @@ import ./chains { Trails, after_swapping, are_complete, are_sound, shortest_trai
 import ./fits { Arm, Fit, Sleeve, Spot, arm_count, most_sleeves }
 import ./game { Game }
 import ./pairing { is_dressed, is_largest, is_pairing, is_worn, largest_pairing, largest_size }
-import ./ribbons { fits_in_play, in_play }
+import ./pins { fits_in_play, in_play }
 
 part proofs/crowds
 

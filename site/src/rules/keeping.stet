@@ -1,7 +1,7 @@
 // Finds a largest pairing that keeps as many as it can of the player's ribbons.
 import ./fits { Fit, arm_count }
 import ./pairing { is_largest, is_pairing, largest_pairing }
-import ./ribbons { are_apart }
+import ./pins { are_apart }
 
 part proofs/keeping
 

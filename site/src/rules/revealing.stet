@@ -3,27 +3,27 @@ import ./fits { Fit, Spot, may_step }
 import ./game { Game }
 import ./keeping { keeps_most, kept_count, largest_keeping }
 import ./pairing { is_largest, is_pairing, largest_size, partner }
-import ./ribbons { may_pin }
+import ./pins { may_pin }
 import ./strategy { can_win, free, free_fits }
 
 part proofs/revealing
 
-// The lesson draws nothing but these, and only this file can make one. `pinned` has the player's
-// ribbons, as they last stood in this position.
+// The lesson draws nothing but these, and only this file can make one. `gold` is the pairing
+// that it shows, and `pinned` has the player's ribbons, as they last stood in this position.
 pub type Revealed {
   pub readonly game: Game,
-  pub readonly pairs: List<Fit>,
+  pub readonly gold: List<Fit>,
   pub readonly pinned: List<Fit>,
 }
   // No pairing of the spots that are still in play is larger.
-  claim is_largest(free(@game.fits, passed(@game.yarn)), @pairs)
+  claim is_largest(free(@game.fits, passed(@game.yarn)), @gold)
   // It uses the yarn's end just when the mover would win on these fits.
   claim if @game.yarn.last() is some(end) {
-    can_win(@game.fits, @game.yarn) == any pair in @pairs { pair.touches(end) }
+    can_win(@game.fits, @game.yarn) == any pair in @gold { pair.touches(end) }
   }
   // No pairing that keeps those two rules has more of the player's ribbons.
   claim every other: List<Fit> {
-    if could_reveal(@game, other) { kept_count(other, @pinned) <= kept_count(@pairs, @pinned) }
+    if could_reveal(@game, other) { kept_count(other, @pinned) <= kept_count(@gold, @pinned) }
   }
   claim may_pin(@game, @pinned)
 
@@ -55,9 +55,9 @@ pub spec fn points_to(game: Game, pairs: [Fit], to: Spot) -> Bool {
 // The gold points to this step, unless that would cost a pair or a pinned ribbon, or would pair a
 // yarn's end that can be left over.
 pub spec fn Revealed.prefers(self, to: Spot) -> Bool {
-  points_to(@game, @pairs, to) or every other: List<Fit> {
+  points_to(@game, @gold, to) or every other: List<Fit> {
     if could_reveal(@game, other) and points_to(@game, other, to) {
-      kept_count(other, @pinned) < kept_count(@pairs, @pinned)
+      kept_count(other, @pinned) < kept_count(@gold, @pinned)
     }
   }
 }
@@ -72,24 +72,24 @@ pub fn Revealed.new(game: Game, pinned: [Fit], next_step: Spot?) -> Revealed {
   claim if next_step is some(to) { result.prefers(to) }
 
   fits = free_fits(game.fits, passed(game.yarn))
-  var pairs = largest_keeping(fits, pinned)
+  var gold = largest_keeping(fits, pinned)
   if game.yarn.last() is some(end) {
     if next_step is some(to) {
-      prefer(edit pairs, fits, pinned, fits.filter(fit => fit.touches(to) or not fit.touches(end)))
+      prefer(edit gold, fits, pinned, fits.filter(fit => fit.touches(to) or not fit.touches(end)))
     }
 
     elsewhere = fits.filter(fit => not fit.touches(end))
     without_end = largest_keeping(elsewhere, pinned)
-    proof pairing.none_is_larger(fits, pairs)
+    proof pairing.none_is_larger(fits, gold)
     proof pairing.none_is_larger(elsewhere, without_end)
-    if without_end.size == pairs.size { pairs = without_end }
-    proof a_winning_end_is_always_paired(game, end, pairs)
+    if without_end.size == gold.size { gold = without_end }
+    proof a_winning_end_is_always_paired(game, end, gold)
     proof a_losing_end_can_be_left_out(game, end, elsewhere)
   } else if next_step is some(first) {
-    prefer(edit pairs, fits, pinned, fits.filter(fit => not fit.touches(first)))
+    prefer(edit gold, fits, pinned, fits.filter(fit => not fit.touches(first)))
   }
 
-  Revealed { game, pairs, pinned }
+  Revealed { game, gold, pinned }
 }
 
 // Changes to a pairing that uses only the preferred fits, unless that would be smaller or cost a
@@ -111,39 +111,40 @@ fn prefer(edit pairs: List<Fit>, fits: [Fit], pinned: [Fit], preferred: [Fit]) {
   }
 }
 
-// The pairs that are the player's own. The page both ties its bows on these and counts them.
-pub fn Revealed.own(self) -> List<Fit> {
-  claim every fit: Fit { result.has(fit) == (@pairs.has(fit) and @pinned.has(fit)) }
-  claim result.all_distinct(fit => fit) and result.size == kept_count(@pairs, @pinned)
+// The gold ribbons that the player had pinned. The page both ties its bows on these and counts
+// them.
+pub fn Revealed.pinned_gold(self) -> List<Fit> {
+  claim every fit: Fit { result.has(fit) == (@gold.has(fit) and @pinned.has(fit)) }
+  claim result.all_distinct(fit => fit) and result.size == kept_count(@gold, @pinned)
 
-  @pinned.filter(ribbon => @pairs.has(ribbon))
+  @pinned.filter(ribbon => @gold.has(ribbon))
 }
 
 // No ribbon gives way to one that's merely as good: if they could all be shown, they all are.
 pub proof fn no_ribbon_is_corrected(revealed: Revealed, other: [Fit]) {
   require could_reveal(revealed.game, other)
   require every ribbon in revealed.pinned { other.has(ribbon) }
-  claim every ribbon in revealed.pinned { revealed.pairs.has(ribbon) }
+  claim every ribbon in revealed.pinned { revealed.gold.has(ribbon) }
 }
 
 // The spots that are in play, but in no pair.
 pub fn Revealed.left_over(self) -> List<Spot> {
-  @game.spots().filter(spot => not @game.has_passed(spot) and partner(@pairs, spot) is none)
+  @game.spots().filter(spot => not @game.has_passed(spot) and partner(@gold, spot) is none)
 }
 
 // The steps that the gold points to.
 pub fn Revealed.pointed_steps(self) -> List<Spot> {
-  claim every to: Spot { result.has(to) == points_to(@game, @pairs, to) }
+  claim every to: Spot { result.has(to) == points_to(@game, @gold, to) }
 
   if @game.yarn.is_empty() {
-    return @game.steps().filter(arm => partner(@pairs, arm) is none)
+    return @game.steps().filter(arm => partner(@gold, arm) is none)
   }
 
-  if @ribbon() is some(to) { [to] } else { [] }
+  if @partner_of_end() is some(to) { [to] } else { [] }
 }
 
-// Where the ribbon at the yarn's end leads, if it has one.
-pub fn Revealed.ribbon(self) -> Spot? {
+// Where the gold ribbon at the yarn's end leads, if it has one.
+pub fn Revealed.partner_of_end(self) -> Spot? {
   // On these fits, the ribbon is a winning step, and without one no step wins.
   claim if result is some(to) {
     may_step(@game.fits, @game.yarn, to) and not can_win(@game.fits, @game.yarn + [to])
@@ -152,7 +153,7 @@ pub fn Revealed.ribbon(self) -> Spot? {
   }
 
   end = try @game.yarn.last()
-  to = try partner(@pairs, end)
-  proof the_partner_of_a_winning_end_wins(@game, @pairs, end, to)
+  to = try partner(@gold, end)
+  proof the_partner_of_a_winning_end_wins(@game, @gold, end, to)
   to
 }

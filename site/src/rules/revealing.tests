@@ -1,12 +1,12 @@
 import random
 import ./helpers { fit, game_after, most_kept, random_game, random_ribbons }
-import ./ribbons { fits_in_play }
+import ./pins { fits_in_play }
 import ./strategy { winning_steps }
 
 test "the first arm is shown as left over if it can be" {
   game = game_after([fit(0, 0), fit(1, 0), fit(2, 1)], [])
-  expect Revealed(game, [], Spot.arm(0)).pairs == [fit(1, 0), fit(2, 1)]
-  expect Revealed(game, [], Spot.arm(1)).pairs == [fit(0, 0), fit(2, 1)]
+  expect Revealed(game, [], Spot.arm(0)).gold == [fit(1, 0), fit(2, 1)]
+  expect Revealed(game, [], Spot.arm(1)).gold == [fit(0, 0), fit(2, 1)]
   expect not Revealed(game, [], Spot.arm(2)).left_over().has(:arm(2))
 }
 
@@ -17,20 +17,20 @@ test "the yarn's end has a ribbon just when a step wins, and the ribbon is such 
   game = random_game(edit rng, each(10, 16, 24), each(1, 2, 5))
   next_step = rng.choice(game.steps())
   winning = winning_steps(game.fits, game.yarn)
-  ribbon = Revealed(game, [], next_step).ribbon()
-  expect if ribbon is some(to) { winning.has(to) } else { winning.is_empty() }
-  if next_step is some(to) and winning.has(to) { expect ribbon == to }
+  pointed = Revealed(game, [], next_step).partner_of_end()
+  expect if pointed is some(to) { winning.has(to) } else { winning.is_empty() }
+  if next_step is some(to) and winning.has(to) { expect pointed == to }
 }
 
 test "a pinned ribbon stays though the next step didn't follow it, and the rest agree with that step" {
   game = game_after([fit(0, 0), fit(0, 1), fit(1, 2), fit(1, 3)], [:arm(0)])
-  expect Revealed(game, [fit(0, 0)], Spot.sleeve(1)).ribbon() == :sleeve(0)
-  expect Revealed(game, [fit(1, 3)], Spot.sleeve(1)).pairs == [fit(0, 1), fit(1, 3)]
+  expect Revealed(game, [fit(0, 0)], Spot.sleeve(1)).partner_of_end() == :sleeve(0)
+  expect Revealed(game, [fit(1, 3)], Spot.sleeve(1)).gold == [fit(0, 1), fit(1, 3)]
 }
 
 test "a pinned ribbon gives way where it would show a losing step as a winning one" {
   game = game_after([fit(0, 0), fit(1, 0), fit(2, 1), fit(2, 2)], [:arm(0)])
-  expect Revealed(game, [fit(0, 0), fit(2, 2)], Spot.sleeve(0)).pairs == [fit(1, 0), fit(2, 2)]
+  expect Revealed(game, [fit(0, 0), fit(2, 2)], Spot.sleeve(0)).gold == [fit(1, 0), fit(2, 2)]
 }
 
 test "whatever is pinned, the yarn's end tells who's ahead, and as many stay as then can" (
@@ -43,10 +43,10 @@ test "whatever is pinned, the yarn's end tells who's ahead, and as many stay as 
   revealed = Revealed(game, pinned, rng.choice(game.steps()))
   if game.yarn.last() is some(end) {
     winning = winning_steps(game.fits, game.yarn)
-    expect if revealed.ribbon() is some(to) { winning.has(to) } else { winning.is_empty() }
+    expect if revealed.partner_of_end() is some(to) { winning.has(to) } else { winning.is_empty() }
     if winning.is_empty() { fits.retain(fit => not fit.touches(end)) }
   }
 
-  expect (revealed.pairs.size, revealed.pairs.count(pair => pinned.has(pair)))
+  expect (revealed.gold.size, revealed.gold.count(pair => pinned.has(pair)))
     == most_kept(fits, pinned, 0, [])
 }

@@ -13,7 +13,7 @@ import ./picture { PegLook, Picture, Play, Teaching }
 import ./pins { PinnedRibbons }
 import ./shower { Shower }
 import ./slip { SlipMarks }
-import ./threads { FitLines, Ribbons, Yarn }
+import ./threads { FitLines, GoldRibbons, Yarn }
 
 pub view Board(picture: Picture, on.choose: Spot) {
   var inspected: Spot? = none
@@ -26,11 +26,15 @@ pub view Board(picture: Picture, on.choose: Spot) {
       aria-label="An octopus above a cardigan, with lines from its arms to the sleeves that they fit"
     >
       <KnitPatterns/>
-      if picture.overlay is :play(play) { <PinnedRibbons layout={@plan} ribbons={play.pinned}/> }
+      if picture.overlay is :play(play) { <PinnedRibbons layout={@plan} pinned={play.pinned}/> }
       <FitLines layout={@plan} game={picture.game} inspected={@inspected}/>
       if picture.overlay is :lesson(teaching) {
-        <Ribbons layout={@plan} pairs={teaching.revealed.pairs}/>
-        <Bows layout={@plan} own={teaching.revealed.own()} ribbons={teaching.revealed.pairs}/>
+        <GoldRibbons layout={@plan} gold={teaching.revealed.gold}/>
+        <Bows
+          layout={@plan}
+          bowed={teaching.revealed.pinned_gold()}
+          drawn={teaching.revealed.gold}
+        />
       }
       <CardiganArt layout={@plan}/>
       <Octopus
@@ -66,7 +70,7 @@ pub view Board(picture: Picture, on.choose: Spot) {
 view PlayMarks(layout: Layout, game: Game, play: Play) {
   <Alterations layout={layout} game={game} proposed={play.mode.proposal()}/>
   match play.mode.finding() {
-    some(:chain(links)) => <Chain layout={layout} links={links} ribbons={play.pinned}/>
+    some(:chain(links)) => <Chain layout={layout} links={links} pinned={play.pinned}/>
     some(:largest(crowd)) => <CrowdMarks layout={layout} crowd={crowd}/>
     none => {}
   }

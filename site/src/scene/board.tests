@@ -9,7 +9,7 @@ import ../rules/patterns { Pattern }
 import ../rules/turns { Turn }
 import ../testing/playing { click_all, move_at_random, open_for_two, pin }
 import ../testing/reading {
-  across, bowed, crowded, drawn, fit_lines, slip_marks, spelled, strands, tag_of, told_as_own,
+  across, bowed, crowded, drawn, fit_lines, slip_marks, spelled, strands, tag_of, told_as_yours,
 }
 import ../words { advice }
 
@@ -87,7 +87,7 @@ fn expect_any_slip_marked(tab: BrowserTab, game: Game, next: read Game?) -> Bool
   if winning_turn(game) is some(turn) and next is some(later) and favorite(later) != game.mover() {
     made = if later.yarn == game.yarn { later.alterations.last()?.fit } else { none }
     expect slip_marks(tab, "mistake") == marks_of(game, made, later.yarn.get(game.yarn.size))
-    expect remedies(game, drawn(tab, ".ribbons"), turn).any(remedy => {
+    expect remedies(game, drawn(tab, ".gold"), turn).any(remedy => {
       slip_marks(tab, "better") == marks_of(game, remedy.alteration, remedy.to)
         and tab.texts(css(".remedy")) == ["The way to keep it was to {advice(game, remedy)}."]
     })
@@ -144,7 +144,7 @@ test "every position of a match and of its lesson is drawn in full, on every pat
     loop {
       expect_position(tab, game)
       expect_marked(tab, "offered", game.spots().filter(spot => is_open(game, spot)))
-      expect tab.count(css(".ribbons, .paired, .left-over")) == 0
+      expect tab.count(css(".gold, .paired, .left-over")) == 0
       positions.push(copy game)
       if game.winner() is not none { break }
       move_at_random(tab, edit game, edit rng)
@@ -154,7 +154,7 @@ test "every position of a match and of its lesson is drawn in full, on every pat
     expect tab.count(css(".bead")) == positions.size
     for at, position in positions {
       tab.click("Position {at + 1}")
-      ribbons = drawn(tab, ".ribbons")
+      ribbons = drawn(tab, ".gold")
       expect_position(tab, position)
       expect_a_largest_pairing(tab, position, ribbons)
       expect tab.count(css(".bead.{favorite(position).name}[aria-current]")) == 1
@@ -199,9 +199,9 @@ fn expect_built_on(tab: BrowserTab, game: Game, ribbons: [Fit], pinned: [Fit]) -
   expect (ribbons.size, own.size) == most_kept(allowed, pinned, 0, [])
   expect bowed(tab) == spelled(own)
   ends = game.spots().filter(spot => own.any(ribbon => ribbon.touches(spot)))
-  expect told_as_own(tab) == ends.map(tag_of)
+  expect told_as_yours(tab) == ends.map(tag_of)
   counts = "You had pinned {pinned.size} of a possible {ribbons.size}. {own.size} of the gold "
-  expect tab.texts(css(".lesson .own")).map(told => told.starts_with(counts))
+  expect tab.texts(css(".lesson .credit")).map(told => told.starts_with(counts))
     == List.filled(Int(not pinned.is_empty()), true)
   pinned.size - own.size
 }
@@ -230,7 +230,7 @@ test "each page's gold is built on its own ribbons, and looking through them cha
       tab.fire_event("Arm 1", "click")
       tab.fire_event("Stripes", "click")
       tab.press("escape")
-      ribbons = drawn(tab, ".ribbons")
+      ribbons = drawn(tab, ".gold")
       expect_a_largest_pairing(tab, position, ribbons)
       lost = expect_built_on(tab, position, ribbons, own)
       (stayed, gave_way) = (stayed + own.size - lost, gave_way + lost)

@@ -39,9 +39,9 @@ test "eight ribbons each have a bow of their own, however they cross" (seed: Int
 
 test "a bow moves off a ribbon that crosses its own, even one that has no bow" {
   layout = Layout { is_narrow: false, sleeve_count: 10 }
-  (own, crossing) = (fit(5, 9), fit(6, 2))
-  expect places_for(layout, [own], [own]) == [layout.fit(own).at(rows[0])]
-  expect places_for(layout, [own], [own, crossing]) == [layout.fit(own).at(rows[1])]
+  (bowed, crossing) = (fit(5, 9), fit(6, 2))
+  expect places_for(layout, [bowed], [bowed]) == [layout.fit(bowed).at(rows[0])]
+  expect places_for(layout, [bowed], [bowed, crossing]) == [layout.fit(bowed).at(rows[1])]
 }
 
 test "a bow keeps out from under a slip's labels while another row is free" (seed: Int) {

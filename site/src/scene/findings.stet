@@ -8,9 +8,9 @@ import ./numbering { legs_of, number_places }
 
 // A row of dots runs down each unpinned fit, and back up each ribbon between them. The legs are
 // numbered in order.
-pub view Chain(layout: Layout, links: [Fit], ribbons: [Fit]) {
+pub view Chain(layout: Layout, links: [Fit], pinned: [Fit]) {
   legs = legs_of(links)
-  places = number_places(layout, legs, bows.places_for(layout, ribbons, ribbons))
+  places = number_places(layout, legs, bows.places_for(layout, pinned, pinned))
 
   <g class="chain">
     for at, leg in legs key at {

@@ -1,7 +1,7 @@
 import random
 import test_tabs { css }
 import ../rules/helpers { fit }
-import ../rules/ribbons { are_apart }
+import ../rules/pins { are_apart }
 import ../testing/playing { click_all, open_for_two, pin }
 import ../testing/reading { lies_on }
 import ./curves { point }

@@ -33,7 +33,7 @@ pub fn Picture.of_lesson(current: LessonPage) -> Picture {
   }
 
   teaching = Teaching { revealed, crowd: current.crowd(), slip_marks: marks_for(current) }
-  Picture { game, remark, worn: revealed.pairs, overlay: :lesson(teaching) }
+  Picture { game, remark, worn: revealed.gold, overlay: :lesson(teaching) }
 }
 
 // At a slip, the move that was made, and then each part of the turn that would have kept the win.
@@ -66,7 +66,7 @@ pub fn Picture.look_of(self, spot: Spot) -> PegLook {
     }
     :lesson(teaching) => PegLook {
       description: words.spot_in_lesson(teaching.revealed, spot),
-      is_paired: partner(teaching.revealed.pairs, spot) is not none,
+      is_paired: partner(teaching.revealed.gold, spot) is not none,
       is_left_over: teaching.revealed.left_over().has(spot),
     }
   }

@@ -5,14 +5,14 @@ import ./bows { Bows }
 import ./layout { Layout }
 
 // These go under the fits, which can still be followed across them.
-pub view PinnedRibbons(layout: Layout, ribbons: [Fit]) {
+pub view PinnedRibbons(layout: Layout, pinned: [Fit]) {
   <g class="pinned">
-    for ribbon in ribbons key (ribbon.arm, ribbon.sleeve) {
+    for ribbon in pinned key (ribbon.arm, ribbon.sleeve) {
       <g>
         <path class="hem" d={layout.fit(ribbon).path()}/>
         <path class="satin" d={layout.fit(ribbon).path()}/>
       </g>
     }
   </g>
-  <Bows layout={layout} own={ribbons} ribbons={ribbons}/>
+  <Bows layout={layout} bowed={pinned} drawn={pinned}/>
 }

@@ -9,7 +9,7 @@ path { fill: none; stroke-linecap: round; }
 .strand .core { stroke: var(--yarn); stroke-width: 7; }
 .strand .twist { stroke: #ffc2b5; stroke-width: 2.5; stroke-dasharray: 4 9; }
 
-.ribbons { stroke: var(--gold); stroke-width: 9; filter: drop-shadow(0 0 7px #ffd45e88); }
+.gold { stroke: var(--gold); stroke-width: 9; filter: drop-shadow(0 0 7px #ffd45e88); }
 
 .ball { stroke: #8f231b; stroke-width: 2.2; }
 .ball circle { fill: var(--yarn); }
@@ -22,7 +22,7 @@ path { fill: none; stroke-linecap: round; }
 @media (prefers-reduced-motion: no-preference) {
   .strand .edge, .strand .core { stroke-dasharray: 1 2; animation: unwind 0.5s ease-out; }
   .strand .twist { animation: appear 0.3s 0.4s backwards; }
-  .ribbons path { stroke-dasharray: 1 2; animation: unwind 0.6s ease-out backwards; }
+  .gold path { stroke-dasharray: 1 2; animation: unwind 0.6s ease-out backwards; }
   .ball { transition: rotate 0.6s, scale 0.6s; }
 }
 

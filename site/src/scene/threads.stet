@@ -39,9 +39,9 @@ pub view Yarn(layout: Layout, yarn: [Spot]) {
 }
 
 // The revealed pairing. A ribbon that stays from one position to the next isn't drawn again.
-pub view Ribbons(layout: Layout, pairs: [Fit]) {
-  <g class="ribbons">
-    for pair in pairs key (pair.arm, pair.sleeve) {
+pub view GoldRibbons(layout: Layout, gold: [Fit]) {
+  <g class="gold">
+    for pair in gold key (pair.arm, pair.sleeve) {
       <path pathLength="1" style.animation-delay="{pair.arm * 60}ms" d={layout.fit(pair).path()}/>
     }
   </g>

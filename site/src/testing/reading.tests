@@ -120,7 +120,7 @@ pub fn lies_on(line: Curve, place: Point) -> Bool {
 
 // The ribbons that have bows, of those that are drawn. Each bow has to lie on just one of them.
 pub fn bowed(tab: BrowserTab) -> Text {
-  ribbons = drawn(tab, ".ribbons") + drawn(tab, ".pinned", selector: " .satin")
+  ribbons = drawn(tab, ".gold") + drawn(tab, ".pinned", selector: " .satin")
   is_narrow = tab.count(css(".board.upright")) == 1
   layout = Layout { is_narrow, sleeve_count: tab.count(css(".sleeve")) }
   var found = List<Fit>()
@@ -135,7 +135,7 @@ pub fn bowed(tab: BrowserTab) -> Text {
 }
 
 // The arms and sleeves whose ribbon a screen reader is told is the player's.
-pub fn told_as_own(tab: BrowserTab) -> List<Text> {
+pub fn told_as_yours(tab: BrowserTab) -> List<Text> {
   tab.texts(css(".peg[aria-description*=yours] .tag"))
 }
 
