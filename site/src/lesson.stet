@@ -17,7 +17,7 @@ pub data LessonPage {
   // What the mover did. The last page has none.
   made: Move?,
   // If that gave away a win, a turn that would have kept it.
-  better: Turn?,
+  remedy: Turn?,
 }
 
 // The page shows this position and the move that was made there, and its bead the tailor who can
@@ -37,7 +37,7 @@ pub spec fn is_true_of(page: LessonPage, positions: [Game], at: Int) -> Bool {
   page.revealed.game == game
     and has_its_move
     and page.favorite == sure_winner(game)
-    and if page.better is some(turn) {
+    and if page.remedy is some(turn) {
       has_slipped and is_winning(game, turn) and heeds_the_gold(page.revealed, turn)
     } else {
       not has_slipped
@@ -63,7 +63,7 @@ pub fn pages_for(played: Match) -> List<LessonPage> {
 
   // Its gold prefers the step that was made there, unless that was a slip.
   claim every page in result {
-    if page.better is none and page.made is some(:step(to)) { page.revealed.prefers(to) }
+    if page.remedy is none and page.made is some(:step(to)) { page.revealed.prefers(to) }
   }
 
   positions = played.history + [played.game]
@@ -86,7 +86,7 @@ pub fn pages_for(played: Match) -> List<LessonPage> {
       revealed,
       favorite: favorites[at],
       made: next.map(later => Move.between(game, later)),
-      better: hinted.map(turn => remedy(revealed, turn)),
+      remedy: hinted.map(turn => remedy_for(revealed, turn)),
     })
   }
 
@@ -95,7 +95,7 @@ pub fn pages_for(played: Match) -> List<LessonPage> {
 
 // The gold follows the hint's step if it can, but pinned ribbons may have led it to another. If the
 // hint has to alter a fit, no step would do.
-fn remedy(revealed: Revealed, hinted: Turn) -> Turn {
+fn remedy_for(revealed: Revealed, hinted: Turn) -> Turn {
   spec game = revealed.game
   proved require is_winning(game, hinted)
   proved require hinted.alteration is none or every to: Spot { not is_winning(game, Turn { to }) }
@@ -171,8 +171,8 @@ pub fn LessonPage.is_upset(self) -> Bool {
 pub fn LessonPage.upsetting_turn(self) -> Turn? {
   spec game = @revealed.game
   claim (result is not none)
-    == (@is_upset() and sure_winner(game) == game.mover() and @better is none)
+    == (@is_upset() and sure_winner(game) == game.mover() and @remedy is none)
   claim if result is some(turn) { is_winning(game, turn) }
 
-  if @is_upset() and @better is none { winning_turn(@revealed.game) } else { none }
+  if @is_upset() and @remedy is none { winning_turn(@revealed.game) } else { none }
 }

@@ -111,7 +111,7 @@ test "a ribbon at a yarn's end that can be left over gives way, and the others s
   expect pinned(tab) == the_crossed_six
 }
 
-fn remedy_told(tab: BrowserTab) -> Text { tab.texts(css(".remedy")).join("") }
+fn remedy_told(tab: BrowserTab) -> Text { tab.texts(css(".deed > .remedy")).join("") }
 
 test "an opening's remedy is an arm that the gold leaves over" {
   (ribbons, arms) = each((the_crossed_six, "4 8"), ("", "2"))
@@ -119,7 +119,7 @@ test "an opening's remedy is an arm that the gold leaves over" {
   expect ribbons == "" or gold(tab) == ribbons
   expect arms.words().list().any(arm => {
     remedy_told(tab) == "The way to keep it was to choose arm {arm}."
-      and slip_marks(tab, "better") == ["Arm {arm}"]
+      and slip_marks(tab, "remedy") == ["Arm {arm}"]
       and tab.texts(css(".left-over .tag")).has(arm)
   })
 }
@@ -132,7 +132,7 @@ test "a remedy follows the gold ribbon that's said to win" {
   click_all(tab, ["Waves", "Reveal the hidden pairing", "Position 3"])
   expect moral_told(tab).ends_with("so the ribbon to arm {arm} wins on these fits.")
   expect remedy_told(tab) == "The way to keep it was to choose arm {arm}."
-  expect slip_marks(tab, "better") == ["{arm}c", "Arm {arm}"]
+  expect slip_marks(tab, "remedy") == ["{arm}c", "Arm {arm}"]
 }
 
 test "a remedy leaves the gold where an alteration would beat it" {

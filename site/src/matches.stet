@@ -2,7 +2,7 @@
 import json { Json }
 import ./rivals { Rival }
 import ./rules/chains { swapped }
-import ./rules/checking { Finding, check }
+import ./rules/checking { Verdict, check }
 import ./rules/fits { Fit }
 import ./rules/game { Cardigan, Game }
 import ./rules/moves { Move }
@@ -132,13 +132,13 @@ pub fn Match.unpin_all(edit self) {
   @repin([])
 }
 
-pub fn Match.finding(self) -> Finding { check(@game, @pinned()) }
+pub fn Match.verdict(self) -> Verdict { check(@game, @pinned()) }
 
 // Swaps along the chain that Check finds, if it finds one.
 pub fn Match.swap(edit self) {
   spec before = (old self).pinned()
   claim @is_repinned(old self)
-  claim match (old self).finding() {
+  claim match (old self).verdict() {
     :chain(links) => @pinned().size == before.size + 1 and every fit: Fit {
       @pinned().has(fit)
         == (links.has(fit) or (before.has(fit) and links.all(link => link.sleeve != fit.sleeve)))
@@ -146,7 +146,7 @@ pub fn Match.swap(edit self) {
     :largest(_) => identical(self, old self)
   }
 
-  :chain(links) = @finding() else return
+  :chain(links) = @verdict() else return
   proof chains.a_chain_gains_one(in_play(@game), @pinned(), links)
   @repin(swapped(@pinned(), links))
 }

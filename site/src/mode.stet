@@ -1,6 +1,6 @@
 // What the player is doing, which is only ever one thing.
 import ./draft { Draft }
-import ./rules/checking { Finding }
+import ./rules/checking { Verdict }
 import ./rules/fits { Fit, Spot }
 import ./rules/game { Game }
 import ./rules/pins { fits_in_play }
@@ -11,7 +11,7 @@ pub type Mode =
   | waiting_for_rival
   | stepping
   | altering(so_far: Draft)
-  | pinning(so_far: Draft, finding: Finding?)
+  | pinning(so_far: Draft, verdict: Verdict?)
   | finished
   | in_lesson(index: Int)
 
@@ -40,6 +40,6 @@ pub fn Mode.proposal(self) -> Fit? {
   if self is :altering(so_far) { so_far.fit() } else { none }
 }
 
-pub fn Mode.finding(self) -> Finding? {
-  if self is :pinning(_, finding) { finding } else { none }
+pub fn Mode.verdict(self) -> Verdict? {
+  if self is :pinning(_, verdict) { verdict } else { none }
 }

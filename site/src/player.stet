@@ -6,7 +6,7 @@ import ./hints { Hint, hint_for }
 import ./kept
 import ./lesson { pages_for }
 import ./mode { Mode }
-import ./rules/checking { Finding }
+import ./rules/checking { Verdict }
 import ./rules/fits { Fit, Spot }
 import ./words
 
@@ -52,7 +52,7 @@ pub fn choose(spot: Spot) {
   match @mode {
     :stepping => step(spot)
     :altering(so_far) => pick_alteration_end(so_far, spot)
-    :pinning(so_far, finding) => pick_ribbon_end(so_far.picking(spot), finding)
+    :pinning(so_far, verdict) => pick_ribbon_end(so_far.picking(spot), verdict)
     :waiting_for_rival | :finished | :in_lesson(_) => {}
   }
 }
@@ -89,7 +89,7 @@ fn alter(fit: Fit) {
 }
 
 // Pinning, with neither end picked.
-fn between_pairs(finding: Finding? = none) -> Mode { :pinning(Draft {}, finding) }
+fn between_pairs(verdict: Verdict? = none) -> Mode { :pinning(Draft {}, verdict) }
 
 pub fn start_pinning() {
   if fitting.is_players_turn { enter(between_pairs()) }
@@ -97,10 +97,10 @@ pub fn start_pinning() {
 
 // A pair lets both of its ends go, even if it's refused. The verdict stays until the ribbons
 // change.
-fn pick_ribbon_end(picked: Draft, finding: Finding?) {
-  pair = picked.fit() else return enter(:pinning(picked, finding))
+fn pick_ribbon_end(picked: Draft, verdict: Verdict?) {
+  pair = picked.fit() else return enter(:pinning(picked, verdict))
   if fitting.choose_pair(pair) { return enter(between_pairs()) }
-  enter(between_pairs(finding: finding))
+  enter(between_pairs(verdict: verdict))
   @refusal = words.why_not_pin(fitting.game, pair)
 }
 
@@ -111,7 +111,7 @@ pub fn unpin_all() {
 
 pub fn check_ribbons() {
   fitting.note_help()
-  enter(between_pairs(finding: fitting.current.finding()))
+  enter(between_pairs(verdict: fitting.current.verdict()))
 }
 
 pub fn swap_along_chain() {

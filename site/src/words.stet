@@ -2,7 +2,7 @@
 import ./draft { Draft }
 import ./hints { Hint }
 import ./knits { ends_of, name_of, title_of }
-import ./rules/checking { Finding }
+import ./rules/checking { Verdict }
 import ./rules/crowds { Crowd, arms_left }
 import ./rules/fits { Fit, Side, Spot, arm_count }
 import ./rules/game { Alteration, Game }
@@ -93,8 +93,8 @@ pub fn ribbon_ends(pinned: [Fit]) -> Text {
     .join(", ")
 }
 
-pub fn verdict(finding: Finding) -> Text {
-  match finding {
+pub fn verdict(given: Verdict) -> Text {
+  match given {
     :chain(links) => {
       stops = links.map(link => "{name_of(:arm(link.arm))}, {name_of(:sleeve(link.sleeve))}")
       "More could be paired, along this chain: {stops.join(", ")}."

@@ -6,8 +6,8 @@ import ../focus
 import ../lesson { LessonPage, credit, measure, moral }
 import ../player
 import ../rules/fits { Side }
-import ../scene/findings { CrowdKey }
 import ../scene/slip { InlineBadge }
+import ../scene/verdicts { CrowdKey }
 import ../words
 
 pub view Classroom(pages: [LessonPage], index: Int) {
@@ -70,7 +70,7 @@ pub view Classroom(pages: [LessonPage], index: Int) {
 view Beads(pages: [LessonPage], index: Int, on.choose: Int) {
   <div class="beads">
     for at, one in pages key at {
-      slip = if one.better is none { "" } else { " A win slipped here." }
+      slip = if one.remedy is none { "" } else { " A win slipped here." }
       <button
         class="plain bead {one.favorite.name}"
         aria-label="Position {at + 1}"
@@ -79,7 +79,7 @@ view Beads(pages: [LessonPage], index: Int, on.choose: Int) {
         on.click={on.choose(at)}
       >
         <Shape side={one.favorite}/>
-        if one.better is not none { <span>"!"</span> }
+        if one.remedy is not none { <span>"!"</span> }
       </button>
     }
   </div>
@@ -120,13 +120,13 @@ view Commentary(current: LessonPage) {
         if current.upsetting_turn() is some(turn) { " One way is to {words.advice(game, turn)}." }
       </p>
     }
-    <p class="deed" class.slip={current.better is not none}>
-      if current.better is not none { <InlineBadge verdict={:mistake}/> }
+    <p class="deed" class.slip={current.remedy is not none}>
+      if current.remedy is not none { <InlineBadge kind={:mistake}/> }
       <strong>"{fitting.tailor_name(game.mover())} {words.move_made(game, current.made)}."</strong>
-      if current.better is some(turn) {
+      if current.remedy is some(turn) {
         " That let the win slip. "
         <span class="remedy">
-          <InlineBadge verdict={:better}/>"The way to keep it was to {words.advice(game, turn)}."
+          <InlineBadge kind={:remedy}/>"The way to keep it was to {words.advice(game, turn)}."
         </span>
       }
     </p>

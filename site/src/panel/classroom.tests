@@ -119,10 +119,10 @@ test "each bead tells a screen reader who could force a win, and whether one sli
 
 test "the board marks a slip's mistake and the way to keep the win, on that page alone" {
   tab = open_short_lesson()
-  expect slip_marks(tab, "mistake") == ["Arm 1"] and slip_marks(tab, "better") == ["Arm 2"]
-  expect tab.count(css(".mistake > rect")) == 2 and tab.count(css(".better > circle")) == 2
+  expect slip_marks(tab, "mistake") == ["Arm 1"] and slip_marks(tab, "remedy") == ["Arm 2"]
+  expect tab.count(css(".mistake > rect")) == 2 and tab.count(css(".remedy > circle")) == 2
   tab.click("Later")
-  expect slip_marks(tab, "mistake") == [] and slip_marks(tab, "better") == []
+  expect slip_marks(tab, "mistake") == [] and slip_marks(tab, "remedy") == []
 }
 
 test "an alteration that was a mistake is marked along its fit" {
@@ -130,7 +130,7 @@ test "an alteration that was a mistake is marked along its fit" {
   click_all(tab, ["Patterns", "Sunday Best", "Arm 5", "Alter a fit", "Arm 2", "Stars", "Sew it"])
   click_all(tab, ["Cable", "Arm 7", "Reveal the hidden pairing", "Position 2"])
   expect slip_marks(tab, "mistake") == ["2j", "sew"]
-  expect slip_marks(tab, "better") == ["5e", "Hearts"]
+  expect slip_marks(tab, "remedy") == ["5e", "Hearts"]
 }
 
 test "a step that only lacked an alteration has both marks, side by side" {
@@ -140,8 +140,8 @@ test "a step that only lacked an alteration has both marks, side by side" {
   click_all(tab, ["Arm 2", "Tartan", "Sew it", "Tartan", "Arm 6", "Waves", "Arm 5"])
   click_all(tab, ["Reveal the hidden pairing", "Position 10"])
   expect slip_marks(tab, "mistake") == ["6h", "Arm 6"]
-  expect slip_marks(tab, "better") == ["6e", "6h", "snip", "Arm 6"]
-  expect not tab.bounding_box(css(".flag.mistake")).overlaps(tab.bounding_box(css(".flag.better")))
+  expect slip_marks(tab, "remedy") == ["6e", "6h", "snip", "Arm 6"]
+  expect not tab.bounding_box(css(".flag.mistake")).overlaps(tab.bounding_box(css(".flag.remedy")))
 }
 
 test "the lesson gives Check's reason, and counts the player's ribbons but draws only the gold" {

@@ -37,7 +37,7 @@ pub view WhilePinning() {
   <button aria-describedby="cost-of-checking" on.click={player.check_ribbons()}>
     <Icon name={icons.search_check}/>"Check"
   </button>
-  if player.mode.finding() is some(:chain(_)) {
+  if player.mode.verdict() is some(:chain(_)) {
     <button class="primary" on.click={player.swap_along_chain()}>"Swap along it"</button>
   }
   <small id="cost-of-checking">"Check counts as help: a win then earns no button."</small>

@@ -4,7 +4,7 @@ import ../fitting
 import ../hints { Hint }
 import ../player
 import ../rules/fits { Side }
-import ../scene/findings { CrowdKey }
+import ../scene/verdicts { CrowdKey }
 import ../tin { button_for }
 import ../words
 
@@ -12,10 +12,10 @@ pub view Status() {
   <div role="status">
     <h2>{headline()}</h2>
     <p class.danger={player.refusal is not none}>{player.refusal else detail()}</p>
-    if player.mode.finding() is some(finding) {
+    if player.mode.verdict() is some(verdict) {
       <p class="verdict">
-        if finding is :largest(crowd) { <CrowdKey crowd={crowd}/> }
-        {words.verdict(finding)}
+        if verdict is :largest(crowd) { <CrowdKey crowd={crowd}/> }
+        {words.verdict(verdict)}
       </p>
     }
     if fitting.is_stand_in {

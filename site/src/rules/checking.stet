@@ -7,9 +7,9 @@ import ./pairing { is_largest }
 import ./pins { fits_in_play, in_play, may_pin }
 
 // Either how to pair more, or why no more can be paired.
-pub type Finding = chain(List<Fit>) | largest(Crowd)
+pub type Verdict = chain(List<Fit>) | largest(Crowd)
 
-pub fn check(game: Game, pinned: [Fit]) -> Finding {
+pub fn check(game: Game, pinned: [Fit]) -> Verdict {
   proved require may_pin(game, pinned)
   claim (result is :largest(_)) == is_largest(in_play(game), pinned)
   claim match result {

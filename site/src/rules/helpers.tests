@@ -92,13 +92,13 @@ pub fn shortest_chains(fits: [Fit], ribbons: [Fit]) -> List<List<Fit>> {
 
 // The most pairs that there can be, and then the most of them that can be pinned ones. It tries
 // every way of dressing the arms from `arm` on, in the sleeves that aren't taken.
-pub fn most_kept(fits: [Fit], pinned: [Fit], arm: Int, taken: [Int]) -> (Int, Int) {
+pub fn most_pinned(fits: [Fit], pinned: [Fit], arm: Int, taken: [Int]) -> (Int, Int) {
   if arm == 8 { return (0, 0) }
-  var best = most_kept(fits, pinned, arm + 1, taken)
+  var best = most_pinned(fits, pinned, arm + 1, taken)
   for next in fits {
     if next.arm != arm or taken.has(next.sleeve) { continue }
-    (size, kept) = most_kept(fits, pinned, arm + 1, taken + [next.sleeve])
-    best = max(best, (size + 1, kept + Int(pinned.has(next))))
+    (size, count) = most_pinned(fits, pinned, arm + 1, taken + [next.sleeve])
+    best = max(best, (size + 1, count + Int(pinned.has(next))))
   }
 
   best

@@ -1,8 +1,8 @@
 // The pairing that the lesson reveals for a position.
 import ./fits { Fit, Spot, may_step }
 import ./game { Game }
-import ./keeping { keeps_most, kept_count, largest_keeping }
 import ./pairing { is_largest, is_pairing, largest_size, partner }
+import ./pinned_pairing { has_most_pinned, pinned_count, largest_built_on }
 import ./pins { may_pin }
 import ./strategy { can_win, free, free_fits }
 
@@ -23,7 +23,7 @@ pub type Revealed {
   }
   // No pairing that keeps those two rules has more of the player's ribbons.
   claim every other: List<Fit> {
-    if could_reveal(@game, other) { kept_count(other, @pinned) <= kept_count(@gold, @pinned) }
+    if could_reveal(@game, other) { pinned_count(other, @pinned) <= pinned_count(@gold, @pinned) }
   }
   claim may_pin(@game, @pinned)
 
@@ -57,7 +57,7 @@ pub spec fn points_to(game: Game, pairs: [Fit], to: Spot) -> Bool {
 pub spec fn Revealed.prefers(self, to: Spot) -> Bool {
   points_to(@game, @gold, to) or every other: List<Fit> {
     if could_reveal(@game, other) and points_to(@game, other, to) {
-      kept_count(other, @pinned) < kept_count(@gold, @pinned)
+      pinned_count(other, @pinned) < pinned_count(@gold, @pinned)
     }
   }
 }
@@ -72,14 +72,14 @@ pub fn Revealed.new(game: Game, pinned: [Fit], next_step: Spot?) -> Revealed {
   claim if next_step is some(to) { result.prefers(to) }
 
   fits = free_fits(game.fits, passed(game.yarn))
-  var gold = largest_keeping(fits, pinned)
+  var gold = largest_built_on(fits, pinned)
   if game.yarn.last() is some(end) {
     if next_step is some(to) {
       prefer(edit gold, fits, pinned, fits.filter(fit => fit.touches(to) or not fit.touches(end)))
     }
 
     elsewhere = fits.filter(fit => not fit.touches(end))
-    without_end = largest_keeping(elsewhere, pinned)
+    without_end = largest_built_on(elsewhere, pinned)
     proof pairing.none_is_larger(fits, gold)
     proof pairing.none_is_larger(elsewhere, without_end)
     if without_end.size == gold.size { gold = without_end }
@@ -95,18 +95,18 @@ pub fn Revealed.new(game: Game, pinned: [Fit], next_step: Spot?) -> Revealed {
 // Changes to a pairing that uses only the preferred fits, unless that would be smaller or cost a
 // pinned ribbon.
 fn prefer(edit pairs: List<Fit>, fits: [Fit], pinned: [Fit], preferred: [Fit]) {
-  proved require keeps_most(fits, pinned, pairs) and every fit in preferred { fits.has(fit) }
-  claim keeps_most(fits, pinned, pairs)
+  proved require has_most_pinned(fits, pinned, pairs) and every fit in preferred { fits.has(fit) }
+  claim has_most_pinned(fits, pinned, pairs)
   claim every as_good: List<Fit> {
     if is_pairing(preferred, as_good)
         and as_good.size >= pairs.size
-        and kept_count(as_good, pinned) >= kept_count(pairs, pinned) {
+        and pinned_count(as_good, pinned) >= pinned_count(pairs, pinned) {
       is_pairing(preferred, pairs)
     }
   }
 
-  other = largest_keeping(preferred, pinned)
-  if other.size == pairs.size and kept_count(other, pinned) == kept_count(pairs, pinned) {
+  other = largest_built_on(preferred, pinned)
+  if other.size == pairs.size and pinned_count(other, pinned) == pinned_count(pairs, pinned) {
     pairs = other
   }
 }
@@ -115,7 +115,7 @@ fn prefer(edit pairs: List<Fit>, fits: [Fit], pinned: [Fit], preferred: [Fit]) {
 // them.
 pub fn Revealed.pinned_gold(self) -> List<Fit> {
   claim every fit: Fit { result.has(fit) == (@gold.has(fit) and @pinned.has(fit)) }
-  claim result.all_distinct(fit => fit) and result.size == kept_count(@gold, @pinned)
+  claim result.all_distinct(fit => fit) and result.size == pinned_count(@gold, @pinned)
 
   @pinned.filter(ribbon => @gold.has(ribbon))
 }

@@ -1,5 +1,5 @@
 import random
-import ./helpers { fit, game_after, most_kept, random_game, random_ribbons }
+import ./helpers { fit, game_after, most_pinned, random_game, random_ribbons }
 import ./pins { fits_in_play }
 import ./strategy { winning_steps }
 
@@ -48,5 +48,5 @@ test "whatever is pinned, the yarn's end tells who's ahead, and as many stay as 
   }
 
   expect (revealed.gold.size, revealed.gold.count(pair => pinned.has(pair)))
-    == most_kept(fits, pinned, 0, [])
+    == most_pinned(fits, pinned, 0, [])
 }

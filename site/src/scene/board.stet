@@ -6,7 +6,6 @@ import ../rules/game { Game }
 import ./alterations { Alterations }
 import ./bows { Bows }
 import ./cardigan { CardiganArt, KnitPatterns }
-import ./findings { Chain, CrowdMarks }
 import ./layout { Layout }
 import ./octopus { Octopus }
 import ./picture { PegLook, Picture, Play, Teaching }
@@ -14,6 +13,7 @@ import ./pins { PinnedRibbons }
 import ./shower { Shower }
 import ./slip { SlipMarks }
 import ./threads { FitLines, GoldRibbons, Yarn }
+import ./verdicts { Chain, CrowdMarks }
 
 pub view Board(picture: Picture, on.choose: Spot) {
   var inspected: Spot? = none
@@ -69,7 +69,7 @@ pub view Board(picture: Picture, on.choose: Spot) {
 
 view PlayMarks(layout: Layout, game: Game, play: Play) {
   <Alterations layout={layout} game={game} proposed={play.mode.proposal()}/>
-  match play.mode.finding() {
+  match play.mode.verdict() {
     some(:chain(links)) => <Chain layout={layout} links={links} pinned={play.pinned}/>
     some(:largest(crowd)) => <CrowdMarks layout={layout} crowd={crowd}/>
     none => {}

@@ -4,7 +4,7 @@ import ../knits { name_of }
 import ../rules/fits { Fit, are_joined, every_spot }
 import ../rules/foresight { favorite, winning_turn }
 import ../rules/game { Game }
-import ../rules/helpers { behind, left_of, most_kept, most_pairs, random_ribbons }
+import ../rules/helpers { behind, left_of, most_pinned, most_pairs, random_ribbons }
 import ../rules/patterns { Pattern }
 import ../rules/turns { Turn }
 import ../testing/playing { click_all, move_at_random, open_for_two, pin }
@@ -88,8 +88,9 @@ fn expect_any_slip_marked(tab: BrowserTab, game: Game, next: read Game?) -> Bool
     made = if later.yarn == game.yarn { later.alterations.last()?.fit } else { none }
     expect slip_marks(tab, "mistake") == marks_of(game, made, later.yarn.get(game.yarn.size))
     expect remedies(game, drawn(tab, ".gold"), turn).any(remedy => {
-      slip_marks(tab, "better") == marks_of(game, remedy.alteration, remedy.to)
-        and tab.texts(css(".remedy")) == ["The way to keep it was to {advice(game, remedy)}."]
+      slip_marks(tab, "remedy") == marks_of(game, remedy.alteration, remedy.to)
+        and tab.texts(css(".deed > .remedy"))
+          == ["The way to keep it was to {advice(game, remedy)}."]
     })
 
     return true
@@ -196,7 +197,7 @@ fn expect_built_on(tab: BrowserTab, game: Game, ribbons: [Fit], pinned: [Fit]) -
 
   own = ribbons.filter(ribbon => pinned.has(ribbon))
   expect ribbons.all(ribbon => allowed.has(ribbon))
-  expect (ribbons.size, own.size) == most_kept(allowed, pinned, 0, [])
+  expect (ribbons.size, own.size) == most_pinned(allowed, pinned, 0, [])
   expect bowed(tab) == spelled(own)
   ends = game.spots().filter(spot => own.any(ribbon => ribbon.touches(spot)))
   expect told_as_yours(tab) == ends.map(tag_of)

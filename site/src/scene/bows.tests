@@ -5,7 +5,7 @@ import ../rules/helpers { fit }
 import ../testing/fixtures { the_crossed_six }
 import ../testing/playing { open_for_two, pin }
 import ../testing/reading { expect_separate_bows }
-import ./slip { Verdict }
+import ./slip { MarkKind }
 
 test "there's a row for each arm, and no bow in one can touch a bow in another" {
   layout = Layout { is_narrow: each(true, false), sleeve_count: each(9..=12) }
@@ -50,8 +50,8 @@ test "a bow keeps out from under a slip's labels while another row is free" (see
   sleeves = rng.sample(List.filled_by(10, sleeve => sleeve), arm_count)
   ribbons = List.filled_by(arm_count, arm => fit(arm, sleeves[arm]))
   for place in places_for(layout, ribbons[..6], ribbons) {
-    for verdict in Verdict.all {
-      expect (place.y - layout.fit(ribbons[0]).at(verdict.label_at).y).abs() > 20.0
+    for kind in MarkKind.all {
+      expect (place.y - layout.fit(ribbons[0]).at(kind.label_at).y).abs() > 20.0
     }
   }
 }

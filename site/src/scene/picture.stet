@@ -38,10 +38,10 @@ pub fn Picture.of_lesson(current: LessonPage) -> Picture {
 
 // At a slip, the move that was made, and then each part of the turn that would have kept the win.
 fn marks_for(current: LessonPage) -> List<SlipMark> {
-  (some(made), some(turn)) = (current.made, current.better) else return []
-  var marks: List<SlipMark> = [SlipMark { verdict: :mistake, move: made }]
-  if turn.alteration is some(fit) { marks.push(SlipMark { verdict: :better, move: :alter(fit) }) }
-  marks.push(SlipMark { verdict: :better, move: :step(turn.to) })
+  (some(made), some(turn)) = (current.made, current.remedy) else return []
+  var marks: List<SlipMark> = [SlipMark { kind: :mistake, move: made }]
+  if turn.alteration is some(fit) { marks.push(SlipMark { kind: :remedy, move: :alter(fit) }) }
+  marks.push(SlipMark { kind: :remedy, move: :step(turn.to) })
   marks
 }
 

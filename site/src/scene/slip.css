@@ -1,5 +1,5 @@
 .mistake { color: #ff8fd0; }
-.better { color: var(--mint); }
+.remedy { color: var(--mint); }
 
 path { fill: none; stroke-linecap: round; stroke-linejoin: round; }
 .trace { stroke: currentColor; stroke-width: 3.5; filter: drop-shadow(0 0 1.5px var(--outline)); }

@@ -50,12 +50,12 @@ pub fn drawn(tab: BrowserTab, group: Str, selector: Str = "") -> List<Fit> {
   found
 }
 
-// The marks of a "mistake" or of a "better" turn, read from their coordinates. A line is told by
+// The marks of a "mistake" or of its "remedy", read from their coordinates. A line is told by
 // its fit, an alteration's label by its word, and a step's flag by its spot.
-pub fn slip_marks(tab: BrowserTab, verdict: Str) -> List<Text> {
+pub fn slip_marks(tab: BrowserTab, kind: Str) -> List<Text> {
   var found = List<Text>()
   for child in 1..=tab.count(css(".marks > *")) {
-    mark = ".marks > .{verdict}:nth-child({child})"
+    mark = ".marks > .{kind}:nth-child({child})"
     if tab.count(css(mark)) == 0 { continue }
     if tab.count(css("{mark}.trace")) == 1 {
       path = numbers_in(tab, css(mark), "d")

@@ -1,9 +1,9 @@
-// Why trying each ribbon both ways finds a pairing that keeps the most.
-part of keeping
+// Why trying each ribbon both ways finds a pairing that has the most pinned ribbons.
+part of pinned_pairing
 
-// Any largest pairing either lacks the last ribbon, and so keeps no more than `ignoring`, or has
-// it, and so keeps no more than `making_room`.
-proof fn one_way_keeps_most(
+// Any largest pairing either lacks the last ribbon, and so has no more than `ignoring`, or has
+// it, and so has no more than `making_room`.
+proof fn one_way_has_most_pinned(
   fits: [Fit],
   room: [Fit],
   pinned: [Fit],
@@ -17,14 +17,14 @@ proof fn one_way_keeps_most(
   spec earlier = pinned[..pinned.size - 1]
 
   require room == fits.filter(fit => fit == ribbon or are_apart(fit, ribbon))
-  require keeps_most(fits, earlier, ignoring) and keeps_most(room, earlier, making_room)
+  require has_most_pinned(fits, earlier, ignoring) and has_most_pinned(room, earlier, making_room)
   require is_largest(fits, other)
 
   claim if other.has(ribbon) {
     making_room.size == ignoring.size
-      and kept_count(other, pinned) <= kept_count(making_room, pinned)
+      and pinned_count(other, pinned) <= pinned_count(making_room, pinned)
   } else {
-    kept_count(other, pinned) <= kept_count(ignoring, pinned)
+    pinned_count(other, pinned) <= pinned_count(ignoring, pinned)
   }
 
   if other.has(ribbon) {
