@@ -4,7 +4,7 @@ import ../knits { title_of }
 import ../rules/fits { Spot }
 import ../rules/game { Game }
 import ./alterations { Alterations }
-import ./bows { Bows }
+import ./bows { Bow, Bows }
 import ./cardigan { CardiganArt, KnitPatterns }
 import ./layout { Layout }
 import ./octopus { Octopus }
@@ -18,6 +18,7 @@ import ./verdicts { Chain, CrowdMarks }
 pub view Board(picture: Picture, on.choose: Spot) {
   var inspected: Spot? = none
   live plan = Layout { is_narrow: viewport.width < 700, sleeve_count: picture.game.sleeve_count }
+  live bows = picture.bows(@plan)
 
   <div class="board" class.upright={@plan.is_narrow}>
     <svg
@@ -26,15 +27,14 @@ pub view Board(picture: Picture, on.choose: Spot) {
       aria-label="An octopus above a cardigan, with lines from its arms to the sleeves that they fit"
     >
       <KnitPatterns/>
-      if picture.overlay is :play(play) { <PinnedRibbons layout={@plan} pinned={play.pinned}/> }
+      if picture.overlay is :play(play) {
+        <PinnedRibbons layout={@plan} pinned={play.pinned}/>
+        <Bows bows={@bows}/>
+      }
       <FitLines layout={@plan} game={picture.game} inspected={@inspected}/>
       if picture.overlay is :lesson(teaching) {
         <GoldRibbons layout={@plan} gold={teaching.revealed.gold}/>
-        <Bows
-          layout={@plan}
-          bowed={teaching.revealed.pinned_gold()}
-          drawn={teaching.revealed.gold}
-        />
+        <Bows bows={@bows}/>
       }
       <CardiganArt layout={@plan}/>
       <Octopus
@@ -44,7 +44,7 @@ pub view Board(picture: Picture, on.choose: Spot) {
       />
       <Yarn layout={@plan} yarn={picture.game.yarn}/>
       match picture.overlay {
-        :play(play) => <PlayMarks layout={@plan} game={picture.game} play={play}/>
+        :play(play) => <PlayMarks layout={@plan} game={picture.game} play={play} bows={@bows}/>
         :lesson(teaching) => <LessonMarks layout={@plan} game={picture.game} teaching={teaching}/>
       }
     </svg>
@@ -67,10 +67,10 @@ pub view Board(picture: Picture, on.choose: Spot) {
   </div>
 }
 
-view PlayMarks(layout: Layout, game: Game, play: Play) {
+view PlayMarks(layout: Layout, game: Game, play: Play, bows: [Bow]) {
   <Alterations layout={layout} game={game} proposed={play.mode.proposal()}/>
   match play.mode.verdict() {
-    some(:chain(links)) => <Chain layout={layout} links={links} pinned={play.pinned}/>
+    some(:chain(links)) => <Chain layout={layout} links={links} bows={bows}/>
     some(:largest(crowd)) => <CrowdMarks layout={layout} crowd={crowd}/>
     none => {}
   }

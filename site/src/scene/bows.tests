@@ -5,17 +5,20 @@ import ../rules/helpers { fit }
 import ../testing/fixtures { the_crossed_six }
 import ../testing/playing { open_for_two, pin }
 import ../testing/reading { expect_separate_bows }
-import ./slip { MarkKind }
 
-test "there's a row for each arm, and no bow in one can touch a bow in another" {
+fn places_for(layout: Layout, bowed: [Fit], drawn: [Fit]) -> List<Point> {
+  tie_bows(layout, bowed, drawn).map(bow => bow.place)
+}
+
+test "there's a choice for each arm, and no bow at one can touch a bow at another" {
   layout = Layout { is_narrow: each(true, false), sleeve_count: each(9..=12) }
-  expect rows.size == arm_count
-  heights = rows.map(row => layout.fit(fit(0, 0)).at(row).y)
+  expect choices.size == arm_count
+  heights = choices.map(along => layout.fit(fit(0, 0)).at(along).y)
   for at, height in heights {
-    expect heights[..at].all(earlier => (height - earlier).abs() >= bow_height)
+    expect heights[..at].all(earlier => (height - earlier).abs() >= bow_size.height)
     for arm in 0..arm_count {
       for sleeve in 0..layout.sleeve_count {
-        expect layout.fit(fit(arm, sleeve)).at(rows[at]).y == height
+        expect layout.fit(fit(arm, sleeve)).at(choices[at]).y == height
       }
     }
   }
@@ -30,7 +33,7 @@ test "eight ribbons each have a bow of their own, however they cross" (seed: Int
   places = places_for(layout, ribbons, ribbons)
   expect places.size == arm_count
   for at, place in places {
-    expect rows.any(row => layout.fit(ribbons[at]).at(row) == place)
+    expect choices.any(along => layout.fit(ribbons[at]).at(along) == place)
     for other in places[..at] {
       expect (place.x - other.x).abs() > 45.2 or (place.y - other.y).abs() > 26.2
     }
@@ -40,18 +43,18 @@ test "eight ribbons each have a bow of their own, however they cross" (seed: Int
 test "a bow moves off a ribbon that crosses its own, even one that has no bow" {
   layout = Layout { is_narrow: false, sleeve_count: 10 }
   (bowed, crossing) = (fit(5, 9), fit(6, 2))
-  expect places_for(layout, [bowed], [bowed]) == [layout.fit(bowed).at(rows[0])]
-  expect places_for(layout, [bowed], [bowed, crossing]) == [layout.fit(bowed).at(rows[1])]
+  expect places_for(layout, [bowed], [bowed]) == [layout.fit(bowed).at(choices[0])]
+  expect places_for(layout, [bowed], [bowed, crossing]) == [layout.fit(bowed).at(choices[1])]
 }
 
-test "a bow keeps out from under a slip's labels while another row is free" (seed: Int) {
+test "a bow keeps out from under a slip's labels while another choice is free" (seed: Int) {
   layout = Layout { is_narrow: each(true, false), sleeve_count: 10 }
   var rng = random.new(seed)
   sleeves = rng.sample(List.filled_by(10, sleeve => sleeve), arm_count)
   ribbons = List.filled_by(arm_count, arm => fit(arm, sleeves[arm]))
   for place in places_for(layout, ribbons[..6], ribbons) {
     for kind in MarkKind.all {
-      expect (place.y - layout.fit(ribbons[0]).at(kind.label_at).y).abs() > 20.0
+      expect (place.y - layout.fit(ribbons[0]).at(kind.label_along).y).abs() > 20.0
     }
   }
 }

@@ -13,8 +13,10 @@ pub fn Curve.path(self) -> Text {
   "M {@from.text()} C {@toward.text()} {@via.text()} {@to.text()}"
 }
 
-// `along` runs from 0 at the start to 1 at the end.
-pub fn Curve.at(self, along: F64) -> Point {
+// How far along a curve something is, from 0 at its start to 1 at its end. A fit starts at its arm.
+pub type Along = F64
+
+pub fn Curve.at(self, along: Along) -> Point {
   left = 1.0 - along
   (a, b) = (left * left * left, 3.0 * left * left * along)
   (c, d) = (3.0 * left * along * along, along * along * along)
@@ -25,7 +27,7 @@ pub fn Curve.at(self, along: F64) -> Point {
 }
 
 // The point that's this far to one side of the curve.
-pub fn Curve.beside(self, along: F64, distance: F64) -> Point {
+pub fn Curve.beside(self, along: Along, distance: F64) -> Point {
   (here, ahead) = (@at(along), @at(along + 0.01))
   (dx, dy) = (ahead.x - here.x, ahead.y - here.y)
   scale = distance / (dx * dx + dy * dy).sqrt()
@@ -33,7 +35,7 @@ pub fn Curve.beside(self, along: F64, distance: F64) -> Point {
 }
 
 // How far to one side of the curve a point is, as seen from this far along it.
-pub fn Curve.sideways_to(self, along: F64, place: Point) -> F64 {
+pub fn Curve.sideways_to(self, along: Along, place: Point) -> F64 {
   (here, aside) = (@at(along), @beside(along, 1.0))
   (place.x - here.x) * (aside.x - here.x) + (place.y - here.y) * (aside.y - here.y)
 }
@@ -41,7 +43,7 @@ pub fn Curve.sideways_to(self, along: F64, place: Point) -> F64 {
 const outline_points = 40
 
 // The outline of a limb that narrows evenly along the curve, leaving out the part before `start`.
-pub fn Curve.tapered(self, root_radius: F64, tip_radius: F64, start: F64 = 0.0) -> Text {
+pub fn Curve.tapered(self, root_radius: F64, tip_radius: F64, start: Along = 0.0) -> Text {
   var left = List<Text>(), right = List<Text>()
   for index in 0..=outline_points {
     along = start + (1.0 - start) * F64(index) / F64(outline_points)

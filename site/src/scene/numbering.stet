@@ -1,15 +1,15 @@
 // A chain's legs, and where their numbers go, so that none hides another.
 //
-// Each number starts at a berth on its leg, and no two berths touch in any chain. Then each in turn
-// slides to the best place that's clear of the rest. It can always stay put, so it never runs out
-// of room.
+// Each number has a start on its leg, and no two starts touch in any chain. A number can always
+// stay there, so sliding never runs out of room.
 import ../rules/fits { Fit }
-import ./bows { bow_height, bow_width }
-import ./curves { Point }
+import ./bows { Bow, bow_size }
+import ./curves { Along, Point }
 import ./layout { Layout }
+import ./sliding { Footprint, are_clear, room_beside, slide }
 
 // This includes the outline, and a hair to spare.
-const number_size = 33.5
+const number_size = Footprint { width: 33.5, height: 33.5 }
 
 // A leg is a link, which goes down an unpinned fit, or else it comes back up a ribbon.
 pub data Leg { fit: Fit, is_link: Bool }
@@ -27,63 +27,35 @@ pub fn legs_of(links: [Fit]) -> List<Leg> {
   legs
 }
 
-// No two links share a sleeve, so there's room for all of theirs just above the cuffs.
-const link_berth = 0.91
+// No two links share a sleeve, so there's room for all of their numbers just above the cuffs.
+const link_start: Along = 0.91
 
-// No two ribbons share an arm, so theirs go by arm. Arms that are far enough apart share a row.
-const ribbon_berths: List<F64> = [0.19, 0.32, 0.19, 0.54, 0.19, 0.32, 0.19, 0.68]
+// No two ribbons share an arm, so theirs go by arm. Arms that are far enough apart share a height.
+const ribbon_starts: List<Along> = [0.19, 0.32, 0.19, 0.54, 0.19, 0.32, 0.19, 0.68]
 
-// A berth, like any other stop on a leg, is given by how far down the fit it is.
-fn Leg.berth(self) -> F64 {
-  if @is_link { link_berth } else { ribbon_berths[@fit.arm] }
+fn Leg.start(self) -> Along {
+  if @is_link { link_start } else { ribbon_starts[@fit.arm] }
 }
 
 // These keep clear of the arms' tags and the cuffs.
-const stops: List<F64> = List.filled_by(33, at => 0.2 + 0.02 * F64(at))
+const choices: List<Along> = List.filled_by(33, at => 0.2 + 0.02 * F64(at))
 
 // A number is best a little before the middle of its leg, which shows the way that the chain goes.
-fn Leg.best_stop(self) -> F64 {
+fn Leg.ideal(self) -> Along {
   if @is_link { 0.38 } else { 0.62 }
-}
-
-pub fn number_places(layout: Layout, legs: [Leg], bow_places: [Point]) -> List<Point> {
-  var places = legs.map(leg => layout.fit(leg.fit).at(leg.berth()))
-  for at, leg in legs {
-    line = layout.fit(leg.fit)
-    others = places[..at] + places[at + 1..]
-    free = stops.filter(stop => others.all(other => are_clear(other, line.at(stop))))
-    best = free.max_by(stop => {
-      spares_bows = not bow_places.any(bow => covers(line.at(stop), bow))
-      (room_beside(layout, leg, legs, stop), spares_bows, -(stop - leg.best_stop()).abs())
-    }) else continue
-
-    places[at] = line.at(best)
-  }
-
-  places
-}
-
-fn are_clear(a: Point, b: Point) -> Bool {
-  (a.x - b.x).abs() >= number_size or (a.y - b.y).abs() >= number_size
-}
-
-fn covers(number: Point, bow: Point) -> Bool {
-  (number.x - bow.x).abs() < (number_size + bow_width) / 2.0
-    and (number.y - bow.y).abs() < (number_size + bow_height) / 2.0
 }
 
 // At this distance from the other legs, it's plain which one a number is on.
 const ample_room = 40.0
 
-// A number at a crossing would seem to be on both legs.
-fn room_beside(layout: Layout, leg: Leg, legs: [Leg], stop: F64) -> F64 {
-  place = layout.fit(leg.fit).at(stop)
-  var room = ample_room
-  for other in legs {
-    if other != leg {
-      room = min(room, layout.fit(other.fit).sideways_to(stop, place).abs())
-    }
-  }
-
-  room
+pub fn number_places(layout: Layout, legs: [Leg], bows: [Bow]) -> List<Point> {
+  fits = legs.map(leg => leg.fit)
+  lines = fits.map(fit => layout.fit(fit))
+  starts = legs.map(leg => layout.fit(leg.fit).at(leg.start()))
+  slide(lines, number_size, choices, starts: starts, merit: (at, along) => {
+    place = lines[at].at(along)
+    room = room_beside(layout, fits[at], fits, ample_room, other => other.sideways_to(along, place))
+    spares_bows = bows.all(bow => are_clear(place, number_size, bow.place, bow_size))
+    (room, spares_bows, -(along - legs[at].ideal()).abs())
+  })
 }

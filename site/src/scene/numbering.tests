@@ -47,7 +47,7 @@ test "every number lies on its own leg, clear of the arms' tags and of the other
   links = List.filled_by(link_count, at => fit(arms[at], sleeves[at]))
   legs = legs_of(links)
   ribbons = legs.filter(leg => not leg.is_link).map(leg => leg.fit)
-  places = number_places(layout, legs, bows.places_for(layout, ribbons, ribbons))
+  places = number_places(layout, legs, bows.tie_bows(layout, ribbons, ribbons))
   expect places.size == 2 * link_count - 1
   for at, place in places {
     expect lies_on(layout.fit(fit(arms[(at + 1) / 2], sleeves[at / 2])), place)
@@ -58,16 +58,16 @@ test "every number lies on its own leg, clear of the arms' tags and of the other
   }
 }
 
-test "no two berths touch, for any two legs that could be in one chain, on any board" {
+test "no two starts touch, for any two legs that could be in one chain, on any board" {
   layout = Layout { is_narrow: each(true, false), sleeve_count: each(9..=12) }
   fits = List.filled_by(8 * layout.sleeve_count, at => fit(at % 8, at / 8))
   legs = fits.map(fit => Leg { fit, is_link: true }) + fits.map(fit => Leg { fit, is_link: false })
-  berths = legs.map(leg => layout.fit(leg.fit).at(leg.berth()))
+  starts = legs.map(leg => layout.fit(leg.fit).at(leg.start()))
   for at, leg in legs {
-    expect 324.0 <= berths[at].y <= 532.0
+    expect 324.0 <= starts[at].y <= 532.0
     for earlier, other in legs[..at] {
       if leg.is_link != other.is_link or are_apart(leg.fit, other.fit) {
-        expect are_clear(berths[at], berths[earlier])
+        expect are_clear(starts[at], number_size, starts[earlier], number_size)
       }
     }
   }

@@ -7,6 +7,8 @@ import ../rules/game { Game }
 import ../rules/pairing { partner }
 import ../rules/revealing { Revealed }
 import ../words
+import ./bows { Bow, tie_bows }
+import ./layout { Layout }
 import ./slip { SlipMark }
 
 // `worn` has the sleeves that the octopus has on.
@@ -43,6 +45,14 @@ fn marks_for(current: LessonPage) -> List<SlipMark> {
   if turn.alteration is some(fit) { marks.push(SlipMark { kind: :remedy, move: :alter(fit) }) }
   marks.push(SlipMark { kind: :remedy, move: :step(turn.to) })
   marks
+}
+
+// In play every ribbon has a bow, and in the lesson just the gold ones that were pinned.
+pub fn Picture.bows(self, layout: Layout) -> List<Bow> {
+  match @overlay {
+    :play(play) => tie_bows(layout, play.pinned, play.pinned)
+    :lesson(teaching) => tie_bows(layout, teaching.revealed.pinned_gold(), teaching.revealed.gold)
+  }
 }
 
 // How the button over an arm or a sleeve looks, and what it tells a screen reader.

@@ -1,7 +1,6 @@
-// The ribbons that the player has pinned. Each is a broad band with a bow, so it needs no color to
-// tell it from a fit or the yarn.
+// The ribbons that the player has pinned. Each is a broad band, and gets a bow, so it needs no
+// color to tell it from a fit or the yarn.
 import ../rules/fits { Fit }
-import ./bows { Bows }
 import ./layout { Layout }
 
 // These go under the fits, which can still be followed across them.
@@ -14,5 +13,4 @@ pub view PinnedRibbons(layout: Layout, pinned: [Fit]) {
       </g>
     }
   </g>
-  <Bows layout={layout} bowed={pinned} drawn={pinned}/>
 }

@@ -4,11 +4,11 @@
 import ../rules/fits { Fit, Spot }
 import ../rules/game { Game }
 import ../rules/moves { Move }
-import ./curves { Curve, point }
+import ./curves { Along, Curve, point }
 import ./layout { Layout }
 
-// An alteration's label is this far down its line, so that two labels never meet.
-pub table MarkKind | label_at: F64 {
+// An alteration's label is this far along its fit, so that two labels never meet.
+pub table MarkKind | label_along: Along {
   mistake          | 0.36
   remedy           | 0.64
 }
@@ -82,7 +82,7 @@ view Flag(layout: Layout, spot: Spot, kind: MarkKind, is_shared: Bool) {
 const label_reach = 46.0
 
 view Label(layout: Layout, fit: Fit, kind: MarkKind, word: Str) {
-  place = layout.fit(fit).at(kind.label_at)
+  place = layout.fit(fit).at(kind.label_along)
   x = place.x.clamp(label_reach, layout.width() - label_reach)
 
   <g class="label {kind.name}" transform="translate({point(x, place.y).text()})">

@@ -1,16 +1,16 @@
 // The marks of a chain and of a crowd. Each has a shape of its own, so neither relies on its color.
 import ../rules/crowds { Crowd }
 import ../rules/fits { Fit, every_spot }
-import ./bows
+import ./bows { Bow }
 import ./curves { point }
 import ./layout { Layout }
 import ./numbering { legs_of, number_places }
 
 // A row of dots runs down each unpinned fit, and back up each ribbon between them. The legs are
 // numbered in order.
-pub view Chain(layout: Layout, links: [Fit], pinned: [Fit]) {
+pub view Chain(layout: Layout, links: [Fit], bows: [Bow]) {
   legs = legs_of(links)
-  places = number_places(layout, legs, bows.places_for(layout, pinned, pinned))
+  places = number_places(layout, legs, bows)
 
   <g class="chain">
     for at, leg in legs key at {
