@@ -2,9 +2,9 @@ import icons { Icon }
 import widgets/dialog
 import ./fitting
 import ./kept
+import ./lesson/classroom { Classroom }
 import ./matches { Match }
 import ./panel/book { PatternBook }
-import ./panel/classroom { Classroom }
 import ./panel/how_to_play { HowToPlay }
 import ./panel/save_notice { SaveNotice }
 import ./panel/status { Status }

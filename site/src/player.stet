@@ -4,7 +4,7 @@ import ./draft { Draft }
 import ./fitting
 import ./hints { Hint, hint_for }
 import ./kept
-import ./lesson { pages_for }
+import ./lesson/pages { pages_for }
 import ./mode { Mode }
 import ./rules/checking { Verdict }
 import ./rules/fits { Fit, Spot }

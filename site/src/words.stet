@@ -1,14 +1,12 @@
-// What the page says during a match.
+// What the page says during a match. The lesson's words are in lesson/sentences.stet.
 import ./draft { Draft }
 import ./hints { Hint }
 import ./knits { ends_of, name_of, title_of }
 import ./rules/checking { Verdict }
-import ./rules/crowds { Crowd, arms_left }
+import ./rules/crowds { Crowd }
 import ./rules/fits { Fit, Side, Spot, arm_count }
 import ./rules/game { Alteration, Game }
-import ./rules/moves { Move }
 import ./rules/pairing { partner }
-import ./rules/revealing { Revealed }
 import ./rules/turns { Turn }
 
 pub table one_of(side: Side) -> Str {
@@ -107,13 +105,7 @@ const number_words: List<Text> = [
   "none", "one", "two", "three", "four", "five", "six", "seven", "eight",
 ]
 
-// The lesson gives Check's reason, but it also has a page for when all eight arms are dressed.
-pub fn reason_for_size(game: Game, crowd: Crowd) -> Text {
-  if arms_left(game).is_empty() { return "No pairing is larger: no arm is left." }
-  why_none_is_larger(crowd)
-}
-
-fn why_none_is_larger(crowd: Crowd) -> Text {
+pub fn why_none_is_larger(crowd: Crowd) -> Text {
   if crowd.arms.is_empty() {
     return "No pairing is larger: every arm that's left has a ribbon."
   }
@@ -140,15 +132,6 @@ pub fn deed(alteration: Alteration) -> Text {
   match alteration.change {
     :sew => "sewed {arm} to {sleeve}"
     :snip => "snipped {arm} from {sleeve}"
-  }
-}
-
-// What the mover did in this position, told in the same way.
-pub fn move_made(game: Game, move: Move?) -> Text {
-  match move {
-    some(:step(to)) => "chose {name_of(to)}"
-    some(:alter(fit)) => deed(game.alteration_of(fit))
-    none => "had nowhere to go"
   }
 }
 
@@ -191,18 +174,12 @@ pub fn remark(game: Game) -> Text {
 }
 
 // What the lines at a spot show, for someone who can't see them.
-pub fn spot_in_play(game: Game, pinned: [Fit], spot: Spot) -> Text {
+pub fn description(game: Game, pinned: [Fit], spot: Spot) -> Text {
   ribbon = if partner(pinned, spot) is some(other) { "Pinned to {name_of(other)}. " } else { "" }
   "{ribbon}{fits_at(game, spot)}"
 }
 
-pub fn spot_in_lesson(revealed: Revealed, spot: Spot) -> Text {
-  other = partner(revealed.gold, spot) else return fits_at(revealed.game, spot)
-  whose = if partner(revealed.pinned_gold(), spot) == other { ". This ribbon is yours" } else { "" }
-  "Paired with {name_of(other)}{whose}"
-}
-
-fn fits_at(game: Game, spot: Spot) -> Text {
+pub fn fits_at(game: Game, spot: Spot) -> Text {
   if game.has_passed(spot) { return "Visited" }
   lines = game.fits.filter(fit => fit.touches(spot) and game.is_in_play(fit))
   if lines.is_empty() { return "No fits left" }

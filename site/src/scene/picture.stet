@@ -1,5 +1,6 @@
 // All that the board has to show.
-import ../lesson { LessonPage }
+import ../lesson/pages { LessonPage }
+import ../lesson/sentences
 import ../mode { Mode }
 import ../rules/crowds { Crowd }
 import ../rules/fits { Fit, Spot }
@@ -25,22 +26,16 @@ pub fn Picture.of_play(game: Game, play: Play) -> Picture {
 }
 
 // In the lesson, the octopus tries on the whole pairing.
-pub fn Picture.of_lesson(current: LessonPage) -> Picture {
-  revealed = current.revealed
+pub fn Picture.of_lesson(page: LessonPage) -> Picture {
+  revealed = page.revealed
   game = revealed.game
-  remark = if game.yarn.is_empty() {
-    "So that's how it goes on!"
-  } else {
-    "Follow the gold, I suppose."
-  }
-
-  teaching = Teaching { revealed, crowd: current.crowd(), slip_marks: marks_for(current) }
-  Picture { game, remark, worn: revealed.gold, overlay: :lesson(teaching) }
+  teaching = Teaching { revealed, crowd: page.crowd(), slip_marks: marks_for(page) }
+  Picture { game, remark: sentences.remark(game), worn: revealed.gold, overlay: :lesson(teaching) }
 }
 
 // At a slip, the move that was made, and then each part of the turn that would have kept the win.
-fn marks_for(current: LessonPage) -> List<SlipMark> {
-  (some(made), some(turn)) = (current.made, current.remedy) else return []
+fn marks_for(page: LessonPage) -> List<SlipMark> {
+  (some(made), some(turn)) = (page.made, page.remedy) else return []
   var marks: List<SlipMark> = [SlipMark { kind: :mistake, move: made }]
   if turn.alteration is some(fit) { marks.push(SlipMark { kind: :remedy, move: :alter(fit) }) }
   marks.push(SlipMark { kind: :remedy, move: :step(turn.to) })
@@ -69,13 +64,13 @@ pub data PegLook {
 pub fn Picture.look_of(self, spot: Spot) -> PegLook {
   match @overlay {
     :play(play) => PegLook {
-      description: words.spot_in_play(@game, play.pinned, spot),
+      description: words.description(@game, play.pinned, spot),
       takes_choices: play.mode.takes_choices(),
       is_offered: play.mode.offers(@game, spot),
       is_picked: play.mode.draft()?.has(spot),
     }
     :lesson(teaching) => PegLook {
-      description: words.spot_in_lesson(teaching.revealed, spot),
+      description: sentences.description(teaching.revealed, spot),
       is_paired: partner(teaching.revealed.gold, spot) is not none,
       is_left_over: teaching.revealed.left_over().has(spot),
     }

@@ -1,14 +1,14 @@
-// The words of the lesson, and the beads that turn its pages.
+// The lesson's card, with the arrows and beads that turn its pages.
 import browser
 import icons { Icon }
 import ../fitting
 import ../focus
-import ../lesson { LessonPage, credit, measure, moral }
 import ../player
 import ../rules/fits { Side }
 import ../scene/slip { InlineBadge }
 import ../scene/verdicts { CrowdKey }
-import ../words
+import ./pages { LessonPage }
+import ./sentences
 
 pub view Classroom(pages: [LessonPage], index: Int) {
   // How far down the document the screen reached when the page was last turned.
@@ -49,7 +49,7 @@ pub view Classroom(pages: [LessonPage], index: Int) {
       </button>
     </header>
     <Beads pages={pages} index={index} on.choose={open_page(value)}/>
-    <Commentary current={pages[index]}/>
+    <Commentary page={pages[index]}/>
     if pages[index].made is not none and fitting.is_person(pages[index].revealed.game.mover()) {
       <div class="tools">
         <button
@@ -69,17 +69,16 @@ pub view Classroom(pages: [LessonPage], index: Int) {
 
 view Beads(pages: [LessonPage], index: Int, on.choose: Int) {
   <div class="beads">
-    for at, one in pages key at {
-      slip = if one.remedy is none { "" } else { " A win slipped here." }
+    for at, page in pages key at {
       <button
-        class="plain bead {one.favorite.name}"
+        class="plain bead {page.favorite.name}"
         aria-label="Position {at + 1}"
-        aria-description="The {one.favorite.name} could force a win.{slip}"
+        aria-description={sentences.bead(page)}
         aria-current={if at == index { "step" }}
         on.click={on.choose(at)}
       >
-        <Shape side={one.favorite}/>
-        if one.remedy is not none { <span>"!"</span> }
+        <Shape side={page.favorite}/>
+        if page.remedy is not none { <span>"!"</span> }
       </button>
     }
   </div>
@@ -106,28 +105,22 @@ view Shape(side: Side) {
   </svg>
 }
 
-view Commentary(current: LessonPage) {
-  game = current.revealed.game
-  crowd = current.crowd()
+view Commentary(page: LessonPage) {
+  revealed = page.revealed
+  game = revealed.game
+  crowd = page.crowd()
 
   <div aria-live="polite">
-    <p>"{measure(current.revealed)} {moral(current.revealed)}"</p>
-    <p class="reason"><CrowdKey crowd={crowd}/>{words.reason_for_size(game, crowd)}</p>
-    if not current.revealed.pinned.is_empty() { <p class="credit">{credit(current.revealed)}</p> }
-    if current.is_upset() {
-      <p>
-        "Even so, the {current.favorite.name} can force a win, since they still have an alteration."
-        if current.upsetting_turn() is some(turn) { " One way is to {words.advice(game, turn)}." }
-      </p>
-    }
-    <p class="deed" class.slip={current.remedy is not none}>
-      if current.remedy is not none { <InlineBadge kind={:mistake}/> }
-      <strong>"{fitting.tailor_name(game.mover())} {words.move_made(game, current.made)}."</strong>
-      if current.remedy is some(turn) {
-        " That let the win slip. "
-        <span class="remedy">
-          <InlineBadge kind={:remedy}/>"The way to keep it was to {words.advice(game, turn)}."
-        </span>
+    <p>"{sentences.measure(revealed)} {sentences.moral(revealed)}"</p>
+    <p class="reason"><CrowdKey crowd={crowd}/>{sentences.reason_for_size(game, crowd)}</p>
+    if not revealed.pinned.is_empty() { <p class="credit">{sentences.credit(revealed)}</p> }
+    if page.is_upset() { <p>{sentences.upset(page)}</p> }
+    <p class="deed" class.slip={page.remedy is not none}>
+      if page.remedy is not none { <InlineBadge kind={:mistake}/> }
+      <strong>{sentences.move_made(page, fitting.tailor_name(game.mover()))}</strong>
+      if page.remedy is some(turn) {
+        " {sentences.slip} "
+        <span class="remedy"><InlineBadge kind={:remedy}/>{sentences.remedy(game, turn)}</span>
       }
     </p>
   </div>

@@ -1,14 +1,14 @@
 // The lesson after a match, which has a page for each position.
-import ./knits { name_of, title_of }
-import ./matches { Match }
-import ./rules/crowds { Crowd, crowd_of, is_crowd_of }
-import ./rules/fits { Side, Spot, arm_count }
-import ./rules/forcing { is_winning, plain_winner, sure_winner }
-import ./rules/foresight { favorite, winning_turn }
-import ./rules/game { Game }
-import ./rules/moves { Move }
-import ./rules/revealing { Revealed, points_to }
-import ./rules/turns { Turn }
+import ../matches { Match }
+import ../rules/crowds { Crowd, crowd_of, is_crowd_of }
+import ../rules/fits { Fit, Side, Spot, arm_count }
+import ../rules/forcing { is_winning, plain_winner, sure_winner }
+import ../rules/foresight { favorite, winning_turn }
+import ../rules/game { Game }
+import ../rules/moves { Move }
+import ../rules/pins { may_pin }
+import ../rules/revealing { Revealed, points_to }
+import ../rules/turns { Turn }
 
 pub data LessonPage {
   revealed: Revealed,
@@ -69,28 +69,44 @@ pub fn pages_for(played: Match) -> List<LessonPage> {
   positions = played.history + [played.game]
   favorites = positions.map(favorite)
   var pages = List<LessonPage>()
-  for at, game in positions {
+  for at, pinned in played.record.ribbons {
     invariant pages.size == at and every done, page in pages { is_true_of(page, positions, done) }
 
-    next: read Game? = positions.get(at + 1)
-    is_slip = favorites[at] == game.mover() and favorites.get(at + 1) == game.mover().other()
-    hinted = if is_slip { winning_turn(game) } else { none }
-    step_to_explain = if hinted is some(turn) {
-      some(turn.to)
-    } else {
-      next?.yarn.get(game.yarn.size)
-    }
-
-    revealed = Revealed(game, played.record.ribbons[at], step_to_explain)
-    pages.push(LessonPage {
-      revealed,
-      favorite: favorites[at],
-      made: next.map(later => Move.between(game, later)),
-      remedy: hinted.map(turn => remedy_for(revealed, turn)),
-    })
+    pages.push(page_at(positions, favorites, at, pinned))
   }
 
   pages
+}
+
+// `favorites` has the tailor who can force a win in each position.
+fn page_at(positions: [Game], favorites: [Side], at: Int, pinned: [Fit]) -> LessonPage {
+  proved require 0 <= at < positions.size and may_pin(positions[at], pinned)
+  proved require favorites.size == positions.size
+  proved require every index, game in positions { favorites[index] == sure_winner(game) }
+  claim is_true_of(result, positions, at) and result.revealed.pinned == pinned
+  claim if result.remedy is none and result.made is some(:step(to)) { result.revealed.prefers(to) }
+
+  game = positions[at]
+  next: read Game? = positions.get(at + 1)
+  made = next.map(later => Move.between(game, later))
+  missed = missed_turn(game, favorites[at], favorites.get(at + 1))
+  revealed = Revealed(game, pinned, step_to_explain(made, missed))
+  remedy = missed.map(turn => remedy_for(revealed, turn))
+  LessonPage { revealed, favorite: favorites[at], made, remedy }
+}
+
+// A slip is a move that hands the mover's win to the other tailor. At one, this is the turn that a
+// hint would have named.
+fn missed_turn(game: Game, favorite_before: Side, favorite_after: Side?) -> Turn? {
+  is_slip = favorite_before == game.mover() and favorite_after == game.mover().other()
+  if is_slip { winning_turn(game) } else { none }
+}
+
+// The step that the gold should point to, if it can.
+table step_to_explain(made: Move?, missed: Turn?) -> Spot? {
+  _               | some(turn) => turn.to
+  some(:step(to)) | none       => to
+  _               | none       => none
 }
 
 // The gold follows the hint's step if it can, but pinned ribbons may have led it to another. If the
@@ -112,44 +128,6 @@ pub fn LessonPage.crowd(self) -> Crowd {
   claim result.going_without() == crowds.arms_left(@revealed.game).size - @revealed.gold.size
 
   crowd_of(@revealed.game)
-}
-
-// How large the pairing is.
-pub fn measure(revealed: Revealed) -> Text {
-  size = revealed.gold.size
-  if revealed.game.yarn.is_empty() {
-    how_many = if size == arm_count { "All" } else { "At most" }
-    return "{how_many} {size} arms can wear a sleeve at once, as the gold ribbons show."
-  }
-
-  if size == 0 { return "Nothing that's left can be paired." }
-  "The largest pairing of what's left has {size.with_noun("pair", "pairs")}."
-}
-
-// How much of the pairing the player had found.
-pub fn credit(revealed: Revealed) -> Text {
-  yours = revealed.pinned_gold().size
-  "You had pinned {revealed.pinned.size} of a possible {revealed.gold.size}. "
-    + "{yours} of the gold ribbons {if yours == 1 { "is" } else { "are" }} yours."
-}
-
-// What the pairing says about the position, as long as the fits stay as they are.
-pub fn moral(revealed: Revealed) -> Text {
-  end = revealed.game.yarn.last() else return opening_moral(revealed)
-  if revealed.partner_of_end() is some(to) {
-    return "It can't do without {name_of(end)}, so the ribbon to {name_of(to)} wins on these fits."
-  }
-
-  if revealed.game.steps().is_empty() { return "{title_of(end)} is left over, with no fit at all." }
-  "{title_of(end)} is left over, so wherever the yarn goes, a ribbon has the answer."
-}
-
-fn opening_moral(revealed: Revealed) -> Text {
-  if revealed.gold.size == arm_count {
-    "So wherever the yarn begins, the sleeves can keep answering along a ribbon."
-  } else {
-    "Begin at an arm that's left over, and every sleeve after it has a ribbon to answer along."
-  }
 }
 
 // Whether the tailor that the pairing favors would lose even so, to an alteration.

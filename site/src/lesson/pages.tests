@@ -1,8 +1,8 @@
 // The gold, as it's built on the player's ribbons.
 import test_tabs { BrowserTab, css }
-import ./testing/fixtures { short_ending, the_crossed_six, to_short_lesson }
-import ./testing/playing { click_all, open_for_two, open_short_lesson, pin }
-import ./testing/reading { bowed, expect_separate_bows, lines, pinned, slip_marks, told_as_yours }
+import ../testing/fixtures { short_ending, the_crossed_six, to_short_lesson }
+import ../testing/playing { click_all, open_for_two, open_short_lesson, pin }
+import ../testing/reading { bowed, expect_separate_bows, lines, pinned, slip_marks, told_as_yours }
 
 with test_tabs
 
