@@ -1,11 +1,8 @@
-import ./lesson/sentences
 import ./rules/helpers { game_after, longest_yarn, longest_yarns_fits }
 
 test "a match that dresses every arm says so" {
   game = game_after(longest_yarns_fits, longest_yarn)
   expect ending(game) == "All eight arms are dressed, so there's none left to choose."
-  expect sentences.reason_for_size(game, crowds.crowd_of(game))
-    == "No pairing is larger: no arm is left."
   expect remark(game) == "Every arm! I'm so warm."
 }
 

@@ -5,8 +5,8 @@ import ../knits { title_of }
 import ../rules/fits { Fit, Spot }
 import ../rules/game { Change, Game }
 import ../rules/turns { altering_turns }
-import ./fixtures { to_short_lesson }
-import ./reading { offered, prompt }
+import ./fixtures { short_match, to_short_lesson }
+import ./reading { gold, offered, prompt }
 
 // The first pattern, with nobody but the test to take turns.
 pub fn open_for_two() -> BrowserTab {
@@ -68,6 +68,15 @@ pub fn open_short_lesson(pinning: Str = "") -> BrowserTab {
   }
 
   click_all(tab, to_short_lesson)
+  tab
+}
+
+// A lesson of eight pages. The arms begin well, and then go wrong as they do in the short match.
+pub fn open_long_lesson() -> BrowserTab {
+  tab = open_for_two()
+  click_all(tab, ["Arm 2", "Zigzag"] + short_match)
+  expect gold(tab) == ""
+  tab.click("Reveal the hidden pairing")
   tab
 }
 

@@ -108,6 +108,8 @@ pub fn strands(tab: BrowserTab) -> Text {
   lines(tab, ".yarn", selector: ":not(:first-child) .core")
 }
 
+pub fn gold(tab: BrowserTab) -> Text { lines(tab, ".gold") }
+
 // The ribbons that the player has pinned.
 pub fn pinned(tab: BrowserTab) -> Text { lines(tab, ".pinned", selector: " .satin") }
 
@@ -157,3 +159,11 @@ pub fn crowded(tab: BrowserTab) -> Text {
     })
     .join(", ")
 }
+
+// The paragraphs of the lesson's open page, apart from the reason for the pairing's size.
+pub fn commentary(tab: BrowserTab) -> List<Text> { tab.texts(css(".lesson p:not(.reason)")) }
+
+pub fn moral_told(tab: BrowserTab) -> Text { commentary(tab)[0] }
+pub fn reason_told(tab: BrowserTab) -> Text { tab.texts(css(".lesson .reason")).join("") }
+pub fn credit_told(tab: BrowserTab) -> Text { tab.texts(css(".lesson .credit")).join("") }
+pub fn remedy_told(tab: BrowserTab) -> Text { tab.texts(css(".deed > .remedy")).join("") }

@@ -1,14 +1,23 @@
-// The gold, as it's built on the player's ribbons.
+// The gold and its bows, with and without pinned ribbons.
 import test_tabs { BrowserTab, css }
 import ../testing/fixtures { short_ending, the_crossed_six, to_short_lesson }
-import ../testing/playing { click_all, open_for_two, open_short_lesson, pin }
-import ../testing/reading { bowed, expect_separate_bows, lines, pinned, slip_marks, told_as_yours }
+import ../testing/playing { click_all, open_for_two, open_long_lesson, open_short_lesson, pin }
+import ../testing/reading {
+  bowed, credit_told, expect_separate_bows, gold, moral_told, pinned, strands, told_as_yours,
+}
 
 with test_tabs
 
-fn gold(tab: BrowserTab) -> Text { lines(tab, ".gold") }
-fn moral_told(tab: BrowserTab) -> Text { tab.texts(css(".lesson p"))[0] }
-fn credit_told(tab: BrowserTab) -> Text { tab.texts(css(".lesson .credit")).join("") }
+test "the lesson opens on a largest pairing of the whole cardigan" {
+  tab = open_long_lesson()
+
+  // Six arms share four sleeves, so two of them go without.
+  expect moral_told(tab).starts_with("At most 6 arms can wear a sleeve at once")
+  expect gold(tab) == "1a 3f 4e 5h 6g 7c"
+  expect tab.texts(css(".left-over .tag")) == ["2", "8", "Spots", "Argyle", "Lace", "Stars"]
+  expect tab.count(css(".worn")) == 6 and strands(tab) == ""
+  expect tab.attribute("Arm 4", "aria-description") == "Paired with Hearts"
+}
 
 test "a largest pairing that was pinned is the gold, and the page's words follow it" {
   set_time_limit(120s)
@@ -109,42 +118,4 @@ test "a ribbon at a yarn's end that can be left over gives way, and the others s
     .ends_with("Arm 2 is left over, so wherever the yarn goes, a ribbon has the answer.")
   tab.click("Play on from here")
   expect pinned(tab) == the_crossed_six
-}
-
-fn remedy_told(tab: BrowserTab) -> Text { tab.texts(css(".deed > .remedy")).join("") }
-
-test "an opening's remedy is an arm that the gold leaves over" {
-  (ribbons, arms) = each((the_crossed_six, "4 8"), ("", "2"))
-  tab = open_short_lesson(pinning: ribbons)
-  expect ribbons == "" or gold(tab) == ribbons
-  expect arms.words().list().any(arm => {
-    remedy_told(tab) == "The way to keep it was to choose arm {arm}."
-      and slip_marks(tab, "remedy") == ["Arm {arm}"]
-      and tab.texts(css(".left-over .tag")).has(arm)
-  })
-}
-
-test "a remedy follows the gold ribbon that's said to win" {
-  tab = open_for_two()
-  arm = each(7, 3)
-  pin(tab, "{arm}c")
-  click_all(tab, ["Done", "Arm 2", "Zigzag", "Arm 1", "Stripes", "Arm 6", "Sew it", "Arm 6"])
-  click_all(tab, ["Waves", "Reveal the hidden pairing", "Position 3"])
-  expect moral_told(tab).ends_with("so the ribbon to arm {arm} wins on these fits.")
-  expect remedy_told(tab) == "The way to keep it was to choose arm {arm}."
-  expect slip_marks(tab, "remedy") == ["{arm}c", "Arm {arm}"]
-}
-
-test "a remedy leaves the gold where an alteration would beat it" {
-  tab = open_for_two()
-  click_all(tab, ["Patterns", "Hand-Me-Down"])
-  pin(tab, "5f")
-  click_all(tab, ["Done", "Arm 7", "Stars", "Arm 5", "Alter a fit", "Arm 3", "Cable", "Sew it"])
-  click_all(tab, ["Cable", "Arm 3", "Stripes", "Arm 1", "Spots", "Arm 2"])
-  click_all(tab, ["Reveal the hidden pairing", "Position 5"])
-  expect gold(tab).contains("5f")
-    and tab.has_text(css(".deed"), "chose Cable. That let the win slip")
-  expect ["Zigzag", "Hearts", "Tartan"].any(
-    sleeve => remedy_told(tab) == "The way to keep it was to choose {sleeve}."
-  )
 }
