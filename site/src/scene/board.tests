@@ -1,257 +1,40 @@
 import random
-import test_tabs { BoundingBox, BrowserTab, css }
-import ../knits { name_of }
-import ../rules/fits { Fit, are_joined, every_spot }
-import ../rules/foresight { favorite, winning_turn }
-import ../rules/game { Game }
-import ../rules/helpers { behind, left_of, most_pinned, most_pairs, random_ribbons }
+import test_tabs { BoundingBox, css }
+import ../rules/fits { every_spot }
 import ../rules/patterns { Pattern }
-import ../rules/turns { Turn }
-import ../testing/playing { click_all, move_at_random, open_for_two, pin }
-import ../testing/reading {
-  across, bowed, crowded, drawn, fit_lines, slip_marks, spelled, strands, tag_of, told_as_yours,
-}
-import ../words { advice }
+import ../testing/playing { click_all, move_at_random, open_for_two }
+import ../testing/reading { across, expect_marked, expect_position }
 
 with test_tabs
-
-fn expect_marked(tab: BrowserTab, mark: Str, spots: [Spot]) {
-  tags = spots.sorted_by(spot => spot.index()).map(tag_of)
-  expect tab.texts(css(".peg.{mark} .tag")) == tags
-}
-
-fn expect_position(tab: BrowserTab, game: Game) {
-  var followed = List<Fit>()
-  for at in 1..game.yarn.size {
-    followed.push(Fit.between(game.yarn[at - 1], game.yarn[at]) else panic("the sides alternate"))
-  }
-
-  expect fit_lines(tab) == spelled(game.fits) and strands(tab) == spelled(followed)
-  expect_marked(tab, "visited", game.yarn)
-}
-
-// This goes by an exhaustive search, and not by the page's own way of pairing.
-fn expect_a_largest_pairing(tab: BrowserTab, game: Game, ribbons: [Fit]) {
-  left = game.spots().filter(spot => not behind(game).has(spot))
-  in_play = left_of(game)
-  expect ribbons.all(ribbon => in_play.has(ribbon))
-  expect every_spot.all(spot => ribbons.count(ribbon => ribbon.touches(spot)) <= 1)
-  expect ribbons.size == most_pairs(in_play, 0, [])
-
-  paired = game.spots().filter(spot => ribbons.any(ribbon => ribbon.touches(spot)))
-  expect_marked(tab, "paired", paired)
-  expect_marked(tab, "left-over", left.filter(spot => not paired.has(spot)))
-  expect tab.count(css(".worn")) == ribbons.size
-  for ribbon in ribbons {
-    expect tab.attribute(css(".worn[data-arm='{ribbon.arm}']"), "fill")
-      == "url(#knit-{ribbon.sleeve})"
-  }
-
-  told = tab.texts(css(".lesson p"))[0]
-  expect told.cut('.').0.contains(if ribbons.is_empty() { "Nothing" } else { " {ribbons.size} " })
-  expect_its_crowd(tab, left, in_play, ribbons.size)
-}
-
-fn expect_its_crowd(tab: BrowserTab, left: [Spot], in_play: [Fit], most: Int) {
-  arms_left = left.filter(spot => spot is :arm(_))
-  arms =
-    arms_left.filter(arm => most_pairs(in_play.filter(fit => not fit.touches(arm)), 0, []) == most)
-  sleeves = left.filter(spot => arms.any(arm => are_joined(in_play, arm, spot)))
-  expect crowded(tab) == (arms + sleeves).map(title_of).join(", ")
-
-  told = tab.texts(css(".lesson .reason"))[0]
-  named = told.replace(",", "").words().list().map(word => Text(word))
-  expect left.filter(spot => named.has(tag_of(spot))) == arms + sleeves
-  expect told.ends_with(match arms_left.size - most {
-    0 if arms_left.is_empty() => "no arm is left."
-    0 => "every arm that's left has a ribbon."
-    without => "so {["one", "two", "three", "four"][without - 1]} must go without."
-  })
-}
-
-// All that the open page's bead means can be heard, and can be seen without color.
-fn expect_a_readable_bead(tab: BrowserTab, game: Game, next: read Game?) {
-  side = favorite(game)
-  told = tab.attribute(css(".bead[aria-current]"), "aria-description") else ""
-  expect told.contains(side.name) and not told.contains(side.other().name)
-  is_slip = side == game.mover() and next is some(later) and favorite(later) != side
-  expect told.contains("slipped") == is_slip
-
-  shape = tab.attribute(css(".bead[aria-current] path"), "d")
-  expect shape == tab.attribute(css(".key .{side.name} path"), "d")
-  expect shape != tab.attribute(css(".key .{side.other().name} path"), "d")
-}
-
-// Returns whether there's a slip here.
-fn expect_any_slip_marked(tab: BrowserTab, game: Game, next: read Game?) -> Bool {
-  if winning_turn(game) is some(turn) and next is some(later) and favorite(later) != game.mover() {
-    made = if later.yarn == game.yarn { later.alterations.last()?.fit } else { none }
-    expect slip_marks(tab, "mistake") == marks_of(game, made, later.yarn.get(game.yarn.size))
-    expect remedies(game, drawn(tab, ".gold"), turn).any(remedy => {
-      slip_marks(tab, "remedy") == marks_of(game, remedy.alteration, remedy.to)
-        and tab.texts(css(".deed > .remedy"))
-          == ["The way to keep it was to {advice(game, remedy)}."]
-    })
-
-    return true
-  }
-
-  expect tab.count(css(".marks, .emblem")) == 0
-  false
-}
-
-// The steps that the gold points to and that keep the win. The hint's turn stands if it's one of
-// them, or if there are none.
-fn remedies(game: Game, gold: [Fit], hinted: Turn) -> List<Turn> {
-  pointed = game.steps().filter(to => match game.yarn.last() {
-    some(end) => are_joined(gold, end, to)
-    none => not gold.any(ribbon => ribbon.touches(to))
-  })
-
-  winning = pointed.map(to => Turn { to }).filter(turn => {
-    var next = copy game
-    next.step(turn.to) and favorite(next) == game.mover()
-  })
-
-  if winning.is_empty() or winning.has(hinted) { [hinted] } else { winning }
-}
-
-fn marks_of(game: Game, altered: Fit?, to: Spot?) -> List<Text> {
-  var traces = List<Text>(), badges = List<Text>()
-  if altered is some(fit) {
-    traces.push(spelled([fit]))
-    badges.push(if game.fits.has(fit) { "snip" } else { "sew" })
-  }
-
-  if to is some(spot) {
-    if game.yarn.last() is some(end) and Fit.between(end, spot) is some(fit) {
-      traces.push(spelled([fit]))
-    }
-
-    badges.push(title_of(spot))
-  }
-
-  traces + badges
-}
-
-test "every position of a match and of its lesson is drawn in full, on every pattern" {
-  set_time_limit(240s)
-  tab = open_for_two()
-  tab.resize(each(1280, 390), 800)
-  var rng = random.new(1), all_ribbons = List<Fit>(), all_steps = List<Spot>(), slips = 0
-  for pattern in Pattern.all {
-    click_all(tab, ["Patterns", pattern.title])
-    var game = Game(pattern.cardigan()), positions = List<Game>()
-    loop {
-      expect_position(tab, game)
-      expect_marked(tab, "offered", game.spots().filter(spot => is_open(game, spot)))
-      expect tab.count(css(".gold, .paired, .left-over")) == 0
-      positions.push(copy game)
-      if game.winner() is not none { break }
-      move_at_random(tab, edit game, edit rng)
-    }
-
-    tab.click("Reveal the hidden pairing")
-    expect tab.count(css(".bead")) == positions.size
-    for at, position in positions {
-      tab.click("Position {at + 1}")
-      ribbons = drawn(tab, ".gold")
-      expect_position(tab, position)
-      expect_a_largest_pairing(tab, position, ribbons)
-      expect tab.count(css(".bead.{favorite(position).name}[aria-current]")) == 1
-      expect_a_readable_bead(tab, position, positions.get(at + 1))
-      slips += Int(expect_any_slip_marked(tab, position, positions.get(at + 1)))
-      all_ribbons.append(ribbons)
-    }
-
-    all_steps.extend(game.yarn)
-  }
-
-  expect slips >= 8
-
-  // The matches would say nothing of a spot that no ribbon or strand went to. If a change to the
-  // patterns leaves one out, try another seed.
-  for spot in every_spot {
-    expect all_steps.has(spot) and all_ribbons.any(ribbon => ribbon.touches(spot))
-  }
-}
-
-fn unpin_all(tab: BrowserTab) {
-  tab.click("Pin ribbons")
-  if tab.is_enabled("Clear") { tab.click("Clear") }
-  tab.click("Done")
-}
-
-// Returns how many of the pinned ribbons gave way.
-fn expect_built_on(tab: BrowserTab, game: Game, ribbons: [Fit], pinned: [Fit]) -> Int {
-  var allowed = left_of(game)
-  if game.yarn.last() is some(end) {
-    elsewhere = allowed.filter(fit => not fit.touches(end))
-    if most_pairs(elsewhere, 0, []) == ribbons.size { allowed = elsewhere }
-    told = tab.texts(css(".lesson p"))[0]
-    expect told.contains(match ribbons.first_where(ribbon => ribbon.touches(end)) {
-      some(ribbon) => "the ribbon to {name_of(ribbon.across_from(end))} wins"
-      none => "{title_of(end)} is left over"
-    })
-  }
-
-  own = ribbons.filter(ribbon => pinned.has(ribbon))
-  expect ribbons.all(ribbon => allowed.has(ribbon))
-  expect (ribbons.size, own.size) == most_pinned(allowed, pinned, 0, [])
-  expect bowed(tab) == spelled(own)
-  ends = game.spots().filter(spot => own.any(ribbon => ribbon.touches(spot)))
-  expect told_as_yours(tab) == ends.map(tag_of)
-  counts = "You had pinned {pinned.size} of a possible {ribbons.size}. {own.size} of the gold "
-  expect tab.texts(css(".lesson .credit")).map(told => told.starts_with(counts))
-    == List.filled(Int(not pinned.is_empty()), true)
-  pinned.size - own.size
-}
-
-test "each page's gold is built on its own ribbons, and looking through them changes nothing" {
-  set_time_limit(240s)
-  tab = open_for_two()
-  var rng = random.new(2), stayed = 0, gave_way = 0
-  for pattern in [Pattern.first_fitting, Pattern.tight_knit, Pattern.the_kraken] {
-    click_all(tab, ["Patterns", pattern.title])
-    var game = Game(pattern.cardigan()), pinned = List<Fit>(), stood = List<(Game, List<Fit>)>()
-    while game.winner() is none {
-      pinned = random_ribbons(edit rng, left_of(game), rng.between(0, 8))
-      unpin_all(tab)
-      pin(tab, spelled(pinned))
-      tab.click("Done")
-      stood.push((copy game, copy pinned))
-      move_at_random(tab, edit game, edit rng)
-    }
-
-    stood.push((copy game, pinned.filter(ribbon => left_of(game).has(ribbon))))
-    before = tab.stored(:local, "match")
-    tab.click("Reveal the hidden pairing")
-    for at, (position, own) in stood {
-      tab.click("Position {at + 1}")
-      tab.fire_event("Arm 1", "click")
-      tab.fire_event("Stripes", "click")
-      tab.press("escape")
-      ribbons = drawn(tab, ".gold")
-      expect_a_largest_pairing(tab, position, ribbons)
-      lost = expect_built_on(tab, position, ribbons, own)
-      (stayed, gave_way) = (stayed + own.size - lost, gave_way + lost)
-      expect_a_readable_bead(tab, position, stood.get(at + 1)?.0)
-      _ = expect_any_slip_marked(tab, position, stood.get(at + 1)?.0)
-    }
-
-    expect tab.stored(:local, "match") == before
-    click_all(tab, ["Position 1", "Play on from here"])
-    expect reading.pinned(tab) == spelled(stood[0].1)
-    unpin_all(tab)
-  }
-
-  expect stayed >= 30 and gave_way >= 5
-}
 
 // A mover can choose a step, or if they're stuck, any spot of their own to sew a fit to.
 fn is_open(game: Game, spot: Spot) -> Bool {
   if not game.steps().is_empty() { return game.steps().has(spot) }
   game.winner() is none and spot.side() == game.mover() and not game.yarn.has(spot)
+}
+
+test "every position of a match is drawn in full, on every pattern" {
+  set_time_limit(240s)
+  tab = open_for_two()
+  tab.resize(each(1280, 390), 800)
+  var rng = random.new(1), all_steps = List<Spot>()
+  for pattern in Pattern.all {
+    click_all(tab, ["Patterns", pattern.title])
+    var game = Game(pattern.cardigan())
+    loop {
+      expect_position(tab, game)
+      expect_marked(tab, "offered", game.spots().filter(spot => is_open(game, spot)))
+      expect tab.count(css(".gold, .paired, .left-over")) == 0
+      if game.winner() is not none { break }
+      move_at_random(tab, edit game, edit rng)
+    }
+
+    all_steps.extend(game.yarn)
+  }
+
+  // The matches would say nothing of a spot that no strand went to. If a change to the patterns
+  // leaves one out, try another seed.
+  for spot in every_spot { expect all_steps.has(spot) }
 }
 
 test "each button and each cuff is where its lines end, with nine to twelve sleeves" {

@@ -167,3 +167,20 @@ pub fn moral_told(tab: BrowserTab) -> Text { commentary(tab)[0] }
 pub fn reason_told(tab: BrowserTab) -> Text { tab.texts(css(".lesson .reason")).join("") }
 pub fn credit_told(tab: BrowserTab) -> Text { tab.texts(css(".lesson .credit")).join("") }
 pub fn remedy_told(tab: BrowserTab) -> Text { tab.texts(css(".deed > .remedy")).join("") }
+
+// Just these spots have buttons of this class.
+pub fn expect_marked(tab: BrowserTab, mark: Str, spots: [Spot]) {
+  tags = spots.sorted_by(spot => spot.index()).map(tag_of)
+  expect tab.texts(css(".peg.{mark} .tag")) == tags
+}
+
+// The board has this position's fits and yarn.
+pub fn expect_position(tab: BrowserTab, game: Game) {
+  var followed = List<Fit>()
+  for at in 1..game.yarn.size {
+    followed.push(Fit.between(game.yarn[at - 1], game.yarn[at]) else panic("the sides alternate"))
+  }
+
+  expect fit_lines(tab) == spelled(game.fits) and strands(tab) == spelled(followed)
+  expect_marked(tab, "visited", game.yarn)
+}
