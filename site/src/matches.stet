@@ -4,10 +4,10 @@ import ./rivals { Rival }
 import ./rules/chains { swapped }
 import ./rules/checking { Verdict, check }
 import ./rules/fits { Fit }
-import ./rules/game { Cardigan, Game }
+import ./rules/game { Cardigan, Game, in_play }
 import ./rules/moves { Move }
 import ./rules/patterns { Pattern, from_rag_bag }
-import ./rules/pins { after_choosing, can_pin, in_play, may_pin, staying_in }
+import ./rules/pins { after_choosing, can_pin, may_pin, staying_in }
 
 pub const seed_count = 1_000_000_000
 

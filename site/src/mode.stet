@@ -2,8 +2,7 @@
 import ./draft { Draft }
 import ./rules/checking { Verdict }
 import ./rules/fits { Fit, Spot }
-import ./rules/game { Game }
-import ./rules/pins { fits_in_play }
+import ./rules/game { Game, fits_in_play }
 
 // Altering and pinning each have the ends that are picked so far. Pinning also has Check's verdict,
 // until the ribbons change.

@@ -48,7 +48,6 @@ pub fn shortest_trails(fits: [Fit], ribbons: [Fit]) -> Trails {
 
       if trails[fit.sleeve] is not none { continue }
       if links_to(trails, ribbons, fit.arm) is some(links) and links.size == length {
-        proof one_more_link(fits, ribbons, links, fit)
         trails[fit.sleeve] = links + [fit]
       }
     }

@@ -2,9 +2,9 @@
 import ./chains { is_shortest_chain, shortest_chain }
 import ./crowds { Crowd, crowd_of, is_crowd_of }
 import ./fits { Fit }
-import ./game { Game }
+import ./game { Game, fits_in_play, in_play }
 import ./pairing { is_largest }
-import ./pins { fits_in_play, in_play, may_pin }
+import ./pins { may_pin }
 
 // Either how to pair more, or why no more can be paired.
 pub type Verdict = chain(List<Fit>) | largest(Crowd)

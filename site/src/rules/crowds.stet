@@ -1,9 +1,8 @@
 // The reason that no pairing is larger: some arms fit too few sleeves between them.
 import ./chains { Trails, after_swapping, are_complete, are_sound, shortest_trails }
 import ./fits { Arm, Fit, Sleeve, Spot, arm_count, most_sleeves }
-import ./game { Game }
+import ./game { Game, fits_in_play, in_play }
 import ./pairing { is_dressed, is_largest, is_pairing, is_worn, largest_pairing, largest_size }
-import ./pins { fits_in_play, in_play }
 
 part proofs/crowds
 

@@ -3,7 +3,7 @@
 import ./fits {
   Fit, Side, SleeveCount, Spot, altered, arm_count, half_are_arms, how_many, is_strand, may_step,
 }
-import ./game { Game, is_alterable }
+import ./game { Game, lies_in_play }
 import ./pairing { is_largest, none_is_larger }
 import ./strategy { can_win, free, is_refuge, pairs_left, room_left, spare_count }
 import ./turns { Turn, fits_for, is_legal }
@@ -33,7 +33,7 @@ pub spec fn can_force(
   }
 
   by_altering = own and any fit: Fit {
-    is_alterable(sleeve_count, yarn, fit)
+    lies_in_play(sleeve_count, yarn, fit)
       and can_force(sleeve_count, altered(fits, fit), yarn, false, other)
   }
 

@@ -70,17 +70,28 @@ pub fn Game.step(edit self, to: Spot) -> Bool {
 // Whether the yarn has been to this spot and left it again, which puts it out of play.
 pub fn Game.has_passed(self, spot: Spot) -> Bool { @yarn.has(spot) and @yarn.last() != spot }
 
-// The cardigan has this fit's sleeve, and the yarn hasn't left either of its ends behind.
-pub spec fn is_alterable(sleeve_count: Int, yarn: [Spot], fit: Fit) -> Bool {
+// The cardigan has this fit's sleeve, and the yarn hasn't left either of its ends behind. Only
+// such a fit can be altered or pinned.
+pub spec fn lies_in_play(sleeve_count: Int, yarn: [Spot], fit: Fit) -> Bool {
   fit.sleeve < sleeve_count and every at in 0..yarn.size - 1 { not fit.touches(yarn[at]) }
 }
 
 pub fn Game.is_in_play(self, fit: Fit) -> Bool {
-  claim result == is_alterable(@sleeve_count, @yarn, fit)
+  claim result == lies_in_play(@sleeve_count, @yarn, fit)
 
   fit.sleeve < @sleeve_count
     and not @has_passed(:arm(fit.arm))
     and not @has_passed(:sleeve(fit.sleeve))
+}
+
+// What's left: the fits that the yarn hasn't left behind, which include those at its end. Pinned
+// ribbons, Check, crowds and the gold are all about these.
+pub spec fn in_play(game: Game) -> [Fit] { game.fits.filter(fit => game.is_in_play(fit)) }
+
+pub fn fits_in_play(game: Game) -> List<Fit> {
+  claim result == in_play(game)
+
+  game.fits.filter(fit => game.is_in_play(fit))
 }
 
 pub fn Game.has_alteration(self, side: Side) -> Bool {
@@ -98,7 +109,7 @@ pub fn Game.alteration_of(self, fit: Fit) -> Alteration {
 // An alteration comes just before its tailor's step, so it has to leave them one.
 pub spec fn Game.may_alter(self, fit: Fit) -> Bool {
   @has_alteration(@mover())
-    and is_alterable(@sleeve_count, @yarn, fit)
+    and lies_in_play(@sleeve_count, @yarn, fit)
     and has_step(altered(@fits, fit), @yarn)
 }
 

@@ -1,16 +1,7 @@
 // The ribbons that a player pins, to hold a pairing of their own.
 import ./fits { Fit }
-import ./game { Game }
+import ./game { Game, fits_in_play, in_play }
 import ./pairing { is_pairing }
-
-// The fits that the yarn hasn't left behind, which are all that a ribbon can lie on.
-pub spec fn in_play(game: Game) -> [Fit] { game.fits.filter(fit => game.is_in_play(fit)) }
-
-pub fn fits_in_play(game: Game) -> List<Fit> {
-  claim result == in_play(game)
-
-  game.fits.filter(fit => game.is_in_play(fit))
-}
 
 // Each ribbon lies on a current fit that's in play, and no two share an end.
 pub spec fn may_pin(game: Game, pinned: [Fit]) -> Bool {

@@ -1,10 +1,10 @@
 // The pairing that the lesson reveals for a position.
 import ./fits { Fit, Spot, may_step }
-import ./game { Game }
+import ./game { Game, fits_in_play, in_play }
 import ./pairing { is_largest, is_pairing, largest_size, partner }
 import ./pinned_pairing { has_most_pinned, pinned_count, largest_built_on }
 import ./pins { may_pin }
-import ./strategy { can_win, free, free_fits }
+import ./strategy { can_win, free }
 
 part proofs/revealing
 
@@ -16,7 +16,7 @@ pub type Revealed {
   pub readonly pinned: List<Fit>,
 }
   // No pairing of the spots that are still in play is larger.
-  claim is_largest(free(@game.fits, passed(@game.yarn)), @gold)
+  claim is_largest(in_play(@game), @gold)
   // It uses the yarn's end just when the mover would win on these fits.
   claim if @game.yarn.last() is some(end) {
     can_win(@game.fits, @game.yarn) == any pair in @gold { pair.touches(end) }
@@ -27,16 +27,9 @@ pub type Revealed {
   }
   claim may_pin(@game, @pinned)
 
-// The yarn's end is still in play, unlike the spots before it.
-fn passed(yarn: [Spot]) -> [Spot] {
-  claim if yarn.last() is some(end) { result + [end] == yarn } else { result.is_empty() }
-
-  yarn[..max(yarn.size - 1, 0)]
-}
-
 // The pairing is a largest one, and the yarn's end has a pair just when the mover would win.
 pub spec fn could_reveal(game: Game, pairs: [Fit]) -> Bool {
-  is_largest(free(game.fits, passed(game.yarn)), pairs)
+  is_largest(in_play(game), pairs)
     and if game.yarn.last() is some(end) {
       can_win(game.fits, game.yarn) == any pair in pairs { pair.touches(end) }
     }
@@ -71,7 +64,7 @@ pub fn Revealed.new(game: Game, pinned: [Fit], next_step: Spot?) -> Revealed {
   claim result.game == game and result.pinned == pinned
   claim if next_step is some(to) { result.prefers(to) }
 
-  fits = free_fits(game.fits, passed(game.yarn))
+  fits = fits_in_play(game)
   var gold = largest_built_on(fits, pinned)
   if game.yarn.last() is some(end) {
     if next_step is some(to) {

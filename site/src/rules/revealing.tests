@@ -1,6 +1,6 @@
 import random
+import ./game { fits_in_play }
 import ./helpers { fit, game_after, most_pinned, random_game, random_ribbons }
-import ./pins { fits_in_play }
 import ./strategy { winning_steps }
 
 test "the first arm is shown as left over if it can be" {

@@ -38,17 +38,6 @@ pub spec fn are_complete(fits: [Fit], ribbons: [Fit], trails: Trails) -> Bool {
     and every fit in fits { is_followed(ribbons, trails, fit, most_sleeves + 1) }
 }
 
-proof fn one_more_link(fits: [Fit], ribbons: [Fit], links: [Fit], fit: Fit) {
-  require is_pairing(fits, ribbons) and fits.has(fit) and not is_worn(links, fit.sleeve)
-  require if links.last() is some(last) {
-    is_trail(fits, ribbons, links) and ribbons.has(Fit { arm: fit.arm, sleeve: last.sleeve })
-  } else {
-    not is_dressed(ribbons, fit.arm)
-  }
-
-  claim is_trail(fits, ribbons, links + [fit])
-}
-
 proof fn no_trail_is_longer(fits: [Fit], ribbons: [Fit], trails: Trails) {
   require are_sound(fits, ribbons, trails)
   claim are_within(trails, most_sleeves)

@@ -152,7 +152,7 @@ proof fn the_sleeves_win_from_ahead(sleeve_count: SleeveCount, fits: [Fit], yarn
 
   if mover(yarn) == :sleeves { return }
   prove every fit: Fit {
-    if is_alterable(sleeve_count, yarn, fit) {
+    if lies_in_play(sleeve_count, yarn, fit) {
       not can_force(sleeve_count, altered(fits, fit), yarn, false, true)
     }
   } by {
@@ -167,7 +167,7 @@ proof fn a_spare_arm_outlasts_an_alteration(
   yarn: [Spot],
   fit: Fit,
 ) {
-  require is_position(sleeve_count, fits, yarn) and is_alterable(sleeve_count, yarn, fit)
+  require is_position(sleeve_count, fits, yarn) and lies_in_play(sleeve_count, yarn, fit)
   require mover(yarn) == :sleeves
     and not can_win(fits, yarn)
     and spare_count(:arms, sleeve_count, fits, yarn) > 0
@@ -208,7 +208,7 @@ proof fn the_arms_win_from_well_ahead(sleeve_count: SleeveCount, fits: [Fit], ya
 
   if mover(yarn) == :arms { return }
   prove every fit: Fit {
-    if is_alterable(sleeve_count, yarn, fit) {
+    if lies_in_play(sleeve_count, yarn, fit) {
       not can_force(sleeve_count, altered(fits, fit), yarn, false, true)
     }
   } by {

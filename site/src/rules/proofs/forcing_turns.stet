@@ -14,7 +14,7 @@ pub proof fn a_win_takes_a_winning_turn(game: Game) {
 
   prove every fit: Fit {
     if own
-        and is_alterable(count, yarn, fit)
+        and lies_in_play(count, yarn, fit)
         and can_force(count, altered(fits, fit), yarn, false, other) {
       any turn: Turn { is_winning(game, turn) }
     }
