@@ -29,7 +29,6 @@ proof fn one_way_has_most_pinned(
 
   if other.has(ribbon) {
     prove is_pairing(room, other)
-    prove is_largest(room, other)
     a_fit_with_room_is_paired(room, ribbon, making_room)
   }
 }

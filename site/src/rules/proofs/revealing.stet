@@ -31,7 +31,6 @@ proof fn a_winning_end_is_always_paired(game: Game, end: Spot, pairs: [Fit]) {
     any pair in pairs { pair.touches(end) }
   }
 
-  what_is_in_play_is_free(game)
   if every pair in pairs { not pair.touches(end) } {
     strategy.stepping_from_spare_loses(game.fits, passed(game.yarn), end, pairs)
   }
