@@ -1,7 +1,7 @@
 import test_tabs { css, open_tab }
-import ./testing/fixtures { to_short_lesson }
+import ./testing/fixtures { short_ending, to_short_lesson }
 import ./testing/playing { click_all, open_for_two }
-import ./testing/reading { fit_lines, offered, prompt, strands }
+import ./testing/reading { commentary, fit_lines, offered, prompt, strands }
 
 with test_tabs
 
@@ -10,6 +10,25 @@ test "the first cardigan is drawn with all of its sleeves and fits" {
   expect tab.count(css(".sleeve")) == 10
   expect fit_lines(tab) == "1a 1b 1c 1d 2c 2e 3c 3f 4e 4f 5e 5h 6f 6g 6i 6j 7c 7h 8f 8h"
   expect offered(tab) == ["1", "2", "3", "4", "5", "6", "7", "8"]
+}
+
+test "the short match goes as README.md shows it" {
+  tab = open_tab("/")
+  expect tab.is_visible("First Fitting") and tab.is_visible("Start a match against")
+  tab.click("A friend")
+  expect tab.is_visible("Choose any arm to begin the yarn.")
+  tab.click("Arm 1")
+  expect offered(tab) == ["Stripes", "Spots", "Zigzag", "Argyle"]
+  tab.click("Spots")
+  expect tab.is_visible("Spots has no fit left, but you can sew one. Pick an arm.")
+  click_all(tab, short_ending)
+  expect tab.is_visible("The sleeve tailor wins")
+  tab.click("Reveal the hidden pairing")
+  expect tab.count(css(".gold path")) == 6 and tab.texts(css(".left-over .tag")).has("2")
+  expect commentary(tab)[1]
+    == "The arm tailor chose arm 1. That let the win slip. The way to keep it was to choose arm 2."
+  tab.click("Later")
+  expect tab.count(css(".bead")) == 6 and tab.attribute("Position 2", "aria-current") == "step"
 }
 
 test "the yarn follows each choice, and dresses the arms that it leaves" {
