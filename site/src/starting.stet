@@ -32,7 +32,8 @@ action ask_to_start(origin: Origin, rival: Rival) {
 }
 
 fn start(origin: Origin, rival: Rival) {
+  pattern = if origin is :pattern(chosen) { chosen } else { tin.latest.pattern }
+  tin.remember(Matchup { pattern, rival })
   fitting.begin(origin, rival)
-  tin.remember(Matchup { pattern: fitting.pattern else tin.latest.pattern, rival })
   Window.scroll("html", 0, 0)
 }
